@@ -1,0 +1,67 @@
+// Runs plans on generated trees, with tasks that end in a generated order.
+type Kind = folder | file | unreadable
+data Seed { parent: u8, kind: Kind }
+data Node { path: Text, name: Text, parent: Text?, kind: Kind }
+
+// Puts each seed in one of the folders before it.
+fn grow_tree(seeds: [Seed]) -> List<Node> {
+  var nodes: List<Node> = [Node { path: "", name: "", parent: none, kind: :folder }]
+  for index, seed in seeds {
+    folders = nodes.filter(node => node.kind is :folder)
+    parent = folders[Int(seed.parent) % folders.size].path
+    path = if parent.is_empty() { "{index}" } else { "{parent}/{index}" }
+    nodes.push(Node { path, name: "{index}", parent, kind: seed.kind })
+  }
+
+  nodes
+}
+
+fn is_inside(path: Str, folder: Str) -> Bool {
+  path != folder and (folder.is_empty() or path.starts_with("{folder}/"))
+}
+
+// Stands in for the workers and the disk.
+type World { nodes: List<Node>, opened: Set<Text> = Set(), settled: Set<Text> = Set() }
+
+fn World.node(self, path: [u8]) -> Node {
+  copy (@nodes.first_where(node => node.path.bytes == path) else panic("a path isn't in the tree"))
+}
+
+fn World.check_start(self, task: CopyTask) {
+  node = @node(task.path)
+  if node.parent is some(parent) { expect @opened.has(parent) }
+  if task.action is :finalize {
+    expect @nodes.all(other => not is_inside(other.path, node.path) or @settled.has(other.path))
+  }
+}
+
+fn World.finish(edit self, task: CopyTask) -> CopyOutcome {
+  node = @node(task.path)
+  if node.kind is :folder and task.action is :visit {
+    expect @opened.add(node.path)
+    children = @nodes.filter(child => child.parent == node.path)
+    return :folder(children.map(child => copy child.name.bytes))
+  }
+
+  expect @settled.add(node.path)
+  if node.kind is :unreadable { :failed("unreadable") } else { :done }
+}
+
+test "every entry is settled once, in a safe order" (seeds: List<Seed>, choices: List<u8>) {
+  var world = World { nodes: grow_tree(seeds) }, plan = Plan.new(), running = List<Id>(), turn = 0
+  while not plan.is_finished() {
+    while plan.take_ready() is some(id) {
+      world.check_start(plan.task(id))
+      running.push(id)
+    }
+
+    expect running.size > 0
+    id = running.remove(Int(choices.get(turn) else 0) % running.size)
+    plan.record(id, world.finish(plan.task(id)))
+    turn += 1
+  }
+
+  expect running.is_empty() and plan.take_ready() is none
+  expect world.settled.size == world.nodes.size and plan.entry_count == world.nodes.size
+  expect plan.failures.size == world.nodes.count(node => node.kind is :unreadable)
+}
