@@ -1,19 +1,28 @@
 // Decides the order of a copy: which entries can be worked on now, and which must wait. It learns
 // the tree from the workers' outcomes, and forgets each entry once that is settled.
-import ./protocol { Action, CopyOutcome, CopyTask, Id, Name, TreePath, path_below }
+import ./protocol { Action, CopyOutcome, CopyTask, FileKey, Id, Name, TreePath, path_below }
 
 type Stage =
   | unvisited
-  | filling  // A folder that waits for the entries inside it.
-  | filled   // A folder that only lacks its final mode and time.
+  | first_name(FileKey)  // The one name by which a file with several is being copied.
+  | waiting(FileKey)     // An extra name that waits for the first copy.
+  | linking(FileKey)     // An extra name whose first copy is whole.
+  | filling              // A folder that waits for the entries inside it.
+  | filled               // A folder that only lacks its final mode and time.
 
 type Entry { parent: Id?, path: TreePath, stage: Stage = :unvisited, children_left: Int = 0 }
+
+type FirstCopy { first_name: Id, extra_names: List<Id> = [] }
 
 pub data Failure { path: TreePath, reason: Text }
 
 pub type Plan {
   unsettled: Map<Id, Entry>,
   ready: List<Id>,  // A stack, so that the walk goes deep first and few entries are held at once.
+  filled: List<Id> = [],
+  unsettled_folders: Int = 0,
+  copies: Map<FileKey, TreePath> = Map(),  // Where each finished first copy is.
+  under_way: Map<FileKey, FirstCopy> = Map(),
   pub readonly entry_count: Int,
   pub readonly failures: List<Failure> = [],
 }
@@ -25,6 +34,16 @@ pub type Plan {
   claim every id, entry in @unsettled {
     entry.children_left == @unsettled.values().count(child => child.parent == id)
   }
+  claim @unsettled_folders == @unsettled.values().count(entry => entry.stage is :filling | :filled)
+  // A file is copied by one name at a time, and never once it has a copy.
+  claim every id, entry in @unsettled {
+    if entry.stage is :first_name(file) { @under_way.get(file)?.first_name == id }
+  }
+  claim every file, _ in @under_way { not @copies.has(file) }
+  // An extra name is only linked to a whole copy.
+  claim every _, entry in @unsettled {
+    if entry.stage is :linking(file) { @copies.has(file) }
+  }
 
 pub fn Plan.new() -> Plan {
   var unsettled = Map<Id, Entry>()
@@ -34,8 +53,18 @@ pub fn Plan.new() -> Plan {
 
 pub fn Plan.is_finished(self) -> Bool { @unsettled.is_empty() }
 
+// A folder's final mode may shut this user out, and a name that's found later may have to be linked
+// to a file inside it. So folders are finalized only when nothing else is left.
+fn Plan.may_finalize(self) -> Bool {
+  claim result == @unsettled.values().all(entry => entry.stage is :filling | :filled)
+
+  @unsettled_folders == @unsettled.size
+}
+
 // Takes an entry that can be worked on now.
-pub fn Plan.take_ready(edit self) -> Id? { @ready.pop() }
+pub fn Plan.take_ready(edit self) -> Id? {
+  if @may_finalize() { @filled.pop() } else { @ready.pop() }
+}
 
 pub fn Plan.task(self, id: Id) -> CopyTask {
   // A folder is finalized only after everything inside it is settled.
@@ -43,31 +72,89 @@ pub fn Plan.task(self, id: Id) -> CopyTask {
     every _, entry in @unsettled { entry.parent != id }
   }
 
+  claim if result.action is :link_to(first) {
+    @unsettled[id].stage is :linking(file) and @copies.get(file) == first
+  }
+
+  claim (result.action is :copy_first) == (@unsettled[id].stage is :first_name(_))
+  claim result.path == @unsettled[id].path
+
   entry = @unsettled[id]
   action: Action = match entry.stage {
     :unvisited => :visit
     :filled => :finalize
-    :filling => panic("an entry that waits is never handed out")
+    :first_name(_) => :copy_first
+    :linking(file) => :link_to(@copies[file])
+    :filling | :waiting(_) => panic("an entry that waits is never handed out")
   }
 
   CopyTask { path: entry.path, action }
 }
 
 pub fn Plan.record(edit self, id: Id, take outcome: CopyOutcome) {
-  require @unsettled.get(id) is some(entry) and entry.stage is not :filling
+  require @unsettled.get(id) is some(entry) and can_end_with(entry.stage, outcome)
+
+  // All the names of a file are linked to the same copy.
+  claim every file, first in old @copies { @copies.get(file) == first }
+
+  // A first copy only counts once a worker has finished it.
+  claim every file, first in @copies {
+    (old @copies).has(file)
+      or (old outcome is :done
+        and (old @unsettled)[id].stage == :first_name(file)
+        and (old @unsettled)[id].path == first)
+  }
+
+  // An entry is only settled by its own outcome.
+  claim every other, _ in old @unsettled {
+    @unsettled.has(other) or (other == id and old outcome is :done | :failed(_))
+  }
 
   match take outcome {
-    :done => @settle(id)
+    :done => @settle(id, is_copied: true)
+    :shared(file) => @add_name(id, file)
     :folder(names) => @open_folder(id, names)
     :failed(reason) => {
       @failures.push(Failure { path: @unsettled[id].path, reason })
-      @settle(id)
+      @settle(id, is_copied: false)
     }
   }
 }
 
+fn can_end_with(stage: Stage, outcome: CopyOutcome) -> Bool {
+  match stage {
+    :unvisited => true
+    :first_name(_) | :linking(_) | :filled => outcome is :done | :failed(_)
+    :waiting(_) | :filling => false
+  }
+}
+
+// Decides whether this name of a file is copied, is linked or has to wait.
+fn Plan.add_name(edit self, id: Id, file: FileKey) {
+  require @unsettled.get(id) is some(entry)
+    and (entry.stage == :unvisited or entry.stage == :waiting(file))
+
+  if @under_way.has(file) {
+    @unsettled[id].stage = :waiting(file)
+    @under_way[file].extra_names.push(id)
+    return
+  }
+
+  if @copies.has(file) {
+    @unsettled[id].stage = :linking(file)
+  } else {
+    @unsettled[id].stage = :first_name(file)
+    @under_way[file] = FirstCopy { first_name: id }
+  }
+
+  @ready.push(id)
+}
+
 fn Plan.open_folder(edit self, id: Id, names: [Name]) {
+  proved require @unsettled.get(id)?.stage == :unvisited
+
   @unsettled[id].stage = :filling
+  @unsettled_folders += 1
   for name in names { @add_child(id, name) }
   @release_if_filled(id)
 }
@@ -83,17 +170,27 @@ fn Plan.add_child(edit self, parent: Id, name: [u8]) {
   @ready.push(id)
 }
 
-fn Plan.settle(edit self, id: Id) {
+fn Plan.settle(edit self, id: Id, is_copied: Bool) {
   proved require @unsettled.get(id)?.stage != :filling
 
   entry = @unsettled.swap_remove(id) else panic("an entry is settled once")
-  parent = entry.parent else return
-  @unsettled[parent].children_left -= 1
-  @release_if_filled(parent)
+  if entry.stage is :filled { @unsettled_folders -= 1 }
+  if entry.parent is some(parent) {
+    @unsettled[parent].children_left -= 1
+    @release_if_filled(parent)
+  }
+
+  // If a first copy failed, the next name takes its place, so it doesn't matter which came first.
+  :first_name(file) = entry.stage else return
+  first_copy = @under_way.swap_remove(file) else panic("a first name has a copy under way")
+  if is_copied { @copies[file] = entry.path }
+  for extra in first_copy.extra_names { @add_name(extra, file) }
 }
 
 fn Plan.release_if_filled(edit self, id: Id) {
+  proved require @unsettled.get(id)?.stage == :filling
+
   if @unsettled[id].children_left > 0 { return }
   @unsettled[id].stage = :filled
-  @ready.push(id)
+  @filled.push(id)
 }

@@ -1,7 +1,8 @@
 // Runs plans on generated trees, with tasks that end in a generated order.
-type Kind = folder | file | unreadable
-data Seed { parent: u8, kind: Kind }
-data Node { path: Text, name: Text, parent: Text?, kind: Kind }
+type Inode = Int where 0 <= it <= 2
+type Kind = folder | file | shared(Inode)
+data Seed { parent: u8, kind: Kind, is_broken: Bool }
+data Node { path: Text, name: Text, parent: Text?, kind: Kind, is_broken: Bool = false }
 
 // Puts each seed in one of the folders before it.
 fn grow_tree(seeds: [Seed]) -> List<Node> {
@@ -10,7 +11,7 @@ fn grow_tree(seeds: [Seed]) -> List<Node> {
     folders = nodes.filter(node => node.kind is :folder)
     parent = folders[Int(seed.parent) % folders.size].path
     path = if parent.is_empty() { "{index}" } else { "{parent}/{index}" }
-    nodes.push(Node { path, name: "{index}", parent, kind: seed.kind })
+    nodes.push(Node { path, name: "{index}", parent, kind: seed.kind, is_broken: seed.is_broken })
   }
 
   nodes
@@ -21,7 +22,12 @@ fn is_inside(path: Str, folder: Str) -> Bool {
 }
 
 // Stands in for the workers and the disk.
-type World { nodes: List<Node>, opened: Set<Text> = Set(), settled: Set<Text> = Set() }
+type World {
+  nodes: List<Node>,
+  opened: Set<Text> = Set(),
+  settled: Set<Text> = Set(),
+  copies: Map<Int, TreePath> = Map(),
+}
 
 fn World.node(self, path: [u8]) -> Node {
   copy (@nodes.first_where(node => node.path.bytes == path) else panic("a path isn't in the tree"))
@@ -32,6 +38,11 @@ fn World.check_start(self, task: CopyTask) {
   if node.parent is some(parent) { expect @opened.has(parent) }
   if task.action is :finalize {
     expect @nodes.all(other => not is_inside(other.path, node.path) or @settled.has(other.path))
+    expect @nodes.all(other => other.kind is :folder or @settled.has(other.path))
+  }
+
+  if task.action is :link_to(first) {
+    expect node.kind is :shared(inode) and @copies.get(inode) == first
   }
 }
 
@@ -43,8 +54,16 @@ fn World.finish(edit self, task: CopyTask) -> CopyOutcome {
     return :folder(children.map(child => copy child.name.bytes))
   }
 
+  if node.kind is :shared(inode) {
+    if task.action is :visit { return :shared(FileKey { device: 1, inode }) }
+    if task.action is :copy_first and not node.is_broken {
+      expect not @copies.has(inode)
+      @copies[inode] = task.path
+    }
+  }
+
   expect @settled.add(node.path)
-  if node.kind is :unreadable { :failed("unreadable") } else { :done }
+  if node.is_broken { :failed("broken") } else { :done }
 }
 
 test "every entry is settled once, in a safe order" (seeds: List<Seed>, choices: List<u8>) {
@@ -63,5 +82,5 @@ test "every entry is settled once, in a safe order" (seeds: List<Seed>, choices:
 
   expect running.is_empty() and plan.take_ready() is none
   expect world.settled.size == world.nodes.size and plan.entry_count == world.nodes.size
-  expect plan.failures.size == world.nodes.count(node => node.kind is :unreadable)
+  expect plan.failures.size == world.nodes.count(node => node.is_broken)
 }

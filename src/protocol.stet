@@ -9,8 +9,13 @@ pub type Name = List<u8>
 // The names from the top of a tree down to an entry, joined by slashes. The top's is empty.
 pub type TreePath = List<u8>
 
+// Identifies a file, whichever of its names it was reached by.
+pub data FileKey { device: Int, inode: Int }
+
 pub type Action =
-  | visit     // Copy the entry. A folder is only made and listed, and stays writable.
+  | visit  // Copy the entry unless it has other names. A folder is only made and listed.
+  | copy_first  // Copy the entry although it has other names.
+  | link_to(TreePath)  // Make the entry another name for this one in the copy.
   | finalize  // Give a folder its final mode and time.
 
 pub data CopyTask { path: TreePath, action: Action }
@@ -18,6 +23,7 @@ pub data CopyTask { path: TreePath, action: Action }
 pub type CopyOutcome =
   | done
   | folder(List<Name>)  // The folder was made, and these are to go in it.
+  | shared(FileKey)     // The entry has other names, so nothing was made yet.
   | failed(Text)
 
 pub fn path_below(folder: [u8], name: [u8]) -> TreePath {
