@@ -1,0 +1,157 @@
+// Carries out a copy's tasks, inside a worker.
+import io
+import system { FsError, OpenFile }
+import unix { Metadata }
+import ./protocol { CopyOutcome, CopyTask }
+import ./tree { Place, Tree }
+
+const buffer_bytes = 256 * 1024
+
+pub type Copier {
+  source: Tree,
+  destination: Tree,
+  first_copies: Tree,  // The destination again, since a link needs two of its folders open.
+  buffer: List<u8>,
+}
+
+table Refusal  | message: Str {
+  special_file | "devices and sockets can't be copied"
+  replaced     | "it was replaced while it was being copied"
+}
+
+pub fn Copier.open(source: Path, destination: Path) -> Copier {
+  Copier {
+    source: Tree(io.Folder.open_to_read(source).into_handle()),
+    destination: Tree(io.Folder.open_to_edit(destination).into_handle()),
+    first_copies: Tree(io.Folder.open_to_edit(destination).into_handle()),
+    buffer: List.filled(buffer_bytes, u8(0)),
+  }
+}
+
+pub fn Copier.perform(edit self, task: CopyTask) -> CopyOutcome {
+  @attempt(task) catch e {
+    match e {
+      FsError(reason) => :failed("{reason}")
+      Refusal(refusal) => :failed(refusal.message)
+    }
+  }
+}
+
+fn Copier.attempt(edit self, task: CopyTask) -> CopyOutcome {
+  from = @source.locate(task.path)
+  to = @destination.locate(task.path)
+  match task.action {
+    :visit => {
+      metadata = from.metadata()
+      if metadata.kind is :folder { return start_folder(from, to) }
+      if tree.has_other_names(metadata) { return :shared(tree.key_of(metadata)) }
+      @copy_entry(from, to, metadata)
+    }
+    :copy_first => @copy_entry(from, to, from.metadata())
+    :link_to(path) => {
+      first = @first_copies.locate(path)
+      if FileControl.link_in(first.folder, first.name, to.folder, to.name) is :failed(reason) {
+        fail reason
+      }
+    }
+    :finalize => copy_details(from.open(:read), to.open(:manage))
+  }
+
+  :done
+}
+
+// Until it's finalized, the new folder is writable, and private to this user.
+fn start_folder(from: Place, to: Place) -> CopyOutcome {
+  names = tree.names_in(from.open(:read))
+  is_top = to.name.is_empty()  // The coordinator made that one.
+  if not is_top and Fs.mkdir(:below(to.folder, to.name), :private) is :failed(reason) {
+    fail reason
+  }
+
+  :folder(names)
+}
+
+fn Copier.copy_entry(edit self, from: Place, to: Place, metadata: Metadata) {
+  match metadata.kind {
+    :file => return @copy_file(from, to)
+    :link => if FileControl.any_link_in(from.link_target(), to.folder, to.name) is :failed(reason) {
+      fail reason
+    }
+    :pipe => if FileControl.make_pipe_in(to.folder, to.name, 0o600) is :failed(reason) {
+      fail reason
+    }
+    :folder => fail Refusal.replaced
+    :socket | :char_device | :block_device | :unknown => fail Refusal.special_file
+  }
+
+  finish_or_remove(to, () => set_metadata(to, metadata))
+}
+
+fn Copier.copy_file(edit self, from: Place, to: Place) {
+  original = from.open(:read)
+  duplicate = to.open(:create_new)
+  finish_or_remove(to, () => {
+    copy_contents(original, duplicate, edit @buffer)
+    copy_details(original, duplicate)
+    if Disk.close(duplicate) is :failed(reason) { fail reason }
+  })
+}
+
+// Leaves no half-made entry that could be taken for a whole one.
+fn finish_or_remove(made: Place, finish: fn() fails FsError) {
+  finish() catch reason {
+    // If this fails too, the closing comparison shows what's left.
+    _ = FileControl.remove_in(made.folder, made.name)
+    fail reason
+  }
+}
+
+fn copy_contents(original: OpenFile, duplicate: OpenFile, edit buffer: [u8]) {
+  var offset = 0
+  loop {
+    count = tree.read_at(original, offset, edit buffer)
+    duplicate.write_at(offset, buffer[..count])
+    offset += count
+    if count < buffer.size { return }
+  }
+}
+
+// The metadata comes from the open file, so it belongs to the bytes even if the name was reused.
+fn copy_details(original: OpenFile, duplicate: OpenFile) {
+  set_metadata(Place { folder: duplicate.id(), name: [] }, tree.metadata_of(original))
+}
+
+fn set_metadata(to: Place, metadata: Metadata) {
+  // A change of owner clears the set-id bits, so it comes before the mode.
+  mode = safe_mode(metadata.mode, keeps_owner: set_owner(to, metadata))
+  if metadata.kind is not :link
+      and FileControl.chmod_in(to.folder, to.name, mode) is :failed(reason) {
+    fail reason
+  }
+
+  if FileControl.set_times_in(to.folder, to.name, metadata.modified, metadata.accessed)
+      is :failed(reason) {
+    fail reason
+  }
+}
+
+// Returns false if this user may not give the entry that owner and group.
+fn set_owner(to: Place, metadata: Metadata) -> Bool {
+  :failed(reason) =
+    FileControl.chown_in(to.folder, to.name, metadata.user, metadata.group) else return true
+  if reason is not :denied | :invalid | :unsupported { fail reason }
+
+  // The group alone may still be allowed. The closing comparison lists the entry either way.
+  _ = FileControl.chown_in(to.folder, to.name, none, metadata.group)
+  false
+}
+
+fn safe_mode(mode: Int, keeps_owner: Bool) -> Int {
+  require 0 <= mode <= 0o7777
+  claim if keeps_owner { result == mode } else { (result & 0o1777) == (mode & 0o1777) }
+
+  // Someone else's set-id program never comes to run with this user's rights.
+  claim keeps_owner or (result & 0o6000) == 0
+
+  if keeps_owner { mode } else { mode & 0o1777 }
+}

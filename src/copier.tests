@@ -1,0 +1,60 @@
+import file_details
+import system { FakeDisk }
+import ./plan { Plan }
+import ./samples { describe, make_sample }
+
+with Fs, Disk, FileInfo, FileControl = FakeDisk.new()
+
+// Copies "from" to "to" one task at a time, and returns the failures.
+fn copy_tree() -> List<Text> {
+  io.make_folders("to")
+  var copier = Copier.open("from", "to"), order = Plan.new()
+  while order.take_ready() is some(id) { order.record(id, copier.perform(order.task(id))) }
+  expect order.is_finished()
+  order.failures.map(failure => "{failure.path.utf8_lossy()}: {failure.reason}").sorted()
+}
+
+test "a copy keeps contents, links, modes, owners and times" {
+  make_sample("from")
+  before = describe("from")
+  expect copy_tree().is_empty()
+  expect describe("to") == before and describe("from") == before
+}
+
+test "a file that is about as large as the buffer is copied whole" {
+  contents = List.filled_by(buffer_bytes + each(-1, 0, 1), index => u8(index % 251))
+  Fs.files["from/large"] = contents
+  expect copy_tree().is_empty()
+  expect io.read("to/large") == contents
+}
+
+test "each name of an unreadable file fails, and its folders are still finalized" {
+  make_sample("from")
+  before = describe("from")
+  file_details.chmod("from/three", 0)
+  expect copy_tree()
+    == ["locked/inner/one", "locked/two", "three"].map(name => "{name}: access is denied")
+  expect describe("to") == before.filter(line => not line.contains("/one"))
+}
+
+test "a file that doesn't fit is removed" {
+  Fs.files["from/large"] = List.filled(10_000, u8(1))
+  Fs.free_bytes = 5000
+  expect copy_tree() == ["large: the disk is full"]
+  expect not io.exists("to/large")
+}
+
+test "a name that is taken isn't overwritten" {
+  Fs.files["from/a"] = "new".bytes
+  Fs.files["to/a"] = "old".bytes
+  expect copy_tree() == ["a: it already exists"]
+  expect io.read_text("to/a") == "old"
+}
+
+test "a file whose owner can't be kept loses its set-id bits" {
+  Fs.files["from/program"] = []
+  file_details.chmod("from/program", 0o6755)
+  FileControl.chown_in.answer_next(:failed(:denied))
+  expect copy_tree().is_empty()
+  expect file_details.metadata("to/program", false)?.mode == 0o755
+}

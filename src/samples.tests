@@ -1,0 +1,58 @@
+// A sample tree for the tests, and a description of a tree that uses none of the program's code.
+import file_details
+import io
+import system { FileTime }
+
+pub fn set_time(path: Path, seconds: Int) {
+  time = FileTime.from_seconds(seconds, 123_456_789)
+  file_details.set_times(path, time, time)
+}
+
+// Makes a tree of 11 entries.
+pub fn make_sample(top: Path) {
+  io.make_folders("{top}/locked/inner")
+  io.make_folders("{top}/empty")
+  io.save("{top}/plain", "plain")
+  io.save("{top}/nothing", "")
+  io.save("{top}/locked/inner/one", "shared")
+  file_details.make_hard_link("{top}/locked/inner/one", "{top}/locked/two")
+  file_details.make_hard_link("{top}/locked/inner/one", "{top}/three")
+  file_details.make_symlink("plain", "{top}/link")
+  file_details.make_pipe("{top}/pipe", 0o640)
+  file_details.chown("{top}/plain", 7, 8)
+  file_details.chmod("{top}/plain", 0o4751)
+  file_details.chmod("{top}/locked/inner", 0o500)
+  file_details.chmod("{top}/locked", 0o555)
+  set_time("{top}/plain", 1000)
+  set_time("{top}/locked", 2000)
+  set_time(top, 3000)
+}
+
+// Returns a line for each entry, with all that a copy has to keep.
+pub fn describe(top: Path) -> List<Text> {
+  var lines = List<Text>(), first_names = Map<Int, Text>()
+  describe_below(top, ".", edit lines, edit first_names)
+  lines
+}
+
+fn describe_below(
+  path: Path,
+  label: Str,
+  edit lines: List<Text>,
+  edit first_names: Map<Int, Text>,
+) {
+  found = file_details.metadata(path, false) else panic("a listed entry is missing")
+  contents: List<u8> = match found.kind {
+    :file => io.read(path)
+    :link => file_details.link_target(path)
+    else => []
+  }
+
+  first_name = first_names.get_or_insert(found.inode, label)
+  details = "{found.kind} {found.mode} {found.user}:{found.group} {found.modified}"
+  lines.push("{label} = {first_name}: {details} {contents.utf8_lossy()}")
+  if found.kind is not :folder { return }
+  for name in io.list_names(path) {
+    describe_below("{path}/{name}", "{label}/{name}", edit lines, edit first_names)
+  }
+}

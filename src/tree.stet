@@ -1,0 +1,100 @@
+// Reaches the entries of a tree from an open handle on its top. No symbolic link is followed, and
+// a path may have any length.
+import system { FileId, OpenFile, OpenMode }
+import unix { Metadata }
+import ./protocol { FileKey, Name, TreePath }
+
+const max_path_bytes_per_call = 4000
+
+// Keeps the folder of the latest entry open, since the next entry is usually beside it.
+pub type Tree { top: OpenFile, folder_path: TreePath = [], folder: OpenFile? = none }
+
+// A name in an open folder. The top of a tree is the empty name in itself.
+pub data Place { folder: FileId, name: Name }
+
+pub fn Tree.new(take top: OpenFile) -> Tree { Tree { top } }
+
+// The result can be used until the next call.
+pub fn Tree.locate(edit self, path: [u8]) -> Place {
+  (folder_path, some(name)) = path.cut_last('/') else return Place { folder: @top.id(), name: path }
+  if @folder is some(open) and @folder_path == folder_path {
+    return Place { folder: open.id(), name }
+  }
+
+  folder = open_folder_below(@top, folder_path)
+  place = Place { folder: folder.id(), name }
+  (@folder_path, @folder) = (folder_path, folder)
+  place
+}
+
+fn open_folder_below(top: OpenFile, path: [u8]) -> OpenFile {
+  var end = end_of_stretch(path, 0)
+  var folder = open_below(top.id(), path[..end], :read)
+  while end < path.size {
+    start = end + 1
+    end = end_of_stretch(path, start)
+    folder = open_below(folder.id(), path[start..end], :read)
+  }
+
+  folder
+}
+
+// Returns the end of as many whole names as one system call takes.
+fn end_of_stretch(path: [u8], start: Int) -> Int {
+  if path.size - start <= max_path_bytes_per_call { return path.size }
+  stretch = path[start..start + max_path_bytes_per_call]
+  start + (stretch.find_last('/') else panic("no name is as long as a whole path"))
+}
+
+fn open_below(folder: FileId, path: [u8], mode: OpenMode) -> OpenFile {
+  match Disk.open(:below(folder, path), mode, :private) {
+    :ok(file) => file
+    :failed(reason) => fail reason
+  }
+}
+
+pub fn Place.open(self, mode: OpenMode) -> OpenFile { open_below(@folder, @name, mode) }
+
+pub fn Place.metadata(self) -> Metadata {
+  match FileInfo.stat(:below(@folder, @name), false) {
+    :ok(metadata) => metadata
+    :failed(reason) => fail reason
+  }
+}
+
+pub fn Place.link_target(self) -> List<u8> {
+  match FileInfo.read_link_in(@folder, @name) {
+    :ok(target) => target
+    :failed(reason) => fail reason
+  }
+}
+
+pub fn metadata_of(file: OpenFile) -> Metadata {
+  match FileInfo.stat_of(file) {
+    :ok(metadata) => metadata
+    :failed(reason) => fail reason
+  }
+}
+
+// Fills the buffer unless the file ends first, and returns the number of bytes read.
+pub fn read_at(file: OpenFile, offset: Int, edit buffer: [u8]) -> Int {
+  match Disk.read_at(file, offset, edit buffer) {
+    :ok(count) => count
+    :failed(reason) => fail reason
+  }
+}
+
+pub fn names_in(folder: OpenFile) -> List<Name> {
+  match FileInfo.read_folder(folder) {
+    :ok(entries) => entries.map(entry => entry.name)
+    :failed(reason) => fail reason
+  }
+}
+
+pub fn has_other_names(metadata: Metadata) -> Bool {
+  metadata.kind is not :folder and metadata.links > 1
+}
+
+pub fn key_of(metadata: Metadata) -> FileKey {
+  FileKey { device: metadata.device, inode: metadata.inode }
+}
