@@ -1,6 +1,6 @@
 // Decides the order of a copy: which entries can be worked on now, and which must wait. It learns
 // the tree from the workers' outcomes, and forgets each entry once that is settled.
-import ./protocol { Action, CopyOutcome, CopyTask, FileKey, Id, Name, TreePath, path_below }
+import ./protocol { Action, CopyOutcome, CopyTask, FileKey, Id, Name, TreePath, Work, path_below }
 
 type Stage =
   | unvisited
@@ -61,12 +61,20 @@ fn Plan.may_finalize(self) -> Bool {
   @unsettled_folders == @unsettled.size
 }
 
-// Takes an entry that can be worked on now.
-pub fn Plan.take_ready(edit self) -> Id? {
-  if @may_finalize() { @filled.pop() } else { @ready.pop() }
+pub Plan is Work {
+  fn ready_count(self) -> Size {
+    if @may_finalize() { @filled.size } else { @ready.size }
+  }
+
+  fn take_ready(edit self) -> Id? {
+    if @may_finalize() { @filled.pop() } else { @ready.pop() }
+  }
+
+  fn task(self, id: Id) -> CopyTask { @task_for(id) }
+  fn record(edit self, id: Id, take outcome: CopyOutcome) { @advance(id, outcome) }
 }
 
-pub fn Plan.task(self, id: Id) -> CopyTask {
+fn Plan.task_for(self, id: Id) -> CopyTask {
   // A folder is finalized only after everything inside it is settled.
   claim if result.action is :finalize {
     every _, entry in @unsettled { entry.parent != id }
@@ -91,7 +99,7 @@ pub fn Plan.task(self, id: Id) -> CopyTask {
   CopyTask { path: entry.path, action }
 }
 
-pub fn Plan.record(edit self, id: Id, take outcome: CopyOutcome) {
+fn Plan.advance(edit self, id: Id, take outcome: CopyOutcome) {
   require @unsettled.get(id) is some(entry) and can_end_with(entry.stage, outcome)
 
   // All the names of a file are linked to the same copy.

@@ -1,7 +1,18 @@
 // What the coordinator and its workers say to each other.
+import bytes { Anywhere, Bytes }
 
 // The number by which the coordinator knows an entry.
 pub type Id = Int
+
+// A supply of tasks, which may grow as their outcomes are recorded.
+pub trait Work {
+  type Task: Bytes<Anywhere> + Owned
+  type Outcome: Bytes<Anywhere> + Owned
+  ready_count(self) -> Size
+  take_ready(edit self) -> Id?
+  task(self, id: Id) -> Self.Task
+  record(edit self, id: Id, take outcome: Self.Outcome)
+}
 
 // One name in a folder, as the system's bytes.
 pub type Name = List<u8>
@@ -25,6 +36,9 @@ pub type CopyOutcome =
   | folder(List<Name>)  // The folder was made, and these are to go in it.
   | shared(FileKey)     // The entry has other names, so nothing was made yet.
   | failed(Text)
+
+pub CopyTask is Bytes
+pub CopyOutcome is Bytes
 
 pub fn path_below(folder: [u8], name: [u8]) -> TreePath {
   if folder.is_empty() { copy name } else { concat([folder, "/", name]) }

@@ -1,0 +1,45 @@
+"""Helpers for the scripts that run the built program on real trees."""
+import hashlib
+import os
+import stat
+import subprocess
+
+PROGRAM = os.environ["PROGRAM"]
+
+
+def run(*arguments, code=0, prefix=(), **options):
+    result = subprocess.run(
+        [*prefix, PROGRAM, *arguments], capture_output=True, text=True, timeout=900, **options
+    )
+    assert result.returncode == code, result
+    return result
+
+
+def write(path, contents=b"", mode=0o644):
+    with open(path, "wb") as file:
+        file.write(contents)
+    os.chmod(path, mode)
+
+
+def describe(top):
+    """Maps each path to all that a copy has to keep, without the program's help."""
+    found, first_names = {}, {}
+
+    def visit(folder, name, path):
+        info = os.lstat(name, dir_fd=folder)
+        first_name = first_names.setdefault(info.st_ino, path)
+        found[path] = [first_name, info.st_mode, info.st_uid, info.st_gid, info.st_mtime_ns]
+        if stat.S_ISLNK(info.st_mode):
+            found[path].append(os.readlink(name, dir_fd=folder))
+        if not (stat.S_ISREG(info.st_mode) or stat.S_ISDIR(info.st_mode)):
+            return
+        handle = os.open(name, os.O_RDONLY, dir_fd=folder)
+        if stat.S_ISDIR(info.st_mode):
+            for child in sorted(os.listdir(handle)):
+                visit(handle, child, f"{path}/{child}")
+        else:
+            found[path].append(hashlib.sha1(os.read(handle, info.st_size + 1)).digest())
+        os.close(handle)
+
+    visit(None, top, ".")
+    return found
