@@ -17,6 +17,7 @@ data Options {
   source: cli.File,
   destination: cli.File,
   workers: WorkerCount?,  // how many workers to run (default: one for each CPU)
+  verbose: Bool,          // log the size and time of each batch
   worker: Role?,          // for internal use: act as a worker
 }
 
@@ -24,19 +25,21 @@ Options is cli.Cli {
   source as "SOURCE",
   destination as "DESTINATION",
   workers as "-j --workers N",
+  verbose as "-v --verbose"
+
   worker as "--worker"
 }
 
 type Role = copier
 
 // Returns whether every entry was copied.
-fn copy_tree(source: Path, destination: Path, workers: WorkerCount) -> Bool {
+fn copy_tree(source: Path, destination: Path, settings: pool.Settings) -> Bool {
   top = create_destination(destination, io.Folder.open_to_read(source))
   var order = Plan.new()
   pool.run(
     edit order,
     "/proc/self/exe --worker copier -- {any_argument(source)} {any_argument(destination)}",
-    workers,
+    settings,
   )
   if not order.is_finished() { panic("an entry was never settled") }
 
@@ -62,7 +65,12 @@ fn run(options: Options) -> u8 {
     return 0
   }
 
-  if copy_tree(source, destination, options.workers else Process.cpu_count()) { 0 } else { 1 }
+  settings = pool.Settings {
+    max_workers: options.workers else Process.cpu_count(),
+    is_verbose: options.verbose,
+  }
+
+  if copy_tree(source, destination, settings) { 0 } else { 1 }
 }
 
 fn main() -> u8 {

@@ -1,9 +1,10 @@
 // A child process's loop. It reads batches of tasks from standard input, and answers each batch
-// with a list of outcomes, until the input ends.
+// with the outcomes of the tasks that it had time for, until the input ends.
 import bytes { Anywhere, Bytes }
 import error
 import io
 import ./messages
+import ./pace
 
 pub fn serve<Task: Bytes<Anywhere> + Owned, Outcome: Bytes<Anywhere> + Owned>(
   perform: fn(Task) -> Outcome,
@@ -12,7 +13,14 @@ pub fn serve<Task: Bytes<Anywhere> + Owned, Outcome: Bytes<Anywhere> + Owned>(
   while io.read_stdin_chunk() is some(chunk) {
     received.extend(chunk)
     while messages.unpack<List<Task>>(edit received) is some(batch) {
-      io.write_stdout(messages.pack(batch.map(task => perform(task))))
+      deadline = Clock.monotonic() + pace.max_batch_time
+      var outcomes = List<Outcome>()
+      for task in batch {
+        outcomes.push(perform(task))
+        if Clock.monotonic() >= deadline { break }
+      }
+
+      io.write_stdout(messages.pack(outcomes))
     }
   }
 
