@@ -2,7 +2,7 @@
 import io
 import system { FsError, OpenFile }
 import unix { Metadata }
-import ./protocol { CopyOutcome, CopyTask }
+import ./protocol { Action, CopyOutcome, CopyTask }
 import ./tree { Place, Tree }
 
 const buffer_bytes = 256 * 1024
@@ -40,6 +40,7 @@ pub fn Copier.perform(edit self, task: CopyTask) -> CopyOutcome {
 fn Copier.attempt(edit self, task: CopyTask) -> CopyOutcome {
   from = @source.locate(task.path)
   to = @destination.locate(task.path)
+  if task.is_retry { undo_earlier_try(to, task.action) }
   match task.action {
     :visit => {
       metadata = from.metadata()
@@ -60,11 +61,22 @@ fn Copier.attempt(edit self, task: CopyTask) -> CopyOutcome {
   :done
 }
 
-// Until it's finalized, the new folder is writable, and private to this user.
+// What a dead worker made can be removed, since nothing is put in a folder or linked to a file
+// until the coordinator has heard that it was made.
+fn undo_earlier_try(to: Place, action: Action) {
+  if action is :finalize or to.is_top() {
+    if FileControl.chmod_in(to.folder, to.name, 0o700) is :failed(reason) { fail reason }
+  } else if FileControl.remove_in(to.folder, to.name) is :failed(reason)
+      and reason is not :missing {
+    fail reason
+  }
+}
+
+// Until it's finalized, the new folder is writable, and private to this user. The coordinator has
+// made the top.
 fn start_folder(from: Place, to: Place) -> CopyOutcome {
   names = tree.names_in(from.open(:read))
-  is_top = to.name.is_empty()  // The coordinator made that one.
-  if not is_top and Fs.mkdir(:below(to.folder, to.name), :private) is :failed(reason) {
+  if not to.is_top() and Fs.mkdir(:below(to.folder, to.name), :private) is :failed(reason) {
     fail reason
   }
 

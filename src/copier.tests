@@ -9,7 +9,10 @@ with Fs, Disk, FileInfo, FileControl = FakeDisk.new()
 fn copy_tree() -> List<Text> {
   io.make_folders("to")
   var copier = Copier.open("from", "to"), order = Plan.new()
-  while order.take_ready() is some(id) { order.record(id, copier.perform(order.task(id))) }
+  while order.take_ready() is some(id) {
+    order.record(id, copier.perform(order.task(id, is_retry: false)))
+  }
+
   expect order.is_finished()
   order.failures.map(failure => "{failure.path.utf8_lossy()}: {failure.reason}").sorted()
 }
@@ -19,6 +22,19 @@ test "a copy keeps contents, links, modes, owners and times" {
   before = describe("from")
   expect copy_tree().is_empty()
   expect describe("to") == before and describe("from") == before
+}
+
+test "any task can be done again" {
+  make_sample("from")
+  io.make_folders("to")
+  var copier = Copier.open("from", "to"), order = Plan.new()
+  was_started = each(false, true)
+  while order.take_ready() is some(id) {
+    if was_started { _ = copier.perform(order.task(id, is_retry: false)) }
+    order.record(id, copier.perform(order.task(id, is_retry: true)))
+  }
+
+  expect order.failures.is_empty() and describe("to") == describe("from")
 }
 
 test "a file that is about as large as the buffer is copied whole" {

@@ -9,7 +9,7 @@ import ./copier { Copier }
 import ./destination { create_destination }
 import ./plan { Plan }
 import ./pool { WorkerCount }
-import ./protocol { CopyOutcome, CopyTask }
+import ./protocol { CopyOutcome, CopyTask, fatal_exit_code }
 import ./worker
 
 // Copies the folder SOURCE to the new folder DESTINATION, with several worker processes.
@@ -75,5 +75,5 @@ fn run(options: Options) -> u8 {
 
 fn main() -> u8 {
   options = cli.read<Options>("manyhands") catch e { return cli.report(e) }
-  run(options) catch e { io.report(2, "manyhands: {e}") }
+  run(options) catch e { io.report(fatal_exit_code, "manyhands: {e}") }
 }

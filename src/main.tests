@@ -47,3 +47,27 @@ test "batches grow while they're quick" with scenarios {
     for size in [1, 2, 4, 8, 16] { expect log.contains("did {size} of {size} tasks") }
   })
 }
+
+test "the copy is the same wherever a worker is killed" with scenarios {
+  with_sample(() => {
+    result = simulate(only: [:process_crash], () => run_command("-j 2 from to"))
+
+    // The simulation may kill the coordinator too, and nothing takes over from that.
+    if result.exit_code == Int(unix.SignalKind.kill.exit_code()) { return }
+    expect result.exit_code == 0 and describe("to") == describe("from")
+  })
+}
+
+test "a run ends if its workers always die" with scenarios {
+  scenarios.run(main, autostart: false, files: [("from/a", "")], other_programs: _ => 101, () => {
+    result = run_command("from to")
+    expect result.exit_code == 1 and result.stderr.contains("can't copy .: 5 workers died on it")
+  })
+}
+
+test "a run ends if no worker can start" with scenarios {
+  scenarios.run(main, autostart: false, files: [("from/a", "")], other_programs: _ => 2, () => {
+    result = run_command("from to")
+    expect result.exit_code == 2 and result.stderr.contains("can't start a worker")
+  })
+}

@@ -70,8 +70,9 @@ pub Plan is Work {
     if @may_finalize() { @filled.pop() } else { @ready.pop() }
   }
 
-  fn task(self, id: Id) -> CopyTask { @task_for(id) }
+  fn task(self, id: Id, is_retry: Bool) -> CopyTask { CopyTask { ..@task_for(id), is_retry } }
   fn record(edit self, id: Id, take outcome: CopyOutcome) { @advance(id, outcome) }
+  fn give_up(edit self, id: Id, reason: Str) { @advance(id, :failed(reason)) }
 }
 
 fn Plan.task_for(self, id: Id) -> CopyTask {

@@ -70,13 +70,13 @@ test "every entry is settled once, in a safe order" (seeds: List<Seed>, choices:
   var world = World { nodes: grow_tree(seeds) }, plan = Plan.new(), running = List<Id>(), turn = 0
   while not plan.is_finished() {
     while plan.take_ready() is some(id) {
-      world.check_start(plan.task(id))
+      world.check_start(plan.task(id, is_retry: false))
       running.push(id)
     }
 
     expect running.size > 0
     id = running.remove(Int(choices.get(turn) else 0) % running.size)
-    plan.record(id, world.finish(plan.task(id)))
+    plan.record(id, world.finish(plan.task(id, is_retry: false)))
     turn += 1
   }
 

@@ -1,6 +1,9 @@
 // What the coordinator and its workers say to each other.
 import bytes { Anywhere, Bytes }
 
+// The code with which a process exits if it can't do its job at all.
+pub const fatal_exit_code = 2
+
 // The number by which the coordinator knows an entry.
 pub type Id = Int
 
@@ -10,8 +13,11 @@ pub trait Work {
   type Outcome: Bytes<Anywhere> + Owned
   ready_count(self) -> Size
   take_ready(edit self) -> Id?
-  task(self, id: Id) -> Self.Task
+
+  // A retry is of a task that a dead worker may have done, wholly or in part.
+  task(self, id: Id, is_retry: Bool) -> Self.Task
   record(edit self, id: Id, take outcome: Self.Outcome)
+  give_up(edit self, id: Id, reason: Str)
 }
 
 // One name in a folder, as the system's bytes.
@@ -29,7 +35,7 @@ pub type Action =
   | link_to(TreePath)  // Make the entry another name for this one in the copy.
   | finalize  // Give a folder its final mode and time.
 
-pub data CopyTask { path: TreePath, action: Action }
+pub data CopyTask { path: TreePath, action: Action, is_retry: Bool = false }
 
 pub type CopyOutcome =
   | done

@@ -53,6 +53,8 @@ fn open_below(folder: FileId, path: [u8], mode: OpenMode) -> OpenFile {
   }
 }
 
+pub fn Place.is_top(self) -> Bool { @name.is_empty() }
+
 pub fn Place.open(self, mode: OpenMode) -> OpenFile { open_below(@folder, @name, mode) }
 
 pub fn Place.metadata(self) -> Metadata {

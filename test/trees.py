@@ -21,6 +21,22 @@ def write(path, contents=b"", mode=0o644):
     os.chmod(path, mode)
 
 
+def make_wide_tree(top, folders, files_each):
+    """Makes nested read-only folders. Each tenth name is a hard link into the folder before."""
+    paths = []
+    for number in range(folders):
+        paths.append(f"{paths[(number - 1) // 10]}/folder{number}" if paths else top)
+        os.mkdir(paths[-1])
+        for index in range(files_each):
+            path = f"{paths[-1]}/file{index}"
+            if number > 0 and index % 10 == 9:
+                os.link(f"{paths[-2]}/file{index - 1}", path)
+            else:
+                write(path, path.encode())
+    for path in paths:
+        os.chmod(path, 0o555)
+
+
 def describe(top):
     """Maps each path to all that a copy has to keep, without the program's help."""
     found, first_names = {}, {}
