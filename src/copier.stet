@@ -5,8 +5,6 @@ import unix { Metadata }
 import ./protocol { Action, CopyOutcome, CopyTask }
 import ./tree { Place, Tree }
 
-const buffer_bytes = 256 * 1024
-
 pub type Copier {
   source: Tree,
   destination: Tree,
@@ -24,7 +22,7 @@ pub fn Copier.open(source: Path, destination: Path) -> Copier {
     source: Tree(io.Folder.open_to_read(source).into_handle()),
     destination: Tree(io.Folder.open_to_edit(destination).into_handle()),
     first_copies: Tree(io.Folder.open_to_edit(destination).into_handle()),
-    buffer: List.filled(buffer_bytes, u8(0)),
+    buffer: tree.new_buffer(),
   }
 }
 

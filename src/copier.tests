@@ -38,7 +38,7 @@ test "any task can be done again" {
 }
 
 test "a file that is about as large as the buffer is copied whole" {
-  contents = List.filled_by(buffer_bytes + each(-1, 0, 1), index => u8(index % 251))
+  contents = List.filled_by(tree.new_buffer().size + each(-1, 0, 1), index => u8(index % 251))
   Fs.files["from/large"] = contents
   expect copy_tree().is_empty()
   expect io.read("to/large") == contents

@@ -2,21 +2,25 @@
 import cli
 import exec { any_argument }
 import io
-import printf
-import system
 import unix
+import ./comparer { Comparer }
+import ./comparison { Comparison }
 import ./copier { Copier }
 import ./destination { create_destination }
 import ./plan { Plan }
 import ./pool { WorkerCount }
-import ./protocol { CopyOutcome, CopyTask, fatal_exit_code }
+import ./protocol { CopyOutcome, CopyTask, Findings, TreePath, fatal_exit_code }
+import ./report
 import ./worker
 
-// Copies the folder SOURCE to the new folder DESTINATION, with several worker processes.
+// Copies the folder SOURCE to the new folder DESTINATION, with several worker processes, and then
+// lists any differences between the two.
 data Options {
   source: cli.File,
   destination: cli.File,
   workers: WorkerCount?,  // how many workers to run (default: one for each CPU)
+  compare_only: Bool,     // copy nothing, and compare two folders that exist
+  ignore_owners: Bool,    // don't count another owner or group as a difference
   verbose: Bool,          // log the size and time of each batch
   worker: Role?,          // for internal use: act as a worker
 }
@@ -30,38 +34,77 @@ Options is cli.Cli {
   worker as "--worker"
 }
 
-type Role = copier
+type Role = copier | comparer
+
+fn worker_command(role: Role, source: Path, destination: Path) -> Command {
+  "/proc/self/exe --worker {any_argument(role.name)} -- {any_argument(source)} {any_argument(destination)}"
+}
+
+fn act_as_worker(role: Role, source: Path, destination: Path) {
+  match role {
+    :copier => {
+      var hand = Copier.open(source, destination)
+      worker.serve<CopyTask, CopyOutcome>(task => hand.perform(task))
+    }
+    :comparer => {
+      var hand = Comparer.open(source, destination)
+      worker.serve<TreePath, Findings>(path => hand.perform(path))
+    }
+  }
+}
 
 // Returns whether every entry was copied.
 fn copy_tree(source: Path, destination: Path, settings: pool.Settings) -> Bool {
   top = create_destination(destination, io.Folder.open_to_read(source))
-  var order = Plan.new()
-  pool.run(
-    edit order,
-    "/proc/self/exe --worker copier -- {any_argument(source)} {any_argument(destination)}",
-    settings,
-  )
-  if not order.is_finished() { panic("an entry was never settled") }
+  var work = Plan.new()
+  pool.run(edit work, worker_command(:copier, source, destination), settings)
+  if not work.is_finished() { panic("an entry was never settled") }
 
-  for failure in order.failures.sorted_by(failure => failure.path[..]) {
-    io.print_error("manyhands: can't copy {shown(failure.path)}: {failure.reason}")
+  for failure in work.failures.sorted_by(failure => failure.path[..]) {
+    io.print_error("manyhands: can't copy {report.path_text(failure.path)}: {failure.reason}")
   }
 
   top.sync_tree()
-  Console.print("{order.entry_count - order.failures.size} copied, {order.failures.size} failed")
-  order.failures.is_empty()
+  Console.print("{work.entry_count - work.failures.size} copied, {work.failures.size} failed")
+  work.failures.is_empty()
 }
 
-fn shown(path: [u8]) -> Text {
-  if path.is_empty() { "." } else { printf.replace_control_chars(system.decode_file_name(path)) }
+// Lists the differences, and returns whether there are none.
+fn compare_trees(
+  source: Path,
+  destination: Path,
+  settings: pool.Settings,
+  ignore_owners: Bool,
+) -> Bool {
+  // A mistyped name is reported once here, and not by each worker.
+  _ = io.Folder.open_to_read(source)
+  _ = io.Folder.open_to_read(destination)
+
+  var work = Comparison.new()
+  pool.run(edit work, worker_command(:comparer, source, destination), settings)
+  entry_count = work.entry_count
+  var mismatches = work.into_mismatches()
+  if ignore_owners {
+    mismatches.retain(mismatch => mismatch.difference is not :differs(:owner))
+  }
+
+  for mismatch in mismatches { Console.print(report.mismatch_line(mismatch)) }
+  Console.print("{entry_count} compared, {mismatches.size.with_noun("difference", "differences")}")
+  mismatches.is_empty()
 }
 
 fn run(options: Options) -> u8 {
+  // Success means that the comparison ran and found nothing, and that no entry failed.
+  claim if succeeds and result == 0 and options.worker is none {
+    compare_trees returned true and (options.compare_only or copy_tree returned true)
+  }
+
+  claim if options.compare_only { copy_tree never called }
+
   source = options.source.path()
   destination = options.destination.path()
-  if options.worker is some(:copier) {
-    var hand = Copier.open(source, destination)
-    worker.serve<CopyTask, CopyOutcome>(task => hand.perform(task))
+  if options.worker is some(role) {
+    act_as_worker(role, source, destination)
     return 0
   }
 
@@ -70,7 +113,9 @@ fn run(options: Options) -> u8 {
     is_verbose: options.verbose,
   }
 
-  if copy_tree(source, destination, settings) { 0 } else { 1 }
+  is_whole = options.compare_only or copy_tree(source, destination, settings)
+  is_same = compare_trees(source, destination, settings, options.ignore_owners)
+  if is_whole and is_same { 0 } else { 1 }
 }
 
 fn main() -> u8 {

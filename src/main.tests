@@ -1,11 +1,16 @@
 // These tests run the real main, and its workers, on a simulated machine.
+import file_details
 import server/scenarios { CommandResult, main_host, read_file, run_command, write_file }
 import ./samples
+
+fn change_files(change: fn() fails io.Error) {
+  main_host().run_function(() => change() catch e { panic("{e}") })
+}
 
 // Runs a scene on a machine that has the sample tree in "from".
 fn with_sample(scene: fn()) {
   scenarios.run(main, autostart: false, other_programs: _ => main(), () => {
-    main_host().run_function(() => samples.make_sample("from") catch e { panic("{e}") })
+    change_files(() => samples.make_sample("from"))
     scene()
   })
 }
@@ -18,7 +23,8 @@ test "the copy is the same for any number of workers" with scenarios {
   workers = each(1, 2, 3, 50)
   with_sample(() => {
     before = describe("from")
-    expect run_command("-j {workers} from to") == CommandResult { stdout: "11 copied, 0 failed\n" }
+    expect run_command("-j {workers} from to")
+      == CommandResult { stdout: "11 copied, 0 failed\n11 compared, 0 differences\n" }
     expect describe("to") == before and describe("from") == before
   })
 }
@@ -69,5 +75,61 @@ test "a run ends if no worker can start" with scenarios {
   scenarios.run(main, autostart: false, files: [("from/a", "")], other_programs: _ => 2, () => {
     result = run_command("from to")
     expect result.exit_code == 2 and result.stderr.contains("can't start a worker")
+  })
+}
+
+fn differences(lines: [Str]) -> CommandResult {
+  CommandResult { exit_code: 1, stdout: "{lines.join("\n")}\n" }
+}
+
+test "the comparison lists each kind of difference" with scenarios {
+  workers = each(1, 4)
+  with_sample(() => {
+    expect run_command("from to").exit_code == 0
+    change_files(() => {
+      io.open_to_write("to/plain").write_at(4, "t")
+      samples.set_time("to/plain", 1000)
+      file_details.chmod("to/plain", 0o751)
+      file_details.chmod("to/empty", 0)
+      file_details.chown("to/locked/inner", none, 9)
+      io.rename("to/pipe", "to/nothing")
+      io.remove("to/link")
+      file_details.make_symlink("other", "to/link")
+      io.make_folders("to/new\nfolder/below")
+    })
+
+    expect run_command("--compare-only -j {workers} from to") == differences([
+      ".: different time",
+      "empty: different mode",
+      "empty: can't be compared: access is denied",
+      "link: different time",
+      "link: different target",
+      "locked/inner: different owner",
+      `new\x0afolder: not in the source`,
+      "nothing: different kind",
+      "pipe: missing from the copy",
+      "plain: different mode",
+      "plain: different contents",
+      "12 compared, 11 differences",
+    ])
+  })
+}
+
+test "owners can be left out of the comparison" with scenarios {
+  with_sample(() => {
+    expect run_command("from to").exit_code == 0
+    change_files(() => file_details.chown("to/nothing", 9, none))
+    expect run_command("--compare-only from to").exit_code == 1
+    expect run_command("--compare-only --ignore-owners from to").exit_code == 0
+  })
+}
+
+test "on a disk that fills up, success still means a faithful copy" with scenarios {
+  free_bytes = each(0..=11)
+  with_sample(() => {
+    main_host().edit_disk(disk => { disk.free_bytes = free_bytes })
+    result = run_command("from to")
+    expect (result.exit_code == 0) == (describe("to") == describe("from"))
+    expect result.exit_code == if free_bytes == 11 { 0 } else { 1 }
   })
 }

@@ -43,6 +43,17 @@ pub type CopyOutcome =
   | shared(FileKey)     // The entry has other names, so nothing was made yet.
   | failed(Text)
 
+pub type Aspect = kind | contents | target | device | mode | owner | time
+
+pub type Difference = missing | extra | differs(Aspect) | unreadable(Text)
+
+// What comparing one entry showed.
+pub data Findings {
+  differences: List<Difference> = [],
+  names: List<Name> = [],  // For a folder, the names that it has in either tree.
+}
+
+pub Findings is Bytes
 pub CopyTask is Bytes
 pub CopyOutcome is Bytes
 

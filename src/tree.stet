@@ -78,6 +78,8 @@ pub fn metadata_of(file: OpenFile) -> Metadata {
   }
 }
 
+pub fn new_buffer() -> List<u8> { List.filled(256 * 1024, u8(0)) }
+
 // Fills the buffer unless the file ends first, and returns the number of bytes read.
 pub fn read_at(file: OpenFile, offset: Int, edit buffer: [u8]) -> Int {
   match Disk.read_at(file, offset, edit buffer) {

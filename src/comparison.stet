@@ -1,0 +1,45 @@
+// Leads the closing comparison. It walks both trees afresh, and trusts nothing that the copy said.
+import ./protocol { Difference, Findings, Id, TreePath, Work, path_below }
+
+pub data Mismatch { path: TreePath, difference: Difference }
+
+pub type Comparison {
+  unexamined: List<TreePath>,
+  under_way: Map<Id, TreePath> = Map(),
+  pub readonly entry_count: Int = 0,
+  mismatches: List<Mismatch> = [],
+}
+
+pub fn Comparison.new() -> Comparison { Comparison { unexamined: [[]] } }
+
+pub Comparison is Work {
+  fn ready_count(self) -> Size { @unexamined.size }
+
+  fn take_ready(edit self) -> Id? {
+    path = try @unexamined.pop()
+    @entry_count += 1
+    @under_way[@entry_count] = path
+    @entry_count
+  }
+
+  fn task(self, id: Id, _is_retry: Bool) -> TreePath { @under_way[id] }
+  fn record(edit self, id: Id, take outcome: Findings) { @add_findings(id, outcome) }
+  fn give_up(edit self, id: Id, reason: Str) {
+    @add_findings(id, Findings { differences: [:unreadable(reason)] })
+  }
+}
+
+fn Comparison.add_findings(edit self, id: Id, findings: Findings) {
+  path = @under_way.swap_remove(id) else panic("an entry is examined once")
+  for name in findings.names { @unexamined.push(path_below(path, name)) }
+  for difference in findings.differences { @mismatches.push(Mismatch { path, difference }) }
+}
+
+// They're sorted by path, so that the list is the same for any number of workers.
+pub fn Comparison.into_mismatches(take self) -> List<Mismatch> {
+  require @unexamined.is_empty() and @under_way.is_empty()
+
+  var mismatches = take @mismatches
+  mismatches.sort_by(mismatch => mismatch.path[..])
+  mismatches
+}
