@@ -34,6 +34,10 @@ fn Comparer.examine(edit self, path: [u8], edit findings: Findings) {
   duplicate = to.metadata() catch :missing { return findings.differences.push(:missing) }
   if original.kind != duplicate.kind { return findings.differences.push(:differs(:kind)) }
 
+  if tree.has_other_names(original) or tree.has_other_names(duplicate) {
+    findings.files = (tree.key_of(original), tree.key_of(duplicate))
+  }
+
   note(edit findings, :mode, original.mode == duplicate.mode)
   note(edit findings, :owner, (original.user, original.group) == (duplicate.user, duplicate.group))
   note(edit findings, :time, original.modified == duplicate.modified)

@@ -1,13 +1,17 @@
 // Leads the closing comparison. It walks both trees afresh, and trusts nothing that the copy said.
-import ./protocol { Difference, Findings, Id, TreePath, Work, path_below }
+import ./protocol { Difference, FileKey, Findings, Id, TreePath, Work, path_below }
+import ./sharing { separated_names }
 
 pub data Mismatch { path: TreePath, difference: Difference }
+
+type SharedName { path: TreePath, original: FileKey, duplicate: FileKey }
 
 pub type Comparison {
   unexamined: List<TreePath>,
   under_way: Map<Id, TreePath> = Map(),
   pub readonly entry_count: Int = 0,
   mismatches: List<Mismatch> = [],
+  shared_names: List<SharedName> = [],
 }
 
 pub fn Comparison.new() -> Comparison { Comparison { unexamined: [[]] } }
@@ -33,6 +37,9 @@ fn Comparison.add_findings(edit self, id: Id, findings: Findings) {
   path = @under_way.swap_remove(id) else panic("an entry is examined once")
   for name in findings.names { @unexamined.push(path_below(path, name)) }
   for difference in findings.differences { @mismatches.push(Mismatch { path, difference }) }
+  if findings.files is some((original, duplicate)) {
+    @shared_names.push(SharedName { path, original, duplicate })
+  }
 }
 
 // They're sorted by path, so that the list is the same for any number of workers.
@@ -40,6 +47,23 @@ pub fn Comparison.into_mismatches(take self) -> List<Mismatch> {
   require @unexamined.is_empty() and @under_way.is_empty()
 
   var mismatches = take @mismatches
+  mismatches.append(sharing_mismatches(take @shared_names))
   mismatches.sort_by(mismatch => mismatch.path[..])
+  mismatches
+}
+
+fn sharing_mismatches(take names: List<SharedName>) -> List<Mismatch> {
+  names.sort_by(name => name.path[..])
+  originals = names.map(name => name.original)
+  duplicates = names.map(name => name.duplicate)
+  var mismatches = List<Mismatch>()
+  for (name, first) in separated_names(originals, duplicates) {
+    mismatches.push(Mismatch { path: names[name].path, difference: :split_from(names[first].path) })
+  }
+
+  for (name, first) in separated_names(duplicates, originals) {
+    mismatches.push(Mismatch { path: names[name].path, difference: :joined_to(names[first].path) })
+  }
+
   mismatches
 }

@@ -133,3 +133,27 @@ test "on a disk that fills up, success still means a faithful copy" with scenari
     expect result.exit_code == if free_bytes == 11 { 0 } else { 1 }
   })
 }
+
+test "the comparison notices names that share the wrong file" with scenarios {
+  workers = each(1, 4)
+  with_sample(() => {
+    change_files(
+      () => for (top, shared) in [("left", "a"), ("right", "b")] {
+        io.make_folders("./{top}")
+        for name in ["a", "b"] {
+          io.save("./{top}/{name}", "same")
+          samples.set_time("./{top}/{name}", 1000)
+        }
+
+        file_details.make_hard_link("./{top}/{shared}", "./{top}/c")
+        samples.set_time("./{top}", 1000)
+      }
+    )
+
+    expect run_command("--compare-only -j {workers} left right") == differences([
+      "c: shares a file with a only in the source",
+      "c: shares a file with b only in the copy",
+      "4 compared, 2 differences",
+    ])
+  })
+}

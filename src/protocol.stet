@@ -45,12 +45,19 @@ pub type CopyOutcome =
 
 pub type Aspect = kind | contents | target | device | mode | owner | time
 
-pub type Difference = missing | extra | differs(Aspect) | unreadable(Text)
+pub type Difference =
+  | missing
+  | extra
+  | differs(Aspect)
+  | split_from(TreePath)  // It shares a file with that name in the source, but not in the copy.
+  | joined_to(TreePath)   // It shares a file with that name in the copy, but not in the source.
+  | unreadable(Text)
 
 // What comparing one entry showed.
 pub data Findings {
   differences: List<Difference> = [],
-  names: List<Name> = [],  // For a folder, the names that it has in either tree.
+  names: List<Name> = [],             // For a folder, the names that it has in either tree.
+  files: (FileKey, FileKey)? = none,  // The source's and the copy's, if either has other names.
 }
 
 pub Findings is Bytes

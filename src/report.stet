@@ -22,6 +22,8 @@ pub fn mismatch_line(mismatch: Mismatch) -> Text {
     :missing => "missing from the copy"
     :extra => "not in the source"
     :differs(aspect) => "different {aspect.name}"
+    :split_from(other) => "shares a file with {path_text(other)} only in the source"
+    :joined_to(other) => "shares a file with {path_text(other)} only in the copy"
     :unreadable(reason) => "can't be compared: {reason}"
   }
 
