@@ -2,6 +2,7 @@
 import io
 import system { FsError, OpenFile }
 import unix { Metadata }
+import ./attributes { attributes_of }
 import ./protocol { Aspect, Findings }
 import ./tree { Place, Tree }
 
@@ -67,6 +68,8 @@ fn Comparer.examine_open(
   } else {
     note(edit findings, :contents, @have_same_contents(original, duplicate))
   }
+
+  note(edit findings, :attributes, attributes_of(original) == attributes_of(duplicate))
 }
 
 fn Comparer.have_same_contents(edit self, original: OpenFile, duplicate: OpenFile) -> Bool {

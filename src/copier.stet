@@ -2,6 +2,7 @@
 import io
 import system { FsError, OpenFile }
 import unix { Metadata }
+import ./attributes
 import ./protocol { Action, CopyOutcome, CopyTask }
 import ./tree { Place, Tree }
 
@@ -94,7 +95,7 @@ fn Copier.copy_entry(edit self, from: Place, to: Place, metadata: Metadata) {
     :socket | :char_device | :block_device | :unknown => fail Refusal.special_file
   }
 
-  finish_or_remove(to, () => set_metadata(to, metadata))
+  finish_or_remove(to, () => set_mode_and_times(to, metadata, keeps_owner: set_owner(to, metadata)))
 }
 
 fn Copier.copy_file(edit self, from: Place, to: Place) {
@@ -128,12 +129,17 @@ fn copy_contents(original: OpenFile, duplicate: OpenFile, edit buffer: [u8]) {
 
 // The metadata comes from the open file, so it belongs to the bytes even if the name was reused.
 fn copy_details(original: OpenFile, duplicate: OpenFile) {
-  set_metadata(Place { folder: duplicate.id(), name: [] }, tree.metadata_of(original))
+  metadata = tree.metadata_of(original)
+  itself = Place { folder: duplicate.id(), name: [] }
+
+  // A change of owner clears capabilities and set-id bits, so it comes first.
+  keeps_owner = set_owner(itself, metadata)
+  attributes.copy_attributes(original, duplicate)
+  set_mode_and_times(itself, metadata, keeps_owner)
 }
 
-fn set_metadata(to: Place, metadata: Metadata) {
-  // A change of owner clears the set-id bits, so it comes before the mode.
-  mode = safe_mode(metadata.mode, keeps_owner: set_owner(to, metadata))
+fn set_mode_and_times(to: Place, metadata: Metadata, keeps_owner: Bool) {
+  mode = safe_mode(metadata.mode, keeps_owner)
   if metadata.kind is not :link
       and FileControl.chmod_in(to.folder, to.name, mode) is :failed(reason) {
     fail reason

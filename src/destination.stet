@@ -4,6 +4,7 @@ import file_details
 import io
 import system { OpenFile }
 import unix
+import ./attributes
 
 // Fails if anything has that name already. The folder is private until the copy finalizes it.
 pub fn create_destination(path: Path, source: io.Folder) -> io.Folder {
@@ -18,7 +19,9 @@ pub fn create_destination(path: Path, source: io.Folder) -> io.Folder {
     "the destination is inside the source",
   )
   file_details.make_folder(path, 0o700)
-  io.Folder.open_to_edit(path)
+  top = io.Folder.open_to_edit(path)
+  attributes.clear_access_lists(top.handle) catch reason { fail io.error(path, reason) }
+  top
 }
 
 fn real_path(folder: OpenFile) -> Text {

@@ -43,7 +43,7 @@ pub type CopyOutcome =
   | shared(FileKey)     // The entry has other names, so nothing was made yet.
   | failed(Text)
 
-pub type Aspect = kind | contents | target | device | mode | owner | time
+pub type Aspect = kind | contents | target | device | mode | owner | time | attributes
 
 pub type Difference =
   | missing

@@ -9,7 +9,7 @@ const max_path_bytes_per_call = 4000
 // Keeps the folder of the latest entry open, since the next entry is usually beside it.
 pub type Tree { top: OpenFile, folder_path: TreePath = [], folder: OpenFile? = none }
 
-// A name in an open folder. The top of a tree is the empty name in itself.
+// A name in an open folder. The empty name stands for the handle itself, as for the top of a tree.
 pub data Place { folder: FileId, name: Name }
 
 pub fn Tree.new(take top: OpenFile) -> Tree { Tree { top } }

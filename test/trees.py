@@ -3,6 +3,7 @@ import hashlib
 import os
 import stat
 import subprocess
+import sys
 
 PROGRAM = os.environ["PROGRAM"]
 
@@ -13,6 +14,11 @@ def run(*arguments, code=0, prefix=(), **options):
     )
     assert result.returncode == code, result
     return result
+
+
+def skip(reason):
+    write(os.environ["SKIP_FILE"], reason.encode())
+    sys.exit(0)
 
 
 def write(path, contents=b"", mode=0o644):
@@ -50,6 +56,7 @@ def describe(top):
         if not (stat.S_ISREG(info.st_mode) or stat.S_ISDIR(info.st_mode)):
             return
         handle = os.open(name, os.O_RDONLY, dir_fd=folder)
+        found[path].append({key: os.getxattr(handle, key) for key in os.listxattr(handle)})
         if stat.S_ISDIR(info.st_mode):
             for child in sorted(os.listdir(handle)):
                 visit(handle, child, f"{path}/{child}")

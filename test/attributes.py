@@ -1,0 +1,32 @@
+#!/usr/bin/env python3
+"""Copies extended attributes and access lists, into a folder that has a default list."""
+import os
+import struct
+
+from trees import describe, run, skip, write
+
+
+def access_list(user):
+    """Returns Linux's encoding of a list that also lets that user read."""
+    entries = [(0x01, 5, -1), (0x02, 4, user), (0x04, 5, -1), (0x10, 5, -1), (0x20, 0, -1)]
+    return struct.pack("<I", 2) + b"".join(struct.pack("<HHi", *entry) for entry in entries)
+
+
+os.makedirs("from/folder")
+os.mkdir("shared")
+write("from/folder/plain")
+write("from/tagged")
+try:
+    os.setxattr("from/tagged", "user.colour", b"\0red")
+    os.setxattr("from/folder", "user.empty", b"")
+    os.setxattr("from/tagged", "system.posix_acl_access", access_list(11))
+    os.setxattr("from/folder", "system.posix_acl_default", access_list(12))
+    os.setxattr("shared", "system.posix_acl_default", access_list(13))
+except OSError as error:
+    skip(f"this disk doesn't take extended attributes: {error}")
+
+run("from", "shared/to")
+assert describe("shared/to") == describe("from")
+
+os.setxattr("shared/to/folder", "user.empty", b"changed")
+assert "folder: different attributes\n" in run("--compare-only", "from", "shared/to", code=1).stdout
