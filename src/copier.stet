@@ -6,6 +6,8 @@ import ./attributes
 import ./protocol { Action, CopyOutcome, CopyTask }
 import ./tree { Place, Tree }
 
+const empty_block: [u8; 4096] = [0; 4096]
+
 pub type Copier {
   source: Tree,
   destination: Tree,
@@ -54,7 +56,10 @@ fn Copier.attempt(edit self, task: CopyTask) -> CopyOutcome {
         fail reason
       }
     }
-    :finalize => copy_details(from.open(:read), to.open(:manage))
+    :finalize => {
+      original = from.open(:read)
+      copy_details(original, to.open(:manage), tree.metadata_of(original))
+    }
   }
 
   :done
@@ -100,10 +105,18 @@ fn Copier.copy_entry(edit self, from: Place, to: Place, metadata: Metadata) {
 
 fn Copier.copy_file(edit self, from: Place, to: Place) {
   original = from.open(:read)
+
+  // This comes from the open file, so it belongs to these bytes even if the name was just reused.
+  metadata = tree.metadata_of(original)
   duplicate = to.open(:create_new)
   finish_or_remove(to, () => {
-    copy_contents(original, duplicate, edit @buffer)
-    copy_details(original, duplicate)
+    copy_contents(
+      original,
+      duplicate,
+      edit @buffer,
+      is_sparse: metadata.blocks < metadata.size / 512,
+    )
+    copy_details(original, duplicate, metadata)
     if Disk.close(duplicate) is :failed(reason) { fail reason }
   })
 }
@@ -117,19 +130,31 @@ fn finish_or_remove(made: Place, finish: fn() fails FsError) {
   }
 }
 
-fn copy_contents(original: OpenFile, duplicate: OpenFile, edit buffer: [u8]) {
+fn copy_contents(original: OpenFile, duplicate: OpenFile, edit buffer: [u8], is_sparse: Bool) {
   var offset = 0
   loop {
     count = tree.read_at(original, offset, edit buffer)
-    duplicate.write_at(offset, buffer[..count])
+    if is_sparse {
+      write_around_holes(duplicate, offset, buffer[..count])
+    } else {
+      duplicate.write_at(offset, buffer[..count])
+    }
+
     offset += count
-    if count < buffer.size { return }
+    if count < buffer.size { break }
+  }
+
+  if is_sparse { duplicate.resize(offset) }  // It may end in a hole.
+}
+
+fn write_around_holes(file: OpenFile, offset: Int, contents: [u8]) {
+  for start in 0..contents.size by empty_block.size {
+    block = contents[start..].first_items(empty_block.size)
+    if not empty_block.starts_with(block) { file.write_at(offset + start, block) }
   }
 }
 
-// The metadata comes from the open file, so it belongs to the bytes even if the name was reused.
-fn copy_details(original: OpenFile, duplicate: OpenFile) {
-  metadata = tree.metadata_of(original)
+fn copy_details(original: OpenFile, duplicate: OpenFile, metadata: Metadata) {
   itself = Place { folder: duplicate.id(), name: [] }
 
   // A change of owner clears capabilities and set-id bits, so it comes first.

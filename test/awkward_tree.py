@@ -20,6 +20,10 @@ write("from/large", os.urandom(3_000_001))
 write(b"from/\xff\n\x1b -x", b"an odd name")
 write("from/locked/inner/one", b"shared", 0o444)
 write("from/program")
+with open("from/sparse", "wb") as sparse:
+    sparse.seek(5_000_000)
+    sparse.write(b"between two holes")
+    sparse.truncate(20_000_001)
 write("outside", b"its other name isn't in the tree")
 os.link("outside", "from/inside")
 os.link("from/locked/inner/one", "from/two")
@@ -44,4 +48,5 @@ expected = describe("from")
 for workers in ["1", "2", "7"]:
     assert run("-j", workers, "from", f"to{workers}").stderr == ""
     assert describe(f"to{workers}") == expected
+    assert os.stat(f"to{workers}/sparse").st_blocks <= os.stat("from/sparse").st_blocks
 assert describe("from") == expected
