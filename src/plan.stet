@@ -142,6 +142,8 @@ fn can_end_with(stage: Stage, outcome: CopyOutcome) -> Bool {
 fn Plan.add_name(edit self, id: Id, file: FileKey) {
   require @unsettled.get(id) is some(entry)
     and (entry.stage == :unvisited or entry.stage == :waiting(file))
+  claim identical(@copies, old @copies)
+  claim every other: Id { @unsettled.has(other) == (old @unsettled).has(other) }
 
   if @under_way.has(file) {
     @unsettled[id].stage = :waiting(file)
@@ -189,11 +191,17 @@ fn Plan.settle(edit self, id: Id, is_copied: Bool) {
     @release_if_filled(parent)
   }
 
-  // If a first copy failed, the next name takes its place, so it doesn't matter which came first.
   :first_name(file) = entry.stage else return
   first_copy = @under_way.swap_remove(file) else panic("a first name has a copy under way")
-  if is_copied { @copies[file] = entry.path }
-  for extra in first_copy.extra_names { @add_name(extra, file) }
+  var extra_names = take first_copy.extra_names
+  if is_copied {
+    @copies[file] = entry.path
+    for extra in extra_names { @add_name(extra, file) }
+  } else if extra_names.pop() is some(successor) {
+    // Another name takes its place, so that the result doesn't depend on which came first.
+    @add_name(successor, file)
+    @under_way[file].extra_names = extra_names
+  }
 }
 
 fn Plan.release_if_filled(edit self, id: Id) {

@@ -84,3 +84,21 @@ test "every entry is settled once, in a safe order" (seeds: List<Seed>, choices:
   expect world.settled.size == world.nodes.size and plan.entry_count == world.nodes.size
   expect plan.failures.size == world.nodes.count(node => node.is_broken)
 }
+
+test "a file with many names, which all fail, takes one try for each" {
+  name_count = 30_000
+  var plan = Plan.new()
+  expect plan.take_ready() == 0
+  plan.record(0, :folder(List.filled_by(name_count, number => "{number}".into_bytes())))
+  var names = List<Id>()
+  while plan.take_ready() is some(id) { names.push(id) }
+  for id in names { plan.record(id, :shared(FileKey { device: 1, inode: 1 })) }
+
+  for _ in names {
+    id = plan.take_ready() else panic("no name took over")
+    expect plan.task(id, is_retry: false).action is :copy_first and plan.ready_count() == 0
+    plan.give_up(id, "broken")
+  }
+
+  expect plan.failures.size == name_count and plan.take_ready() == 0
+}
