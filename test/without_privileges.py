@@ -1,0 +1,43 @@
+#!/usr/bin/env python3
+"""Copies a tree with entries that can't be copied, under an ordinary user's restrictions."""
+import os
+import shutil
+import socket
+import subprocess
+
+from trees import describe, make_wide_tree, run, skip, write
+
+# Modes don't bind root until it gives up its capabilities.
+prefix = ["setpriv", "--bounding-set=-all", "--inh-caps=-all"] if os.geteuid() == 0 else []
+if prefix and (not shutil.which("setpriv") or subprocess.call([*prefix, "true"]) != 0):
+    skip("root can't give up its capabilities here")
+
+os.makedirs("from/closed")
+make_wide_tree("from/read-only", folders=12, files_each=10)
+write("from/secret")
+os.link("from/secret", "from/secret too")
+socket.socket(socket.AF_UNIX).bind("from/socket")
+expected = describe("from")
+os.chmod("from/closed", 0)
+os.chmod("from/secret", 0)
+
+failures = {
+    "closed": "access is denied",
+    "secret": "access is denied",
+    "secret too": "access is denied",
+    "socket": "devices and sockets can't be copied",
+}
+for name in failures:
+    del expected[f"./{name}"]
+
+for workers in ["1", "5"]:
+    result = run("-j", workers, "from", f"to{workers}", code=1, prefix=prefix)
+    assert describe(f"to{workers}") == expected
+    assert result.stderr.splitlines() == [
+        f"manyhands: can't copy {name}: {reason}" for name, reason in failures.items()
+    ]
+    assert result.stdout.splitlines() == [
+        "133 copied, 4 failed",
+        *(f"{name}: missing from the copy" for name in failures),
+        "137 compared, 4 differences",
+    ]
