@@ -74,3 +74,10 @@ test "a file whose owner can't be kept loses its set-id bits" {
   expect copy_tree().is_empty()
   expect file_details.metadata("to/program", false)?.mode == 0o755
 }
+
+test "a file is kept if an attribute doesn't fit" {
+  Fs.files["from/a"] = "kept".bytes
+  expect FileControl.set_attribute(io.open_to_write("from/a").handle, "user.large", "x") is :done
+  FileControl.set_attribute.answer_next(:failed(:full))
+  expect copy_tree().is_empty() and io.read_text("to/a") == "kept"
+}

@@ -30,3 +30,8 @@ assert describe("shared/to") == describe("from")
 
 os.setxattr("shared/to/folder", "user.empty", b"changed")
 assert "folder: different attributes\n" in run("--compare-only", "from", "shared/to", code=1).stdout
+
+# The program can't read an attribute whose name isn't UTF-8. It keeps the file, and says so.
+os.setxattr("from/tagged", b"user.\xff", b"lost")
+assert "tagged: can't be compared" in run("from", "partly", code=1).stdout
+assert os.getxattr("partly/tagged", "user.colour") == b"\0red"
