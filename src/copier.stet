@@ -1,4 +1,5 @@
 // Carries out a copy's tasks, inside a worker.
+import file_details
 import io
 import system { FsError, OpenFile }
 import unix { Metadata }
@@ -12,18 +13,22 @@ pub type Copier {
   source: Tree,
   destination: Tree,
   first_copies: Tree,  // The destination again, since a link needs two of its folders open.
+  destination_top: Metadata,
   buffer: List<u8>,
 }
 
 table Refusal  | message: Str {
   special_file | "devices and sockets can't be copied"
   replaced     | "it was replaced while it was being copied"
+  own_output   | "it is the destination"
 }
 
 pub fn Copier.open(source: Path, destination: Path) -> Copier {
+  top = io.Folder.open_to_edit(destination)
   Copier {
+    destination_top: file_details.metadata_of(top),
     source: Tree(io.Folder.open_to_read(source).into_handle()),
-    destination: Tree(io.Folder.open_to_edit(destination).into_handle()),
+    destination: Tree(top.into_handle()),
     first_copies: Tree(io.Folder.open_to_edit(destination).into_handle()),
     buffer: tree.new_buffer(),
   }
@@ -45,6 +50,9 @@ fn Copier.attempt(edit self, task: CopyTask) -> CopyOutcome {
   match task.action {
     :visit => {
       metadata = from.metadata()
+
+      // A bind mount can put the destination inside the source, although their paths are apart.
+      if metadata.is_same_file(@destination_top) { fail Refusal.own_output }
       if metadata.kind is :folder { return start_folder(from, to) }
       if tree.has_other_names(metadata) { return :shared(tree.key_of(metadata)) }
       @copy_entry(from, to, metadata)

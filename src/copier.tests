@@ -1,4 +1,3 @@
-import file_details
 import system { FakeDisk }
 import ./plan { Plan }
 import ./samples { describe, make_sample }
@@ -80,4 +79,11 @@ test "a file is kept if an attribute doesn't fit" {
   expect FileControl.set_attribute(io.open_to_write("from/a").handle, "user.large", "x") is :done
   FileControl.set_attribute.answer_next(:failed(:full))
   expect copy_tree().is_empty() and io.read_text("to/a") == "kept"
+}
+
+test "a copy never descends into its own destination" {
+  io.make_folders("from/to")
+  var copier = Copier.open("from", "from/to")
+  expect copier.perform(CopyTask { path: "to".bytes, action: :visit })
+    == :failed("it is the destination")
 }

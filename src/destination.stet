@@ -8,6 +8,7 @@ import ./attributes
 
 // Fails if anything has that name already. The folder is private until the copy finalizes it.
 pub fn create_destination(path: Path, source: io.Folder) -> io.Folder {
+  if io.exists(path) { fail io.error(path, :exists) }
   parent = match FileInfo.open_parent(path, :read) {
     :ok(folder) => folder
     :failed(reason) => fail io.error(path, reason)

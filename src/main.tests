@@ -38,6 +38,7 @@ test "a run that can't start changes nothing" with scenarios {
     write_file("taken/plain", "mine")
     before = describe(".")
     expect run_command("from taken") == refusal(`"taken": it already exists`)
+    expect run_command("from .") == refusal(`".": it already exists`)
     expect run_command("from from/empty/to") == refusal("the destination is inside the source")
     expect run_command("absent to") == refusal(`"absent": no such file or folder`)
     expect run_command("from/plain to") == refusal(`"from/plain": it isn't a folder`)
