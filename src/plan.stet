@@ -114,6 +114,9 @@ fn Plan.advance(edit self, id: Id, take outcome: CopyOutcome) {
         and (old @unsettled)[id].path == first)
   }
 
+  // A folder waits for as many entries as it has names.
+  claim if old outcome is :folder(names) { @unsettled.get(id)?.children_left == names.size }
+
   // An entry is only settled by its own outcome.
   claim every other, _ in old @unsettled {
     @unsettled.has(other) or (other == id and old outcome is :done | :failed(_))
@@ -163,16 +166,26 @@ fn Plan.add_name(edit self, id: Id, file: FileKey) {
 
 fn Plan.open_folder(edit self, id: Id, names: [Name]) {
   proved require @unsettled.get(id)?.stage == :unvisited
+  claim identical(@copies, old @copies)
+  claim every other, _ in old @unsettled { @unsettled.has(other) }
+  claim @unsettled.get(id)?.children_left == names.size
 
   @unsettled[id].stage = :filling
   @unsettled_folders += 1
-  for name in names { @add_child(id, name) }
+  for index, name in names {
+    invariant @unsettled.get(id)?.children_left == index
+
+    @add_child(id, name)
+  }
+
   @release_if_filled(id)
 }
 
 fn Plan.add_child(edit self, parent: Id, name: [u8]) {
   proved require @unsettled.get(parent)?.stage == :filling
   claim @unsettled.get(parent)?.stage == :filling
+  claim identical(@copies, old @copies)
+  claim every other, _ in old @unsettled { @unsettled.has(other) }
 
   id = @entry_count
   @entry_count += 1
@@ -183,6 +196,17 @@ fn Plan.add_child(edit self, parent: Id, name: [u8]) {
 
 fn Plan.settle(edit self, id: Id, is_copied: Bool) {
   proved require @unsettled.get(id)?.stage != :filling
+  claim every other: Id {
+    other == id or @unsettled.has(other) == (old @unsettled).has(other)
+  }
+
+  claim every file: FileKey {
+    if is_copied and (old @unsettled).get(id)?.stage == :first_name(file) {
+      @copies.get(file) == (old @unsettled)[id].path
+    } else {
+      @copies.get(file) == (old @copies).get(file)
+    }
+  }
 
   entry = @unsettled.swap_remove(id) else panic("an entry is settled once")
   if entry.stage is :filled { @unsettled_folders -= 1 }
