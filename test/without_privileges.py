@@ -30,8 +30,9 @@ failures = {
 for name in failures:
     del expected[f"./{name}"]
 
-for workers in ["1", "5"]:
-    result = run("-j", workers, "from", f"to{workers}", code=1, prefix=prefix)
+# The last mask would shut the user out of each folder that the copy makes.
+for workers, umask in [("1", 0o022), ("5", 0o022), ("2", 0o777)]:
+    result = run("-j", workers, "from", f"to{workers}", code=1, prefix=prefix, umask=umask)
     assert describe(f"to{workers}") == expected
     assert result.stderr.splitlines() == [
         f"manyhands: can't copy {name}: {reason}" for name, reason in failures.items()
