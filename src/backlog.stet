@@ -27,6 +27,12 @@ pub fn Backlog.reassign(edit self, batch: [Ticket]) -> Id? {
     @tickets.map(ticket => ticket.id) == (old @tickets + batch).map(ticket => ticket.id)
   }
 
+  // Each of the batch's tasks has one more death to its name, and no other task does.
+  claim if result is none {
+    @tickets.map(ticket => ticket.deaths)
+      == (old @tickets).map(ticket => ticket.deaths) + batch.map(ticket => ticket.deaths + 1)
+  }
+
   // A task is never given up for what another in its batch did.
   claim if result is some(id) {
     batch.size == 1 and batch[0].id == id and batch[0].deaths >= 4 and @tickets == old @tickets

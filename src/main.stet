@@ -96,9 +96,10 @@ fn compare_trees(
 }
 
 fn run(options: Options) -> u8 {
-  // Success means that the comparison ran and found nothing, and that no entry failed.
-  claim if succeeds and result == 0 and options.worker is none {
-    compare_trees returned true and (options.compare_only or copy_tree returned true)
+  // The exit code is 0 exactly when the comparison ran and found nothing, and no entry failed.
+  claim if succeeds and options.worker is none {
+    (result == 0)
+      == (compare_trees returned true and (options.compare_only or copy_tree returned true))
   }
 
   claim if options.compare_only { copy_tree never called }

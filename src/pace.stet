@@ -27,6 +27,7 @@ pub fn next_size(size: BatchSize, done: BatchSize, micros: Size) -> BatchSize {
 // Returns how many of the ready tasks a worker gets, leaving the other workers their share.
 pub fn fair_size(size: BatchSize, ready_count: Size, worker_count: Int) -> BatchSize {
   require ready_count >= 1, worker_count >= 1
+  claim result <= size
 
   min(size, ready_count.ceil_div(worker_count))
 }

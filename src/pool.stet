@@ -70,6 +70,8 @@ fn Pool.hand_out(edit self, edit work: any Work) {
 }
 
 fn next_batch(edit returned: Backlog, edit work: any Work, size: BatchSize) -> List<Ticket> {
+  claim result.size <= size
+
   if not returned.tickets.is_empty() { return returned.take_batch(size) }
   var batch = List<Ticket>()
   while batch.size < size and work.take_ready() is some(id) { batch.push(Ticket { id }) }
