@@ -14,3 +14,25 @@
 4. When a worker dies, none of its work is lost.
 5. If the copy differs from the source, I'm told where, and the run doesn't exit with 0.
 6. My source is never changed, and nothing that I already had is overwritten.
+
+## Other rules
+- An entry that can't be copied is reported and left out, and the rest is still copied. A folder
+  that can't be listed is left out with all that's in it.
+- A task is given up once five workers have died holding it. It may leave a partial file, which is
+  reported as failed.
+- A worker that's alive is waited for, however long it takes.
+- If a worker can't be started, the run goes on with those that it has, or exits with 2 if it has
+  none.
+- Killing the coordinator kills its workers. The unfinished copy stays, and has to be removed before
+  another try.
+- The copy is private to its user until its top folder is finalized. It's synced to the disk before
+  the comparison, which may still read from the system's cache.
+- SOURCE has to be a folder, or a link to one. No link inside it is followed, but mounted disks are
+  entered. DESTINATION's parent has to exist.
+- The source isn't frozen. What changes in it during a run may show up as a difference.
+- Access times aren't kept or compared, since reading changes them in both trees.
+- An owner or an extended attribute that can't be set doesn't fail its entry, but is listed as a
+  difference. An entry whose owner can't be kept loses its set-id bits.
+- The extended attributes of symbolic links and pipes are neither copied nor compared.
+- The copy doesn't inherit a default access list from the folder that it's put in.
+- In a printed path, a backslash, a control character or a byte that isn't UTF-8 is written as `\xNN`.
