@@ -1,6 +1,8 @@
 // These tests run the real main, and its workers, on a simulated machine.
 import file_details
 import server/scenarios { CommandResult, main_host, read_file, run_command, write_file }
+import ./generated { Seed, make_tree }
+import ./plain_comparison { plain_report }
 import ./samples
 
 fn change_files(change: fn() fails io.Error) {
@@ -156,5 +158,44 @@ test "the comparison notices names that share the wrong file" with scenarios {
       "c: shares a file with b only in the copy",
       "4 compared, 2 differences",
     ])
+  })
+}
+
+test "a generated tree is copied faithfully" (seeds: List<Seed>, workers: u8) with scenarios {
+  scenarios.run(main, autostart: false, other_programs: _ => main(), () => {
+    change_files(() => make_tree("from", seeds))
+    expected = describe("from")
+    expect run_command("-j {workers % 3 + 1} from to").stdout
+      == "{expected.size} copied, 0 failed\n{expected.size} compared, 0 differences\n"
+    expect describe("to") == expected
+  })
+}
+
+// An entry of the first tree, and what may be different about it in the second.
+data Twin { seed: Seed, other: Seed, change: u8 }
+
+fn Twin.second(self) -> Seed {
+  match @change % 8 {
+    1 => Seed { ..@seed, kind: @other.kind }
+    2 => Seed { ..@seed, contents: @other.contents }
+    3 => Seed { ..@seed, mode: @other.mode }
+    4 => Seed { ..@seed, owner: @other.owner }
+    5 => Seed { ..@seed, is_tagged: @other.is_tagged }
+    else => @seed
+  }
+}
+
+test "the comparison agrees with the plain one" (twins: List<Twin>, workers: u8) with scenarios {
+  scenarios.run(main, autostart: false, other_programs: _ => main(), () => {
+    change_files(() => {
+      make_tree("left", twins.map(twin => twin.seed))
+      make_tree("right", twins.map(twin => twin.second()))
+    })
+
+    expected =
+      main_host().run_function(() => plain_report("left", "right") catch e { panic("{e}") })
+    result = run_command("--compare-only -j {workers % 3 + 1} left right")
+    expect result.stdout == expected
+    expect result.exit_code == if expected.ends_with(" 0 differences\n") { 0 } else { 1 }
   })
 }

@@ -2,6 +2,7 @@
 import file_details
 import io
 import system { FileTime }
+import unix { Metadata }
 
 pub fn set_time(path: Path, seconds: Int) {
   time = FileTime.from_seconds(seconds, 123_456_789)
@@ -28,6 +29,15 @@ pub fn make_sample(top: Path) {
   set_time(top, 3000)
 }
 
+pub fn attributes(path: Path, found: Metadata) -> List<Text> {
+  if found.kind is not :file | :folder { return [] }
+  :ok(handle) = Disk.open(:path(path), :read, :private) else panic("an entry can't be opened")
+  file_details.attributes(handle).sorted().map(name => {
+    :ok(value) = FileInfo.get_attribute(handle, name.utf8_lossy()) else panic("it was just listed")
+    "{name.utf8_lossy()}={value.map(byte => Int(byte))}"
+  })
+}
+
 // Returns a line for each entry, with all that a copy has to keep.
 pub fn describe(top: Path) -> List<Text> {
   var lines = List<Text>(), first_names = Map<Int, Text>()
@@ -50,7 +60,7 @@ fn describe_below(
 
   first_name = first_names.get_or_insert(found.inode, label)
   details = "{found.kind} {found.mode} {found.user}:{found.group} {found.modified}"
-  lines.push("{label} = {first_name}: {details} {contents.utf8_lossy()}")
+  lines.push("{label} = {first_name}: {details} {attributes(path, found)} {contents.utf8_lossy()}")
   if found.kind is not :folder { return }
   for name in io.list_names(path) {
     describe_below("{path}/{name}", "{label}/{name}", edit lines, edit first_names)

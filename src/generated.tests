@@ -1,0 +1,51 @@
+// Generated trees for the tests.
+import file_details
+import io
+import unix
+import ./samples { set_time }
+
+pub type Kind = folder | file | link | pipe | extra_name(u8) | absent
+
+// Each number picks one of a few choices, so that entries often agree.
+pub data Seed { kind: Kind, parent: u8, contents: u8, mode: u8, owner: u8, is_tagged: Bool }
+
+const contents = ["", "a", "b", "ab"]
+const file_modes = [0o644, 0o600, 0o444, 0o777, 0o4755, 0o2711]
+const folder_modes = [0o755, 0o555, 0o700, 0o500, 0o1777, 0o2775]
+
+// Puts each seed in one of the folders before it, with its index as its name.
+pub fn make_tree(top: Path, seeds: [Seed]) {
+  io.make_folders(top)
+  var folders: List<Path> = [top], files = List<Path>(), made = List<(Path, Seed)>()
+  for index, seed in seeds {
+    path: Path = "{folders[Int(seed.parent) % folders.size]}/{index}"
+    text = contents[Int(seed.contents) % contents.size]
+    match seed.kind {
+      :folder => io.make_folders(path)
+      :file => io.save(path, text)
+      :link => file_details.make_symlink(if text.is_empty() { "here" } else { "there" }, path)
+      :pipe => file_details.make_pipe(path, 0o640)
+      :extra_name(file) if not files.is_empty() =>
+        file_details.make_hard_link(files[Int(file) % files.size], path)
+      :extra_name(_) | :absent => continue
+    }
+
+    if seed.kind is :folder { folders.push(path) } else { files.push(path) }
+    if seed.kind is :folder | :file { made.push((path, seed)) }
+  }
+
+  for (path, seed) in reverse made { set_details(path, seed) }
+  set_time(top, 1000)
+}
+
+fn set_details(path: Path, seed: Seed) {
+  if seed.is_tagged {
+    :ok(handle) = Disk.open(:path(path), :manage, :private) else panic("it was just made")
+    expect FileControl.set_attribute(handle, "user.tag", [seed.contents % 2]) is :done
+  }
+
+  file_details.chown(path, Int(seed.owner % 2), Int(seed.owner / 2 % 2))
+  modes = if seed.kind is :folder { folder_modes } else { file_modes }
+  file_details.chmod(path, modes[Int(seed.mode) % modes.size])
+  set_time(path, 1000 + Int(seed.owner / 4 % 2))
+}

@@ -1,0 +1,64 @@
+// The comparison done plainly, one name at a time, for the tests to check the program's against.
+import file_details
+import io
+import ./samples
+
+data Line { path: Text, text: Text }
+data Pair { path: Text, original: Int, duplicate: Int }
+type Walk { count: Int = 0, lines: List<Line> = [], pairs: List<Pair> = [] }
+
+// Returns what --compare-only prints, for trees in which everything can be read.
+pub fn plain_report(source: Path, destination: Path) -> Text {
+  var walk = Walk {}
+  walk.compare(source, destination, "")
+  pairs = walk.pairs.sorted_by(pair => pair.path[..])
+  for pair in pairs {
+    if pairs.first_where(other => other.original == pair.original) is some(first)
+        and first.duplicate != pair.duplicate {
+      walk.note(pair.path, "shares a file with {first.path} only in the source")
+    }
+
+    if pairs.first_where(other => other.duplicate == pair.duplicate) is some(first)
+        and first.original != pair.original {
+      walk.note(pair.path, "shares a file with {first.path} only in the copy")
+    }
+  }
+
+  var report = ""
+  for line in walk.lines.sorted_by(line => line.path[..]) {
+    report.add("{if line.path.is_empty() { "." } else { line.path[..] }}: {line.text}\n")
+  }
+
+  report + "{walk.count} compared, {walk.lines.size.with_noun("difference", "differences")}\n"
+}
+
+fn Walk.note(edit self, path: Str, text: Str) { @lines.push(Line { path, text }) }
+
+fn Walk.compare(edit self, from: Path, to: Path, path: Str) {
+  @count += 1
+  original = file_details.metadata(from, false) else return @note(path, "not in the source")
+  duplicate = file_details.metadata(to, false) else return @note(path, "missing from the copy")
+  if original.kind != duplicate.kind { return @note(path, "different kind") }
+
+  for (aspect, is_same) in [
+    ("mode", original.mode == duplicate.mode),
+    ("owner", original.user == duplicate.user and original.group == duplicate.group),
+    ("time", original.modified == duplicate.modified),
+    ("contents", original.kind is not :file or io.read(from) == io.read(to)),
+    (
+      "target",
+      original.kind is not :link or file_details.link_target(from) == file_details.link_target(to),
+    ),
+    ("attributes", samples.attributes(from, original) == samples.attributes(to, duplicate)),
+  ] {
+    if not is_same { @note(path, "different {aspect}") }
+  }
+
+  if original.kind is not :folder {
+    return @pairs.push(Pair { path, original: original.inode, duplicate: duplicate.inode })
+  }
+
+  for name in Set.of(io.list_names(from) + io.list_names(to)) {
+    @compare("{from}/{name}", "{to}/{name}", if path.is_empty() { name } else { "{path}/{name}" })
+  }
+}
