@@ -2,7 +2,7 @@
 import system { OpenFile }
 import unix
 
-fn attribute_names(file: OpenFile) -> List<Text> {
+pub fn attribute_names(file: OpenFile) -> List<Text> {
   match FileInfo.read_attributes(file) {
     :ok(names) => names.map(name => system.decode_file_name(name))
     :failed(:unsupported) => []
@@ -25,9 +25,9 @@ pub fn attributes_of(file: OpenFile) -> Map<Text, List<u8>> {
 
 // An attribute that can't be copied is no reason to lose the whole file, so it's left out. The
 // closing comparison then lists the file.
-pub fn copy_attributes(original: OpenFile, duplicate: OpenFile) {
+pub fn copy_attributes(original: OpenFile, duplicate: OpenFile, names: [Text]) {
   // An access list sets the mode too, which may take away the right to set the other attributes.
-  for name in attribute_names(original).sorted_by(name => name == "system.posix_acl_access") {
+  for name in names.sorted_by(name => name == "system.posix_acl_access") {
     if FileInfo.get_attribute(original, name) is :ok(value) {
       _ = FileControl.set_attribute(duplicate, name, value)
     }

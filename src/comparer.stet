@@ -40,7 +40,7 @@ fn Comparer.examine(edit self, path: [u8], edit findings: Findings) {
   }
 
   note(edit findings, :mode, original.mode == duplicate.mode)
-  note(edit findings, :owner, (original.user, original.group) == (duplicate.user, duplicate.group))
+  note(edit findings, :owner, tree.has_same_owner(original, duplicate))
   note(edit findings, :time, original.modified == duplicate.modified)
   match original.kind {
     :file | :folder => @examine_open(from.open(:read), to.open(:read), original, edit findings)

@@ -5,7 +5,7 @@ import system { FsError, OpenFile }
 import unix { Metadata }
 import ./attributes
 import ./protocol { Action, CopyOutcome, CopyTask }
-import ./tree { Place, Tree }
+import ./tree { Place, Tree, has_same_owner }
 
 const empty_block: [u8; 4096] = [0; 4096]
 
@@ -66,7 +66,8 @@ fn Copier.attempt(edit self, task: CopyTask) -> CopyOutcome {
     }
     :finalize => {
       original = from.open(:read)
-      copy_details(original, to.open(:manage), tree.metadata_of(original))
+      tags = attributes.attribute_names(original)
+      copy_details(original, to.open(:manage), tree.metadata_of(original), tags)
     }
   }
 
@@ -77,7 +78,7 @@ fn Copier.attempt(edit self, task: CopyTask) -> CopyOutcome {
 // until the coordinator has heard that it was made.
 fn undo_earlier_try(to: Place, action: Action) {
   if action is :finalize or to.is_top() {
-    if FileControl.chmod_in(to.folder, to.name, 0o700) is :failed(reason) { fail reason }
+    set_mode(to, 0o700)
   } else if FileControl.remove_in(to.folder, to.name) is :failed(reason)
       and reason is not :missing {
     fail reason
@@ -108,7 +109,11 @@ fn Copier.copy_entry(edit self, from: Place, to: Place, metadata: Metadata) {
     :socket | :char_device | :block_device | :unknown => fail Refusal.special_file
   }
 
-  finish_or_remove(to, () => set_mode_and_times(to, metadata, keeps_owner: set_owner(to, metadata)))
+  finish_or_remove(to, () => {
+    keeps_owner = has_same_owner(to.metadata(), metadata) or set_owner(to, metadata)
+    if metadata.kind is not :link { set_mode(to, safe_mode(metadata.mode, keeps_owner)) }
+    set_times(to, metadata)
+  })
 }
 
 fn Copier.copy_file(edit self, from: Place, to: Place) {
@@ -116,7 +121,10 @@ fn Copier.copy_file(edit self, from: Place, to: Place) {
 
   // This comes from the open file, so it belongs to these bytes even if the name was just reused.
   metadata = tree.metadata_of(original)
-  duplicate = to.open(:create_new)
+  tags = attributes.attribute_names(original)
+
+  // Most files can be made with their final mode, but attributes are only set on a writable one.
+  duplicate = to.create(if tags.is_empty() { metadata.mode & 0o777 } else { 0o600 })
   finish_or_remove(to, () => {
     copy_contents(
       original,
@@ -124,7 +132,7 @@ fn Copier.copy_file(edit self, from: Place, to: Place) {
       edit @buffer,
       is_sparse: metadata.blocks < metadata.size / 512,
     )
-    copy_details(original, duplicate, metadata)
+    copy_details(original, duplicate, metadata, tags)
     if Disk.close(duplicate) is :failed(reason) { fail reason }
   })
 }
@@ -162,22 +170,24 @@ fn write_around_holes(file: OpenFile, offset: Int, contents: [u8]) {
   }
 }
 
-fn copy_details(original: OpenFile, duplicate: OpenFile, metadata: Metadata) {
+// Changes only what isn't right already. `tags` names the original's attributes.
+fn copy_details(original: OpenFile, duplicate: OpenFile, metadata: Metadata, tags: [Text]) {
   itself = Place { folder: duplicate.id(), name: [] }
+  made = tree.metadata_of(duplicate)
 
   // A change of owner clears capabilities and set-id bits, so it comes first.
-  keeps_owner = set_owner(itself, metadata)
-  attributes.copy_attributes(original, duplicate)
-  set_mode_and_times(itself, metadata, keeps_owner)
+  keeps_owner = has_same_owner(made, metadata) or set_owner(itself, metadata)
+  attributes.copy_attributes(original, duplicate, tags)
+  mode = safe_mode(metadata.mode, keeps_owner)
+  if mode != made.mode or not tags.is_empty() { set_mode(itself, mode) }
+  set_times(itself, metadata)
 }
 
-fn set_mode_and_times(to: Place, metadata: Metadata, keeps_owner: Bool) {
-  mode = safe_mode(metadata.mode, keeps_owner)
-  if metadata.kind is not :link
-      and FileControl.chmod_in(to.folder, to.name, mode) is :failed(reason) {
-    fail reason
-  }
+fn set_mode(to: Place, mode: Int) {
+  if FileControl.chmod_in(to.folder, to.name, mode) is :failed(reason) { fail reason }
+}
 
+fn set_times(to: Place, metadata: Metadata) {
   if FileControl.set_times_in(to.folder, to.name, metadata.modified, metadata.accessed)
       is :failed(reason) {
     fail reason

@@ -68,6 +68,7 @@ test "a name that is taken isn't overwritten" {
 
 test "a file whose owner can't be kept loses its set-id bits" {
   Fs.files["from/program"] = []
+  file_details.chown("from/program", 7, 8)
   file_details.chmod("from/program", 0o6755)
   FileControl.chown_in.answer_next(:failed(:denied))
   expect copy_tree().is_empty()

@@ -55,8 +55,9 @@ fn act_as_worker(role: Role, source: Path, destination: Path) {
 
 // Returns whether every entry was copied.
 fn copy_tree(source: Path, destination: Path, settings: pool.Settings) -> Bool {
-  // Workers inherit this mask. The user's own might shut them out of the folders that they make.
-  _ = ProcessControl.umask(0o077)
+  // Workers inherit this mask, so what they make has the mode that they ask for. Nobody else can
+  // reach it while the top folder is private.
+  _ = ProcessControl.umask(0)
   top = create_destination(destination, io.Folder.open_to_read(source))
   var work = Plan.new()
   pool.run(edit work, worker_command(:copier, source, destination), settings)

@@ -57,6 +57,13 @@ pub fn Place.is_top(self) -> Bool { @name.is_empty() }
 
 pub fn Place.open(self, mode: OpenMode) -> OpenFile { open_below(@folder, @name, mode) }
 
+pub fn Place.create(self, mode: Int) -> OpenFile {
+  match Disk.open(:below(@folder, @name), :create_new, :mode(mode)) {
+    :ok(file) => file
+    :failed(reason) => fail reason
+  }
+}
+
 pub fn Place.metadata(self) -> Metadata {
   match FileInfo.stat(:below(@folder, @name), false) {
     :ok(metadata) => metadata
@@ -98,6 +105,8 @@ pub fn names_in(folder: OpenFile) -> List<Name> {
 pub fn has_other_names(metadata: Metadata) -> Bool {
   metadata.kind is not :folder and metadata.links > 1
 }
+
+pub fn has_same_owner(a: Metadata, b: Metadata) -> Bool { a.user == b.user and a.group == b.group }
 
 pub fn key_of(metadata: Metadata) -> FileKey {
   FileKey { device: metadata.device, inode: metadata.inode }
