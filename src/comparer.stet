@@ -62,7 +62,8 @@ fn Comparer.examine_open(
   edit findings: Findings,
 ) {
   if metadata.kind is :folder {
-    findings.names = tree.names_in(original) + tree.names_in(duplicate)
+    findings.names =
+      (tree.entries_in(original) + tree.entries_in(duplicate)).map(entry => entry.name)
     findings.names.sort()
     findings.names.dedup()
   } else {

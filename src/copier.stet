@@ -1,10 +1,11 @@
 // Carries out a copy's tasks, inside a worker.
 import file_details
 import io
-import system { FsError, OpenFile }
+import system { FileKind, FsError, OpenFile }
 import unix { Metadata }
 import ./attributes
-import ./protocol { Action, CopyOutcome, CopyTask }
+import ./pace
+import ./protocol { Action, Child, CopyOutcome, CopyTask, FileKey, Listing }
 import ./tree { Place, Tree, has_same_owner }
 
 const empty_block: [u8; 4096] = [0; 4096]
@@ -16,6 +17,8 @@ pub type Copier {
   destination_top: Metadata,
   buffer: List<u8>,
 }
+
+type Progress = copied | shared(FileKey) | left
 
 table Refusal  | message: Str {
   special_file | "devices and sockets can't be copied"
@@ -53,7 +56,7 @@ fn Copier.attempt(edit self, task: CopyTask) -> CopyOutcome {
 
       // A bind mount can put the destination inside the source, although their paths are apart.
       if metadata.is_same_file(@destination_top) { fail Refusal.own_output }
-      if metadata.kind is :folder { return start_folder(from, to) }
+      if metadata.kind is :folder { return :folder(@start_folder(from, to, task.is_retry)) }
       if tree.has_other_names(metadata) { return :shared(tree.key_of(metadata)) }
       @copy_entry(from, to, metadata)
     }
@@ -74,31 +77,89 @@ fn Copier.attempt(edit self, task: CopyTask) -> CopyOutcome {
   :done
 }
 
-// What a dead worker made can be removed, since nothing is put in a folder or linked to a file
-// until the coordinator has heard that it was made.
+// What a dead worker made can be removed, since no other task puts anything in a folder or links to
+// a file until the coordinator has heard that it was made.
 fn undo_earlier_try(to: Place, action: Action) {
-  if action is :finalize or to.is_top() {
-    set_mode(to, 0o700)
-  } else if FileControl.remove_in(to.folder, to.name) is :failed(reason)
-      and reason is not :missing {
-    fail reason
+  if action is :finalize or to.is_top() { set_mode(to, 0o700) }
+  if action is :finalize { return }
+  made = to.metadata() catch :missing { return }
+  if made.kind is :folder {
+    folder = to.open(:manage)
+    for entry in tree.entries_in(folder) { remove(Place { folder: folder.id(), name: entry.name }) }
   }
+
+  if not to.is_top() { remove(to) }
+}
+
+fn remove(made: Place) {
+  if FileControl.remove_in(made.folder, made.name) is :failed(reason) { fail reason }
 }
 
 // Until it's finalized, the new folder is writable, and private to this user. The coordinator has
 // made the top.
-fn start_folder(from: Place, to: Place) -> CopyOutcome {
-  names = tree.names_in(from.open(:read))
+fn Copier.start_folder(edit self, from: Place, to: Place, is_retry: Bool) -> Listing {
+  original = from.open(:read)
+  entries = tree.entries_in(original)
   if not to.is_top() and Fs.mkdir(:below(to.folder, to.name), :private) is :failed(reason) {
     fail reason
   }
 
-  :folder(names)
+  // One of the entries may be what killed the last worker, so on a retry each gets its own task.
+  duplicate: OpenFile? = if is_retry {
+    none
+  } else {
+    to.open(:read) catch _ { none }
+  }
+
+  deadline = Clock.monotonic() + pace.max_folder_time
+  var listing = Listing {}
+  for entry in take entries {
+    var progress: Progress = :left
+    if duplicate is some(folder) and Clock.monotonic() < deadline {
+      // The entry's own task tries again, and reports the failure.
+      progress = @copy_if_simple(
+        Place { folder: original.id(), name: entry.name },
+        Place { folder: folder.id(), name: entry.name },
+        entry.kind,
+      ) catch _ {
+        :left
+      }
+    }
+
+    match progress {
+      :copied => listing.copied_count += 1
+      :shared(file) => listing.rest.push(Child { name: take entry.name, file })
+      :left => listing.rest.push(Child { name: take entry.name })
+    }
+  }
+
+  listing
+}
+
+// Copies a small file or a symbolic link that has only this name.
+fn Copier.copy_if_simple(edit self, from: Place, to: Place, listed_kind: FileKind) -> Progress {
+  if listed_kind is not :file | :link { return :left }
+  original: OpenFile? = if listed_kind is :file { from.open(:read) } else { none }
+  metadata = if original is some(file) { tree.metadata_of(file) } else { from.metadata() }
+  if tree.has_other_names(metadata) { return :shared(tree.key_of(metadata)) }
+  if metadata.kind != listed_kind or metadata.size > pace.max_small_file_bytes { return :left }
+  if original is some(file) {
+    @copy_file(file, metadata, to)
+  } else {
+    @copy_entry(from, to, metadata)
+  }
+
+  :copied
 }
 
 fn Copier.copy_entry(edit self, from: Place, to: Place, metadata: Metadata) {
   match metadata.kind {
-    :file => return @copy_file(from, to)
+    :file => {
+      original = from.open(:read)
+
+      // This comes from the open file, so it belongs to these bytes even if the name was reused.
+      return @copy_file(original, tree.metadata_of(original), to)
+    }
     :link => if FileControl.any_link_in(from.link_target(), to.folder, to.name) is :failed(reason) {
       fail reason
     }
@@ -116,11 +177,7 @@ fn Copier.copy_entry(edit self, from: Place, to: Place, metadata: Metadata) {
   })
 }
 
-fn Copier.copy_file(edit self, from: Place, to: Place) {
-  original = from.open(:read)
-
-  // This comes from the open file, so it belongs to these bytes even if the name was just reused.
-  metadata = tree.metadata_of(original)
+fn Copier.copy_file(edit self, original: OpenFile, metadata: Metadata, to: Place) {
   tags = attributes.attribute_names(original)
 
   // Most files can be made with their final mode, but attributes are only set on a writable one.

@@ -82,6 +82,21 @@ test "a file is kept if an attribute doesn't fit" {
   expect copy_tree().is_empty() and io.read_text("to/a") == "kept"
 }
 
+test "the worker that makes a folder copies its small files, unless that was tried before" {
+  Fs.files["from/small"] = []
+  Fs.files["from/large"] = List.filled(pace.max_small_file_bytes + 1, u8(1))
+  io.make_folders("to")
+  var copier = Copier.open("from", "to")
+  for is_retry in [false, true] {
+    copied: List<Text> = if is_retry { [] } else { ["small"] }
+    left: List<Text> = if is_retry { ["large", "small"] } else { ["large"] }
+    :folder(listing) = copier.perform(CopyTask { path: [], action: :visit, is_retry })
+      else panic("the top is a folder")
+    expect io.list_names("to") == copied and listing.copied_count == copied.size
+    expect listing.rest.map(child => child.name.utf8_lossy()).sorted() == left
+  }
+}
+
 test "a copy never descends into its own destination" {
   io.make_folders("from/to")
   var copier = Copier.open("from", "from/to")

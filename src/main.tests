@@ -51,7 +51,7 @@ test "a run that can't start changes nothing" with scenarios {
 
 test "batches grow while they're quick" with scenarios {
   with_sample(() => {
-    for number in 0..30 { write_file("flat/{number}", "") }
+    for number in 0..30 { write_file("flat/{number}/file", "") }
     log = run_command("-v -j 1 flat to").stderr
     for size in [1, 2, 4, 8, 16] { expect log.contains("did {size} of {size} tasks") }
   })

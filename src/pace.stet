@@ -6,6 +6,11 @@ const target_micros = 50_000
 // A worker hands back what's left of a batch after this long, as when it runs into large files.
 pub const max_batch_time = 200ms
 
+// A worker that lists a folder spends this long on the entries in it, and leaves the rest to be
+// shared out. So it does with a large file, which would hold up the others.
+pub const max_folder_time = 20ms
+pub const max_small_file_bytes = 1 << 20
+
 const max_batch_size = 8192
 
 pub type BatchSize = Int where 1 <= it <= max_batch_size

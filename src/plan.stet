@@ -1,6 +1,8 @@
 // Decides the order of a copy: which entries can be worked on now, and which must wait. It learns
 // the tree from the workers' outcomes, and forgets each entry once that is settled.
-import ./protocol { Action, CopyOutcome, CopyTask, FileKey, Id, Name, TreePath, Work, path_below }
+import ./protocol {
+  Action, CopyOutcome, CopyTask, FileKey, Id, Listing, TreePath, Work, path_below,
+}
 
 type Stage =
   | unvisited
@@ -114,8 +116,10 @@ fn Plan.advance(edit self, id: Id, take outcome: CopyOutcome) {
         and (old @unsettled)[id].path == first)
   }
 
-  // A folder waits for as many entries as it has names.
-  claim if old outcome is :folder(names) { @unsettled.get(id)?.children_left == names.size }
+  // A folder waits for every name that its worker left.
+  claim if old outcome is :folder(listing) {
+    @unsettled.get(id)?.children_left == listing.rest.size
+  }
 
   // An entry is only settled by its own outcome.
   claim every other, _ in old @unsettled {
@@ -125,7 +129,7 @@ fn Plan.advance(edit self, id: Id, take outcome: CopyOutcome) {
   match take outcome {
     :done => @settle(id, is_copied: true)
     :shared(file) => @add_name(id, file)
-    :folder(names) => @open_folder(id, names)
+    :folder(listing) => @open_folder(id, listing)
     :failed(reason) => {
       @failures.push(Failure { path: @unsettled[id].path, reason })
       @settle(id, is_copied: false)
@@ -164,24 +168,26 @@ fn Plan.add_name(edit self, id: Id, file: FileKey) {
   @ready.push(id)
 }
 
-fn Plan.open_folder(edit self, id: Id, names: [Name]) {
+fn Plan.open_folder(edit self, id: Id, listing: Listing) {
   proved require @unsettled.get(id)?.stage == :unvisited
   claim identical(@copies, old @copies)
   claim every other, _ in old @unsettled { @unsettled.has(other) }
-  claim @unsettled.get(id)?.children_left == names.size
+  claim @unsettled.get(id)?.children_left == listing.rest.size
 
   @unsettled[id].stage = :filling
   @unsettled_folders += 1
-  for index, name in names {
+  @entry_count += listing.copied_count
+  for index, child in listing.rest {
     invariant @unsettled.get(id)?.children_left == index
 
-    @add_child(id, name)
+    child_id = @add_child(id, child.name)
+    if child.file is some(file) { @add_name(child_id, file) } else { @ready.push(child_id) }
   }
 
   @release_if_filled(id)
 }
 
-fn Plan.add_child(edit self, parent: Id, name: [u8]) {
+fn Plan.add_child(edit self, parent: Id, name: [u8]) -> Id {
   proved require @unsettled.get(parent)?.stage == :filling
   claim @unsettled.get(parent)?.stage == :filling
   claim identical(@copies, old @copies)
@@ -191,7 +197,7 @@ fn Plan.add_child(edit self, parent: Id, name: [u8]) {
   @entry_count += 1
   @unsettled[parent].children_left += 1
   @unsettled[id] = Entry { parent, path: path_below(@unsettled[parent].path, name) }
-  @ready.push(id)
+  id
 }
 
 fn Plan.settle(edit self, id: Id, is_copied: Bool) {

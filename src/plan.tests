@@ -1,8 +1,18 @@
 // Runs plans on generated trees, with tasks that end in a generated order.
+import ./protocol { Child }
+
 type Inode = Int where 0 <= it <= 2
 type Kind = folder | file | shared(Inode)
-data Seed { parent: u8, kind: Kind, is_broken: Bool }
-data Node { path: Text, name: Text, parent: Text?, kind: Kind, is_broken: Bool = false }
+data Seed { parent: u8, kind: Kind, is_broken: Bool, is_listed_only: Bool }
+
+data Node {
+  path: Text,
+  name: Text,
+  parent: Text?,
+  kind: Kind,
+  is_broken: Bool = false,
+  is_listed_only: Bool = false,
+}
 
 // Puts each seed in one of the folders before it.
 fn grow_tree(seeds: [Seed]) -> List<Node> {
@@ -11,7 +21,14 @@ fn grow_tree(seeds: [Seed]) -> List<Node> {
     folders = nodes.filter(node => node.kind is :folder)
     parent = folders[Int(seed.parent) % folders.size].path
     path = if parent.is_empty() { "{index}" } else { "{parent}/{index}" }
-    nodes.push(Node { path, name: "{index}", parent, kind: seed.kind, is_broken: seed.is_broken })
+    nodes.push(Node {
+      path,
+      name: "{index}",
+      parent,
+      kind: seed.kind,
+      is_broken: seed.is_broken,
+      is_listed_only: seed.is_listed_only,
+    })
   }
 
   nodes
@@ -51,7 +68,19 @@ fn World.finish(edit self, task: CopyTask) -> CopyOutcome {
   if node.kind is :folder and task.action is :visit {
     expect @opened.add(node.path)
     children = @nodes.filter(child => child.parent == node.path)
-    return :folder(children.map(child => copy child.name.bytes))
+    var listing = Listing {}
+    for child in children {
+      if child.is_listed_only or child.is_broken or child.kind is :folder {
+        listing.rest.push(Child { name: child.name.bytes })
+      } else if child.kind is :shared(inode) {
+        listing.rest.push(Child { name: child.name.bytes, file: FileKey { device: 1, inode } })
+      } else {
+        expect @settled.add(child.path)
+        listing.copied_count += 1
+      }
+    }
+
+    return :folder(listing)
   }
 
   if node.kind is :shared(inode) {
@@ -89,7 +118,8 @@ test "a file with many names, which all fail, takes one try for each" {
   name_count = 30_000
   var plan = Plan.new()
   expect plan.take_ready() == 0
-  plan.record(0, :folder(List.filled_by(name_count, number => "{number}".into_bytes())))
+  rest = List.filled_by(name_count, number => Child { name: "{number}".into_bytes() })
+  plan.record(0, :folder(Listing { rest }))
   var names = List<Id>()
   while plan.take_ready() is some(id) { names.push(id) }
   for id in names { plan.record(id, :shared(FileKey { device: 1, inode: 1 })) }

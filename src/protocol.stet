@@ -30,17 +30,23 @@ pub type TreePath = List<u8>
 pub data FileKey { device: Int, inode: Int }
 
 pub type Action =
-  | visit  // Copy the entry unless it has other names. A folder is only made and listed.
+  | visit  // Copy the entry unless it has other names. Make a folder, and start to fill it.
   | copy_first  // Copy the entry although it has other names.
   | link_to(TreePath)  // Make the entry another name for this one in the copy.
   | finalize  // Give a folder its final mode and time.
 
 pub data CopyTask { path: TreePath, action: Action, is_retry: Bool = false }
 
+// A name that still has to go in a folder, with its file if that's known to have other names.
+pub data Child { name: Name, file: FileKey? = none }
+
+// How far the worker that made a folder got with filling it.
+pub data Listing { copied_count: Size = 0, rest: List<Child> = [] }
+
 pub type CopyOutcome =
   | done
-  | folder(List<Name>)  // The folder was made, and these are to go in it.
-  | shared(FileKey)     // The entry has other names, so nothing was made yet.
+  | folder(Listing)
+  | shared(FileKey)  // The entry has other names, so nothing was made yet.
   | failed(Text)
 
 pub type Aspect = kind | contents | target | device | mode | owner | time | attributes

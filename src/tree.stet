@@ -1,7 +1,7 @@
 // Reaches the entries of a tree from an open handle on its top. No symbolic link is followed, and
 // a path may have any length.
 import system { FileId, OpenFile, OpenMode }
-import unix { Metadata }
+import unix { Entry, Metadata }
 import ./protocol { FileKey, Name, TreePath }
 
 const max_path_bytes_per_call = 4000
@@ -95,9 +95,9 @@ pub fn read_at(file: OpenFile, offset: Int, edit buffer: [u8]) -> Int {
   }
 }
 
-pub fn names_in(folder: OpenFile) -> List<Name> {
+pub fn entries_in(folder: OpenFile) -> List<Entry> {
   match FileInfo.read_folder(folder) {
-    :ok(entries) => entries.map(entry => entry.name)
+    :ok(entries) => entries
     :failed(reason) => fail reason
   }
 }
