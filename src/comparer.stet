@@ -1,9 +1,10 @@
-// Compares one entry of the source with the copy's, inside a worker.
+// Compares an entry of the source with the copy's, inside a worker.
 import io
-import system { FsError, OpenFile }
-import unix { Metadata }
+import system { FileKind, FsError, OpenFile }
+import unix { Entry, Metadata }
 import ./attributes { attributes_of }
-import ./protocol { Aspect, Findings }
+import ./pace
+import ./protocol { Aspect, CompareTask, FilePair, Findings }
 import ./tree { Place, Tree }
 
 pub type Comparer {
@@ -22,28 +23,34 @@ pub fn Comparer.open(source: Path, destination: Path) -> Comparer {
   }
 }
 
-pub fn Comparer.perform(edit self, path: [u8]) -> Findings uses files.read {
+pub fn Comparer.perform(edit self, task: CompareTask) -> Findings uses files.read, Clock {
   var findings = Findings {}
-  @examine(path, edit findings) catch reason { findings.differences.push(:unreadable("{reason}")) }
+  @examine(task, edit findings) catch reason { findings.differences.push(:unreadable("{reason}")) }
   findings
 }
 
-fn Comparer.examine(edit self, path: [u8], edit findings: Findings) {
-  from = @source.locate(path)
-  to = @destination.locate(path)
+fn Comparer.examine(edit self, task: CompareTask, edit findings: Findings) {
+  from = @source.locate(task.path)
+  to = @destination.locate(task.path)
   original = from.metadata() catch :missing { return findings.differences.push(:extra) }
   duplicate = to.metadata() catch :missing { return findings.differences.push(:missing) }
   if original.kind != duplicate.kind { return findings.differences.push(:differs(:kind)) }
 
-  if tree.has_other_names(original) or tree.has_other_names(duplicate) {
-    findings.files = (tree.key_of(original), tree.key_of(duplicate))
-  }
-
+  note_sharing(edit findings, "", original, duplicate)
   note(edit findings, :mode, original.mode == duplicate.mode)
   note(edit findings, :owner, tree.has_same_owner(original, duplicate))
   note(edit findings, :time, original.modified == duplicate.modified)
   match original.kind {
-    :file | :folder => @examine_open(from.open(:read), to.open(:read), original, edit findings)
+    :file | :folder => {
+      (left, right) = (from.open(:read), to.open(:read))
+      if original.kind is :folder {
+        @examine_inside(left, right, task.is_retry, edit findings)
+      } else {
+        note(edit findings, :contents, @have_same_contents(left, right))
+      }
+
+      note(edit findings, :attributes, attributes_of(left) == attributes_of(right))
+    }
     :link => note(edit findings, :target, from.link_target() == to.link_target())
     :char_device | :block_device => note(
       edit findings,
@@ -54,23 +61,76 @@ fn Comparer.examine(edit self, path: [u8], edit findings: Findings) {
   }
 }
 
-fn Comparer.examine_open(
+// Counts the entries that are plainly the same. Each of the others gets a task of its own, which
+// says how it differs. So do all of them on a retry, since one may be what killed the last worker.
+fn Comparer.examine_inside(
   edit self,
   original: OpenFile,
   duplicate: OpenFile,
-  metadata: Metadata,
+  is_retry: Bool,
   edit findings: Findings,
 ) {
-  if metadata.kind is :folder {
-    findings.names =
-      (tree.entries_in(original) + tree.entries_in(duplicate)).map(entry => entry.name)
-    findings.names.sort()
-    findings.names.dedup()
-  } else {
-    note(edit findings, :contents, @have_same_contents(original, duplicate))
+  entries = merged(tree.entries_in(original), tree.entries_in(duplicate))
+  deadline = Clock.monotonic() + pace.max_folder_time
+  for entry in take entries {
+    from = Place { folder: original.id(), name: entry.name }
+    to = Place { folder: duplicate.id(), name: take entry.name }
+    is_same = not is_retry
+      and Clock.monotonic() < deadline
+      and (@is_plainly_same(from, to, entry.kind, edit findings) catch _ { false })
+    if is_same { findings.same_count += 1 } else { findings.names.push(take from.name) }
+  }
+}
+
+// Returns each name once. Its kind is unknown unless both folders have it, as the same kind.
+fn merged(take originals: List<Entry>, take duplicates: List<Entry>) -> List<Entry> {
+  if originals == duplicates { return originals }  // One disk often lists them in the same order.
+  originals.append(duplicates)
+  originals.sort_by(entry => entry.name[..])
+  var entries = List<Entry>()
+  for twins in originals.chunks_by(entry => entry.name[..]) {
+    kind: FileKind = if twins is [a, b] and a.kind == b.kind { a.kind } else { :unknown }
+    entries.push(Entry { name: twins[0].name, kind })
   }
 
-  note(edit findings, :attributes, attributes_of(original) == attributes_of(duplicate))
+  entries
+}
+
+// Returns true only for a small file or a symbolic link that's the same in every way.
+fn Comparer.is_plainly_same(
+  edit self,
+  from: Place,
+  to: Place,
+  listed_kind: FileKind,
+  edit findings: Findings,
+) -> Bool {
+  if listed_kind is :link {
+    (original, duplicate) = (from.metadata(), to.metadata())
+    if not are_alike(original, duplicate, :link) or from.link_target() != to.link_target() {
+      return false
+    }
+
+    note_sharing(edit findings, from.name, original, duplicate)
+    return true
+  }
+
+  if listed_kind is not :file { return false }
+  (left, right) = (from.open(:read), to.open(:read))
+  (original, duplicate) = (tree.metadata_of(left), tree.metadata_of(right))
+  is_same = are_alike(original, duplicate, :file)
+    and original.size <= pace.max_small_file_bytes
+    and @have_same_contents(left, right)
+    and attributes_of(left) == attributes_of(right)
+  if is_same { note_sharing(edit findings, from.name, original, duplicate) }
+  is_same
+}
+
+fn are_alike(original: Metadata, duplicate: Metadata, kind: FileKind) -> Bool {
+  original.kind == kind
+    and duplicate.kind == kind
+    and original.mode == duplicate.mode
+    and tree.has_same_owner(original, duplicate)
+    and original.modified == duplicate.modified
 }
 
 fn Comparer.have_same_contents(edit self, original: OpenFile, duplicate: OpenFile) -> Bool {
@@ -86,4 +146,11 @@ fn Comparer.have_same_contents(edit self, original: OpenFile, duplicate: OpenFil
 
 fn note(edit findings: Findings, aspect: Aspect, is_same: Bool) {
   if not is_same { findings.differences.push(:differs(aspect)) }
+}
+
+fn note_sharing(edit findings: Findings, name: [u8], original: Metadata, duplicate: Metadata) {
+  if tree.has_other_names(original) or tree.has_other_names(duplicate) {
+    files = FilePair { original: tree.key_of(original), duplicate: tree.key_of(duplicate) }
+    findings.shared.push((name, files))
+  }
 }

@@ -1,4 +1,5 @@
 import system { FakeDisk }
+import ./samples { set_time }
 
 test "a difference is found at the very end of a file"
     with Fs, Disk, FileInfo, FileControl = FakeDisk.new() {
@@ -7,5 +8,10 @@ test "a difference is found at the very end of a file"
   Fs.files["from/file"] = concat([start, source_end])
   Fs.files["to/file"] = concat([start, copy_end])
   var comparer = Comparer.open("from", "to")
-  expect comparer.perform("file").differences.has(:differs(:contents)) == (source_end != copy_end)
+  for top in ["from", "to"] { set_time("./{top}/file", 1000) }
+  is_same = source_end == copy_end
+  alone = comparer.perform(CompareTask { path: "file".bytes })
+  expect alone.differences.has(:differs(:contents)) != is_same
+  expect comparer.perform(CompareTask { path: [] }).names.is_empty() == is_same
+  expect comparer.perform(CompareTask { path: [], is_retry: true }).names.size == 1
 }

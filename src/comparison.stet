@@ -1,5 +1,5 @@
 // Leads the closing comparison. It walks both trees afresh, and trusts nothing that the copy said.
-import ./protocol { Difference, FileKey, Findings, Id, TreePath, Work, path_below }
+import ./protocol { CompareTask, Difference, FileKey, Findings, Id, TreePath, Work, path_below }
 import ./sharing { separated_names }
 
 pub data Mismatch { path: TreePath, difference: Difference }
@@ -26,7 +26,10 @@ pub Comparison is Work {
     @entry_count
   }
 
-  fn task(self, id: Id, _is_retry: Bool) -> TreePath { @under_way[id] }
+  fn task(self, id: Id, is_retry: Bool) -> CompareTask {
+    CompareTask { path: @under_way[id], is_retry }
+  }
+
   fn record(edit self, id: Id, take outcome: Findings) { @add_findings(id, outcome) }
   fn give_up(edit self, id: Id, reason: Str) {
     @add_findings(id, Findings { differences: [:unreadable(reason)] })
@@ -37,8 +40,13 @@ fn Comparison.add_findings(edit self, id: Id, findings: Findings) {
   path = @under_way.swap_remove(id) else panic("an entry is examined once")
   for name in findings.names { @unexamined.push(path_below(path, name)) }
   for difference in findings.differences { @mismatches.push(Mismatch { path, difference }) }
-  if findings.files is some((original, duplicate)) {
-    @shared_names.push(SharedName { path, original, duplicate })
+  @entry_count += findings.same_count
+  for (name, files) in findings.shared {
+    @shared_names.push(SharedName {
+      path: if name.is_empty() { path } else { path_below(path, name) },
+      original: files.original,
+      duplicate: files.duplicate,
+    })
   }
 }
 

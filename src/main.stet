@@ -9,7 +9,7 @@ import ./copier { Copier }
 import ./destination { create_destination }
 import ./plan { Plan }
 import ./pool { WorkerCount }
-import ./protocol { CopyOutcome, CopyTask, Findings, TreePath, fatal_exit_code }
+import ./protocol { CompareTask, CopyOutcome, CopyTask, Findings, fatal_exit_code }
 import ./report
 import ./worker
 
@@ -48,7 +48,7 @@ fn act_as_worker(role: Role, source: Path, destination: Path) {
     }
     :comparer => {
       var hand = Comparer.open(source, destination)
-      worker.serve<TreePath, Findings>(path => hand.perform(path))
+      worker.serve<CompareTask, Findings>(task => hand.perform(task))
     }
   }
 }

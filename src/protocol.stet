@@ -59,14 +59,22 @@ pub type Difference =
   | joined_to(TreePath)   // It shares a file with that name in the copy, but not in the source.
   | unreadable(Text)
 
-// What comparing one entry showed.
+pub data CompareTask { path: TreePath, is_retry: Bool = false }
+
+// The files that one name has in the two trees, if either file has other names.
+pub data FilePair { original: FileKey, duplicate: FileKey }
+
+// What comparing one entry showed. For a folder, the entries in it were either found to be the
+// same or are left in `names`.
 pub data Findings {
   differences: List<Difference> = [],
-  names: List<Name> = [],             // For a folder, the names that it has in either tree.
-  files: (FileKey, FileKey)? = none,  // The source's and the copy's, if either has other names.
+  names: List<Name> = [],
+  same_count: Size = 0,
+  shared: List<(Name, FilePair)> = [],  // The entry itself has the empty name here.
 }
 
 pub Findings is Bytes
+pub CompareTask is Bytes
 pub CopyTask is Bytes
 pub CopyOutcome is Bytes
 
