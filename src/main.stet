@@ -12,6 +12,7 @@ import ./pool { WorkerCount }
 import ./protocol { CompareTask, CopyOutcome, CopyTask, Findings, fatal_exit_code }
 import ./report
 import ./worker
+import ./writeback
 
 // Copies the folder SOURCE to the new folder DESTINATION, with several worker processes, and then
 // lists any differences between the two.
@@ -60,13 +61,15 @@ fn copy_tree(source: Path, destination: Path, settings: pool.Settings) -> Bool {
   _ = ProcessControl.umask(0)
   top = create_destination(destination, io.Folder.open_to_read(source))
   var work = Plan.new()
-  pool.run(edit work, worker_command(:copier, source, destination), settings)
+  command = worker_command(:copier, source, destination)
+  sync_failure = writeback.while_syncing(top, () => pool.run(edit work, command, settings))
   if not work.is_finished() { panic("an entry was never settled") }
 
   for failure in work.failures.sorted_by(failure => failure.path[..]) {
     io.print_error("manyhands: can't copy {report.path_text(failure.path)}: {failure.reason}")
   }
 
+  if sync_failure is some(reason) { fail io.error(destination, reason) }
   top.sync_tree()
   Console.print("{work.entry_count - work.failures.size} copied, {work.failures.size} failed")
   work.failures.is_empty()
