@@ -56,7 +56,10 @@ fn Copier.attempt(edit self, task: CopyTask) -> CopyOutcome {
 
       // A bind mount can put the destination inside the source, although their paths are apart.
       if metadata.is_same_file(@destination_top) { fail Refusal.own_output }
-      if metadata.kind is :folder { return :folder(@start_folder(from, to, task.is_retry)) }
+      if metadata.kind is :folder {
+        return :folder(@start_folder(from, to, metadata, task.is_retry))
+      }
+
       if tree.has_other_names(metadata) { return :shared(tree.key_of(metadata)) }
       @copy_entry(from, to, metadata)
     }
@@ -97,7 +100,13 @@ fn remove(made: Place) {
 
 // Until it's finalized, the new folder is writable, and private to this user. The coordinator has
 // made the top.
-fn Copier.start_folder(edit self, from: Place, to: Place, is_retry: Bool) -> Listing {
+fn Copier.start_folder(
+  edit self,
+  from: Place,
+  to: Place,
+  metadata: Metadata,
+  is_retry: Bool,
+) -> Listing {
   original = from.open(:read)
   entries = tree.entries_in(original)
   if not to.is_top() and Fs.mkdir(:below(to.folder, to.name), :private) is :failed(reason) {
@@ -112,7 +121,7 @@ fn Copier.start_folder(edit self, from: Place, to: Place, is_retry: Bool) -> Lis
   }
 
   deadline = Clock.monotonic() + pace.max_folder_time
-  var listing = Listing {}
+  var listing = Listing { stays_open: @stays_open(original, metadata) }
   for entry in take entries {
     var progress: Progress = :left
     if duplicate is some(folder) and Clock.monotonic() < deadline {
@@ -134,6 +143,16 @@ fn Copier.start_folder(edit self, from: Place, to: Place, is_retry: Bool) -> Lis
   }
 
   listing
+}
+
+// Returns true only if this user can surely read and search the folder's copy once it's finalized,
+// whether or not its owner can be kept.
+fn Copier.stays_open(self, original: OpenFile, metadata: Metadata) -> Bool {
+  if metadata.user == @destination_top.user { return (metadata.mode & 0o500) == 0o500 }
+
+  // An access list could make an exception of this user.
+  (metadata.mode & 0o555) == 0o555
+    and (attributes.attribute_names(original).is_empty() catch _ { false })
 }
 
 // Copies a small file or a symbolic link that has only this name.

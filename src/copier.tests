@@ -97,6 +97,30 @@ test "the worker that makes a folder copies its small files, unless that was tri
   }
 }
 
+test "a folder that might shut this user out isn't said to stay open" {
+  for (user, mode, is_tagged, stays_open) in [
+    (0, 0o500, true, true),
+    (7, 0o555, false, true),
+    (7, 0o555, true, false),
+    (7, 0o750, false, false),
+    (7, 0o705, false, false),
+    (7, 0o055, false, false),
+  ] {
+    name = "{user}-{mode}-{is_tagged}"
+    io.make_folders("from/{name}")
+    io.make_folders("to")
+    handle = io.Folder.open_to_edit("from/{name}").into_handle()
+    if is_tagged {
+      expect FileControl.set_attribute(handle, "user.tag", "x") is :done
+    }
+
+    file_details.set_metadata(handle, mode: mode, user: user)
+    var copier = Copier.open("from", "to")
+    expect copier.perform(CopyTask { path: name.bytes, action: :visit })
+      == :folder(Listing { stays_open })
+  }
+}
+
 test "a copy never descends into its own destination" {
   io.make_folders("from/to")
   var copier = Copier.open("from", "from/to")

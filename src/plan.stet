@@ -12,7 +12,13 @@ type Stage =
   | filling              // A folder that waits for the entries inside it.
   | filled               // A folder that only lacks its final mode and time.
 
-type Entry { parent: Id?, path: TreePath, stage: Stage = :unvisited, children_left: Int = 0 }
+type Entry {
+  parent: Id?,
+  path: TreePath,
+  stage: Stage = :unvisited,
+  children_left: Int = 0,
+  stays_open: Bool = false,
+}
 
 type FirstCopy { first_name: Id, extra_names: List<Id> = [] }
 
@@ -21,7 +27,7 @@ pub data Failure { path: TreePath, reason: Text }
 pub type Plan {
   unsettled: Map<Id, Entry>,
   ready: List<Id>,  // A stack, so that the walk goes deep first and few entries are held at once.
-  filled: List<Id> = [],
+  held_back: List<Id> = [],  // Filled folders that have to wait until `only_folders_are_left`.
   unsettled_folders: Int = 0,
   copies: Map<FileKey, TreePath> = Map(),  // Where each finished first copy is.
   under_way: Map<FileKey, FirstCopy> = Map(),
@@ -56,8 +62,8 @@ pub fn Plan.new() -> Plan {
 pub fn Plan.is_finished(self) -> Bool { @unsettled.is_empty() }
 
 // A folder's final mode may shut this user out, and a name that's found later may have to be linked
-// to a file inside it. So folders are finalized only when nothing else is left.
-fn Plan.may_finalize(self) -> Bool {
+// to a file inside it. So such a folder is finalized only when nothing but folders is left.
+fn Plan.only_folders_are_left(self) -> Bool {
   claim result == @unsettled.values().all(entry => entry.stage is :filling | :filled)
 
   @unsettled_folders == @unsettled.size
@@ -65,11 +71,11 @@ fn Plan.may_finalize(self) -> Bool {
 
 pub Plan is Work {
   fn ready_count(self) -> Size {
-    if @may_finalize() { @filled.size } else { @ready.size }
+    @ready.size + if @only_folders_are_left() { @held_back.size } else { 0 }
   }
 
   fn take_ready(edit self) -> Id? {
-    if @may_finalize() { @filled.pop() } else { @ready.pop() }
+    if @ready.is_empty() and @only_folders_are_left() { @held_back.pop() } else { @ready.pop() }
   }
 
   fn task(self, id: Id, is_retry: Bool) -> CopyTask { CopyTask { ..@task_for(id), is_retry } }
@@ -175,6 +181,7 @@ fn Plan.open_folder(edit self, id: Id, listing: Listing) {
   claim @unsettled.get(id)?.children_left == listing.rest.size
 
   @unsettled[id].stage = :filling
+  @unsettled[id].stays_open = listing.stays_open
   @unsettled_folders += 1
   @entry_count += listing.copied_count
   for index, child in listing.rest {
@@ -239,5 +246,5 @@ fn Plan.release_if_filled(edit self, id: Id) {
 
   if @unsettled[id].children_left > 0 { return }
   @unsettled[id].stage = :filled
-  @filled.push(id)
+  if @unsettled[id].stays_open { @ready.push(id) } else { @held_back.push(id) }
 }

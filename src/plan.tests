@@ -3,7 +3,7 @@ import ./protocol { Child }
 
 type Inode = Int where 0 <= it <= 2
 type Kind = folder | file | shared(Inode)
-data Seed { parent: u8, kind: Kind, is_broken: Bool, is_listed_only: Bool }
+data Seed { parent: u8, kind: Kind, is_broken: Bool, is_listed_only: Bool, stays_open: Bool }
 
 data Node {
   path: Text,
@@ -12,6 +12,7 @@ data Node {
   kind: Kind,
   is_broken: Bool = false,
   is_listed_only: Bool = false,
+  stays_open: Bool = false,
 }
 
 // Puts each seed in one of the folders before it.
@@ -28,6 +29,7 @@ fn grow_tree(seeds: [Seed]) -> List<Node> {
       kind: seed.kind,
       is_broken: seed.is_broken,
       is_listed_only: seed.is_listed_only,
+      stays_open: seed.stays_open,
     })
   }
 
@@ -55,11 +57,13 @@ fn World.check_start(self, task: CopyTask) {
   if node.parent is some(parent) { expect @opened.has(parent) }
   if task.action is :finalize {
     expect @nodes.all(other => not is_inside(other.path, node.path) or @settled.has(other.path))
-    expect @nodes.all(other => other.kind is :folder or @settled.has(other.path))
+    expect node.stays_open or @nodes.all(other => other.kind is :folder or @settled.has(other.path))
   }
 
   if task.action is :link_to(first) {
     expect node.kind is :shared(inode) and @copies.get(inode) == first
+    above = @nodes.filter(folder => is_inside(@node(first).path, folder.path))
+    expect above.all(folder => folder.stays_open or not @settled.has(folder.path))
   }
 }
 
@@ -68,7 +72,7 @@ fn World.finish(edit self, task: CopyTask) -> CopyOutcome {
   if node.kind is :folder and task.action is :visit {
     expect @opened.add(node.path)
     children = @nodes.filter(child => child.parent == node.path)
-    var listing = Listing {}
+    var listing = Listing { stays_open: node.stays_open }
     for child in children {
       if child.is_listed_only or child.is_broken or child.kind is :folder {
         listing.rest.push(Child { name: child.name.bytes })

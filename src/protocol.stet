@@ -41,7 +41,11 @@ pub data CopyTask { path: TreePath, action: Action, is_retry: Bool = false }
 pub data Child { name: Name, file: FileKey? = none }
 
 // How far the worker that made a folder got with filling it.
-pub data Listing { copied_count: Size = 0, rest: List<Child> = [] }
+pub data Listing {
+  copied_count: Size = 0,
+  rest: List<Child> = [],
+  stays_open: Bool = false,  // This user can still reach what's inside once it's finalized.
+}
 
 pub type CopyOutcome =
   | done
