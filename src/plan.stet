@@ -1,5 +1,7 @@
 // Decides the order of a copy: which entries can be worked on now, and which must wait. It learns
 // the tree from the workers' outcomes, and forgets each entry once that is settled.
+import ./file_table { FileTable }
+import ./path_list { PathList }
 import ./protocol {
   Action, CopyOutcome, CopyTask, FileKey, Id, Listing, TreePath, Work, path_below,
 }
@@ -29,7 +31,8 @@ pub type Plan {
   ready: List<Id>,  // A stack, so that the walk goes deep first and few entries are held at once.
   held_back: List<Id> = [],  // Filled folders that have to wait until `only_folders_are_left`.
   unsettled_folders: Int = 0,
-  copies: Map<FileKey, TreePath> = Map(),  // Where each finished first copy is.
+  copies: FileTable,  // Where each finished first copy is, as an index in `copy_paths`.
+  copy_paths: PathList,
   under_way: Map<FileKey, FirstCopy> = Map(),
   pub readonly entry_count: Int,
   pub readonly failures: List<Failure> = [],
@@ -56,7 +59,13 @@ pub type Plan {
 pub fn Plan.new() -> Plan {
   var unsettled = Map<Id, Entry>()
   unsettled[0] = Entry { parent: none, path: [] }
-  Plan { unsettled, ready: [0], entry_count: 1 }
+  Plan {
+    unsettled,
+    ready: [0],
+    copies: FileTable.new(),
+    copy_paths: PathList.new(),
+    entry_count: 1,
+  }
 }
 
 pub fn Plan.is_finished(self) -> Bool { @unsettled.is_empty() }
@@ -83,6 +92,8 @@ pub Plan is Work {
   fn give_up(edit self, id: Id, reason: Str) { @advance(id, :failed(reason)) }
 }
 
+fn Plan.copy_path(self, file: FileKey) -> TreePath? { @copy_paths.get(try @copies.get(file)) }
+
 fn Plan.task_for(self, id: Id) -> CopyTask {
   // A folder is finalized only after everything inside it is settled.
   claim if result.action is :finalize {
@@ -90,7 +101,7 @@ fn Plan.task_for(self, id: Id) -> CopyTask {
   }
 
   claim if result.action is :link_to(first) {
-    @unsettled[id].stage is :linking(file) and @copies.get(file) == first
+    @unsettled[id].stage is :linking(file) and @copy_path(file) == first
   }
 
   claim (result.action is :copy_first) == (@unsettled[id].stage is :first_name(_))
@@ -101,7 +112,7 @@ fn Plan.task_for(self, id: Id) -> CopyTask {
     :unvisited => :visit
     :filled => :finalize
     :first_name(_) => :copy_first
-    :linking(file) => :link_to(@copies[file])
+    :linking(file) => :link_to(@copy_path(file) else panic("a name is linked to a whole copy"))
     :filling | :waiting(_) => panic("an entry that waits is never handed out")
   }
 
@@ -112,14 +123,15 @@ fn Plan.advance(edit self, id: Id, take outcome: CopyOutcome) {
   require @unsettled.get(id) is some(entry) and can_end_with(entry.stage, outcome)
 
   // All the names of a file are linked to the same copy.
-  claim every file, first in old @copies { @copies.get(file) == first }
+  claim every file: FileKey {
+    if (old @copies).get(file) is some(first) { @copies.get(file) == first }
+  }
 
   // A first copy only counts once a worker has finished it.
-  claim every file, first in @copies {
-    (old @copies).has(file)
-      or (old outcome is :done
-        and (old @unsettled)[id].stage == :first_name(file)
-        and (old @unsettled)[id].path == first)
+  claim every file: FileKey {
+    not @copies.has(file)
+      or (old @copies).has(file)
+      or (old outcome is :done and (old @unsettled)[id].stage == :first_name(file))
   }
 
   // A folder waits for every name that its worker left.
@@ -215,7 +227,7 @@ fn Plan.settle(edit self, id: Id, is_copied: Bool) {
 
   claim every file: FileKey {
     if is_copied and (old @unsettled).get(id)?.stage == :first_name(file) {
-      @copies.get(file) == (old @unsettled)[id].path
+      @copies.has(file)
     } else {
       @copies.get(file) == (old @copies).get(file)
     }
@@ -232,7 +244,7 @@ fn Plan.settle(edit self, id: Id, is_copied: Bool) {
   first_copy = @under_way.swap_remove(file) else panic("a first name has a copy under way")
   var extra_names = take first_copy.extra_names
   if is_copied {
-    @copies[file] = entry.path
+    @copies.add(file, @copy_paths.push(entry.path))
     for extra in extra_names { @add_name(extra, file) }
   } else if extra_names.pop() is some(successor) {
     // Another name takes its place, so that the result doesn't depend on which came first.
