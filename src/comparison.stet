@@ -1,20 +1,32 @@
 // Leads the closing comparison. It walks both trees afresh, and trusts nothing that the copy said.
-import ./protocol { CompareTask, Difference, FileKey, Findings, Id, TreePath, Work, path_below }
-import ./sharing { separated_names }
+import ./protocol {
+  CompareTask, Difference, FileKey, FilePair, Findings, Id, TreePath, Work, path_below,
+}
+import ./sharing { Matching, separated_names }
 
 pub data Mismatch { path: TreePath, difference: Difference }
 
 type SharedName { path: TreePath, original: FileKey, duplicate: FileKey }
+
+// The names of all the shared files take much memory, and are only needed to report a broken link.
+type Links = matching(Matching) | named(List<SharedName>) | broken
 
 pub type Comparison {
   unexamined: List<TreePath>,
   under_way: Map<Id, TreePath> = Map(),
   pub readonly entry_count: Int = 0,
   mismatches: List<Mismatch> = [],
-  shared_names: List<SharedName> = [],
+  links: Links,
 }
 
-pub fn Comparison.new() -> Comparison { Comparison { unexamined: [[]] } }
+// This kind stops at a broken link, and then `needs_names` is true.
+pub fn Comparison.new() -> Comparison {
+  Comparison { unexamined: [[]], links: :matching(Matching.new()) }
+}
+
+pub fn Comparison.with_names() -> Comparison { Comparison { unexamined: [[]], links: :named([]) } }
+
+pub fn Comparison.needs_names(self) -> Bool { @links is :broken }
 
 pub Comparison is Work {
   fn ready_count(self) -> Size { @unexamined.size }
@@ -41,21 +53,25 @@ fn Comparison.add_findings(edit self, id: Id, findings: Findings) {
   for name in findings.names { @unexamined.push(path_below(path, name)) }
   for difference in findings.differences { @mismatches.push(Mismatch { path, difference }) }
   @entry_count += findings.same_count
-  for (name, files) in findings.shared {
-    @shared_names.push(SharedName {
-      path: if name.is_empty() { path } else { path_below(path, name) },
-      original: files.original,
-      duplicate: files.duplicate,
-    })
+  for (name, files) in findings.shared { @add_shared_name(path, name, files) }
+  if @needs_names() { @unexamined.clear() }
+}
+
+fn Comparison.add_shared_name(edit self, entry: [u8], name: [u8], files: FilePair) {
+  if edit @links is :named(names) {
+    path: TreePath = if name.is_empty() { entry } else { path_below(entry, name) }
+    names.push(SharedName { path, original: files.original, duplicate: files.duplicate })
+  } else if edit @links is :matching(matching) and not matching.add(files) {
+    @links = :broken
   }
 }
 
 // They're sorted by path, so that the list is the same for any number of workers.
 pub fn Comparison.into_mismatches(take self) -> List<Mismatch> {
-  require @unexamined.is_empty() and @under_way.is_empty()
+  require @unexamined.is_empty() and @under_way.is_empty() and not @needs_names()
 
   var mismatches = take @mismatches
-  mismatches.append(sharing_mismatches(take @shared_names))
+  if take @links is :named(names) { mismatches.append(sharing_mismatches(names)) }
   mismatches.sort_by(mismatch => mismatch.path[..])
   mismatches
 }

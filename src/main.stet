@@ -87,7 +87,13 @@ fn compare_trees(
   _ = io.Folder.open_to_read(destination)
 
   var work = Comparison.new()
-  pool.run(edit work, worker_command(:comparer, source, destination), settings)
+  command = worker_command(:comparer, source, destination)
+  pool.run(edit work, command, settings)
+  if work.needs_names() {
+    work = Comparison.with_names()
+    pool.run(edit work, command, settings)
+  }
+
   entry_count = work.entry_count
   var mismatches = work.into_mismatches()
   if ignore_owners {

@@ -1,5 +1,51 @@
 // Checks that the names that share a file in one tree also do in another.
-import ./protocol { FileKey }
+import ./file_table { FileTable }
+import ./protocol { FileKey, FilePair }
+
+// Matches each of the source's files with one of the copy's, by giving the two the same number. It
+// keeps no names, so it can tell that a link is broken, but not where.
+pub type Matching { originals: FileTable, duplicates: FileTable, count: Int = 0 }
+  claim every file: FileKey {
+    (@originals.get(file) else -1) < @count and (@duplicates.get(file) else -1) < @count
+  }
+  // No file is matched with two.
+  claim every a: FileKey, b: FileKey {
+    if a != b and @originals.has(a) { @originals.get(a) != @originals.get(b) }
+  }
+  claim every a: FileKey, b: FileKey {
+    if a != b and @duplicates.has(a) { @duplicates.get(a) != @duplicates.get(b) }
+  }
+
+pub fn Matching.new() -> Matching {
+  Matching { originals: FileTable.new(), duplicates: FileTable.new() }
+}
+
+spec fn Matching.has(self, files: FilePair) -> Bool {
+  @originals.get(files.original) is some(number) and @duplicates.get(files.duplicate) == number
+}
+
+// Returns false if either file is matched with another already.
+pub fn Matching.add(edit self, files: FilePair) -> Bool {
+  // Every pair that it accepts is remembered.
+  claim if result { @has(files) }
+  claim every earlier: FilePair {
+    if (old self).has(earlier) { @has(earlier) }
+  }
+
+  // No broken link goes unnoticed.
+  claim every earlier: FilePair {
+    if result and (old self).has(earlier) {
+      (earlier.original == files.original) == (earlier.duplicate == files.duplicate)
+    }
+  }
+
+  (original, duplicate) = (@originals.get(files.original), @duplicates.get(files.duplicate))
+  if original is not none or duplicate is not none { return original == duplicate }
+  @originals.add(files.original, @count)
+  @duplicates.add(files.duplicate, @count)
+  @count += 1
+  true
+}
 
 // The lists give each name's file in the two trees. Returns each name that's apart in `after` from
 // the first name of its file in `before`, with that first name. Both are indexes.
@@ -39,4 +85,16 @@ pub fn separated_names(before: [FileKey], after: [FileKey]) -> List<(Int, Int)> 
   }
 
   separated
+}
+
+test "a matching accepts just the names that have no broken link" (inodes: List<(u8, u8)>) {
+  before = inodes.map(pair => FileKey { device: 1, inode: pair.0 % 4 })
+  after = inodes.map(pair => FileKey { device: 1, inode: pair.1 % 4 })
+  var matching = Matching.new()
+  for name, original in before {
+    (left, right) = (before[..name + 1], after[..name + 1])
+    is_whole = separated_names(left, right).is_empty() and separated_names(right, left).is_empty()
+    expect matching.add(FilePair { original, duplicate: after[name] }) == is_whole
+    if not is_whole { break }
+  }
 }
