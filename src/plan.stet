@@ -1,7 +1,6 @@
 // Decides the order of a copy: which entries can be worked on now, and which must wait. It learns
 // the tree from the workers' outcomes, and forgets each entry once that is settled.
-import ./file_table { FileTable }
-import ./path_list { PathList }
+import ./first_copies { FirstCopies }
 import ./protocol {
   Action, CopyOutcome, CopyTask, FileKey, Id, Listing, TreePath, Work, path_below,
 }
@@ -31,8 +30,7 @@ pub type Plan {
   ready: List<Id>,  // A stack, so that the walk goes deep first and few entries are held at once.
   held_back: List<Id> = [],  // Filled folders that have to wait until `only_folders_are_left`.
   unsettled_folders: Int = 0,
-  copies: FileTable,  // Where each finished first copy is, as an index in `copy_paths`.
-  copy_paths: PathList,
+  copies: FirstCopies,
   under_way: Map<FileKey, FirstCopy> = Map(),
   pub readonly entry_count: Int,
   pub readonly failures: List<Failure> = [],
@@ -50,22 +48,24 @@ pub type Plan {
   claim every id, entry in @unsettled {
     if entry.stage is :first_name(file) { @under_way.get(file)?.first_name == id }
   }
-  claim every file, _ in @under_way { not @copies.has(file) }
+  claim every file, _ in @under_way { @copies.path_of(file) is none }
   // An extra name is only linked to a whole copy.
   claim every _, entry in @unsettled {
-    if entry.stage is :linking(file) { @copies.has(file) }
+    if entry.stage is :linking(file) { @copies.path_of(file) is not none }
+  }
+  // The path of a file's first copy never changes, so all its names are linked to the same one.
+  claim every method {
+    every file: FileKey {
+      if (old @copies).path_of(file) is some(first) { @copies.path_of(file) == first }
+    }
   }
 
 pub fn Plan.new() -> Plan {
+  claim every file: FileKey { result.copies.path_of(file) is none }
+
   var unsettled = Map<Id, Entry>()
   unsettled[0] = Entry { parent: none, path: [] }
-  Plan {
-    unsettled,
-    ready: [0],
-    copies: FileTable.new(),
-    copy_paths: PathList.new(),
-    entry_count: 1,
-  }
+  Plan { unsettled, ready: [0], copies: FirstCopies.new(), entry_count: 1 }
 }
 
 pub fn Plan.is_finished(self) -> Bool { @unsettled.is_empty() }
@@ -92,8 +92,6 @@ pub Plan is Work {
   fn give_up(edit self, id: Id, reason: Str) { @advance(id, :failed(reason)) }
 }
 
-fn Plan.copy_path(self, file: FileKey) -> TreePath? { @copy_paths.get(try @copies.get(file)) }
-
 fn Plan.task_for(self, id: Id) -> CopyTask {
   // A folder is finalized only after everything inside it is settled.
   claim if result.action is :finalize {
@@ -101,7 +99,7 @@ fn Plan.task_for(self, id: Id) -> CopyTask {
   }
 
   claim if result.action is :link_to(first) {
-    @unsettled[id].stage is :linking(file) and @copy_path(file) == first
+    @unsettled[id].stage is :linking(file) and @copies.path_of(file) == first
   }
 
   claim (result.action is :copy_first) == (@unsettled[id].stage is :first_name(_))
@@ -112,7 +110,7 @@ fn Plan.task_for(self, id: Id) -> CopyTask {
     :unvisited => :visit
     :filled => :finalize
     :first_name(_) => :copy_first
-    :linking(file) => :link_to(@copy_path(file) else panic("a name is linked to a whole copy"))
+    :linking(file) => :link_to(@copies.get(file) else panic("a name is linked to a whole copy"))
     :filling | :waiting(_) => panic("an entry that waits is never handed out")
   }
 
@@ -122,16 +120,13 @@ fn Plan.task_for(self, id: Id) -> CopyTask {
 fn Plan.advance(edit self, id: Id, take outcome: CopyOutcome) {
   require @unsettled.get(id) is some(entry) and can_end_with(entry.stage, outcome)
 
-  // All the names of a file are linked to the same copy.
+  // A first copy only counts once a worker has finished it, and is at the path of that task.
   claim every file: FileKey {
-    if (old @copies).get(file) is some(first) { @copies.get(file) == first }
-  }
-
-  // A first copy only counts once a worker has finished it.
-  claim every file: FileKey {
-    not @copies.has(file)
-      or (old @copies).has(file)
-      or (old outcome is :done and (old @unsettled)[id].stage == :first_name(file))
+    if old outcome is :done and (old @unsettled)[id].stage == :first_name(file) {
+      @copies.path_of(file) == (old @unsettled)[id].path
+    } else {
+      @copies.path_of(file) == (old @copies).path_of(file)
+    }
   }
 
   // A folder waits for every name that its worker left.
@@ -227,9 +222,9 @@ fn Plan.settle(edit self, id: Id, is_copied: Bool) {
 
   claim every file: FileKey {
     if is_copied and (old @unsettled).get(id)?.stage == :first_name(file) {
-      @copies.has(file)
+      @copies.path_of(file) == (old @unsettled)[id].path
     } else {
-      @copies.get(file) == (old @copies).get(file)
+      @copies.path_of(file) == (old @copies).path_of(file)
     }
   }
 
@@ -244,7 +239,7 @@ fn Plan.settle(edit self, id: Id, is_copied: Bool) {
   first_copy = @under_way.swap_remove(file) else panic("a first name has a copy under way")
   var extra_names = take first_copy.extra_names
   if is_copied {
-    @copies.add(file, @copy_paths.push(entry.path))
+    @copies.add(file, entry.path)
     for extra in extra_names { @add_name(extra, file) }
   } else if extra_names.pop() is some(successor) {
     // Another name takes its place, so that the result doesn't depend on which came first.
