@@ -1,57 +1,28 @@
 // Decides the order of a copy: which entries can be worked on now, and which must wait. It learns
 // the tree from the workers' outcomes, and forgets each entry once that is settled.
+import ./entries { Entries, Stage }
 import ./first_copies { FirstCopies }
-import ./protocol {
-  Action, CopyOutcome, CopyTask, FileKey, Id, Listing, TreePath, Work, path_below,
-}
-
-type Stage =
-  | unvisited
-  | first_name(FileKey)  // The one name by which a file with several is being copied.
-  | waiting(FileKey)     // An extra name that waits for the first copy.
-  | linking(FileKey)     // An extra name whose first copy is whole.
-  | filling              // A folder that waits for the entries inside it.
-  | filled               // A folder that only lacks its final mode and time.
-
-type Entry {
-  parent: Id?,
-  path: TreePath,
-  stage: Stage = :unvisited,
-  children_left: Int = 0,
-  stays_open: Bool = false,
-}
+import ./protocol { Action, CopyOutcome, CopyTask, FileKey, Id, Listing, TreePath, Work }
 
 type FirstCopy { first_name: Id, extra_names: List<Id> = [] }
 
 pub data Failure { path: TreePath, reason: Text }
 
 pub type Plan {
-  unsettled: Map<Id, Entry>,
-  ready: List<Id>,  // A stack, so that the walk goes deep first and few entries are held at once.
-  held_back: List<Id> = [],  // Filled folders that have to wait until `only_folders_are_left`.
-  unsettled_folders: Int = 0,
+  entries: Entries,
   copies: FirstCopies,
   under_way: Map<FileKey, FirstCopy> = Map(),
-  pub readonly entry_count: Int,
+  pub readonly entry_count: Int = 1,
   pub readonly failures: List<Failure> = [],
 }
-  claim every id, _ in @unsettled { id < @entry_count }
-  // Every folder above an unsettled entry is still waiting.
-  claim every _, entry in @unsettled {
-    if entry.parent is some(parent) { @unsettled.get(parent)?.stage == :filling }
-  }
-  claim every id, entry in @unsettled {
-    entry.children_left == @unsettled.values().count(child => child.parent == id)
-  }
-  claim @unsettled_folders == @unsettled.values().count(entry => entry.stage is :filling | :filled)
   // A file is copied by one name at a time, and never once it has a copy.
-  claim every id, entry in @unsettled {
-    if entry.stage is :first_name(file) { @under_way.get(file)?.first_name == id }
+  claim every id: Id {
+    if @entries.stage(id) is some(:first_name(file)) { @under_way.get(file)?.first_name == id }
   }
   claim every file, _ in @under_way { @copies.path_of(file) is none }
   // An extra name is only linked to a whole copy.
-  claim every _, entry in @unsettled {
-    if entry.stage is :linking(file) { @copies.path_of(file) is not none }
+  claim every id: Id {
+    if @entries.stage(id) is some(:linking(file)) { @copies.path_of(file) is not none }
   }
   // The path of a file's first copy never changes, so all its names are linked to the same one.
   claim every method {
@@ -63,30 +34,14 @@ pub type Plan {
 pub fn Plan.new() -> Plan {
   claim every file: FileKey { result.copies.path_of(file) is none }
 
-  var unsettled = Map<Id, Entry>()
-  unsettled[0] = Entry { parent: none, path: [] }
-  Plan { unsettled, ready: [0], copies: FirstCopies.new(), entry_count: 1 }
+  Plan { entries: Entries.new(), copies: FirstCopies.new() }
 }
 
-pub fn Plan.is_finished(self) -> Bool { @unsettled.is_empty() }
-
-// A folder's final mode may shut this user out, and a name that's found later may have to be linked
-// to a file inside it. So such a folder is finalized only when nothing but folders is left.
-fn Plan.only_folders_are_left(self) -> Bool {
-  claim result == @unsettled.values().all(entry => entry.stage is :filling | :filled)
-
-  @unsettled_folders == @unsettled.size
-}
+pub fn Plan.is_finished(self) -> Bool { @entries.unsettled.is_empty() }
 
 pub Plan is Work {
-  fn ready_count(self) -> Size {
-    @ready.size + if @only_folders_are_left() { @held_back.size } else { 0 }
-  }
-
-  fn take_ready(edit self) -> Id? {
-    if @ready.is_empty() and @only_folders_are_left() { @held_back.pop() } else { @ready.pop() }
-  }
-
+  fn ready_count(self) -> Size { @entries.ready_count() }
+  fn take_ready(edit self) -> Id? { @entries.take_ready() }
   fn task(self, id: Id, is_retry: Bool) -> CopyTask { CopyTask { ..@task_for(id), is_retry } }
   fn record(edit self, id: Id, take outcome: CopyOutcome) { @advance(id, outcome) }
   fn give_up(edit self, id: Id, reason: Str) { @advance(id, :failed(reason)) }
@@ -95,17 +50,17 @@ pub Plan is Work {
 fn Plan.task_for(self, id: Id) -> CopyTask {
   // A folder is finalized only after everything inside it is settled.
   claim if result.action is :finalize {
-    every _, entry in @unsettled { entry.parent != id }
+    every _, entry in @entries.unsettled { entry.parent != id }
   }
 
   claim if result.action is :link_to(first) {
-    @unsettled[id].stage is :linking(file) and @copies.path_of(file) == first
+    @entries.stage(id) is some(:linking(file)) and @copies.path_of(file) == first
   }
 
-  claim (result.action is :copy_first) == (@unsettled[id].stage is :first_name(_))
-  claim result.path == @unsettled[id].path
+  claim (result.action is :copy_first) == (@entries.stage(id) is some(:first_name(_)))
+  claim result.path == @entries.unsettled[id].path
 
-  entry = @unsettled[id]
+  entry = @entries.unsettled[id]
   action: Action = match entry.stage {
     :unvisited => :visit
     :filled => :finalize
@@ -118,12 +73,12 @@ fn Plan.task_for(self, id: Id) -> CopyTask {
 }
 
 fn Plan.advance(edit self, id: Id, take outcome: CopyOutcome) {
-  require @unsettled.get(id) is some(entry) and can_end_with(entry.stage, outcome)
+  require @entries.unsettled.get(id) is some(entry) and can_end_with(entry.stage, outcome)
 
   // A first copy only counts once a worker has finished it, and is at the path of that task.
   claim every file: FileKey {
-    if old outcome is :done and (old @unsettled)[id].stage == :first_name(file) {
-      @copies.path_of(file) == (old @unsettled)[id].path
+    if old outcome is :done and (old @entries).stage(id) == :first_name(file) {
+      @copies.path_of(file) == (old @entries).unsettled[id].path
     } else {
       @copies.path_of(file) == (old @copies).path_of(file)
     }
@@ -131,12 +86,12 @@ fn Plan.advance(edit self, id: Id, take outcome: CopyOutcome) {
 
   // A folder waits for every name that its worker left.
   claim if old outcome is :folder(listing) {
-    @unsettled.get(id)?.children_left == listing.rest.size
+    @entries.unsettled.get(id)?.children_left == listing.rest.size
   }
 
   // An entry is only settled by its own outcome.
-  claim every other, _ in old @unsettled {
-    @unsettled.has(other) or (other == id and old outcome is :done | :failed(_))
+  claim every other, _ in (old @entries).unsettled {
+    @entries.unsettled.has(other) or (other == id and old outcome is :done | :failed(_))
   }
 
   match take outcome {
@@ -144,7 +99,7 @@ fn Plan.advance(edit self, id: Id, take outcome: CopyOutcome) {
     :shared(file) => @add_name(id, file)
     :folder(listing) => @open_folder(id, listing)
     :failed(reason) => {
-      @failures.push(Failure { path: @unsettled[id].path, reason })
+      @failures.push(Failure { path: @entries.unsettled[id].path, reason })
       @settle(id, is_copied: false)
     }
   }
@@ -160,81 +115,62 @@ fn can_end_with(stage: Stage, outcome: CopyOutcome) -> Bool {
 
 // Decides whether this name of a file is copied, is linked or has to wait.
 fn Plan.add_name(edit self, id: Id, file: FileKey) {
-  require @unsettled.get(id) is some(entry)
+  require @entries.unsettled.get(id) is some(entry)
     and (entry.stage == :unvisited or entry.stage == :waiting(file))
   claim identical(@copies, old @copies)
-  claim every other: Id { @unsettled.has(other) == (old @unsettled).has(other) }
+  claim @entries.unsettled.has(id)
+  claim every other: Id {
+    other == id or @entries.unsettled.get(other) == (old @entries).unsettled.get(other)
+  }
 
   if @under_way.has(file) {
-    @unsettled[id].stage = :waiting(file)
+    @entries.move_on(id, :waiting(file))
     @under_way[file].extra_names.push(id)
-    return
-  }
-
-  if @copies.has(file) {
-    @unsettled[id].stage = :linking(file)
+  } else if @copies.has(file) {
+    @entries.move_on(id, :linking(file))
   } else {
-    @unsettled[id].stage = :first_name(file)
+    @entries.move_on(id, :first_name(file))
     @under_way[file] = FirstCopy { first_name: id }
   }
-
-  @ready.push(id)
 }
 
 fn Plan.open_folder(edit self, id: Id, listing: Listing) {
-  proved require @unsettled.get(id)?.stage == :unvisited
+  proved require @entries.stage(id) == :unvisited
   claim identical(@copies, old @copies)
-  claim every other, _ in old @unsettled { @unsettled.has(other) }
-  claim @unsettled.get(id)?.children_left == listing.rest.size
+  claim every other, _ in (old @entries).unsettled { @entries.unsettled.has(other) }
+  claim @entries.unsettled.get(id)?.children_left == listing.rest.size
 
-  @unsettled[id].stage = :filling
-  @unsettled[id].stays_open = listing.stays_open
-  @unsettled_folders += 1
-  @entry_count += listing.copied_count
+  @entries.open_folder(id, listing.stays_open)
+  @entry_count += listing.copied_count + listing.rest.size
   for index, child in listing.rest {
-    invariant @unsettled.get(id)?.children_left == index
+    invariant @entries.stage(id) == :filling and @entries.unsettled[id].children_left == index
 
-    child_id = @add_child(id, child.name)
-    if child.file is some(file) { @add_name(child_id, file) } else { @ready.push(child_id) }
+    child_id = @entries.add_child(id, child.name)
+    if child.file is some(file) {
+      @add_name(child_id, file)
+    } else {
+      @entries.move_on(child_id, :unvisited)
+    }
   }
 
-  @release_if_filled(id)
-}
-
-fn Plan.add_child(edit self, parent: Id, name: [u8]) -> Id {
-  proved require @unsettled.get(parent)?.stage == :filling
-  claim @unsettled.get(parent)?.stage == :filling
-  claim identical(@copies, old @copies)
-  claim every other, _ in old @unsettled { @unsettled.has(other) }
-
-  id = @entry_count
-  @entry_count += 1
-  @unsettled[parent].children_left += 1
-  @unsettled[id] = Entry { parent, path: path_below(@unsettled[parent].path, name) }
-  id
+  @entries.end_listing(id)
 }
 
 fn Plan.settle(edit self, id: Id, is_copied: Bool) {
-  proved require @unsettled.get(id)?.stage != :filling
+  proved require @entries.stage(id) is some(stage) and stage != :filling
   claim every other: Id {
-    other == id or @unsettled.has(other) == (old @unsettled).has(other)
+    other == id or @entries.unsettled.has(other) == (old @entries).unsettled.has(other)
   }
 
   claim every file: FileKey {
-    if is_copied and (old @unsettled).get(id)?.stage == :first_name(file) {
-      @copies.path_of(file) == (old @unsettled)[id].path
+    if is_copied and (old @entries).stage(id) == :first_name(file) {
+      @copies.path_of(file) == (old @entries).unsettled[id].path
     } else {
       @copies.path_of(file) == (old @copies).path_of(file)
     }
   }
 
-  entry = @unsettled.swap_remove(id) else panic("an entry is settled once")
-  if entry.stage is :filled { @unsettled_folders -= 1 }
-  if entry.parent is some(parent) {
-    @unsettled[parent].children_left -= 1
-    @release_if_filled(parent)
-  }
-
+  entry = @entries.settle(id)
   :first_name(file) = entry.stage else return
   first_copy = @under_way.swap_remove(file) else panic("a first name has a copy under way")
   var extra_names = take first_copy.extra_names
@@ -246,12 +182,4 @@ fn Plan.settle(edit self, id: Id, is_copied: Bool) {
     @add_name(successor, file)
     @under_way[file].extra_names = extra_names
   }
-}
-
-fn Plan.release_if_filled(edit self, id: Id) {
-  proved require @unsettled.get(id)?.stage == :filling
-
-  if @unsettled[id].children_left > 0 { return }
-  @unsettled[id].stage = :filled
-  if @unsettled[id].stays_open { @ready.push(id) } else { @held_back.push(id) }
 }
