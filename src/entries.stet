@@ -16,7 +16,14 @@ pub data Entry {
   stage: Stage = :unvisited,
   children_left: Int = 0,
   stays_open: Bool = false,
+  is_taken: Bool = false,  // Its task is under way, or the plan has yet to say what comes next.
 }
+
+// A folder that only lacks a final mode which may shut this user out.
+pub spec fn Entry.would_shut(self) -> Bool { @stage is :filled and not @stays_open }
+
+// It has a task that nobody has taken.
+spec fn Entry.is_due(self) -> Bool { not @is_taken and @stage is not :waiting(_) | :filling }
 
 type Queues {
   ready: List<Id>,  // A stack, so that the walk goes deep first and few entries are held at once.
@@ -38,8 +45,30 @@ pub type Entries {
     entry.children_left == @unsettled.values().count(child => child.parent == id)
   }
   claim @folder_count == @unsettled.values().count(entry => entry.stage is :filling | :filled)
+  // Each task that's due is in the right queue, once, and the queues hold nothing else.
+  claim every id: Id {
+    @queues.ready.count_of(id)
+      == if @unsettled.get(id) is some(entry) and entry.is_due() and not entry.would_shut() {
+        1
+      } else {
+        0
+      }
+  }
+  claim every id: Id {
+    @queues.held_back.count_of(id)
+      == if @unsettled.get(id) is some(entry) and entry.is_due() and entry.would_shut() {
+        1
+      } else {
+        0
+      }
+  }
 
 pub spec fn Entries.stage(self, id: Id) -> Stage? { @unsettled.get(id)?.stage }
+pub spec fn Entries.is_taken(self, id: Id) -> Bool { @unsettled.get(id)?.is_taken == true }
+
+pub spec fn Entries.are_all_folders(self) -> Bool {
+  every _, entry in @unsettled { entry.stage is :filling | :filled }
+}
 
 // Starts with the top of the tree.
 pub fn Entries.new() -> Entries {
@@ -55,7 +84,7 @@ pub fn Entries.new() -> Entries {
 // A folder's final mode may shut this user out, and a name that's found later may have to be linked
 // to a file inside it. So such a folder is finalized only when nothing but folders is left.
 fn Entries.only_folders_are_left(self) -> Bool {
-  claim result == @unsettled.values().all(entry => entry.stage is :filling | :filled)
+  claim result == @are_all_folders()
 
   @folder_count == @unsettled.size
 }
@@ -65,29 +94,45 @@ pub fn Entries.ready_count(self) -> Size {
 }
 
 pub fn Entries.take_ready(edit self) -> Id? {
-  claim identical(@unsettled, old @unsettled)
+  // It never hands out an entry that waits, or one that's taken already.
+  claim if result is some(id) {
+    (old @unsettled).get(id) is some(entry)
+      and entry.is_due()
+      and @unsettled.get(id) == Entry { ..entry, is_taken: true }
+  }
 
-  if @queues.ready.is_empty() and @only_folders_are_left() {
+  // A folder that may shut this user out waits until only folders are left.
+  claim if result is some(id) and @unsettled[id].would_shut() { @are_all_folders() }
+  claim every other: Id {
+    result == other or @unsettled.get(other) == (old @unsettled).get(other)
+  }
+
+  id = try if @queues.ready.is_empty() and @only_folders_are_left() {
     @queues.held_back.pop()
   } else {
     @queues.ready.pop()
   }
+
+  @unsettled[id].is_taken = true
+  id
 }
 
 // Gives an entry that isn't a folder its next stage, and queues it unless that's to wait.
 pub fn Entries.move_on(edit self, id: Id, stage: Stage) {
-  proved require @stage(id) is some(:unvisited | :waiting(_)) and stage is not :filling | :filled
-  claim @unsettled.get(id) == Entry { ..(old @unsettled)[id], stage }
+  proved require (@stage(id) == :unvisited and @is_taken(id)) or @stage(id) is some(:waiting(_))
+  proved require stage is not :filling | :filled
+  claim @unsettled.get(id) == Entry { ..(old @unsettled)[id], stage, is_taken: false }
   claim every other: Id {
     other == id or @unsettled.get(other) == (old @unsettled).get(other)
   }
 
-  @unsettled[id].stage = stage
+  edit entry = @unsettled[id]
+  (entry.stage, entry.is_taken) = (stage, false)
   if stage is not :waiting(_) { @queues.ready.push(id) }
 }
 
 pub fn Entries.open_folder(edit self, id: Id, stays_open: Bool) {
-  proved require @stage(id) == :unvisited
+  proved require @stage(id) == :unvisited and @is_taken(id)
   claim @unsettled.get(id)
     == Entry { ..(old @unsettled)[id], stage: :filling, children_left: 0, stays_open }
   claim every other: Id {
@@ -99,12 +144,13 @@ pub fn Entries.open_folder(edit self, id: Id, stays_open: Bool) {
   @folder_count += 1
 }
 
-// The new entry isn't queued until it's moved on.
+// The new entry counts as taken until it's moved on.
 pub fn Entries.add_child(edit self, parent: Id, name: [u8]) -> Id {
-  proved require @stage(parent) == :filling
+  proved require @stage(parent) == :filling and @is_taken(parent)
   spec folder = (old @unsettled)[parent]
   claim not (old @unsettled).has(result)
-  claim @unsettled.get(result) == Entry { parent, path: path_below(folder.path, name) }
+  claim @unsettled.get(result)
+    == Entry { parent, path: path_below(folder.path, name), is_taken: true }
   claim @unsettled.get(parent) == Entry { ..folder, children_left: folder.children_left + 1 }
   claim every other: Id {
     other == result or other == parent or @unsettled.get(other) == (old @unsettled).get(other)
@@ -113,25 +159,27 @@ pub fn Entries.add_child(edit self, parent: Id, name: [u8]) -> Id {
   id = @next_id
   @next_id += 1
   @unsettled[parent].children_left += 1
-  @unsettled[id] = Entry { parent, path: path_below(@unsettled[parent].path, name) }
+  @unsettled[id] = Entry { parent, path: path_below(@unsettled[parent].path, name), is_taken: true }
   id
 }
 
 // Says that all of a folder's children have been added.
 pub fn Entries.end_listing(edit self, id: Id) {
-  proved require @stage(id) == :filling
+  proved require @stage(id) == :filling and @is_taken(id)
   claim @stage(id) is some(:filling | :filled)
-  claim @unsettled[id] == Entry { ..(old @unsettled)[id], stage: @unsettled[id].stage }
+  claim @unsettled[id]
+    == Entry { ..(old @unsettled)[id], stage: @unsettled[id].stage, is_taken: false }
   claim every other: Id {
     other == id or @unsettled.get(other) == (old @unsettled).get(other)
   }
 
+  @unsettled[id].is_taken = false
   @queues.release_if_filled(id, edit @unsettled[id])
 }
 
 // Forgets an entry, and returns it.
 pub fn Entries.settle(edit self, id: Id) -> Entry {
-  proved require @stage(id) is some(stage) and stage != :filling
+  proved require @stage(id) != :filling and @is_taken(id)
   claim result == (old @unsettled)[id] and not @unsettled.has(id)
   claim every other: Id {
     other == id
@@ -139,10 +187,22 @@ pub fn Entries.settle(edit self, id: Id) -> Entry {
       or ((old self).stage(other) == :filling and @stage(other) == :filled)
   }
 
+  claim every other, entry in @unsettled {
+    (old @unsettled).get(other) is some(was)
+      and entry == Entry { ..was, stage: entry.stage, children_left: entry.children_left }
+  }
+
   entry = @unsettled.swap_remove(id) else panic("an entry is settled once")
+  prove every _, child in @unsettled { child.parent != id }
   if entry.stage is :filled { @folder_count -= 1 }
   if entry.parent is some(parent) {
     @unsettled[parent].children_left -= 1
+    prove @unsettled[parent].children_left
+      == @unsettled.values().count(child => child.parent == parent)
+    prove every _, child in @unsettled {
+      child.parent != parent or @unsettled[parent].children_left > 0
+    }
+
     @queues.release_if_filled(parent, edit @unsettled[parent])
   }
 
@@ -150,7 +210,7 @@ pub fn Entries.settle(edit self, id: Id) -> Entry {
 }
 
 fn Queues.release_if_filled(edit self, id: Id, edit folder: Entry) {
-  if folder.children_left > 0 { return }
+  if folder.children_left > 0 or folder.is_taken { return }
   folder.stage = :filled
   if folder.stays_open { @ready.push(id) } else { @held_back.push(id) }
 }

@@ -1,6 +1,6 @@
 // Decides the order of a copy: which entries can be worked on now, and which must wait. It learns
 // the tree from the workers' outcomes, and forgets each entry once that is settled.
-import ./entries { Entries, Stage }
+import ./entries { Entries, Entry, Stage }
 import ./first_copies { FirstCopies }
 import ./protocol { Action, CopyOutcome, CopyTask, FileKey, Id, Listing, TreePath, Work }
 
@@ -30,6 +30,10 @@ pub type Plan {
       if (old @copies).path_of(file) is some(first) { @copies.path_of(file) == first }
     }
   }
+  // Once only folders are left, no name turns up that would have to be linked into one.
+  claim every method {
+    if (old @entries).are_all_folders() { @entries.are_all_folders() }
+  }
 
 pub fn Plan.new() -> Plan {
   claim every file: FileKey { result.copies.path_of(file) is none }
@@ -41,7 +45,16 @@ pub fn Plan.is_finished(self) -> Bool { @entries.unsettled.is_empty() }
 
 pub Plan is Work {
   fn ready_count(self) -> Size { @entries.ready_count() }
-  fn take_ready(edit self) -> Id? { @entries.take_ready() }
+
+  fn take_ready(edit self) -> Id? {
+    // A folder that may shut this user out is only handed out when nothing but folders is left.
+    claim if result is some(id) and @entries.unsettled[id].would_shut() {
+      @entries.are_all_folders()
+    }
+
+    @entries.take_ready()
+  }
+
   fn task(self, id: Id, is_retry: Bool) -> CopyTask { CopyTask { ..@task_for(id), is_retry } }
   fn record(edit self, id: Id, take outcome: CopyOutcome) { @advance(id, outcome) }
   fn give_up(edit self, id: Id, reason: Str) { @advance(id, :failed(reason)) }
@@ -58,6 +71,7 @@ fn Plan.task_for(self, id: Id) -> CopyTask {
   }
 
   claim (result.action is :copy_first) == (@entries.stage(id) is some(:first_name(_)))
+  claim (result.action is :finalize) == (@entries.stage(id) == :filled)
   claim result.path == @entries.unsettled[id].path
 
   entry = @entries.unsettled[id]
@@ -73,7 +87,9 @@ fn Plan.task_for(self, id: Id) -> CopyTask {
 }
 
 fn Plan.advance(edit self, id: Id, take outcome: CopyOutcome) {
-  require @entries.unsettled.get(id) is some(entry) and can_end_with(entry.stage, outcome)
+  require @entries.unsettled.get(id) is some(entry)
+    and entry.is_taken
+    and can_end_with(entry.stage, outcome)
 
   // A first copy only counts once a worker has finished it, and is at the path of that task.
   claim every file: FileKey {
@@ -87,6 +103,15 @@ fn Plan.advance(edit self, id: Id, take outcome: CopyOutcome) {
   // A folder waits for every name that its worker left.
   claim if old outcome is :folder(listing) {
     @entries.unsettled.get(id)?.children_left == listing.rest.size
+  }
+
+  // Whether a folder stays open is what its worker said, and no other outcome changes that.
+  claim if old outcome is :folder(listing) {
+    @entries.unsettled.get(id)?.stays_open == listing.stays_open
+  }
+
+  claim every other, was in (old @entries).unsettled {
+    other == id or @entries.unsettled.get(other)?.stays_open == was.stays_open
   }
 
   // An entry is only settled by its own outcome.
@@ -116,9 +141,10 @@ fn can_end_with(stage: Stage, outcome: CopyOutcome) -> Bool {
 // Decides whether this name of a file is copied, is linked or has to wait.
 fn Plan.add_name(edit self, id: Id, file: FileKey) {
   require @entries.unsettled.get(id) is some(entry)
-    and (entry.stage == :unvisited or entry.stage == :waiting(file))
+    and ((entry.stage == :unvisited and entry.is_taken) or entry.stage == :waiting(file))
   claim identical(@copies, old @copies)
-  claim @entries.unsettled.has(id)
+  claim @entries.unsettled.get(id) is some(entry)
+    and entry == Entry { ..(old @entries).unsettled[id], stage: entry.stage, is_taken: false }
   claim every other: Id {
     other == id or @entries.unsettled.get(other) == (old @entries).unsettled.get(other)
   }
@@ -135,15 +161,24 @@ fn Plan.add_name(edit self, id: Id, file: FileKey) {
 }
 
 fn Plan.open_folder(edit self, id: Id, listing: Listing) {
-  proved require @entries.stage(id) == :unvisited
+  proved require @entries.stage(id) == :unvisited and @entries.is_taken(id)
   claim identical(@copies, old @copies)
-  claim every other, _ in (old @entries).unsettled { @entries.unsettled.has(other) }
+  claim every other, was in (old @entries).unsettled {
+    other == id or @entries.unsettled.get(other) == was
+  }
+
+  claim @entries.unsettled.get(id)?.stays_open == listing.stays_open
   claim @entries.unsettled.get(id)?.children_left == listing.rest.size
 
   @entries.open_folder(id, listing.stays_open)
   @entry_count += listing.copied_count + listing.rest.size
   for index, child in listing.rest {
-    invariant @entries.stage(id) == :filling and @entries.unsettled[id].children_left == index
+    invariant @entries.unsettled.get(id) == Entry {
+      ..(old @entries).unsettled[id],
+      stage: :filling,
+      children_left: index,
+      stays_open: listing.stays_open,
+    }
 
     child_id = @entries.add_child(id, child.name)
     if child.file is some(file) {
@@ -157,9 +192,13 @@ fn Plan.open_folder(edit self, id: Id, listing: Listing) {
 }
 
 fn Plan.settle(edit self, id: Id, is_copied: Bool) {
-  proved require @entries.stage(id) is some(stage) and stage != :filling
+  proved require @entries.stage(id) != :filling and @entries.is_taken(id)
   claim every other: Id {
     other == id or @entries.unsettled.has(other) == (old @entries).unsettled.has(other)
+  }
+
+  claim every other, entry in @entries.unsettled {
+    (old @entries).unsettled.get(other)?.stays_open == entry.stays_open
   }
 
   claim every file: FileKey {
