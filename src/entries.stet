@@ -44,6 +44,14 @@ pub type Entries {
   claim every id, entry in @unsettled {
     entry.children_left == @unsettled.values().count(child => child.parent == id)
   }
+  // A folder only waits for something, and never for itself.
+  claim every _, entry in @unsettled {
+    if entry.stage is :filling and not entry.is_taken { entry.children_left > 0 }
+  }
+  claim every id, entry in @unsettled {
+    if entry.parent is some(parent) { parent < id }
+  }
+  claim every _, entry in @unsettled { not (entry.stage is :waiting(_) and entry.is_taken) }
   claim @folder_count == @unsettled.values().count(entry => entry.stage is :filling | :filled)
   // Each task that's due is in the right queue, once, and the queues hold nothing else.
   claim every id: Id {
@@ -70,8 +78,48 @@ pub spec fn Entries.are_all_folders(self) -> Bool {
   every _, entry in @unsettled { entry.stage is :filling | :filled }
 }
 
+pub spec fn Entries.has_ready(self) -> Bool {
+  not @queues.ready.is_empty() or (@are_all_folders() and not @queues.held_back.is_empty())
+}
+
+// With nothing ready or taken, what's left is held up by a name that waits for a first copy, and
+// no first copy is being made.
+pub proof fn only_a_name_can_stall(entries: Entries) {
+  require not entries.unsettled.is_empty() and not entries.has_ready()
+  require every id: Id { not entries.is_taken(id) }
+  claim any _, entry in entries.unsettled { entry.stage is :waiting(_) }
+  claim every _, entry in entries.unsettled { entry.stage is not :first_name(_) }
+
+  prove every id, entry in entries.unsettled {
+    entry.stage is :waiting(_) | :filling | :filled
+  } by {
+    prove entries.queues.ready.count_of(id) == 0 and not entries.is_taken(id)
+  }
+
+  if entries.are_all_folders() {
+    prove every id, entry in entries.unsettled { entry.stage is :filling } by {
+      prove entries.queues.held_back.count_of(id) == 0 and entries.queues.ready.count_of(id) == 0
+      prove not entries.is_taken(id)
+    }
+
+    not_all_are_filling(entries, entries.unsettled.entry_list()[0].key)
+  }
+}
+
+// Going down from a folder that waits leads to an entry that doesn't wait for children.
+proof fn not_all_are_filling(entries: Entries, id: Id) {
+  require entries.unsettled.has(id)
+  decreases entries.next_id - id
+  claim any _, entry in entries.unsettled { entry.stage is not :filling or entry.is_taken }
+
+  if entries.unsettled.entry_list().first_where(child => child.value.parent == id) is some(child) {
+    not_all_are_filling(entries, child.key)
+  }
+}
+
 // Starts with the top of the tree.
 pub fn Entries.new() -> Entries {
+  claim every id: Id { not result.is_taken(id) }
   claim every id: Id {
     result.stage(id) == if id == 0 { some(Stage.unvisited) } else { none }
   }
@@ -90,10 +138,14 @@ fn Entries.only_folders_are_left(self) -> Bool {
 }
 
 pub fn Entries.ready_count(self) -> Size {
+  claim (result > 0) == @has_ready()
+
   @queues.ready.size + if @only_folders_are_left() { @queues.held_back.size } else { 0 }
 }
 
 pub fn Entries.take_ready(edit self) -> Id? {
+  claim (result is not none) == (old self).has_ready()
+
   // It never hands out an entry that waits, or one that's taken already.
   claim if result is some(id) {
     (old @unsettled).get(id) is some(entry)
@@ -129,6 +181,35 @@ pub fn Entries.move_on(edit self, id: Id, stage: Stage) {
   edit entry = @unsettled[id]
   (entry.stage, entry.is_taken) = (stage, false)
   if stage is not :waiting(_) { @queues.ready.push(id) }
+}
+
+// Queues the names that were waiting for a file's first copy.
+pub fn Entries.release_names(edit self, names: [Id], file: FileKey) {
+  proved require every id: Id {
+    names.count_of(id) == if @stage(id) == :waiting(file) { 1 } else { 0 }
+  }
+
+  claim every id: Id {
+    @unsettled.get(id)
+      == if (old self).stage(id) == :waiting(file) {
+        some(Entry { ..(old @unsettled)[id], stage: :linking(file) })
+      } else {
+        (old @unsettled).get(id)
+      }
+  }
+
+  for done, name in names {
+    invariant every id: Id {
+      @unsettled.get(id)
+        == if names[..done].has(id) {
+          some(Entry { ..(old @unsettled)[id], stage: :linking(file) })
+        } else {
+          (old @unsettled).get(id)
+        }
+    }
+
+    @move_on(name, :linking(file))
+  }
 }
 
 pub fn Entries.open_folder(edit self, id: Id, stays_open: Bool) {

@@ -19,6 +19,16 @@ pub type Plan {
   claim every id: Id {
     if @entries.stage(id) is some(:first_name(file)) { @under_way.get(file)?.first_name == id }
   }
+  // A name only waits for a first copy that's being made, and that has the name on its list.
+  claim every id: Id {
+    if @entries.stage(id) is some(:waiting(file)) { @under_way.has(file) }
+  }
+  claim every file, first in @under_way { @entries.stage(first.first_name) == :first_name(file) }
+  claim every file, first in @under_way {
+    every id: Id {
+      first.extra_names.count_of(id) == if @entries.stage(id) == :waiting(file) { 1 } else { 0 }
+    }
+  }
   claim every file, _ in @under_way { @copies.path_of(file) is none }
   // An extra name is only linked to a whole copy.
   claim every id: Id {
@@ -36,17 +46,36 @@ pub type Plan {
   }
 
 pub fn Plan.new() -> Plan {
+  claim every id: Id { not result.entries.is_taken(id) }
   claim every file: FileKey { result.copies.path_of(file) is none }
 
   Plan { entries: Entries.new(), copies: FirstCopies.new() }
 }
 
-pub fn Plan.is_finished(self) -> Bool { @entries.unsettled.is_empty() }
+pub fn Plan.is_finished(self) -> Bool {
+  // An unfinished plan always has a task that's ready or under way.
+  claim result or @ready_count() > 0 or any id: Id { @entries.is_taken(id) }
+  claim result == every id: Id { @entries.stage(id) is none }
+
+  proof if not @entries.unsettled.is_empty()
+      and not @entries.has_ready()
+      and every id: Id { not @entries.is_taken(id) } {
+    entries.only_a_name_can_stall(@entries)
+  }
+
+  @entries.unsettled.is_empty()
+}
 
 pub Plan is Work {
   fn ready_count(self) -> Size { @entries.ready_count() }
 
   fn take_ready(edit self) -> Id? {
+    // A task that's ready is handed out, and is under way from then on.
+    claim (result is not none) == ((old self).ready_count() > 0)
+    claim every id: Id {
+      @entries.is_taken(id) == (result == id or (old @entries).is_taken(id))
+    }
+
     // A folder that may shut this user out is only handed out when nothing but folders is left.
     claim if result is some(id) and @entries.unsettled[id].would_shut() {
       @entries.are_all_folders()
@@ -114,6 +143,17 @@ fn Plan.advance(edit self, id: Id, take outcome: CopyOutcome) {
     other == id or @entries.unsettled.get(other)?.stays_open == was.stays_open
   }
 
+  // An outcome ends its own task, and no other.
+  claim every other: Id {
+    @entries.is_taken(other) == (other != id and (old @entries).is_taken(other))
+  }
+
+  // An entry is visited once, and the outcome of its second task settles it at the latest.
+  claim (old @entries).stage(id) == :unvisited or @entries.stage(id) is none
+  claim every other, was in (old @entries).unsettled {
+    if @entries.stage(other) == :unvisited { other != id and was.stage is :unvisited }
+  }
+
   // An entry is only settled by its own outcome.
   claim every other, _ in (old @entries).unsettled {
     @entries.unsettled.has(other) or (other == id and old outcome is :done | :failed(_))
@@ -140,8 +180,8 @@ fn can_end_with(stage: Stage, outcome: CopyOutcome) -> Bool {
 
 // Decides whether this name of a file is copied, is linked or has to wait.
 fn Plan.add_name(edit self, id: Id, file: FileKey) {
-  require @entries.unsettled.get(id) is some(entry)
-    and ((entry.stage == :unvisited and entry.is_taken) or entry.stage == :waiting(file))
+  proved require @entries.stage(id) == :unvisited and @entries.is_taken(id)
+  claim @entries.stage(id) != :unvisited
   claim identical(@copies, old @copies)
   claim @entries.unsettled.get(id) is some(entry)
     and entry == Entry { ..(old @entries).unsettled[id], stage: entry.stage, is_taken: false }
@@ -167,6 +207,11 @@ fn Plan.open_folder(edit self, id: Id, listing: Listing) {
     other == id or @entries.unsettled.get(other) == was
   }
 
+  claim every other: Id {
+    @entries.is_taken(other) == (other != id and (old @entries).is_taken(other))
+  }
+
+  claim @entries.stage(id) != :unvisited
   claim @entries.unsettled.get(id)?.stays_open == listing.stays_open
   claim @entries.unsettled.get(id)?.children_left == listing.rest.size
 
@@ -179,6 +224,8 @@ fn Plan.open_folder(edit self, id: Id, listing: Listing) {
       children_left: index,
       stays_open: listing.stays_open,
     }
+
+    invariant every other: Id { @entries.is_taken(other) == (old @entries).is_taken(other) }
 
     child_id = @entries.add_child(id, child.name)
     if child.file is some(file) {
@@ -197,8 +244,12 @@ fn Plan.settle(edit self, id: Id, is_copied: Bool) {
     other == id or @entries.unsettled.has(other) == (old @entries).unsettled.has(other)
   }
 
+  claim not @entries.unsettled.has(id)
   claim every other, entry in @entries.unsettled {
-    (old @entries).unsettled.get(other)?.stays_open == entry.stays_open
+    (old @entries).unsettled.get(other) is some(was)
+      and entry.stays_open == was.stays_open
+      and entry.is_taken == was.is_taken
+      and (entry.stage is :unvisited) == (was.stage is :unvisited)
   }
 
   claim every file: FileKey {
@@ -215,10 +266,11 @@ fn Plan.settle(edit self, id: Id, is_copied: Bool) {
   var extra_names = take first_copy.extra_names
   if is_copied {
     @copies.add(file, entry.path)
-    for extra in extra_names { @add_name(extra, file) }
+    @entries.release_names(extra_names, file)
   } else if extra_names.pop() is some(successor) {
     // Another name takes its place, so that the result doesn't depend on which came first.
-    @add_name(successor, file)
-    @under_way[file].extra_names = extra_names
+    prove @entries.stage(successor) == :waiting(file) and not @entries.is_taken(successor)
+    @entries.move_on(successor, :first_name(file))
+    @under_way[file] = FirstCopy { first_name: successor, extra_names }
   }
 }
