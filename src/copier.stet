@@ -107,6 +107,14 @@ fn Copier.start_folder(
   metadata: Metadata,
   is_retry: Bool,
 ) -> Listing {
+  // Each name that the source's folder lists is either copied, or handed back.
+  claim if succeeds {
+    any tree.entries_in(_) returned entries {
+      result.copied_count + result.rest.size == entries.size
+        and every entry in entries { is_accounted_for(entry.name, result) }
+    }
+  }
+
   original = from.open(:read)
   entries = tree.entries_in(original)
   if not to.is_top() and Fs.mkdir(:below(to.folder, to.name), :private) is :failed(reason) {
@@ -122,7 +130,11 @@ fn Copier.start_folder(
 
   deadline = Clock.monotonic() + pace.max_folder_time
   var listing = Listing { stays_open: @stays_open(original, metadata) }
-  for entry in take entries {
+  spec listed = entries
+  for index, entry in take entries {
+    invariant listing.copied_count + listing.rest.size == index
+    invariant every earlier in listed[..index] { is_accounted_for(earlier.name, listing) }
+
     var progress: Progress = :left
     if duplicate is some(folder) and Clock.monotonic() < deadline {
       // The entry's own task tries again, and reports the failure.
@@ -145,6 +157,13 @@ fn Copier.start_folder(
   listing
 }
 
+spec fn is_accounted_for(name: [u8], listing: Listing) -> Bool {
+  listing.rest.any(child => child.name == name)
+    or any Copier.copy_if_simple(_, from, to, _) returned :copied {
+      from.name == name and to.name == name
+    }
+}
+
 // Returns true only if this user can surely read and search the folder's copy once it's finalized,
 // whether or not its owner can be kept.
 fn Copier.stays_open(self, original: OpenFile, metadata: Metadata) -> Bool {
@@ -157,6 +176,18 @@ fn Copier.stays_open(self, original: OpenFile, metadata: Metadata) -> Bool {
 
 // Copies a small file or a symbolic link that has only this name.
 fn Copier.copy_if_simple(edit self, from: Place, to: Place, listed_kind: FileKind) -> Progress {
+  // An entry only counts as copied once that has worked.
+  claim if succeeds and result is :copied {
+    Copier.copy_file(to: to) returned _ or Copier.copy_entry(from: from, to: to) returned _
+  }
+
+  // A file with other names is left to the plan.
+  claim before Copier.copy_file(_, _, metadata, _) {
+    metadata.links <= 1 or Copier.copy_entry called
+  }
+
+  claim before Copier.copy_entry(_, _, _, metadata) { metadata.links <= 1 }
+
   if listed_kind is not :file | :link { return :left }
   original: OpenFile? = if listed_kind is :file { from.open(:read) } else { none }
   metadata = if original is some(file) { tree.metadata_of(file) } else { from.metadata() }

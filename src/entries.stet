@@ -1,6 +1,6 @@
 // The entries of a copy that aren't settled yet, and the order in which they're handed out. It
 // keeps each folder waiting for what's inside it. What a file's names wait for is up to src/plan.
-import ./protocol { FileKey, Id, TreePath, path_below }
+import ./protocol { FileKey, Id, TreePath, joined, path_below }
 
 pub type Stage =
   | unvisited
@@ -73,6 +73,13 @@ pub type Entries {
 
 pub spec fn Entries.stage(self, id: Id) -> Stage? { @unsettled.get(id)?.stage }
 pub spec fn Entries.is_taken(self, id: Id) -> Bool { @unsettled.get(id)?.is_taken == true }
+
+// The folder has an unsettled entry of that name.
+pub spec fn Entries.waits_for(self, folder: Id, name: [u8]) -> Bool {
+  @unsettled.get(folder) is some(outer) and any _, entry in @unsettled {
+    entry.parent == folder and entry.path == joined(outer.path, name)
+  }
+}
 
 pub spec fn Entries.are_all_folders(self) -> Bool {
   every _, entry in @unsettled { entry.stage is :filling | :filled }
@@ -230,8 +237,7 @@ pub fn Entries.add_child(edit self, parent: Id, name: [u8]) -> Id {
   proved require @stage(parent) == :filling and @is_taken(parent)
   spec folder = (old @unsettled)[parent]
   claim not (old @unsettled).has(result)
-  claim @unsettled.get(result)
-    == Entry { parent, path: path_below(folder.path, name), is_taken: true }
+  claim @unsettled.get(result) == Entry { parent, path: joined(folder.path, name), is_taken: true }
   claim @unsettled.get(parent) == Entry { ..folder, children_left: folder.children_left + 1 }
   claim every other: Id {
     other == result or other == parent or @unsettled.get(other) == (old @unsettled).get(other)

@@ -132,6 +132,7 @@ fn Plan.advance(edit self, id: Id, take outcome: CopyOutcome) {
   // A folder waits for every name that its worker left.
   claim if old outcome is :folder(listing) {
     @entries.unsettled.get(id)?.children_left == listing.rest.size
+      and every child in listing.rest { @entries.waits_for(id, child.name) }
   }
 
   // Whether a folder stays open is what its worker said, and no other outcome changes that.
@@ -214,6 +215,7 @@ fn Plan.open_folder(edit self, id: Id, listing: Listing) {
   claim @entries.stage(id) != :unvisited
   claim @entries.unsettled.get(id)?.stays_open == listing.stays_open
   claim @entries.unsettled.get(id)?.children_left == listing.rest.size
+  claim every child in listing.rest { @entries.waits_for(id, child.name) }
 
   @entries.open_folder(id, listing.stays_open)
   @entry_count += listing.copied_count + listing.rest.size
@@ -226,6 +228,7 @@ fn Plan.open_folder(edit self, id: Id, listing: Listing) {
     }
 
     invariant every other: Id { @entries.is_taken(other) == (old @entries).is_taken(other) }
+    invariant every added in listing.rest[..index] { @entries.waits_for(id, added.name) }
 
     child_id = @entries.add_child(id, child.name)
     if child.file is some(file) {

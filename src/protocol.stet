@@ -82,6 +82,12 @@ pub CompareTask is Bytes
 pub CopyTask is Bytes
 pub CopyOutcome is Bytes
 
+pub spec fn joined(folder: [u8], name: [u8]) -> [u8] {
+  if folder.is_empty() { name } else { folder + ['/'] + name }
+}
+
 pub fn path_below(folder: [u8], name: [u8]) -> TreePath {
+  claim result == joined(folder, name)
+
   if folder.is_empty() { copy name } else { concat([folder, "/", name]) }
 }
