@@ -47,6 +47,26 @@ pub fn Copier.perform(edit self, task: CopyTask) -> CopyOutcome {
 }
 
 fn Copier.attempt(edit self, task: CopyTask) -> CopyOutcome {
+  // A link is made only when the task says so, from the task's first copy to its own path.
+  claim before FileControl.link_in(first_folder, first_name, folder, name) {
+    task.action is :link_to(first)
+      and leads_to(first, Place { folder: first_folder, name: first_name })
+      and leads_to(task.path, Place { folder, name })
+  }
+
+  // A task is only reported as done once that has worked.
+  claim if succeeds and result is :done {
+    match task.action {
+      :visit | :copy_first => Copier.copy_entry returned _
+      :link_to(_) => FileControl.link_in returned :done
+      :finalize => copy_details returned _
+    }
+  }
+
+  claim if succeeds and result is :folder(listing) {
+    any Copier.start_folder returned started { started == listing }
+  }
+
   from = @source.locate(task.path)
   to = @destination.locate(task.path)
   if task.is_retry { undo_earlier_try(to, task.action) }
@@ -78,6 +98,10 @@ fn Copier.attempt(edit self, task: CopyTask) -> CopyOutcome {
   }
 
   :done
+}
+
+spec fn leads_to(path: [u8], place: Place) -> Bool {
+  any Tree.locate(_, asked) returned found { asked == path and found == place }
 }
 
 // What a dead worker made can be removed, since no other task puts anything in a folder or links to
@@ -114,6 +138,8 @@ fn Copier.start_folder(
         and every entry in entries { is_accounted_for(entry.name, result) }
     }
   }
+
+  claim if succeeds and result.stays_open { Copier.stays_open(metadata: metadata) returned true }
 
   original = from.open(:read)
   entries = tree.entries_in(original)
@@ -164,9 +190,37 @@ spec fn is_accounted_for(name: [u8], listing: Listing) -> Bool {
     }
 }
 
+// Whether Linux lets a user with no privileges read and search a folder that has no access list.
+spec fn can_enter(mode: Int, is_owner: Bool, is_in_group: Bool) -> Bool {
+  (read, search) = if is_owner {
+    (0o400, 0o100)
+  } else if is_in_group {
+    (0o040, 0o010)
+  } else {
+    (0o004, 0o001)
+  }
+
+  (mode & read) != 0 and (mode & search) != 0
+}
+
 // Returns true only if this user can surely read and search the folder's copy once it's finalized,
 // whether or not its owner can be kept.
 fn Copier.stays_open(self, original: OpenFile, metadata: Metadata) -> Bool {
+  require 0 <= metadata.mode <= 0o7777
+
+  // This user made the destination's top, and owns each copy whose owner can't be kept.
+  spec is_own = metadata.user == @destination_top.user
+  claim every keeps_owner: Bool, is_in_group: Bool {
+    if result {
+      can_enter(safe_mode(metadata.mode, keeps_owner), is_own or not keeps_owner, is_in_group)
+    }
+  }
+
+  // Only a folder's owner can't be shut out by an access list, which is one of its attributes.
+  claim if result and not is_own {
+    any attributes.attribute_names(_) returned names { names.is_empty() }
+  }
+
   if metadata.user == @destination_top.user { return (metadata.mode & 0o500) == 0o500 }
 
   // An access list could make an exception of this user.
@@ -279,6 +333,12 @@ fn write_around_holes(file: OpenFile, offset: Int, contents: [u8]) {
 
 // Changes only what isn't right already. `tags` names the original's attributes.
 fn copy_details(original: OpenFile, duplicate: OpenFile, metadata: Metadata, tags: [Text]) {
+  // The mode that's set is one of those that `stays_open` allowed for.
+  claim before set_mode(_, mode) {
+    0 <= metadata.mode <= 0o7777
+      and any keeps_owner: Bool { mode == safe_mode(metadata.mode, keeps_owner) }
+  }
+
   itself = Place { folder: duplicate.id(), name: [] }
   made = tree.metadata_of(duplicate)
 
