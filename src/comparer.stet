@@ -70,9 +70,27 @@ fn Comparer.examine_inside(
   is_retry: Bool,
   edit findings: Findings,
 ) {
+  // Each name in either folder is found to be the same, or is handed back.
+  claim if succeeds {
+    are_names_covered(original, findings) and are_names_covered(duplicate, findings)
+  }
+
+  // Each of those names is counted once.
+  claim if succeeds {
+    any merged returned entries {
+      name_count(findings) == name_count(old findings) + entries.size
+    }
+  }
+
+  claim findings.differences == old findings.differences
+
   entries = merged(tree.entries_in(original), tree.entries_in(duplicate))
   deadline = Clock.monotonic() + pace.max_folder_time
-  for entry in take entries {
+  spec listed = entries
+  for index, entry in take entries {
+    invariant name_count(findings) == name_count(old findings) + index
+    invariant every earlier in listed[..index] { is_accounted_for(earlier.name, findings) }
+
     from = Place { folder: original.id(), name: entry.name }
     to = Place { folder: duplicate.id(), name: take entry.name }
     is_same = not is_retry
@@ -82,18 +100,79 @@ fn Comparer.examine_inside(
   }
 }
 
+spec fn name_count(findings: Findings) -> Int { findings.same_count + findings.names.size }
+
+spec fn are_names_covered(folder: OpenFile, findings: Findings) -> Bool {
+  any tree.entries_in(asked) returned entries {
+    identical(asked, folder) and every entry in entries { is_accounted_for(entry.name, findings) }
+  }
+}
+
+spec fn is_accounted_for(name: [u8], findings: Findings) -> Bool {
+  findings.names.has(name)
+    or any Comparer.is_plainly_same(_, from, to, _, _) returned true {
+      from.name == name and to.name == name
+    }
+}
+
+spec fn lists(entries: [Entry], name: [u8]) -> Bool {
+  any entry in entries { entry.name == name }
+}
+
+spec fn repeats_no_name(entries: [Entry]) -> Bool {
+  every later in 0..entries.size {
+    every earlier in 0..later { entries[earlier].name != entries[later].name }
+  }
+}
+
 // Returns each name once. Its kind is unknown unless both folders have it, as the same kind.
 fn merged(take originals: List<Entry>, take duplicates: List<Entry>) -> List<Entry> {
+  claim every entry in originals + duplicates { lists(result, entry.name) }
+  claim every entry in result { lists(originals + duplicates, entry.name) }
+  claim if repeats_no_name(originals) { repeats_no_name(result) }
+
   if originals == duplicates { return originals }  // One disk often lists them in the same order.
   originals.append(duplicates)
   originals.sort_by(entry => entry.name[..])
   var entries = List<Entry>()
-  for twins in originals.chunks_by(entry => entry.name[..]) {
+  runs = originals.chunks_by(entry => entry.name[..])
+  proof runs_have_each_name_once(originals)
+  for index, twins in runs {
+    invariant entries.size == index
+      and every at in 0..index { entries[at].name == runs[at][0].name }
+
     kind: FileKind = if twins is [a, b] and a.kind == b.kind { a.kind } else { :unknown }
     entries.push(Entry { name: twins[0].name, kind })
   }
 
   entries
+}
+
+proof fn runs_have_each_name_once(entries: [Entry]) {
+  require every later in 0..entries.size {
+    every earlier in 0..later { entries[earlier].name <= entries[later].name }
+  }
+
+  decreases entries.size
+
+  spec runs = entries.chunks_by(entry => entry.name[..])
+  claim every entry in entries {
+    any run in runs { run[0].name == entry.name }
+  }
+
+  claim every run in runs { lists(entries, run[0].name) }
+  claim every later in 0..runs.size {
+    every earlier in 0..later { runs[earlier][0].name != runs[later][0].name }
+  }
+
+  if runs.size > 0 {
+    rest = entries[runs[0].size..]
+    runs_have_each_name_once(rest)
+    prove identical(runs, [entries[..runs[0].size]] + rest.chunks_by(entry => entry.name[..]))
+    prove every entry in entries[..runs[0].size] { entry.name == entries[0].name }
+    prove rest.size == 0 or rest[0].name != entries[0].name
+    prove every entry in rest { entry.name != entries[0].name }
+  }
 }
 
 // Returns true only for a small file or a symbolic link that's the same in every way.
