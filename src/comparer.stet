@@ -4,7 +4,7 @@ import system { FileKind, FsError, OpenFile }
 import unix { Entry, Metadata }
 import ./attributes { attributes_of }
 import ./pace
-import ./protocol { Aspect, CompareTask, FilePair, Findings }
+import ./protocol { Aspect, CompareTask, FileKey, FilePair, Findings }
 import ./tree { Place, Tree }
 
 pub type Comparer {
@@ -24,16 +24,82 @@ pub fn Comparer.open(source: Path, destination: Path) -> Comparer {
 }
 
 pub fn Comparer.perform(edit self, task: CompareTask) -> Findings uses files.read, Clock {
+  // A task has no difference only if both entries were read and compared, and showed none.
+  claim result.differences.has(:missing)
+    or result.differences.has(:extra)
+    or result.differences.any(difference => difference is :unreadable(_))
+    or any Comparer.note_differences(findings: noted) returned _ { noted == result }
+
   var findings = Findings {}
   @examine(task, edit findings) catch reason { findings.differences.push(:unreadable("{reason}")) }
   findings
 }
 
 fn Comparer.examine(edit self, task: CompareTask, edit findings: Findings) {
+  proved require findings.differences.is_empty()
+
   from = @source.locate(task.path)
   to = @destination.locate(task.path)
   original = from.metadata() catch :missing { return findings.differences.push(:extra) }
   duplicate = to.metadata() catch :missing { return findings.differences.push(:missing) }
+  @note_differences(from, to, original, duplicate, task.is_retry, edit findings)
+}
+
+// What "the same" means, for two entries with this metadata. Owners are apart, since the user may
+// choose to ignore them.
+spec fn are_same_but_for_owner(original: Metadata, duplicate: Metadata) -> Bool {
+  original.kind == duplicate.kind
+    and original.mode == duplicate.mode
+    and original.modified == duplicate.modified
+    and match original.kind {
+      :file =>
+        last Comparer.have_same_contents returned true and last have_same_attributes returned true
+      :folder => last have_same_attributes returned true
+      :link => last have_same_target returned true
+      :char_device | :block_device =>
+        original.major == duplicate.major and original.minor == duplicate.minor
+      :pipe | :socket | :unknown => true
+    }
+}
+
+spec fn are_same(original: Metadata, duplicate: Metadata) -> Bool {
+  are_same_but_for_owner(original, duplicate)
+    and original.user == duplicate.user
+    and original.group == duplicate.group
+}
+
+fn Comparer.note_differences(
+  edit self,
+  from: Place,
+  to: Place,
+  original: Metadata,
+  duplicate: Metadata,
+  is_retry: Bool,
+  edit findings: Findings,
+) {
+  proved require findings.differences.is_empty()
+
+  // It notes no difference exactly when they're the same, which `is_plainly_same` goes by too.
+  claim if succeeds {
+    findings.differences.is_empty() == are_same(original, duplicate)
+  }
+
+  // A difference of owners never stands in for another.
+  claim if succeeds {
+    findings.differences.all(difference => difference == :differs(:owner))
+      == are_same_but_for_owner(original, duplicate)
+  }
+
+  claim if succeeds and original.kind == duplicate.kind {
+    is_sharing_noted(findings, "", original, duplicate)
+  }
+
+  claim if succeeds and original.kind is :folder and duplicate.kind is :folder {
+    any Comparer.examine_inside(findings: inside) returned _ {
+      findings == Findings { ..inside, differences: findings.differences }
+    }
+  }
+
   if original.kind != duplicate.kind { return findings.differences.push(:differs(:kind)) }
 
   note_sharing(edit findings, "", original, duplicate)
@@ -44,14 +110,14 @@ fn Comparer.examine(edit self, task: CompareTask, edit findings: Findings) {
     :file | :folder => {
       (left, right) = (from.open(:read), to.open(:read))
       if original.kind is :folder {
-        @examine_inside(left, right, task.is_retry, edit findings)
+        @examine_inside(left, right, is_retry, edit findings)
       } else {
         note(edit findings, :contents, @have_same_contents(left, right))
       }
 
-      note(edit findings, :attributes, attributes_of(left) == attributes_of(right))
+      note(edit findings, :attributes, have_same_attributes(left, right))
     }
-    :link => note(edit findings, :target, from.link_target() == to.link_target())
+    :link => note(edit findings, :target, have_same_target(from, to))
     :char_device | :block_device => note(
       edit findings,
       :device,
@@ -83,6 +149,10 @@ fn Comparer.examine_inside(
   }
 
   claim findings.differences == old findings.differences
+  claim (old findings.shared).is_prefix_of(findings.shared)
+  claim every Comparer.is_plainly_same(findings: earlier) returned _ {
+    earlier.shared.is_prefix_of(findings.shared)
+  }
 
   entries = merged(tree.entries_in(original), tree.entries_in(duplicate))
   deadline = Clock.monotonic() + pace.max_folder_time
@@ -183,11 +253,18 @@ fn Comparer.is_plainly_same(
   listed_kind: FileKind,
   edit findings: Findings,
 ) -> Bool {
+  // What it passes over is the same by the rule that `note_differences` goes by.
+  claim if succeeds and result {
+    any note_sharing(_, _, original, duplicate) returned _ {
+      are_same(original, duplicate) and is_sharing_noted(findings, from.name, original, duplicate)
+    }
+  }
+
+  claim (old findings.shared).is_prefix_of(findings.shared)
+
   if listed_kind is :link {
     (original, duplicate) = (from.metadata(), to.metadata())
-    if not are_alike(original, duplicate, :link) or from.link_target() != to.link_target() {
-      return false
-    }
+    if not are_alike(original, duplicate, :link) or not have_same_target(from, to) { return false }
 
     note_sharing(edit findings, from.name, original, duplicate)
     return true
@@ -199,7 +276,7 @@ fn Comparer.is_plainly_same(
   is_same = are_alike(original, duplicate, :file)
     and original.size <= pace.max_small_file_bytes
     and @have_same_contents(left, right)
-    and attributes_of(left) == attributes_of(right)
+    and have_same_attributes(left, right)
   if is_same { note_sharing(edit findings, from.name, original, duplicate) }
   is_same
 }
@@ -221,6 +298,28 @@ fn Comparer.have_same_contents(edit self, original: OpenFile, duplicate: OpenFil
     if count < @source_buffer.size { return true }
     offset += count
   }
+}
+
+fn have_same_attributes(original: OpenFile, duplicate: OpenFile) -> Bool {
+  attributes_of(original) == attributes_of(duplicate)
+}
+
+fn have_same_target(from: Place, to: Place) -> Bool { from.link_target() == to.link_target() }
+
+// The check of hard links hears of each name whose file has another name in either tree.
+spec fn is_sharing_noted(
+  findings: Findings,
+  name: [u8],
+  original: Metadata,
+  duplicate: Metadata,
+) -> Bool {
+  original.kind is :folder
+    or (original.links <= 1 and duplicate.links <= 1)
+    or any noted in findings.shared {
+      noted.0 == name
+        and noted.1.original == FileKey { device: original.device, inode: original.inode }
+        and noted.1.duplicate == FileKey { device: duplicate.device, inode: duplicate.inode }
+    }
 }
 
 fn note(edit findings: Findings, aspect: Aspect, is_same: Bool) {
