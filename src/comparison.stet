@@ -1,12 +1,10 @@
 // Leads the closing comparison. It walks both trees afresh, and trusts nothing that the copy said.
-import ./protocol {
-  CompareTask, Difference, FileKey, FilePair, Findings, Id, TreePath, Work, path_below,
-}
-import ./sharing { Matching, separated_names }
+import ./protocol { CompareTask, Difference, FilePair, Findings, Id, TreePath, Work, path_below }
+import ./sharing { Matching, has_broken_link, separated_names }
 
 pub data Mismatch { path: TreePath, difference: Difference }
 
-type SharedName { path: TreePath, original: FileKey, duplicate: FileKey }
+type SharedName { path: TreePath, files: FilePair }
 
 // The names of all the shared files take much memory, and are only needed to report a broken link.
 type Links = matching(Matching) | named(List<SharedName>) | broken
@@ -17,16 +15,36 @@ pub type Comparison {
   pub readonly entry_count: Int = 0,
   mismatches: List<Mismatch> = [],
   links: Links,
+  pub readonly pairs: ProofOnly<List<FilePair>> = proof_only([]),  // All that workers reported.
 }
+  // The check of links has heard of every pair, and stops exactly at a broken link.
+  claim match @links {
+    :matching(matching) => matching.accepted == @pairs
+    :named(names) => names.map(name => name.files) == @pairs
+    :broken => has_broken_link(@pairs)
+  }
+  claim every method { @keeps_names() == (old self).keeps_names() }
 
 // This kind stops at a broken link, and then `needs_names` is true.
 pub fn Comparison.new() -> Comparison {
+  claim not result.keeps_names() and result.pairs.is_empty()
+
   Comparison { unexamined: [[]], links: :matching(Matching.new()) }
 }
 
-pub fn Comparison.with_names() -> Comparison { Comparison { unexamined: [[]], links: :named([]) } }
+pub fn Comparison.with_names() -> Comparison {
+  claim result.keeps_names() and result.pairs.is_empty()
 
-pub fn Comparison.needs_names(self) -> Bool { @links is :broken }
+  Comparison { unexamined: [[]], links: :named([]) }
+}
+
+pub fn Comparison.needs_names(self) -> Bool {
+  claim @keeps_names() or result == has_broken_link(@pairs)
+
+  @links is :broken
+}
+
+pub spec fn Comparison.keeps_names(self) -> Bool { @links is :named(_) }
 
 pub Comparison is Work {
   fn ready_count(self) -> Size { @unexamined.size }
@@ -49,6 +67,8 @@ pub Comparison is Work {
 }
 
 fn Comparison.add_findings(edit self, id: Id, findings: Findings) {
+  claim @pairs == old @pairs + findings.shared.map(shared => shared.1)
+
   path = @under_way.swap_remove(id) else panic("an entry is examined once")
   for name in findings.names { @unexamined.push(path_below(path, name)) }
   for difference in findings.differences { @mismatches.push(Mismatch { path, difference }) }
@@ -58,9 +78,12 @@ fn Comparison.add_findings(edit self, id: Id, findings: Findings) {
 }
 
 fn Comparison.add_shared_name(edit self, entry: [u8], name: [u8], files: FilePair) {
+  claim @pairs == old @pairs + [files]
+
+  @pairs = proof_only(@pairs + [files])
   if edit @links is :named(names) {
     path: TreePath = if name.is_empty() { entry } else { path_below(entry, name) }
-    names.push(SharedName { path, original: files.original, duplicate: files.duplicate })
+    names.push(SharedName { path, files })
   } else if edit @links is :matching(matching) and not matching.add(files) {
     @links = :broken
   }
@@ -70,16 +93,26 @@ fn Comparison.add_shared_name(edit self, entry: [u8], name: [u8], files: FilePai
 pub fn Comparison.into_mismatches(take self) -> List<Mismatch> {
   require @unexamined.is_empty() and @under_way.is_empty() and not @needs_names()
 
+  // A broken link among the names that it heard of is listed.
+  claim if has_broken_link(@pairs) { result.any(mismatch => is_about_links(mismatch)) }
+
   var mismatches = take @mismatches
   if take @links is :named(names) { mismatches.append(sharing_mismatches(names)) }
   mismatches.sort_by(mismatch => mismatch.path[..])
   mismatches
 }
 
+pub spec fn is_about_links(mismatch: Mismatch) -> Bool {
+  mismatch.difference is :split_from(_) | :joined_to(_)
+}
+
 fn sharing_mismatches(take names: List<SharedName>) -> List<Mismatch> {
+  claim result.is_empty() == not has_broken_link(names.map(name => name.files))
+  claim every mismatch in result { is_about_links(mismatch) }
+
   names.sort_by(name => name.path[..])
-  originals = names.map(name => name.original)
-  duplicates = names.map(name => name.duplicate)
+  originals = names.map(name => name.files.original)
+  duplicates = names.map(name => name.files.duplicate)
   var mismatches = List<Mismatch>()
   for (name, first) in separated_names(originals, duplicates) {
     mismatches.push(Mismatch { path: names[name].path, difference: :split_from(names[first].path) })

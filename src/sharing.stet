@@ -2,9 +2,38 @@
 import ./file_table { FileTable }
 import ./protocol { FileKey, FilePair }
 
+// The two names share a file in one tree, and not in the other.
+pub spec fn disagree(a: FilePair, b: FilePair) -> Bool {
+  (a.original == b.original) != (a.duplicate == b.duplicate)
+}
+
+pub spec fn has_broken_link(names: [FilePair]) -> Bool {
+  any a in names {
+    any b in names { disagree(a, b) }
+  }
+}
+
 // Matches each of the source's files with one of the copy's, by giving the two the same number. It
 // keeps no names, so it can tell that a link is broken, but not where.
-pub type Matching { originals: FileTable, duplicates: FileTable, count: Int = 0 }
+pub type Matching {
+  originals: FileTable,
+  duplicates: FileTable,
+  count: Int = 0,
+  pub readonly accepted: ProofOnly<List<FilePair>> = proof_only([]),
+}
+  claim not has_broken_link(@accepted)
+  // The tables hold the pairs that were accepted, and nothing else.
+  claim every files in @accepted { @has(files) }
+  claim every file: FileKey {
+    if @originals.has(file) {
+      any files in @accepted { files.original == file }
+    }
+  }
+  claim every file: FileKey {
+    if @duplicates.has(file) {
+      any files in @accepted { files.duplicate == file }
+    }
+  }
   claim every file: FileKey {
     (@originals.get(file) else -1) < @count and (@duplicates.get(file) else -1) < @count
   }
@@ -17,6 +46,8 @@ pub type Matching { originals: FileTable, duplicates: FileTable, count: Int = 0 
   }
 
 pub fn Matching.new() -> Matching {
+  claim result.accepted.is_empty()
+
   Matching { originals: FileTable.new(), duplicates: FileTable.new() }
 }
 
@@ -39,11 +70,19 @@ pub fn Matching.add(edit self, files: FilePair) -> Bool {
     }
   }
 
+  // It refuses a pair exactly when that breaks a link.
+  claim result == not has_broken_link(old @accepted + [files])
+  claim @accepted == if result { old @accepted + [files] } else { old @accepted }
+
   (original, duplicate) = (@originals.get(files.original), @duplicates.get(files.duplicate))
-  if original is not none or duplicate is not none { return original == duplicate }
-  @originals.add(files.original, @count)
-  @duplicates.add(files.duplicate, @count)
-  @count += 1
+  if original != duplicate { return false }
+  if original is none {
+    @originals.add(files.original, @count)
+    @duplicates.add(files.duplicate, @count)
+    @count += 1
+  }
+
+  @accepted = proof_only(@accepted + [files])
   true
 }
 
