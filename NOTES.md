@@ -29,7 +29,8 @@
   the comparison, which may still read from the system's cache.
 - A copy that takes over half a second also syncs the destination's whole disk as it goes. If that
   fails, the run exits with 2.
-- A comparison that finds a broken hard link walks the trees again, to name it.
+- A comparison that finds a broken hard link walks the trees again, to name it. If that walk doesn't
+  find one, as when a tree has changed meanwhile, the top is listed as "can't be compared".
 - SOURCE has to be a folder, or a link to one. No link inside it is followed, but mounted disks are
   entered. DESTINATION's parent has to exist.
 - The source isn't frozen. What changes in it during a run may show up as a difference.

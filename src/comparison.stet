@@ -15,6 +15,7 @@ pub type Comparison {
   pub readonly entry_count: Int = 0,
   mismatches: List<Mismatch> = [],
   links: Links,
+  pub readonly keeps_names: Bool = false,
   pub readonly pairs: ProofOnly<List<FilePair>> = proof_only([]),  // All that workers reported.
 }
   // The check of links has heard of every pair, and stops exactly at a broken link.
@@ -23,28 +24,27 @@ pub type Comparison {
     :named(names) => names.map(name => name.files) == @pairs
     :broken => has_broken_link(@pairs)
   }
-  claim every method { @keeps_names() == (old self).keeps_names() }
+  claim @keeps_names == (@links is :named(_))
 
 // This kind stops at a broken link, and then `needs_names` is true.
 pub fn Comparison.new() -> Comparison {
-  claim not result.keeps_names() and result.pairs.is_empty()
+  claim not result.keeps_names and result.pairs.is_empty()
 
   Comparison { unexamined: [[]], links: :matching(Matching.new()) }
 }
 
+// This kind is for naming a broken link that the other has found.
 pub fn Comparison.with_names() -> Comparison {
-  claim result.keeps_names() and result.pairs.is_empty()
+  claim result.keeps_names and result.pairs.is_empty()
 
-  Comparison { unexamined: [[]], links: :named([]) }
+  Comparison { unexamined: [[]], links: :named([]), keeps_names: true }
 }
 
 pub fn Comparison.needs_names(self) -> Bool {
-  claim @keeps_names() or result == has_broken_link(@pairs)
+  claim @keeps_names or result == has_broken_link(@pairs)
 
   @links is :broken
 }
-
-pub spec fn Comparison.keeps_names(self) -> Bool { @links is :named(_) }
 
 pub Comparison is Work {
   fn ready_count(self) -> Size { @unexamined.size }
@@ -93,11 +93,29 @@ fn Comparison.add_shared_name(edit self, entry: [u8], name: [u8], files: FilePai
 pub fn Comparison.into_mismatches(take self) -> List<Mismatch> {
   require @unexamined.is_empty() and @under_way.is_empty() and not @needs_names()
 
+  // A second walk never ends with nothing to list.
+  claim if @keeps_names {
+    result.any(mismatch => mismatch.difference != :differs(:owner))
+  }
+
   // A broken link among the names that it heard of is listed.
   claim if has_broken_link(@pairs) { result.any(mismatch => is_about_links(mismatch)) }
 
   var mismatches = take @mismatches
-  if take @links is :named(names) { mismatches.append(sharing_mismatches(names)) }
+  if take @links is :named(names) {
+    broken = sharing_mismatches(names)
+
+    // The trees have changed since the first walk, or a name couldn't be read this time.
+    if broken.is_empty() {
+      mismatches.push(Mismatch {
+        path: [],
+        difference: :unreadable("a broken hard link wasn't found again"),
+      })
+    }
+
+    mismatches.append(broken)
+  }
+
   mismatches.sort_by(mismatch => mismatch.path[..])
   mismatches
 }

@@ -11,6 +11,7 @@ import ./plan { Plan }
 import ./pool { WorkerCount }
 import ./protocol { CompareTask, CopyOutcome, CopyTask, Findings, fatal_exit_code }
 import ./report
+import ./sharing { has_broken_link }
 import ./worker
 import ./writeback
 
@@ -75,6 +76,13 @@ fn copy_tree(source: Path, destination: Path, settings: pool.Settings) -> Bool {
   work.failures.is_empty()
 }
 
+fn walk(take work: Comparison, command: Command, settings: pool.Settings) -> Comparison {
+  claim if succeeds { result.keeps_names == work.keeps_names }
+
+  pool.run(edit work, command, settings)
+  work
+}
+
 // Lists the differences, and returns whether there are none.
 fn compare_trees(
   source: Path,
@@ -82,18 +90,22 @@ fn compare_trees(
   settings: pool.Settings,
   ignore_owners: Bool,
 ) -> Bool {
+  // A broken link leads to a walk that keeps names, and to a verdict that the trees differ.
+  claim if succeeds {
+    every walk returned done {
+      if has_broken_link(done.pairs) {
+        not result and any walk returned second { second.keeps_names }
+      }
+    }
+  }
+
   // A mistyped name is reported once here, and not by each worker.
   _ = io.Folder.open_to_read(source)
   _ = io.Folder.open_to_read(destination)
 
-  var work = Comparison.new()
   command = worker_command(:comparer, source, destination)
-  pool.run(edit work, command, settings)
-  if work.needs_names() {
-    work = Comparison.with_names()
-    pool.run(edit work, command, settings)
-  }
-
+  var work = walk(Comparison.new(), command, settings)
+  if work.needs_names() { work = walk(Comparison.with_names(), command, settings) }
   entry_count = work.entry_count
   var mismatches = work.into_mismatches()
   if ignore_owners {
