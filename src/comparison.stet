@@ -1,5 +1,7 @@
 // Leads the closing comparison. It walks both trees afresh, and trusts nothing that the copy said.
-import ./protocol { CompareTask, Difference, FilePair, Findings, Id, TreePath, Work, path_below }
+import ./protocol {
+  CompareTask, Difference, FilePair, Findings, Id, TreePath, Work, joined, path_below,
+}
 import ./sharing { Matching, has_broken_link, separated_names }
 
 pub data Mismatch { path: TreePath, difference: Difference }
@@ -13,7 +15,7 @@ pub type Comparison {
   unexamined: List<TreePath>,
   under_way: Map<Id, TreePath> = Map(),
   pub readonly entry_count: Int = 0,
-  mismatches: List<Mismatch> = [],
+  pub readonly mismatches: List<Mismatch> = [],
   links: Links,
   pub readonly keeps_names: Bool = false,
   pub readonly pairs: ProofOnly<List<FilePair>> = proof_only([]),  // All that workers reported.
@@ -25,17 +27,27 @@ pub type Comparison {
     :broken => has_broken_link(@pairs)
   }
   claim @keeps_names == (@links is :named(_))
+  claim every id, _ in @under_way { id <= @entry_count }
+  // What workers report is kept, and nothing else is.
+  claim every method except [record, give_up, add_findings, add_shared_name] {
+    @mismatches == old @mismatches and @pairs == old @pairs
+  }
+
+// It has found nothing yet, and starts at the top.
+spec fn Comparison.is_new(self) -> Bool {
+  @unexamined == [[]] and @under_way.is_empty() and @mismatches.is_empty() and @pairs.is_empty()
+}
 
 // This kind stops at a broken link, and then `needs_names` is true.
 pub fn Comparison.new() -> Comparison {
-  claim not result.keeps_names and result.pairs.is_empty()
+  claim not result.keeps_names and result.is_new()
 
   Comparison { unexamined: [[]], links: :matching(Matching.new()) }
 }
 
 // This kind is for naming a broken link that the other has found.
 pub fn Comparison.with_names() -> Comparison {
-  claim result.keeps_names and result.pairs.is_empty()
+  claim result.keeps_names and result.is_new()
 
   Comparison { unexamined: [[]], links: :named([]), keeps_names: true }
 }
@@ -50,6 +62,17 @@ pub Comparison is Work {
   fn ready_count(self) -> Size { @unexamined.size }
 
   fn take_ready(edit self) -> Id? {
+    // A path only leaves the queue to be under way, and displaces no other.
+    claim if result is some(id) {
+      not (old @under_way).has(id) and old @unexamined == @unexamined + [@under_way[id]]
+    } else {
+      (old @unexamined).is_empty()
+    }
+
+    claim every other: Id {
+      result == other or @under_way.get(other) == (old @under_way).get(other)
+    }
+
     path = try @unexamined.pop()
     @entry_count += 1
     @under_way[@entry_count] = path
@@ -57,17 +80,39 @@ pub Comparison is Work {
   }
 
   fn task(self, id: Id, is_retry: Bool) -> CompareTask {
+    claim result.path == @under_way[id]
+
     CompareTask { path: @under_way[id], is_retry }
   }
 
-  fn record(edit self, id: Id, take outcome: Findings) { @add_findings(id, outcome) }
+  fn record(edit self, id: Id, take outcome: Findings) {
+    claim Comparison.add_findings(id: id, findings: outcome) returned _
+
+    @add_findings(id, outcome)
+  }
+
   fn give_up(edit self, id: Id, reason: Str) {
+    claim @mismatches.last()?.difference is some(:unreadable(_))
+
     @add_findings(id, Findings { differences: [:unreadable(reason)] })
   }
 }
 
 fn Comparison.add_findings(edit self, id: Id, findings: Findings) {
   claim @pairs == old @pairs + findings.shared.map(shared => shared.1)
+
+  // Each difference is kept, with the path of its task.
+  spec examined = (old @under_way)[id]
+  claim @mismatches
+    == old @mismatches
+      + findings.differences.map(difference => Mismatch { path: examined, difference })
+
+  // Each name that's handed back gets a task, unless a second walk has to start over.
+  claim @needs_names()
+    or @unexamined == old @unexamined + findings.names.map(name => joined(examined, name))
+  claim every other: Id {
+    other == id or @under_way.get(other) == (old @under_way).get(other)
+  }
 
   path = @under_way.swap_remove(id) else panic("an entry is examined once")
   for name in findings.names { @unexamined.push(path_below(path, name)) }
@@ -89,19 +134,29 @@ fn Comparison.add_shared_name(edit self, entry: [u8], name: [u8], files: FilePai
   }
 }
 
+pub spec fn Mismatch.counts(self, ignore_owners: Bool) -> Bool {
+  not ignore_owners or @difference != :differs(:owner)
+}
+
 // They're sorted by path, so that the list is the same for any number of workers.
-pub fn Comparison.into_mismatches(take self) -> List<Mismatch> {
+pub fn Comparison.into_mismatches(take self, ignore_owners: Bool) -> List<Mismatch> {
   require @unexamined.is_empty() and @under_way.is_empty() and not @needs_names()
 
+  // Each difference that a worker found is listed, and a first walk lists nothing else.
+  claim every mismatch in @mismatches { result.has(mismatch) == mismatch.counts(ignore_owners) }
+  claim @keeps_names or every mismatch in result { @mismatches.has(mismatch) }
+
   // A second walk never ends with nothing to list.
-  claim if @keeps_names {
-    result.any(mismatch => mismatch.difference != :differs(:owner))
-  }
+  claim if @keeps_names { not result.is_empty() }
 
   // A broken link among the names that it heard of is listed.
   claim if has_broken_link(@pairs) { result.any(mismatch => is_about_links(mismatch)) }
 
   var mismatches = take @mismatches
+  if ignore_owners {
+    mismatches.retain(mismatch => mismatch.difference is not :differs(:owner))
+  }
+
   if take @links is :named(names) {
     broken = sharing_mismatches(names)
 

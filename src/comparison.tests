@@ -18,11 +18,12 @@ fn walked(take work: Comparison, names: [(Str, Int, Int)]) -> Comparison {
 test "a broken link is named by the second walk" {
   names = [("b", 1, 2), ("a", 1, 1)]
   expect walked(Comparison.new(), names).needs_names()
-  expect walked(Comparison.with_names(), names).into_mismatches()
+  expect walked(Comparison.with_names(), names).into_mismatches(ignore_owners: each(false, true))
     == [Mismatch { path: "b".bytes, difference: :split_from("a".bytes) }]
 }
 
 test "a broken link that the second walk doesn't find is still a difference" {
-  expect walked(Comparison.with_names(), [("b", 1, 1), ("a", 1, 1)]).into_mismatches()
+  expect walked(Comparison.with_names(), [("b", 1, 1), ("a", 1, 1)])
+      .into_mismatches(ignore_owners: each(false, true))
     == [Mismatch { path: [], difference: :unreadable("a broken hard link wasn't found again") }]
 }

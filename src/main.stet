@@ -4,7 +4,7 @@ import exec { any_argument }
 import io
 import unix
 import ./comparer { Comparer }
-import ./comparison { Comparison }
+import ./comparison { Comparison, Mismatch }
 import ./copier { Copier }
 import ./destination { create_destination }
 import ./plan { Plan }
@@ -83,6 +83,13 @@ fn walk(take work: Comparison, command: Command, settings: pool.Settings) -> Com
   work
 }
 
+fn print_mismatches(mismatches: [Mismatch]) {
+  claim io.printed()
+    == mismatches.flat_map(mismatch => report.mismatch_line(mismatch).bytes + ['\n'])
+
+  for mismatch in mismatches { Console.print(report.mismatch_line(mismatch)) }
+}
+
 // Lists the differences, and returns whether there are none.
 fn compare_trees(
   source: Path,
@@ -90,6 +97,22 @@ fn compare_trees(
   settings: pool.Settings,
   ignore_owners: Bool,
 ) -> Bool {
+  // The trees are the same exactly when no worker of any walk found a difference or a broken link.
+  claim if succeeds {
+    walk returned _
+      and result == every walk returned done {
+        not has_broken_link(done.pairs)
+          and not done.mismatches.any(mismatch => mismatch.counts(ignore_owners))
+      }
+  }
+
+  // Each difference on the list is printed.
+  claim if succeeds {
+    any Comparison.into_mismatches returned listed {
+      result == listed.is_empty() and print_mismatches(listed) returned _
+    }
+  }
+
   // A broken link leads to a walk that keeps names, and to a verdict that the trees differ.
   claim if succeeds {
     every walk returned done {
@@ -107,12 +130,8 @@ fn compare_trees(
   var work = walk(Comparison.new(), command, settings)
   if work.needs_names() { work = walk(Comparison.with_names(), command, settings) }
   entry_count = work.entry_count
-  var mismatches = work.into_mismatches()
-  if ignore_owners {
-    mismatches.retain(mismatch => mismatch.difference is not :differs(:owner))
-  }
-
-  for mismatch in mismatches { Console.print(report.mismatch_line(mismatch)) }
+  mismatches = work.into_mismatches(ignore_owners)
+  print_mismatches(mismatches)
   Console.print("{entry_count} compared, {mismatches.size.with_noun("difference", "differences")}")
   mismatches.is_empty()
 }
