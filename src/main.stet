@@ -57,6 +57,11 @@ fn act_as_worker(role: Role, source: Path, destination: Path) {
 
 // Returns whether every entry was copied.
 fn copy_tree(source: Path, destination: Path, settings: pool.Settings) -> Bool {
+  // It says so exactly when the plan has settled every entry, and none of them as failed.
+  claim if succeeds {
+    any Plan.is_finished(done) returned true { result == done.failures.is_empty() }
+  }
+
   // Workers inherit this mask, so what they make has the mode that they ask for. Nobody else can
   // reach it while the top folder is private.
   _ = ProcessControl.umask(0)

@@ -40,6 +40,7 @@ pub type Plan {
       if (old @copies).path_of(file) is some(first) { @copies.path_of(file) == first }
     }
   }
+  claim every method except [record, give_up, advance] { @failures == old @failures }
   // Once only folders are left, no name turns up that would have to be linked into one.
   claim every method {
     if (old @entries).are_all_folders() { @entries.are_all_folders() }
@@ -85,8 +86,18 @@ pub Plan is Work {
   }
 
   fn task(self, id: Id, is_retry: Bool) -> CopyTask { CopyTask { ..@task_for(id), is_retry } }
-  fn record(edit self, id: Id, take outcome: CopyOutcome) { @advance(id, outcome) }
-  fn give_up(edit self, id: Id, reason: Str) { @advance(id, :failed(reason)) }
+
+  fn record(edit self, id: Id, take outcome: CopyOutcome) {
+    claim Plan.advance(id: id, outcome: outcome) returned _
+
+    @advance(id, outcome)
+  }
+
+  fn give_up(edit self, id: Id, reason: Str) {
+    claim @entries.stage(id) is none and @failures.last()?.path == (old @entries).unsettled[id].path
+
+    @advance(id, :failed(reason))
+  }
 }
 
 fn Plan.task_for(self, id: Id) -> CopyTask {
@@ -153,6 +164,13 @@ fn Plan.advance(edit self, id: Id, take outcome: CopyOutcome) {
   claim (old @entries).stage(id) == :unvisited or @entries.stage(id) is none
   claim every other, was in (old @entries).unsettled {
     if @entries.stage(other) == :unvisited { other != id and was.stage is :unvisited }
+  }
+
+  // Each failure is kept for the report, and nothing else is.
+  claim if old outcome is :failed(reason) {
+    @failures == old @failures + [Failure { path: (old @entries).unsettled[id].path, reason }]
+  } else {
+    @failures == old @failures
   }
 
   // An entry is only settled by its own outcome.
