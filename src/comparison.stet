@@ -34,7 +34,7 @@ pub type Comparison {
   }
 
 // It has found nothing yet, and starts at the top.
-spec fn Comparison.is_new(self) -> Bool {
+pub spec fn Comparison.is_new(self) -> Bool {
   @unexamined == [[]] and @under_way.is_empty() and @mismatches.is_empty() and @pairs.is_empty()
 }
 
@@ -59,6 +59,8 @@ pub fn Comparison.needs_names(self) -> Bool {
 }
 
 pub Comparison is Work {
+  spec fn has_ready(self) -> Bool { not @unexamined.is_empty() }
+  spec fn is_under_way(self, id: Id) -> Bool { @under_way.has(id) }
   fn ready_count(self) -> Size { @unexamined.size }
 
   fn take_ready(edit self) -> Id? {

@@ -62,6 +62,9 @@ fn copy_tree(source: Path, destination: Path, settings: pool.Settings) -> Bool {
     any Plan.is_finished(done) returned true { result == done.failures.is_empty() }
   }
 
+  // When the pool is done, every entry is settled.
+  claim Plan.is_finished never returned false
+
   // Workers inherit this mask, so what they make has the mode that they ask for. Nobody else can
   // reach it while the top folder is private.
   _ = ProcessControl.umask(0)
@@ -82,6 +85,7 @@ fn copy_tree(source: Path, destination: Path, settings: pool.Settings) -> Bool {
 }
 
 fn walk(take work: Comparison, command: Command, settings: pool.Settings) -> Comparison {
+  proved require work.is_new()
   claim if succeeds { result.keeps_names == work.keeps_names }
 
   pool.run(edit work, command, settings)

@@ -68,6 +68,8 @@ pub fn Plan.is_finished(self) -> Bool {
 }
 
 pub Plan is Work {
+  spec fn has_ready(self) -> Bool { @entries.has_ready() }
+  spec fn is_under_way(self, id: Id) -> Bool { @entries.is_taken(id) }
   fn ready_count(self) -> Size { @entries.ready_count() }
 
   fn take_ready(edit self) -> Id? {

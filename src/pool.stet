@@ -5,7 +5,7 @@ import exec
 import ./backlog { Backlog, Ticket, max_deaths }
 import ./messages
 import ./pace { BatchSize }
-import ./protocol { Work, fatal_exit_code }
+import ./protocol { Id, Work, fatal_exit_code }
 
 pub type WorkerCount = Int where it >= 1, "must be at least 1"
 
@@ -29,9 +29,36 @@ type Pool {
   idle: List<Int> = [],
   started_count: Int = 0,
 }
+  claim every number, _ in @workers { number <= @started_count }
+  claim @idle.all_distinct(number => number)
+  claim every number in @idle {
+    @workers.get(number) is some(worker) and worker.batch.is_empty()
+  }
+
+spec fn has_task(tickets: [Ticket], id: Id) -> Bool {
+  any ticket in tickets { ticket.id == id }
+}
+
+// The task is with a worker, or is waiting to go out again.
+spec fn Pool.holds(self, id: Id) -> Bool {
+  has_task(@backlog.tickets, id) or any _, worker in @workers { has_task(worker.batch, id) }
+}
+
+spec fn Pool.holds_all(self, work: any Work) -> Bool {
+  every id: Id {
+    if work.is_under_way(id) { @holds(id) }
+  }
+}
 
 // Returns when every task has an outcome or was given up. `command` starts one worker.
 pub fn run(edit work: any Work, take command: Command, settings: Settings) {
+  proved require every id: Id { not work.is_under_way(id) }
+
+  // No task is lost, whichever workers die, and none is left undone.
+  claim if succeeds {
+    not work.has_ready() and every id: Id { not work.is_under_way(id) }
+  }
+
   var pool = Pool {
     command,
     max_workers: settings.max_workers,
@@ -41,17 +68,35 @@ pub fn run(edit work: any Work, take command: Command, settings: Settings) {
   }
 
   loop {
+    invariant pool.holds_all(work)
+
     pool.hand_out(edit work)
+    proof pigeonhole(pool.idle, number => number, pool.workers.keys())
     if pool.idle.size == pool.workers.size { break }
     pool.processes.wait()
-    while pool.processes.next() is some(event) { pool.handle(event, edit work) }
+    while pool.processes.next() is some(event) {
+      invariant pool.holds_all(work)
+
+      pool.handle(event, edit work)
+    }
   }
 
   pool.processes.stop_all()
 }
 
 fn Pool.hand_out(edit self, edit work: any Work) {
+  proved require @holds_all(work)
+  claim if succeeds { @holds_all(work) }
+
+  // It stops when nothing is ready, or when every worker is busy.
+  claim if succeeds {
+    (@backlog.tickets.is_empty() and not work.has_ready())
+      or (@idle.is_empty() and @workers.size > 0)
+  }
+
   loop {
+    invariant @holds_all(work)
+
     ready_count = @backlog.tickets.size + work.ready_count()
     if ready_count == 0 { return }
     number = @idle.pop() else @start_worker() else return
@@ -71,15 +116,42 @@ fn Pool.hand_out(edit self, edit work: any Work) {
 
 fn next_batch(edit returned: Backlog, edit work: any Work, size: BatchSize) -> List<Ticket> {
   claim result.size <= size
+  claim every id: Id {
+    if has_task(old returned.tickets, id) { has_task(returned.tickets, id) or has_task(result, id) }
+  }
+
+  claim every id: Id {
+    if work.is_under_way(id) { (old work).is_under_way(id) or has_task(result, id) }
+  }
 
   if not returned.tickets.is_empty() { return returned.take_batch(size) }
   var batch = List<Ticket>()
-  while batch.size < size and work.take_ready() is some(id) { batch.push(Ticket { id }) }
+  while batch.size < size and work.take_ready() is some(id) {
+    invariant every taken: Id {
+      if work.is_under_way(taken) { (old work).is_under_way(taken) or has_task(batch, taken) }
+    }
+
+    batch.push(Ticket { id })
+  }
+
   batch
 }
 
 // Returns none if there are enough already, or if the system has no room for more.
 fn Pool.start_worker(edit self) -> Int? {
+  claim @idle == old @idle
+  claim if succeeds {
+    if result is some(number) {
+      not (old @workers).has(number) and @workers.get(number)?.batch.is_empty() == true
+    } else {
+      @workers.size > 0
+    }
+  }
+
+  claim every id: Id {
+    if (old self).holds(id) { @holds(id) }
+  }
+
   if @workers.size >= @max_workers { return none }
   options = exec.Start {
     input: :pipe,
@@ -108,13 +180,22 @@ fn Pool.make_do(edit self, reason: LogLine) {
 }
 
 fn Pool.handle<W: Work>(edit self, event: children.Event<Int>, edit work: W) {
+  proved require @holds_all(work)
+  claim if succeeds { @holds_all(work) }
+
   match event {
     :output(number, chunk) => {
       edit worker = @workers[number]
       worker.received.extend(chunk)
       outcomes = messages.unpack<List<W.Outcome>>(edit worker.received) else return
       finished = @end_batch(number, outcomes.size)
-      for index, outcome in take outcomes { work.record(finished[index].id, outcome) }
+      for index, outcome in take outcomes {
+        invariant every id: Id {
+          if work.is_under_way(id) { @holds(id) or has_task(finished[index..], id) }
+        }
+
+        work.record(finished[index].id, outcome)
+      }
     }
     :exited(number, ending) => @remove_worker(number, ending.status, edit work)
     :error(_, _) | :writable(_) => {}
@@ -123,6 +204,11 @@ fn Pool.handle<W: Work>(edit self, event: children.Event<Int>, edit work: W) {
 
 // Frees a worker that has done the first `done` tasks of its batch, and returns those.
 fn Pool.end_batch(edit self, number: Int, done: BatchSize) -> List<Ticket> {
+  claim result == (old @workers)[number].batch[..done]
+  claim every id: Id {
+    if (old self).holds(id) { @holds(id) or has_task(result, id) }
+  }
+
   edit worker = @workers[number]
   var batch = replace(edit worker.batch, [])
   elapsed = Clock.monotonic() - worker.sent_at
@@ -138,6 +224,9 @@ fn Pool.end_batch(edit self, number: Int, done: BatchSize) -> List<Ticket> {
 
 // The process is gone by now, so it can't touch an entry that another worker takes over.
 fn Pool.remove_worker(edit self, number: Int, status: exec.ExitStatus, edit work: any Work) {
+  proved require @holds_all(work)
+  claim if succeeds { @holds_all(work) }
+
   worker = @workers.swap_remove(number) else panic("a worker exits once")
   @idle.retain(other => other != number)
   Log.line("manyhands: worker {number} died with {worker.batch.size} of the tasks: {status}")

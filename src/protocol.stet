@@ -11,13 +11,29 @@ pub type Id = Int
 pub trait Work {
   type Task: Bytes<Anywhere> + Owned
   type Outcome: Bytes<Anywhere> + Owned
+  spec has_ready(self) -> Bool
+  spec is_under_way(self, id: Id) -> Bool
+
   ready_count(self) -> Size
+    claim (result > 0) == @has_ready()
+
   take_ready(edit self) -> Id?
+    claim every id: Id {
+      @is_under_way(id) == (result == id or (old self).is_under_way(id))
+    }
 
   // A retry is of a task that a dead worker may have done, wholly or in part.
   task(self, id: Id, is_retry: Bool) -> Self.Task
+
   record(edit self, id: Id, take outcome: Self.Outcome)
+    claim every other: Id {
+      @is_under_way(other) == (other != id and (old self).is_under_way(other))
+    }
+
   give_up(edit self, id: Id, reason: Str)
+    claim every other: Id {
+      @is_under_way(other) == (other != id and (old self).is_under_way(other))
+    }
 }
 
 // One name in a folder, as the system's bytes.
