@@ -1,8 +1,10 @@
+import file_details
 import system { FakeDisk }
 import ./samples { set_time }
 
-test "a difference is found at the very end of a file"
-    with Fs, Disk, FileInfo, FileControl = FakeDisk.new() {
+with Fs, Disk, FileInfo, FileControl = FakeDisk.new()
+
+test "a difference is found at the very end of a file" {
   start = List.filled(each(0, tree.new_buffer().size - 1, tree.new_buffer().size), u8(7))
   (source_end, copy_end) = (each("", "a"), each("", "a", "b"))
   Fs.files["from/file"] = concat([start, source_end])
@@ -14,4 +16,29 @@ test "a difference is found at the very end of a file"
   expect alone.differences.has(:differs(:contents)) != is_same
   expect comparer.perform(CompareTask { path: [] }).names.is_empty() == is_same
   expect comparer.perform(CompareTask { path: [], is_retry: true }).names.size == 1
+}
+
+test "a small file that can't be read is handed back, and then reported" {
+  for top in ["from", "to"] {
+    Fs.files["{top}/file"] = []
+    set_time("./{top}/file", 1000)
+    file_details.chmod("./{top}/file", 0)
+  }
+
+  var comparer = Comparer.open("from", "to")
+  inside = comparer.perform(CompareTask { path: [] })
+  expect inside.same_count == 0 and inside.names == ["file".bytes]
+  expect comparer.perform(CompareTask { path: "file".bytes }).differences
+    == [:unreadable("access is denied")]
+}
+
+test "a name that's in one folder alone is handed back" {
+  for (top, name) in [("from", "a"), ("from", "both"), ("to", "both"), ("to", "z")] {
+    Fs.files["{top}/{name}"] = []
+    set_time("./{top}/{name}", 1000)
+  }
+
+  var comparer = Comparer.open("from", "to")
+  inside = comparer.perform(CompareTask { path: [] })
+  expect inside.same_count == 1 and inside.names == ["a".bytes, "z".bytes]
 }

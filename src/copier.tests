@@ -127,3 +127,14 @@ test "a copy never descends into its own destination" {
   expect copier.perform(CopyTask { path: "to".bytes, action: :visit })
     == :failed("it is the destination")
 }
+
+test "a link that can't be made fails alone, and isn't replaced by a second copy" {
+  Fs.files["from/a"] = "shared".bytes
+  for name in ["b", "c"] { file_details.make_hard_link("from/a", "from/{name}") }
+  FileControl.link_in.answer_next(:failed(:full))
+  failures = copy_tree()
+  expect failures is [failure] and failure.ends_with(": the disk is full")
+  names = io.list_names("to")
+  expect names.size == 2
+  expect names.all(name => file_details.metadata("to/{name}", false)?.links == 2)
+}

@@ -199,3 +199,23 @@ test "the comparison agrees with the plain one" (twins: List<Twin>, workers: u8)
     expect result.exit_code == if expected.ends_with(" 0 differences\n") { 0 } else { 1 }
   })
 }
+
+test "a difference is listed wherever a comparer is killed" with scenarios {
+  with_sample(() => {
+    expect run_command("from to").exit_code == 0
+
+    // This breaks a link, so that there are two walks.
+    change_files(() => {
+      io.save("to/three", "shared")
+      file_details.chmod("to/nothing", 0o751)
+    })
+
+    expected = main_host().run_function(() => plain_report("from", "to") catch e { panic("{e}") })
+    expect expected.contains("three: shares a file with locked/inner/one only in the source")
+    result = simulate(only: [:process_crash], () => run_command("--compare-only -j 2 from to"))
+
+    // The simulation may kill the coordinator too, and nothing takes over from that.
+    if result.exit_code == Int(unix.SignalKind.kill.exit_code()) { return }
+    expect result.exit_code == 1 and result.stdout == expected
+  })
+}
