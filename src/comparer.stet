@@ -240,7 +240,6 @@ proof fn runs_have_each_name_once(entries: [Entry]) {
     runs_have_each_name_once(rest)
     prove identical(runs, [entries[..runs[0].size]] + rest.chunks_by(entry => entry.name[..]))
     prove every entry in entries[..runs[0].size] { entry.name == entries[0].name }
-    prove rest.size == 0 or rest[0].name != entries[0].name
     prove every entry in rest { entry.name != entries[0].name }
   }
 }

@@ -97,18 +97,8 @@ pub proof fn only_a_name_can_stall(entries: Entries) {
   claim any _, entry in entries.unsettled { entry.stage is :waiting(_) }
   claim every _, entry in entries.unsettled { entry.stage is not :first_name(_) }
 
-  prove every id, entry in entries.unsettled {
-    entry.stage is :waiting(_) | :filling | :filled
-  } by {
-    prove entries.queues.ready.count_of(id) == 0 and not entries.is_taken(id)
-  }
-
+  // Any other entry would be in a queue. So would a held-back folder, if only folders were left.
   if entries.are_all_folders() {
-    prove every id, entry in entries.unsettled { entry.stage is :filling } by {
-      prove entries.queues.held_back.count_of(id) == 0 and entries.queues.ready.count_of(id) == 0
-      prove not entries.is_taken(id)
-    }
-
     not_all_are_filling(entries, entries.unsettled.entry_list()[0].key)
   }
 }

@@ -126,14 +126,7 @@ fn next_batch(edit returned: Backlog, edit work: any Work, size: BatchSize) -> L
 
   if not returned.tickets.is_empty() { return returned.take_batch(size) }
   var batch = List<Ticket>()
-  while batch.size < size and work.take_ready() is some(id) {
-    invariant every taken: Id {
-      if work.is_under_way(taken) { (old work).is_under_way(taken) or has_task(batch, taken) }
-    }
-
-    batch.push(Ticket { id })
-  }
-
+  while batch.size < size and work.take_ready() is some(id) { batch.push(Ticket { id }) }
   batch
 }
 
