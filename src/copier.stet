@@ -38,6 +38,8 @@ pub fn Copier.open(source: Path, destination: Path) -> Copier {
 }
 
 pub fn Copier.perform(edit self, task: CopyTask) -> CopyOutcome {
+  claim result is :failed(_) or any Copier.attempt returned outcome { outcome == result }
+
   @attempt(task) catch e {
     match e {
       FsError(reason) => :failed("{reason}")

@@ -1,6 +1,6 @@
 // The entries of a copy that aren't settled yet, and the order in which they're handed out. It
 // keeps each folder waiting for what's inside it. What a file's names wait for is up to src/plan.
-import ./protocol { FileKey, Id, TreePath, joined, path_below }
+import ./protocol { Child, FileKey, Id, TreePath, joined, path_below }
 
 pub type Stage =
   | unvisited
@@ -9,6 +9,14 @@ pub type Stage =
   | linking(FileKey)     // An extra name whose first copy is whole.
   | filling              // A folder that waits for the entries inside it.
   | filled               // A folder that only lacks its final mode and time.
+
+// The file that a name is known to share with others.
+pub spec fn Stage.file(self) -> FileKey? {
+  match self {
+    :first_name(file) | :waiting(file) | :linking(file) => file
+    :unvisited | :filling | :filled => none
+  }
+}
 
 pub data Entry {
   parent: Id?,
@@ -74,11 +82,14 @@ pub type Entries {
 pub spec fn Entries.stage(self, id: Id) -> Stage? { @unsettled.get(id)?.stage }
 pub spec fn Entries.is_taken(self, id: Id) -> Bool { @unsettled.get(id)?.is_taken == true }
 
-// The folder has an unsettled entry of that name.
-pub spec fn Entries.waits_for(self, folder: Id, name: [u8]) -> Bool {
-  @unsettled.get(folder) is some(outer) and any _, entry in @unsettled {
-    entry.parent == folder and entry.path == joined(outer.path, name)
-  }
+// The folder has an unsettled entry with that child's name and file.
+pub spec fn Entries.waits_for(self, folder: Id, child: Child) -> Bool {
+  @unsettled.get(folder) is some(outer)
+    and any _, entry in @unsettled { entry.stands_for(child, folder, outer.path) }
+}
+
+pub spec fn Entry.stands_for(self, child: Child, folder: Id, folder_path: [u8]) -> Bool {
+  @parent == folder and @path == joined(folder_path, child.name) and @stage.file() == child.file
 }
 
 pub spec fn Entries.are_all_folders(self) -> Bool {

@@ -2,7 +2,7 @@
 // the tree from the workers' outcomes, and forgets each entry once that is settled.
 import ./entries { Entries, Entry, Stage }
 import ./first_copies { FirstCopies }
-import ./protocol { Action, CopyOutcome, CopyTask, FileKey, Id, Listing, TreePath, Work }
+import ./protocol { Action, Child, CopyOutcome, CopyTask, FileKey, Id, Listing, TreePath, Work }
 
 type FirstCopy { first_name: Id, extra_names: List<Id> = [] }
 
@@ -41,8 +41,9 @@ pub type Plan {
     }
   }
   claim every method except [record, give_up, advance] { @failures == old @failures }
-  // Once only folders are left, no name turns up that would have to be linked into one.
-  claim every method {
+  // Once only folders are left, no name turns up that would have to be linked into one. (A folder
+  // that's still having its children added was unvisited when that began.)
+  claim every method except [add_child] {
     if (old @entries).are_all_folders() { @entries.are_all_folders() }
   }
 
@@ -145,7 +146,7 @@ fn Plan.advance(edit self, id: Id, take outcome: CopyOutcome) {
   // A folder waits for every name that its worker left.
   claim if old outcome is :folder(listing) {
     @entries.unsettled.get(id)?.children_left == listing.rest.size
-      and every child in listing.rest { @entries.waits_for(id, child.name) }
+      and every child in listing.rest { @entries.waits_for(id, child) }
   }
 
   // Whether a folder stays open is what its worker said, and no other outcome changes that.
@@ -166,6 +167,17 @@ fn Plan.advance(edit self, id: Id, take outcome: CopyOutcome) {
   claim (old @entries).stage(id) == :unvisited or @entries.stage(id) is none
   claim every other, was in (old @entries).unsettled {
     if @entries.stage(other) == :unvisited { other != id and was.stage is :unvisited }
+  }
+
+  // A name belongs to the file that its worker said, and keeps that file and its own path.
+  claim if old outcome is :shared(file) {
+    @entries.stage(id) is some(stage) and stage.file() == file
+  }
+
+  claim every other, was in (old @entries).unsettled {
+    if @entries.unsettled.get(other) is some(entry) {
+      entry.path == was.path and (other == id or entry.stage.file() == was.stage.file())
+    }
   }
 
   // Each failure is kept for the report, and nothing else is.
@@ -202,7 +214,7 @@ fn can_end_with(stage: Stage, outcome: CopyOutcome) -> Bool {
 // Decides whether this name of a file is copied, is linked or has to wait.
 fn Plan.add_name(edit self, id: Id, file: FileKey) {
   proved require @entries.stage(id) == :unvisited and @entries.is_taken(id)
-  claim @entries.stage(id) != :unvisited
+  claim @entries.stage(id) is some(stage) and stage.file() == file
   claim identical(@copies, old @copies)
   claim @entries.unsettled.get(id) is some(entry)
     and entry == Entry { ..(old @entries).unsettled[id], stage: entry.stage, is_taken: false }
@@ -233,12 +245,15 @@ fn Plan.open_folder(edit self, id: Id, listing: Listing) {
   }
 
   claim @entries.stage(id) != :unvisited
+  claim @entries.unsettled.get(id)?.path == (old @entries).unsettled[id].path
   claim @entries.unsettled.get(id)?.stays_open == listing.stays_open
   claim @entries.unsettled.get(id)?.children_left == listing.rest.size
-  claim every child in listing.rest { @entries.waits_for(id, child.name) }
+  claim every child in listing.rest { @entries.waits_for(id, child) }
 
   @entries.open_folder(id, listing.stays_open)
   @entry_count += listing.copied_count + listing.rest.size
+  spec path = @entries.unsettled[id].path
+  spec var ids = List<Id>()
   for index, child in listing.rest {
     invariant @entries.unsettled.get(id) == Entry {
       ..(old @entries).unsettled[id],
@@ -248,17 +263,38 @@ fn Plan.open_folder(edit self, id: Id, listing: Listing) {
     }
 
     invariant every other: Id { @entries.is_taken(other) == (old @entries).is_taken(other) }
-    invariant every added in listing.rest[..index] { @entries.waits_for(id, added.name) }
-
-    child_id = @entries.add_child(id, child.name)
-    if child.file is some(file) {
-      @add_name(child_id, file)
-    } else {
-      @entries.move_on(child_id, :unvisited)
+    invariant ids.size == index and every at in 0..index {
+      @entries.unsettled.get(ids[at]) is some(entry)
+        and ids[at] != id
+        and entry.stands_for(listing.rest[at], id, path)
     }
+
+    _child_id = @add_child(id, child)
+    spec ids = ids + [_child_id]
   }
 
   @entries.end_listing(id)
+}
+
+fn Plan.add_child(edit self, parent: Id, child: Child) -> Id {
+  proved require @entries.stage(parent) == :filling and @entries.is_taken(parent)
+  spec folder = (old @entries).unsettled[parent]
+  claim identical(@copies, old @copies)
+  claim not (old @entries).unsettled.has(result)
+  claim @entries.unsettled.get(result) is some(entry)
+    and entry.stands_for(child, parent, folder.path)
+    and not entry.is_taken
+  claim @entries.unsettled.get(parent)
+    == Entry { ..folder, children_left: folder.children_left + 1 }
+  claim every other: Id {
+    other == result
+      or other == parent
+      or @entries.unsettled.get(other) == (old @entries).unsettled.get(other)
+  }
+
+  id = @entries.add_child(parent, child.name)
+  if child.file is some(file) { @add_name(id, file) } else { @entries.move_on(id, :unvisited) }
+  id
 }
 
 fn Plan.settle(edit self, id: Id, is_copied: Bool) {
@@ -271,6 +307,8 @@ fn Plan.settle(edit self, id: Id, is_copied: Bool) {
   claim every other, entry in @entries.unsettled {
     (old @entries).unsettled.get(other) is some(was)
       and entry.stays_open == was.stays_open
+      and entry.path == was.path
+      and entry.stage.file() == was.stage.file()
       and entry.is_taken == was.is_taken
       and (entry.stage is :unvisited) == (was.stage is :unvisited)
   }
