@@ -19,41 +19,71 @@ failed or differs, and 2 if the run couldn't be carried out.
 ## How it works
 The coordinator starts copies of itself as workers, and talks to them through pipes (`src/pool`).
 A worker that lists a folder also copies the small files in it, and hands the other names back.
-`src/plan` tracks what must wait: the extra names of a file wait for its first copy, and a folder
-gets its mode and time once it's filled, or at the end if its mode might shut this user out. The
-disk is synced as the copy goes on (`src/writeback`), and again when it ends.
+`src/plan` and `src/entries` track what must wait: the extra names of a file wait for its first
+copy, and a folder gets its mode and time once it's filled, or at the end if its mode might shut
+this user out. The disk is synced as the copy goes on (`src/writeback`), and again when it ends.
 
 Each worker's batches are sized to take
 50 ms (`src/pace`), and a dead worker's batch goes to the others (`src/backlog`). The comparison
 then walks both trees with new workers, and reads every byte (`src/comparison`).
 
 ## What's proved
-These are about the coordinator's decisions, given what its workers tell it. Passing the tasks to the
-workers, and matching their answers to the tasks, is only tested.
-- A folder is only handed out to be finalized when nothing inside it is unsettled, and an entry is
-  only settled by its own task ending or being given up. That covers the names that a folder's
-  worker hands back. That it has copied all the others is only tested.
+The coordinator and the workers are proved apart. That a task reaches a worker, and that its answer
+comes back whole and is matched to it, is only tested.
+
+**Hard links**
 - A file with several names is copied by one name at a time, and not again once that has worked.
-  Its other names are linked only to that finished copy. Telling which file a name belongs to, and
-  remembering the path of its copy, are only tested.
-- Taking over a dead worker's batch neither loses nor doubles a task. A task is only given up at its
-  fifth death, and alone in its batch. Noticing the death is only tested.
+- Each other name is linked to the very path at which that first copy was finished, and that path
+  never changes. That includes reading it back from the compact list that it's kept in.
+- A name belongs to the file that its worker reported. That the worker reports the right one, and
+  finds the place on the disk that a path leads to, is only tested.
+
+**Folders**
+- Each name that a folder's worker lists is either copied by it or handed back, and the folder
+  waits for each that's handed back. Getting that list from the system is only tested.
+- A folder is only handed out to be finalized when nothing inside it is unsettled, and an entry is
+  only settled by its own task ending or being given up.
+- A folder is only finalized early if its mode lets this user read and search the copy, whether or
+  not its owner can be kept. If it's someone else's, it also has no access list. Any other waits
+  until only folders are left, and no file turns up after that. This goes by Linux's rules for
+  modes as `can_enter` states them, and by the mode that the source had when it was listed.
+
+**Finishing**
+- An unfinished plan always has a task that's ready or under way, and an entry has at most two tasks.
+- No task is lost, whichever workers die. So when the workers are done, every entry is settled.
+  It isn't proved that a worker ever answers, or that its death is noticed.
+- Taking over a dead worker's batch doubles no task. A task is only given up at its fifth death, and
+  alone in its batch.
 - A worker's batch size is one, or fits in 50 ms at the speed of its last batch. Measuring that speed
   is only tested.
-- The comparison's check of hard links finds a broken link if there's any among the names that it's
-  given, and no false one. Gathering those names, starting that check when a quicker one by numbers
-  finds a broken link, and listing what it finds are only tested.
-- A copy that runs to its end exits with 0 exactly when both the copying and the comparison reported
-  success. That those two reports are right is only tested.
+
+**The comparison**
+- Each name in either folder is found to be the same or is handed back, and is counted once. Each
+  that's handed back gets a task, unless a broken link makes the walk start over.
+- The full check of an entry notes no difference exactly when the two have the same kind, mode,
+  owner and time, and the same contents, attributes, target or device. The quick check of a folder's
+  small files passes nothing that this would refuse. Reading the two entries, and telling whether
+  their contents, attributes or targets are equal, is only tested.
+- Both checks report each name whose file has another in either tree. Among the names reported, the
+  first walk finds a broken link exactly when there is one. That always leads to a second walk, and
+  to a listed difference. The second walk names a broken link if it hears of one, and otherwise
+  lists the top as not comparable. That it gives the right paths is only tested.
+- The verdict is "the same" exactly when no worker reported a difference or a broken link, apart
+  from owners under `--ignore-owners`. Each difference of the last walk is printed. Its wording is
+  only tested.
+
+**The exit code** of a run that reaches its end is 0 exactly when that verdict is "the same" and no
+entry's task failed or was given up.
 
 It's also proved that the mode chosen for an entry whose owner can't be kept has no set-id bits.
 
 ## What's checked on every run
 - The runtime refuses any write outside the destination, in the workers too.
-- The run stops if a waiting entry is handed out, or if an entry is never settled.
+- The run stops if an answer is for a task that isn't under way, or a copy's answer doesn't suit its
+  task.
 
 ## What's only tested
-- What the workers do to the disk, and that the comparison notices each kind of difference.
+- What the workers do to the disk, including when they take over a dead worker's task.
 - That the tree is the same for any number of workers, and when workers are killed. That's tried on
   a simulated machine, and with real processes by the scripts in `test/`.
 - That a destination which exists, or is inside the source, is refused.
