@@ -154,6 +154,9 @@ fn run(options: Options) -> u8 {
 
   claim if options.compare_only { copy_tree never called }
 
+  // Owners are only ignored if the user asked for that.
+  claim before compare_trees(_, _, _, ignore_owners) { ignore_owners == options.ignore_owners }
+
   source = options.source.path()
   destination = options.destination.path()
   if options.worker is some(role) {
@@ -172,6 +175,11 @@ fn run(options: Options) -> u8 {
 }
 
 fn main() -> u8 {
+  // Once a run has begun, the exit code is its own, or 2 if it couldn't be carried out.
+  claim if run called {
+    if run returned _ { run returned result } else { result == 2 }
+  }
+
   options = cli.read<Options>("manyhands") catch e { return cli.report(e) }
   run(options) catch e { io.report(fatal_exit_code, "manyhands: {e}") }
 }

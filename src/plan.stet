@@ -88,7 +88,11 @@ pub Plan is Work {
     @entries.take_ready()
   }
 
-  fn task(self, id: Id, is_retry: Bool) -> CopyTask { CopyTask { ..@task_for(id), is_retry } }
+  fn task(self, id: Id, is_retry: Bool) -> CopyTask {
+    claim result == CopyTask { ..@task_for(id), is_retry }
+
+    CopyTask { ..@task_for(id), is_retry }
+  }
 
   fn record(edit self, id: Id, take outcome: CopyOutcome) {
     claim Plan.advance(id: id, outcome: outcome) returned _
