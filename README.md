@@ -54,8 +54,8 @@ comes back whole and is matched to it, is only tested.
   It isn't proved that a worker ever answers, or that its death is noticed.
 - Taking over a dead worker's batch doubles no task. A task is only given up at its fifth death, and
   alone in its batch.
-- A worker's batch size is one, or fits in 50 ms at the speed of its last batch. Measuring that speed
-  is only tested.
+- After each batch, a worker's limit is set to one task, or to what fits in 50 ms at that batch's
+  speed, and no batch is over its worker's limit. Measuring that speed is only tested.
 
 **The comparison**
 - Each name in either folder is found to be the same or is handed back, and is counted once. Each

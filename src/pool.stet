@@ -30,6 +30,7 @@ type Pool {
   started_count: Int = 0,
 }
   claim every number, _ in @workers { number <= @started_count }
+  claim every _, worker in @workers { worker.batch.size <= worker.batch_size }
   claim @idle.all_distinct(number => number)
   claim every number in @idle {
     @workers.get(number) is some(worker) and worker.batch.is_empty()
@@ -202,6 +203,11 @@ fn Pool.end_batch(edit self, number: Int, done: BatchSize) -> List<Ticket> {
     if (old self).holds(id) { @holds(id) or has_task(result, id) }
   }
 
+  // The worker's next size is the one that was worked out from this batch.
+  claim any pace.next_size(_, counted, _) returned size {
+    counted == done and @workers.get(number)?.batch_size == size
+  }
+
   edit worker = @workers[number]
   var batch = replace(edit worker.batch, [])
   elapsed = Clock.monotonic() - worker.sent_at
@@ -219,6 +225,20 @@ fn Pool.end_batch(edit self, number: Int, done: BatchSize) -> List<Ticket> {
 fn Pool.remove_worker(edit self, number: Int, status: exec.ExitStatus, edit work: any Work) {
   proved require @holds_all(work)
   claim if succeeds { @holds_all(work) }
+
+  // A task is only given up at its fifth death, and alone in its batch.
+  spec held = (old @workers)[number].batch
+  claim every id: Id {
+    if (old work).is_under_way(id) and not work.is_under_way(id) {
+      held is [only] and only.id == id and only.deaths >= 4
+    }
+  }
+
+  // No task is doubled.
+  claim not @workers.has(number)
+  claim @backlog.tickets == (old @backlog).tickets
+    or @backlog.tickets.map(ticket => ticket.id)
+      == ((old @backlog).tickets + held).map(ticket => ticket.id)
 
   worker = @workers.swap_remove(number) else panic("a worker exits once")
   @idle.retain(other => other != number)
