@@ -64,10 +64,11 @@ comes back whole and is matched to it, is only tested.
   owner and time, and the same contents, attributes, target or device. The quick check of a folder's
   small files passes nothing that this would refuse. Reading the two entries, and telling whether
   their contents, attributes or targets are equal, is only tested.
-- Both checks report each name whose file has another in either tree. Among the names reported, the
-  first walk finds a broken link exactly when there is one. That always leads to a second walk, and
-  to a listed difference. The second walk names a broken link if it hears of one, and otherwise
-  lists the top as not comparable. That it gives the right paths is only tested.
+- Both checks report each name whose file has another in either tree, unless its two entries differ
+  in kind or can't be read. Among the names reported, the first walk finds a broken link exactly
+  when there is one. That always leads to a second walk, and to a listed difference. The second walk
+  names a broken link if it hears of one, and otherwise lists the top as not comparable. That it
+  gives the right paths is only tested.
 - The verdict is "the same" exactly when no worker reported a difference or a broken link, apart
   from owners under `--ignore-owners`. Each difference of the last walk is printed. Its wording is
   only tested.
