@@ -81,6 +81,32 @@ test "a run ends if no worker can start" with scenarios {
   })
 }
 
+// Moves a top folder away, and puts the folder "other" in its place.
+fn replace_top(top: Path) {
+  io.rename(top, "moved")
+  io.rename("other", top)
+}
+
+// The first worker dies, and by the time that the next one starts, "to" is another folder.
+fn dies_at_first() -> u8 {
+  if (io.exists("moved") catch e { panic("{e}") }) { return main() }
+  replace_top("to") catch e { panic("{e}") }
+  101
+}
+
+test "a folder that takes the destination's place is left alone" with scenarios {
+  scenarios.run(
+    main,
+    autostart: false,
+    files: [("from/a", "new"), ("other/mine", "mine")],
+    other_programs: _ => dies_at_first(),
+    () => {
+      expect run_command("from to").exit_code == 2
+      expect read_file("to/mine") == "mine" and read_file("to/a") is none
+    },
+  )
+}
+
 fn differences(lines: [Str]) -> CommandResult {
   CommandResult { exit_code: 1, stdout: "{lines.join("\n")}\n" }
 }
