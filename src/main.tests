@@ -1,5 +1,6 @@
 // These tests run the real main, and its workers, on a simulated machine.
 import file_details
+import sim
 import server/scenarios { CommandResult, main_host, read_file, run_command, write_file }
 import ./generated { Seed, make_tree }
 import ./plain_comparison { plain_report }
@@ -81,30 +82,67 @@ test "a run ends if no worker can start" with scenarios {
   })
 }
 
-// Moves a top folder away, and puts the folder "other" in its place.
-fn replace_top(top: Path) {
-  io.rename(top, "moved")
-  io.rename("other", top)
-}
-
 // The first worker dies, and by the time that the next one starts, "to" is another folder.
 fn dies_at_first() -> u8 {
   if (io.exists("moved") catch e { panic("{e}") }) { return main() }
-  replace_top("to") catch e { panic("{e}") }
+  io.rename("to", "moved") catch e { panic("{e}") }
+  io.rename("other", "to") catch e { panic("{e}") }
   101
 }
 
 test "a folder that takes the destination's place is left alone" with scenarios {
-  scenarios.run(
-    main,
-    autostart: false,
-    files: [("from/a", "new"), ("other/mine", "mine")],
-    other_programs: _ => dies_at_first(),
-    () => {
-      expect run_command("from to").exit_code == 2
-      expect read_file("to/mine") == "mine" and read_file("to/a") is none
-    },
-  )
+  scenarios.run(main, autostart: false, other_programs: _ => dies_at_first(), () => {
+    write_file("from/a", "new")
+    write_file("other/mine", "mine")
+    result = run_command("from to")
+    expect read_file("to/mine") == "mine" and read_file("to/a") is none
+    expect result.exit_code == 2
+  })
+}
+
+type Swap = rename | link | link_to_empty
+
+// Moves `top` to "moved", and makes its path lead to `other`.
+fn Swap.apply(self, top: Path, other: Path) {
+  if io.exists(top) { io.rename(top, "moved") }
+  if self is :rename { io.rename(other, top) } else { file_details.make_symlink(other, top) }
+}
+
+const last_operation = 200
+
+test "a run keeps to its two folders, whenever a path comes to lead elsewhere" with scenarios {
+  (name, swap, operation) = (each("from", "to"), each(Swap.all), each(1..=last_operation))
+  top: Path = "./{name}"
+  other: Path = if swap is :link_to_empty { "empty" } else { "other" }
+  scenarios.run(main, autostart: false, other_programs: _ => main(), () => {
+    for path in ["from/a/file", "from/b/file", "other/a/mine", "other/b/mine"] {
+      write_file(path, "contents")
+    }
+
+    change_files(() => io.make_folders("empty"))
+    (source_tree, other_tree) = (describe("from"), describe(other))
+    (result, change) = sim.pause_at_file_operation(
+      operation,
+      1m,
+      () => run_command("-j 2 from to"),
+      _ => change_files(() => swap.apply(top, other)),
+    )
+
+    if operation == last_operation { expect change is none }  // So no operation was left out.
+    if change is none { return }
+
+    // The other folder is never changed, and is never compared with a copy of the first.
+    expect describe(if swap is :rename { top } else { other }) == other_tree
+    expect result.exit_code is 0 | 2
+
+    // A copy that's reported whole is of one tree, and is in the folder that the run made.
+    if not result.stdout.contains(" 0 failed") { return }
+    if name == "to" {
+      expect describe("moved") == source_tree
+    } else {
+      expect [source_tree, other_tree].has(describe("to"))
+    }
+  })
 }
 
 fn differences(lines: [Str]) -> CommandResult {
