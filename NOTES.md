@@ -33,6 +33,8 @@
   find one, as when a tree has changed meanwhile, the top is listed as "can't be compared".
 - SOURCE has to be a folder, or a link to one. No link inside it is followed, but mounted disks are
   entered. DESTINATION's parent has to exist.
+- A run keeps to the two folders that it began with. Once either path leads elsewhere, no worker can
+  be started, so the run exits with 2 unless its comparison is already under way.
 - The source isn't frozen. What changes in it during a run may show up as a difference.
 - Access times aren't kept or compared, since reading changes them in both trees.
 - An owner or an extended attribute that can't be set doesn't fail its entry, but is listed as a

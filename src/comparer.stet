@@ -1,10 +1,10 @@
 // Compares an entry of the source with the copy's, inside a worker.
-import io
 import system { FileKind, FsError, OpenFile }
 import unix { Entry, Metadata }
 import ./attributes { attributes_of }
 import ./pace
 import ./protocol { Aspect, CompareTask, FileKey, FilePair, Findings }
+import ./top { Top }
 import ./tree { Place, Tree }
 
 pub type Comparer {
@@ -14,10 +14,10 @@ pub type Comparer {
   copy_buffer: List<u8>,
 }
 
-pub fn Comparer.open(source: Path, destination: Path) -> Comparer {
+pub fn Comparer.open(source: Top, destination: Top) -> Comparer {
   Comparer {
-    source: Tree(io.Folder.open_to_read(source).into_handle()),
-    destination: Tree(io.Folder.open_to_read(destination).into_handle()),
+    source: Tree(source.open_to_read().into_handle()),
+    destination: Tree(destination.open_to_read().into_handle()),
     source_buffer: tree.new_buffer(),
     copy_buffer: tree.new_buffer(),
   }

@@ -1,11 +1,11 @@
 // Carries out a copy's tasks, inside a worker.
 import file_details
-import io
 import system { FileKind, FsError, OpenFile }
 import unix { Metadata }
 import ./attributes
 import ./pace
 import ./protocol { Action, Child, CopyOutcome, CopyTask, FileKey, Listing }
+import ./top { Top }
 import ./tree { Place, Tree, has_same_owner }
 
 const empty_block: [u8; 4096] = [0; 4096]
@@ -26,13 +26,13 @@ table Refusal  | message: Str {
   own_output   | "it is the destination"
 }
 
-pub fn Copier.open(source: Path, destination: Path) -> Copier {
-  top = io.Folder.open_to_edit(destination)
+pub fn Copier.open(source: Top, destination: Top) -> Copier {
+  top = destination.open_to_edit()
   Copier {
     destination_top: file_details.metadata_of(top),
-    source: Tree(io.Folder.open_to_read(source).into_handle()),
+    source: Tree(source.open_to_read().into_handle()),
     destination: Tree(top.into_handle()),
-    first_copies: Tree(io.Folder.open_to_edit(destination).into_handle()),
+    first_copies: Tree(destination.open_to_edit().into_handle()),
     buffer: tree.new_buffer(),
   }
 }

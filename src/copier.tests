@@ -1,13 +1,14 @@
+import io
 import system { FakeDisk }
 import ./plan { Plan }
-import ./samples { describe, make_sample }
+import ./samples { describe, make_sample, top_at }
 
 with Fs, Disk, FileInfo, FileControl = FakeDisk.new()
 
 // Copies "from" to "to" one task at a time, and returns the failures.
 fn copy_tree() -> List<Text> {
   io.make_folders("to")
-  var copier = Copier.open("from", "to"), order = Plan.new()
+  var copier = Copier.open(top_at("from"), top_at("to")), order = Plan.new()
   while order.take_ready() is some(id) {
     order.record(id, copier.perform(order.task(id, is_retry: false)))
   }
@@ -26,7 +27,7 @@ test "a copy keeps contents, links, modes, owners and times" {
 test "any task can be done again" {
   make_sample("from")
   io.make_folders("to")
-  var copier = Copier.open("from", "to"), order = Plan.new()
+  var copier = Copier.open(top_at("from"), top_at("to")), order = Plan.new()
   was_started = each(false, true)
   while order.take_ready() is some(id) {
     if was_started { _ = copier.perform(order.task(id, is_retry: false)) }
@@ -86,7 +87,7 @@ test "the worker that makes a folder copies its small files, unless that was tri
   Fs.files["from/small"] = []
   Fs.files["from/large"] = List.filled(pace.max_small_file_bytes + 1, u8(1))
   io.make_folders("to")
-  var copier = Copier.open("from", "to")
+  var copier = Copier.open(top_at("from"), top_at("to"))
   for is_retry in [false, true] {
     copied: List<Text> = if is_retry { [] } else { ["small"] }
     left: List<Text> = if is_retry { ["large", "small"] } else { ["large"] }
@@ -115,7 +116,7 @@ test "a folder that might shut this user out isn't said to stay open" {
     }
 
     file_details.set_metadata(handle, mode: mode, user: user)
-    var copier = Copier.open("from", "to")
+    var copier = Copier.open(top_at("from"), top_at("to"))
     expect copier.perform(CopyTask { path: name.bytes, action: :visit })
       == :folder(Listing { stays_open })
   }
@@ -123,7 +124,7 @@ test "a folder that might shut this user out isn't said to stay open" {
 
 test "a copy never descends into its own destination" {
   io.make_folders("from/to")
-  var copier = Copier.open("from", "from/to")
+  var copier = Copier.open(top_at("from"), top_at("from/to"))
   expect copier.perform(CopyTask { path: "to".bytes, action: :visit })
     == :failed("it is the destination")
 }

@@ -5,6 +5,8 @@ import io
 import system { OpenFile }
 import unix
 import ./attributes
+import ./top { replaced }
+import ./tree
 
 // Fails if anything has that name already. The folder is private until the copy finalizes it.
 pub fn create_destination(path: Path, source: io.Folder) -> io.Folder {
@@ -21,8 +23,21 @@ pub fn create_destination(path: Path, source: io.Folder) -> io.Folder {
   )
   file_details.make_folder(path, 0o700)
   top = io.Folder.open_to_edit(path)
+  if not (is_new(top.handle, parent, path) catch reason { fail io.error(path, reason) }) {
+    fail replaced(top)
+  }
+
   attributes.clear_access_lists(top.handle) catch reason { fail io.error(path, reason) }
   top
+}
+
+// Linux can't make a folder and open it in one step, so something else may have taken its name.
+fn is_new(folder: OpenFile, parent: OpenFile, path: Path) -> Bool {
+  match FileInfo.stat(:in_parent(parent.id(), path), false) {
+    :ok(named) =>
+      named.is_same_file(tree.metadata_of(folder)) and tree.entries_in(folder).is_empty()
+    :failed(reason) => fail reason
+  }
 }
 
 fn real_path(folder: OpenFile) -> Text {

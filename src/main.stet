@@ -12,6 +12,7 @@ import ./pool { WorkerCount }
 import ./protocol { CompareTask, CopyOutcome, CopyTask, Findings, fatal_exit_code }
 import ./report
 import ./sharing { has_broken_link }
+import ./top { Top }
 import ./worker
 import ./writeback
 
@@ -20,11 +21,13 @@ import ./writeback
 data Options {
   source: cli.File,
   destination: cli.File,
-  workers: WorkerCount?,  // how many workers to run (default: one for each CPU)
-  compare_only: Bool,     // copy nothing, and compare two folders that exist
-  ignore_owners: Bool,    // don't count another owner or group as a difference
-  verbose: Bool,          // log the size and time of each batch
-  worker: Role?,          // for internal use: act as a worker
+  workers: WorkerCount?,            // how many workers to run (default: one for each CPU)
+  compare_only: Bool,               // copy nothing, and compare two folders that exist
+  ignore_owners: Bool,              // don't count another owner or group as a difference
+  verbose: Bool,                    // log the size and time of each batch
+  worker: Role?,                    // for internal use: act as a worker
+  source_identity: Text = "",       // for internal use: the folder that a worker expects at SOURCE
+  destination_identity: Text = "",  // for internal use: the same for DESTINATION
 }
 
 Options is cli.Cli {
@@ -38,11 +41,11 @@ Options is cli.Cli {
 
 type Role = copier | comparer
 
-fn worker_command(role: Role, source: Path, destination: Path) -> Command {
-  "/proc/self/exe --worker {any_argument(role.name)} -- {any_argument(source)} {any_argument(destination)}"
+fn worker_command(role: Role, source: Top, destination: Top) -> Command {
+  "/proc/self/exe --worker {any_argument(role.name)} --source-identity={any_argument(source.identity)} --destination-identity={any_argument(destination.identity)} -- {any_argument(source.path)} {any_argument(destination.path)}"
 }
 
-fn act_as_worker(role: Role, source: Path, destination: Path) {
+fn act_as_worker(role: Role, source: Top, destination: Top) {
   match role {
     :copier => {
       var hand = Copier.open(source, destination)
@@ -56,7 +59,7 @@ fn act_as_worker(role: Role, source: Path, destination: Path) {
 }
 
 // Returns whether every entry was copied.
-fn copy_tree(source: Path, destination: Path, settings: pool.Settings) -> Bool {
+fn copy_tree(source: Top, destination: Top, settings: pool.Settings) -> Bool {
   // It says so exactly when the plan has settled every entry, and none of them as failed.
   claim if succeeds {
     any Plan.is_finished(done) returned true { result == done.failures.is_empty() }
@@ -65,10 +68,7 @@ fn copy_tree(source: Path, destination: Path, settings: pool.Settings) -> Bool {
   // When the pool is done, every entry is settled.
   claim Plan.is_finished never returned false
 
-  // Workers inherit this mask, so what they make has the mode that they ask for. Nobody else can
-  // reach it while the top folder is private.
-  _ = ProcessControl.umask(0)
-  top = create_destination(destination, io.Folder.open_to_read(source))
+  top = destination.open_to_edit()
   var work = Plan.new()
   command = worker_command(:copier, source, destination)
   sync_failure = writeback.while_syncing(top, () => pool.run(edit work, command, settings))
@@ -78,7 +78,7 @@ fn copy_tree(source: Path, destination: Path, settings: pool.Settings) -> Bool {
     io.print_error("manyhands: can't copy {report.path_text(failure.path)}: {failure.reason}")
   }
 
-  if sync_failure is some(reason) { fail io.error(destination, reason) }
+  if sync_failure is some(reason) { fail io.error(destination.path, reason) }
   top.sync_tree()
   Console.print("{work.entry_count - work.failures.size} copied, {work.failures.size} failed")
   work.failures.is_empty()
@@ -101,8 +101,8 @@ fn print_mismatches(mismatches: [Mismatch]) {
 
 // Lists the differences, and returns whether there are none.
 fn compare_trees(
-  source: Path,
-  destination: Path,
+  source: Top,
+  destination: Top,
   settings: pool.Settings,
   ignore_owners: Bool,
 ) -> Bool {
@@ -131,9 +131,9 @@ fn compare_trees(
     }
   }
 
-  // A mistyped name is reported once here, and not by each worker.
-  _ = io.Folder.open_to_read(source)
-  _ = io.Folder.open_to_read(destination)
+  // A top that can't be opened any more is reported once here, and not by each worker.
+  _ = source.open_to_read()
+  _ = destination.open_to_read()
 
   command = worker_command(:comparer, source, destination)
   var work = walk(Comparison.new(), command, settings)
@@ -152,17 +152,34 @@ fn run(options: Options) -> u8 {
       == (compare_trees returned true and (options.compare_only or copy_tree returned true))
   }
 
-  claim if options.compare_only { copy_tree never called }
+  claim if options.compare_only { create_destination never called and copy_tree never called }
 
   // Owners are only ignored if the user asked for that.
   claim before compare_trees(_, _, _, ignore_owners) { ignore_owners == options.ignore_owners }
 
-  source = options.source.path()
-  destination = options.destination.path()
+  (from, to) = (options.source.path(), options.destination.path())
   if options.worker is some(role) {
-    act_as_worker(role, source, destination)
+    act_as_worker(
+      role,
+      Top { path: from, identity: options.source_identity },
+      Top { path: to, identity: options.destination_identity },
+    )
     return 0
   }
+
+  // Workers inherit this mask, so what they make has the mode that they ask for. Nobody else can
+  // reach it while the top folder is private.
+  _ = ProcessControl.umask(0)
+
+  // These stay open until the run ends, as a Top needs.
+  original = io.Folder.open_to_read(from)
+  duplicate = if options.compare_only {
+    io.Folder.open_to_read(to)
+  } else {
+    create_destination(to, original)
+  }
+
+  (source, destination) = (Top.of(from, original), Top.of(to, duplicate))
 
   settings = pool.Settings {
     max_workers: options.workers else Process.cpu_count(),
