@@ -182,6 +182,24 @@ test "the comparison lists each kind of difference" with scenarios {
   })
 }
 
+test "a name in another case is listed, although the disk finds it" with scenarios {
+  with_sample(() => {
+    main_host().edit_disk(disk => { disk.ignores_case = true })
+    expect run_command("from to").exit_code == 0
+    change_files(() => {
+      io.rename("to/plain", "to/aside")
+      io.rename("to/aside", "to/PLAIN")
+      samples.set_time("to", 3000)
+    })
+
+    expect run_command("--compare-only from to") == differences([
+      "PLAIN: not in the source",
+      "plain: missing from the copy",
+      "12 compared, 2 differences",
+    ])
+  })
+}
+
 test "owners can be left out of the comparison" with scenarios {
   with_sample(() => {
     expect run_command("from to").exit_code == 0
