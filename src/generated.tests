@@ -7,18 +7,28 @@ import ./samples { set_time }
 pub type Kind = folder | file | link | pipe | extra_name(u8) | absent
 
 // Each number picks one of a few choices, so that entries often agree.
-pub data Seed { kind: Kind, parent: u8, contents: u8, mode: u8, owner: u8, is_tagged: Bool }
+pub data Seed {
+  kind: Kind,
+  parent: u8,
+  contents: u8,
+  mode: u8,
+  owner: u8,
+  is_tagged: Bool,
+  spelling: u8,
+}
 
 const contents = ["", "a", "b", "ab"]
+const spellings = ["e", "E", "\u{e9}", "e\u{301}"]  // Some disks see only two names here.
 const file_modes = [0o644, 0o600, 0o444, 0o777, 0o4755, 0o2711]
 const folder_modes = [0o755, 0o555, 0o700, 0o500, 0o1777, 0o2775]
 
-// Puts each seed in one of the folders before it, with its index as its name.
+// Puts each seed in one of the folders before it, with its index in its name.
 pub fn make_tree(top: Path, seeds: [Seed]) {
   io.make_folders(top)
   var folders: List<Path> = [top], files = List<Path>(), made = List<(Path, Seed)>()
   for index, seed in seeds {
-    path: Path = "{folders[Int(seed.parent) % folders.size]}/{index}"
+    name = "{index}{spellings[Int(seed.spelling) % spellings.size]}"
+    path: Path = "{folders[Int(seed.parent) % folders.size]}/{name}"
     text = contents[Int(seed.contents) % contents.size]
     match seed.kind {
       :folder => io.make_folders(path)

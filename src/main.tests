@@ -263,12 +263,15 @@ fn Twin.second(self) -> Seed {
     3 => Seed { ..@seed, mode: @other.mode }
     4 => Seed { ..@seed, owner: @other.owner }
     5 => Seed { ..@seed, is_tagged: @other.is_tagged }
+    6 => Seed { ..@seed, spelling: @other.spelling }
     else => @seed
   }
 }
 
 test "the comparison agrees with the plain one" (twins: List<Twin>, workers: u8) with scenarios {
+  ignores_case = each(false, true)
   scenarios.run(main, autostart: false, other_programs: _ => main(), () => {
+    main_host().edit_disk(disk => { disk.ignores_case = ignores_case })
     change_files(() => {
       make_tree("left", twins.map(twin => twin.seed))
       make_tree("right", twins.map(twin => twin.second()))

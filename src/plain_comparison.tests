@@ -5,7 +5,7 @@ import ./samples
 
 data Line { path: Text, text: Text }
 data Pair { path: Text, original: Int, duplicate: Int }
-type Walk { count: Int = 0, lines: List<Line> = [], pairs: List<Pair> = [] }
+type Walk { count: Int = 1, lines: List<Line> = [], pairs: List<Pair> = [] }
 
 // Returns what --compare-only prints, for trees in which everything can be read.
 pub fn plain_report(source: Path, destination: Path) -> Text {
@@ -35,9 +35,8 @@ pub fn plain_report(source: Path, destination: Path) -> Text {
 fn Walk.note(edit self, path: Str, text: Str) { @lines.push(Line { path, text }) }
 
 fn Walk.compare(edit self, from: Path, to: Path, path: Str) {
-  @count += 1
-  original = file_details.metadata(from, false) else return @note(path, "not in the source")
-  duplicate = file_details.metadata(to, false) else return @note(path, "missing from the copy")
+  original = file_details.metadata(from, false) else panic("it was listed")
+  duplicate = file_details.metadata(to, false) else panic("it was listed")
   if original.kind != duplicate.kind { return @note(path, "different kind") }
 
   for (aspect, is_same) in [
@@ -58,7 +57,17 @@ fn Walk.compare(edit self, from: Path, to: Path, path: Str) {
     return @pairs.push(Pair { path, original: original.inode, duplicate: duplicate.inode })
   }
 
-  for name in Set.of(io.list_names(from) + io.list_names(to)) {
-    @compare("{from}/{name}", "{to}/{name}", if path.is_empty() { name } else { "{path}/{name}" })
+  // A folder has the names that it lists, whatever others the disk would find in it.
+  (originals, duplicates) = (io.list_names(from), io.list_names(to))
+  for name in Set.of(originals + duplicates) {
+    below = if path.is_empty() { name } else { "{path}/{name}" }
+    @count += 1
+    if not originals.has(name) {
+      @note(below, "not in the source")
+    } else if not duplicates.has(name) {
+      @note(below, "missing from the copy")
+    } else {
+      @compare("{from}/{name}", "{to}/{name}", below)
+    }
   }
 }
