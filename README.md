@@ -58,8 +58,9 @@ comes back whole and is matched to it, is only tested.
   speed, and no batch is over its worker's limit. Measuring that speed is only tested.
 
 **The comparison**
-- Each name in either folder is found to be the same or is handed back, and is counted once. Each
-  that's handed back gets a task, unless a broken link makes the walk start over.
+- A name that only one of two folders lists is reported as missing or extra. Each that both list is
+  found to be the same or is handed back, and is counted once. Each that's handed back gets a task,
+  unless a broken link makes the walk start over.
 - The full check of an entry notes no difference exactly when the two have the same kind, mode,
   owner and time, and the same contents, attributes, target or device. The quick check of a folder's
   small files passes nothing that this would refuse. Reading the two entries, and telling whether

@@ -3,7 +3,7 @@ import system { FileKind, FsError, OpenFile }
 import unix { Entry, Metadata }
 import ./attributes { attributes_of }
 import ./pace
-import ./protocol { Aspect, CompareTask, FileKey, FilePair, Findings }
+import ./protocol { Aspect, CompareTask, FileKey, FilePair, Findings, Name }
 import ./top { Top }
 import ./tree { Place, Tree }
 
@@ -127,8 +127,9 @@ fn Comparer.note_differences(
   }
 }
 
-// Counts the entries that are plainly the same. Each of the others gets a task of its own, which
-// says how it differs. So do all of them on a retry, since one may be what killed the last worker.
+// Counts the entries that are plainly the same. Each of the others that both folders list gets a
+// task of its own, which says how it differs. So do all of them on a retry, since one may be what
+// killed the last worker.
 fn Comparer.examine_inside(
   edit self,
   original: OpenFile,
@@ -136,15 +137,16 @@ fn Comparer.examine_inside(
   is_retry: Bool,
   edit findings: Findings,
 ) {
-  // Each name in either folder is found to be the same, or is handed back.
+  // The names of these two folders are paired. Each that both list is found to be the same or is
+  // handed back, and is counted once. The others are reported.
   claim if succeeds {
-    are_names_covered(original, findings) and are_names_covered(duplicate, findings)
-  }
-
-  // Each of those names is counted once.
-  claim if succeeds {
-    any merged returned entries {
-      name_count(findings) == name_count(old findings) + entries.size
+    any paired(originals, duplicates) returned names {
+      is_listing_of(original, originals)
+        and is_listing_of(duplicate, duplicates)
+        and findings.missing == names.missing
+        and findings.extra == names.extra
+        and name_count(findings) == name_count(old findings) + names.both.size
+        and every entry in names.both { is_accounted_for(entry.name, findings) }
     }
   }
 
@@ -154,10 +156,10 @@ fn Comparer.examine_inside(
     earlier.shared.is_prefix_of(findings.shared)
   }
 
-  entries = merged(tree.entries_in(original), tree.entries_in(duplicate))
+  Pairing { both, missing, extra } = paired(tree.entries_in(original), tree.entries_in(duplicate))
   deadline = Clock.monotonic() + pace.max_folder_time
-  spec listed = entries
-  for index, entry in take entries {
+  spec listed = both
+  for index, entry in take both {
     invariant name_count(findings) == name_count(old findings) + index
     invariant every earlier in listed[..index] { is_accounted_for(earlier.name, findings) }
 
@@ -168,14 +170,14 @@ fn Comparer.examine_inside(
       and (@is_plainly_same(from, to, entry.kind, edit findings) catch _ { false })
     if is_same { findings.same_count += 1 } else { findings.names.push(take from.name) }
   }
+
+  (findings.missing, findings.extra) = (missing, extra)
 }
 
 spec fn name_count(findings: Findings) -> Int { findings.same_count + findings.names.size }
 
-spec fn are_names_covered(folder: OpenFile, findings: Findings) -> Bool {
-  any tree.entries_in(asked) returned entries {
-    identical(asked, folder) and every entry in entries { is_accounted_for(entry.name, findings) }
-  }
+spec fn is_listing_of(folder: OpenFile, entries: [Entry]) -> Bool {
+  any tree.entries_in(asked) returned found { identical(asked, folder) and found == entries }
 }
 
 spec fn is_accounted_for(name: [u8], findings: Findings) -> Bool {
@@ -195,53 +197,49 @@ spec fn repeats_no_name(entries: [Entry]) -> Bool {
   }
 }
 
-// Returns each name once. Its kind is unknown unless both folders have it, as the same kind.
-fn merged(take originals: List<Entry>, take duplicates: List<Entry>) -> List<Entry> {
-  claim every entry in originals + duplicates { lists(result, entry.name) }
-  claim every entry in result { lists(originals + duplicates, entry.name) }
-  claim if repeats_no_name(originals) { repeats_no_name(result) }
+// In `both`, an entry's kind is unknown unless the two folders agree on it.
+data Pairing { both: List<Entry>, missing: List<Name> = [], extra: List<Name> = [] }
 
-  if originals == duplicates { return originals }  // One disk often lists them in the same order.
-  originals.append(duplicates)
-  originals.sort_by(entry => entry.name[..])
-  var entries = List<Entry>()
-  runs = originals.chunks_by(entry => entry.name[..])
-  proof runs_have_each_name_once(originals)
-  for index, twins in runs {
-    invariant entries.size == index
-      and every at in 0..index { entries[at].name == runs[at][0].name }
-
-    kind: FileKind = if twins is [a, b] and a.kind == b.kind { a.kind } else { :unknown }
-    entries.push(Entry { name: twins[0].name, kind })
+// Only the listings can tell which names a folder has. A disk that ignores case, or rewrites
+// accents, also finds an entry by names that aren't its own.
+fn paired(take originals: List<Entry>, duplicates: List<Entry>) -> Pairing {
+  claim every name: Name {
+    lists(result.both, name) == (lists(originals, name) and lists(duplicates, name))
+      and result.missing.has(name) == (lists(originals, name) and not lists(duplicates, name))
+      and result.extra.has(name) == (lists(duplicates, name) and not lists(originals, name))
   }
 
-  entries
+  claim if repeats_no_name(originals) { repeats_no_name(result.both) }
+
+  // One disk often lists them in the same order.
+  if originals == duplicates { return Pairing { both: originals } }
+  source_kinds = kinds_by_name(originals)
+  copy_kinds = kinds_by_name(duplicates)
+  var both = List<Entry>()
+  for name, kind in source_kinds {
+    invariant every other: Name {
+      lists(both, other)
+        == (source_kinds.has(other) and copy_kinds.has(other) and not _rest.has(other))
+    }
+
+    invariant repeats_no_name(both)
+
+    if copy_kinds.get(name) is some(copy_kind) {
+      both.push(Entry { name, kind: if copy_kind == kind { kind } else { :unknown } })
+    }
+  }
+
+  Pairing {
+    both,
+    missing: source_kinds.keys().filter(name => not copy_kinds.has(name)),
+    extra: copy_kinds.keys().filter(name => not source_kinds.has(name)),
+  }
 }
 
-proof fn runs_have_each_name_once(entries: [Entry]) {
-  require every later in 0..entries.size {
-    every earlier in 0..later { entries[earlier].name <= entries[later].name }
-  }
+fn kinds_by_name(entries: [Entry]) -> Map<Name, FileKind> {
+  claim every name: Name { result.has(name) == lists(entries, name) }
 
-  decreases entries.size
-
-  spec runs = entries.chunks_by(entry => entry.name[..])
-  claim every entry in entries {
-    any run in runs { run[0].name == entry.name }
-  }
-
-  claim every run in runs { lists(entries, run[0].name) }
-  claim every later in 0..runs.size {
-    every earlier in 0..later { runs[earlier][0].name != runs[later][0].name }
-  }
-
-  if runs.size > 0 {
-    rest = entries[runs[0].size..]
-    runs_have_each_name_once(rest)
-    prove identical(runs, [entries[..runs[0].size]] + rest.chunks_by(entry => entry.name[..]))
-    prove every entry in entries[..runs[0].size] { entry.name == entries[0].name }
-    prove every entry in rest { entry.name != entries[0].name }
-  }
+  Map.of(entries, entry => (entry.name, entry.kind))
 }
 
 // Returns true only for a small file or a symbolic link that's the same in every way.

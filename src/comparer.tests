@@ -32,7 +32,7 @@ test "a small file that can't be read is handed back, and then reported" {
     == [:unreadable("access is denied")]
 }
 
-test "a name that's in one folder alone is handed back" {
+test "a name that's in one folder alone is reported" {
   for (top, name) in [("from", "a"), ("from", "both"), ("to", "both"), ("to", "z")] {
     Fs.files["{top}/{name}"] = []
     set_time("./{top}/{name}", 1000)
@@ -40,5 +40,6 @@ test "a name that's in one folder alone is handed back" {
 
   var comparer = Comparer.open(top_at("from"), top_at("to"))
   inside = comparer.perform(CompareTask { path: [] })
-  expect inside.same_count == 1 and inside.names == ["a".bytes, "z".bytes]
+  expect inside.same_count == 1 and inside.names.is_empty()
+  expect inside.missing == ["a".bytes] and inside.extra == ["z".bytes]
 }

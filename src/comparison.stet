@@ -103,11 +103,16 @@ pub Comparison is Work {
 fn Comparison.add_findings(edit self, id: Id, findings: Findings) {
   claim @pairs == old @pairs + findings.shared.map(shared => shared.1)
 
-  // Each difference is kept, with the path of its task.
+  // Each difference is kept, with the path of its entry.
   spec examined = (old @under_way)[id]
   claim @mismatches
     == old @mismatches
       + findings.differences.map(difference => Mismatch { path: examined, difference })
+      + findings.missing.map(name => Mismatch {
+        path: joined(examined, name),
+        difference: :missing,
+      })
+      + findings.extra.map(name => Mismatch { path: joined(examined, name), difference: :extra })
 
   // Each name that's handed back gets a task, unless a second walk has to start over.
   claim @needs_names()
@@ -119,7 +124,15 @@ fn Comparison.add_findings(edit self, id: Id, findings: Findings) {
   path = @under_way.swap_remove(id) else panic("an entry is examined once")
   for name in findings.names { @unexamined.push(path_below(path, name)) }
   for difference in findings.differences { @mismatches.push(Mismatch { path, difference }) }
-  @entry_count += findings.same_count
+  for name in findings.missing {
+    @mismatches.push(Mismatch { path: path_below(path, name), difference: :missing })
+  }
+
+  for name in findings.extra {
+    @mismatches.push(Mismatch { path: path_below(path, name), difference: :extra })
+  }
+
+  @entry_count += findings.same_count + findings.missing.size + findings.extra.size
   for (name, files) in findings.shared { @add_shared_name(path, name, files) }
   if @needs_names() { @unexamined.clear() }
 }

@@ -84,12 +84,14 @@ pub data CompareTask { path: TreePath, is_retry: Bool = false }
 // The files that one name has in the two trees, if either file has other names.
 pub data FilePair { original: FileKey, duplicate: FileKey }
 
-// What comparing one entry showed. For a folder, the entries in it were either found to be the
-// same or are left in `names`.
+// What comparing one entry showed. For a folder, the entries that both trees list were either found
+// to be the same or are left in `names`.
 pub data Findings {
   differences: List<Difference> = [],
   names: List<Name> = [],
   same_count: Size = 0,
+  missing: List<Name> = [],             // Only the source's folder lists these.
+  extra: List<Name> = [],               // Only the copy's folder lists these.
   shared: List<(Name, FilePair)> = [],  // The entry itself has the empty name here.
 }
 
