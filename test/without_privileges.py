@@ -13,6 +13,7 @@ if prefix and (not shutil.which("setpriv") or subprocess.call([*prefix, "true"])
     skip("root can't give up its capabilities here")
 
 os.makedirs("from/closed")
+os.mkdir("from/unsearchable", 0o644)
 make_wide_tree("from/read-only", folders=12, files_each=10)
 write("from/secret")
 os.link("from/secret", "from/secret too")
@@ -38,7 +39,7 @@ for workers, umask in [("1", 0o022), ("5", 0o022), ("2", 0o777)]:
         f"manyhands: can't copy {name}: {reason}" for name, reason in failures.items()
     ]
     assert result.stdout.splitlines() == [
-        "133 copied, 4 failed",
+        "134 copied, 4 failed",
         *(f"{name}: missing from the copy" for name in failures),
-        "137 compared, 4 differences",
+        "138 compared, 4 differences",
     ]
