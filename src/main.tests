@@ -108,7 +108,7 @@ fn Swap.apply(self, top: Path, other: Path) {
   if self is :rename { io.rename(other, top) } else { file_details.make_symlink(other, top) }
 }
 
-const last_operation = 200
+const last_operation = 250
 
 test "a run keeps to its two folders, whenever a path comes to lead elsewhere" with scenarios {
   (name, swap, operation) = (each("from", "to"), each(Swap.all), each(1..=last_operation))

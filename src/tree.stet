@@ -95,10 +95,14 @@ pub fn read_at(file: OpenFile, offset: Int, edit buffer: [u8]) -> Int {
   }
 }
 
+// `FileInfo.read_folder` would also need the right to search the folder.
 pub fn entries_in(folder: OpenFile) -> List<Entry> {
-  match FileInfo.read_folder(folder) {
-    :ok(entries) => entries
-    :failed(reason) => fail reason
+  var entries = List<Entry>()
+  loop {
+    match take FileInfo.read_names(folder, entries.is_empty()) {
+      :ok(batch) => if batch.is_empty() { return entries } else { entries.append(batch) }
+      :failed(reason) => fail reason
+    }
   }
 }
 
