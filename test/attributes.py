@@ -31,6 +31,11 @@ assert describe("shared/to") == describe("from")
 os.setxattr("shared/to/folder", "user.empty", b"changed")
 assert "folder: different attributes\n" in run("--compare-only", "from", "shared/to", code=1).stdout
 
+# This name is UTF-8, but has a character that Stet also uses to stand for a bad byte.
+os.setxattr("from/tagged", "user.\U0010feff", b"kept")
+run("from", "odd")
+assert describe("odd") == describe("from")
+
 # The program can't read an attribute whose name isn't UTF-8. It keeps the file, and says so.
 os.setxattr("from/tagged", b"user.\xff", b"lost")
 assert "tagged: can't be compared" in run("from", "partly", code=1).stdout
