@@ -39,6 +39,7 @@
 - Access times aren't kept or compared, since reading changes them in both trees.
 - An owner or an extended attribute that can't be set doesn't fail its entry, but is listed as a
   difference. An entry whose owner can't be kept loses its set-id bits.
+- An attribute whose name isn't UTF-8 is left out, and its entry is listed as "can't be compared".
 - The extended attributes of symbolic links and pipes are neither copied nor compared.
 - The copy doesn't inherit a default access list from the folder that it's put in.
 - In a printed path, a backslash, a control character or a byte that isn't UTF-8 is written as `\xNN`.

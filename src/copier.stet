@@ -4,7 +4,7 @@ import system { FileKind, FsError, OpenFile }
 import unix { Metadata }
 import ./attributes
 import ./pace
-import ./protocol { Action, Child, CopyOutcome, CopyTask, FileKey, Listing }
+import ./protocol { Action, Child, CopyOutcome, CopyTask, FileKey, Listing, Name }
 import ./top { Top }
 import ./tree { Place, Tree, has_same_owner }
 
@@ -334,7 +334,7 @@ fn write_around_holes(file: OpenFile, offset: Int, contents: [u8]) {
 }
 
 // Changes only what isn't right already. `tags` names the original's attributes.
-fn copy_details(original: OpenFile, duplicate: OpenFile, metadata: Metadata, tags: [Text]) {
+fn copy_details(original: OpenFile, duplicate: OpenFile, metadata: Metadata, tags: [Name]) {
   // The mode that's set is one of those that `stays_open` allowed for.
   claim before set_mode(_, mode) {
     0 <= metadata.mode <= 0o7777
