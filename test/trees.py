@@ -1,6 +1,7 @@
 """Helpers for the scripts that run the built program on real trees."""
 import hashlib
 import os
+import shutil
 import stat
 import subprocess
 import sys
@@ -19,6 +20,14 @@ def run(*arguments, code=0, prefix=(), **options):
 def skip(reason):
     write(os.environ["SKIP_FILE"], reason.encode())
     sys.exit(0)
+
+
+def without_privileges():
+    """Returns a prefix for `run`. Modes don't bind root until it gives up its capabilities."""
+    prefix = ["setpriv", "--bounding-set=-all", "--inh-caps=-all"] if os.geteuid() == 0 else []
+    if prefix and (not shutil.which("setpriv") or subprocess.call([*prefix, "true"]) != 0):
+        skip("root can't give up its capabilities here")
+    return prefix
 
 
 def write(path, contents=b"", mode=0o644):

@@ -1,17 +1,11 @@
 #!/usr/bin/env python3
 """Copies a tree with entries that can't be copied, under an ordinary user's restrictions."""
 import os
-import shutil
 import socket
-import subprocess
 
-from trees import describe, make_wide_tree, run, skip, write
+from trees import describe, make_wide_tree, run, without_privileges, write
 
-# Modes don't bind root until it gives up its capabilities.
-prefix = ["setpriv", "--bounding-set=-all", "--inh-caps=-all"] if os.geteuid() == 0 else []
-if prefix and (not shutil.which("setpriv") or subprocess.call([*prefix, "true"]) != 0):
-    skip("root can't give up its capabilities here")
-
+prefix = without_privileges()
 os.makedirs("from/closed")
 os.mkdir("from/unsearchable", 0o644)
 make_wide_tree("from/read-only", folders=12, files_each=10)
