@@ -9,35 +9,33 @@ import ./top { replaced }
 import ./tree
 
 // Fails if anything has that name already. The folder is private until the copy finalizes it.
-pub fn create_destination(path: Path, source: io.Folder) -> io.Folder {
+pub fn create_destination(path: Path, source: OpenFile) -> OpenFile {
   if io.exists(path) { fail io.error(path, :exists) }
-  parent = match FileInfo.open_parent(path, :read) {
+  parent = match FileInfo.open_parent(path, :manage) {
     :ok(folder) => folder
     :failed(reason) => fail io.error(path, reason)
   }
 
   // io.is_within would need the limits to allow editing the source.
   error.check(
-    not is_within(real_path(parent), real_path(source.handle)),
+    not is_within(real_path(parent), real_path(source)),
     "the destination is inside the source",
   )
   file_details.make_folder(path, 0o700)
-  top = io.Folder.open_to_edit(path)
-  if not (is_new(top.handle, parent, path) catch reason { fail io.error(path, reason) }) {
-    fail replaced(top)
+  top = match Disk.open(:in_parent(parent.id(), path), :manage, :private) {
+    :ok(folder) => folder
+    :failed(reason) => fail io.error(path, reason)
   }
 
-  attributes.clear_access_lists(top.handle) catch reason { fail io.error(path, reason) }
+  // Linux can't make a folder and open it in one step, so another may have taken its name.
+  entries = tree.entries_in(top) catch reason { fail io.error(path, reason) }
+  if not entries.is_empty() { fail replaced(path) }
+
+  // The parent's default access list may also have taken some of the owner's rights.
+  attributes.clear_access_lists(top) catch reason { fail io.error(path, reason) }
+  mode = file_details.metadata_of(top).mode
+  if (mode & 0o700) != 0o700 { file_details.set_metadata(top, mode: mode | 0o700) }
   top
-}
-
-// Linux can't make a folder and open it in one step, so something else may have taken its name.
-fn is_new(folder: OpenFile, parent: OpenFile, path: Path) -> Bool {
-  match FileInfo.stat(:in_parent(parent.id(), path), false) {
-    :ok(named) =>
-      named.is_same_file(tree.metadata_of(folder)) and tree.entries_in(folder).is_empty()
-    :failed(reason) => fail reason
-  }
 }
 
 fn real_path(folder: OpenFile) -> Text {

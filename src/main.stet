@@ -172,9 +172,9 @@ fn run(options: Options) -> u8 {
   _ = ProcessControl.umask(0)
 
   // These stay open until the run ends, as a Top needs.
-  original = io.Folder.open_to_read(from)
+  original = io.Folder.open_to_read(from).into_handle()
   duplicate = if options.compare_only {
-    io.Folder.open_to_read(to)
+    io.Folder.open_to_read(to).into_handle()
   } else {
     create_destination(to, original)
   }

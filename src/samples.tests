@@ -5,7 +5,7 @@ import system { FileTime }
 import unix { Metadata }
 import ./top { Top }
 
-pub fn top_at(path: Path) -> Top { Top.of(path, io.Folder.open_to_read(path)) }
+pub fn top_at(path: Path) -> Top { Top.of(path, io.Folder.open_to_read(path).handle) }
 
 pub fn set_time(path: Path, seconds: Int) {
   time = FileTime.from_seconds(seconds, 123_456_789)

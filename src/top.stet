@@ -3,12 +3,13 @@
 import error
 import file_details
 import io
+import system { OpenFile }
 
 // A path, and the folder that it led to. Whoever makes one keeps that folder open for as long as
 // it's in use, or the system could give a new folder the same identity.
 pub data Top { path: Path, identity: Text }
 
-pub fn Top.of(take path: Path, folder: io.Folder) -> Top {
+pub fn Top.of(take path: Path, folder: OpenFile) -> Top {
   Top { path, identity: identity_of(folder) }
 }
 
@@ -16,15 +17,13 @@ pub fn Top.open_to_read(self) -> io.Folder { @checked(io.Folder.open_to_read(@pa
 pub fn Top.open_to_edit(self) -> io.Folder { @checked(io.Folder.open_to_edit(@path)) }
 
 fn Top.checked(self, take folder: io.Folder) -> io.Folder {
-  if identity_of(folder) != @identity { fail replaced(folder) }
+  if identity_of(folder.handle) != @identity { fail replaced(@path) }
   folder
 }
 
-pub fn replaced(folder: io.Folder) -> error.Error {
-  error.other("{folder.name} was replaced during the run")
-}
+pub fn replaced(path: Path) -> error.Error { error.other("{path} was replaced during the run") }
 
-fn identity_of(folder: io.Folder) -> Text {
+fn identity_of(folder: OpenFile) -> Text {
   metadata = file_details.metadata_of(folder)
   "{metadata.device}:{metadata.inode}"
 }
