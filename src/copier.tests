@@ -37,6 +37,27 @@ test "any task can be done again" {
   expect order.failures.is_empty() and describe("to") == describe("from")
 }
 
+test "an entry whose owner can't be kept gets the top's set group, on a retry too" {
+  Fs.files["from/a"] = []
+  file_details.chown("from/a", 7, 8)
+  io.make_folders("to")
+  file_details.chown("to", none, 44)
+  file_details.chmod("to", 0o2700)
+  var copier = Copier.open(top_at("from"), top_at("to"))
+  for _ in 0..2 { FileControl.chown_in.answer_next(:failed(:denied)) }
+  :folder(listing) = copier.perform(CopyTask {
+    path: [],
+    action: :visit,
+    is_retry: each(false, true),
+  }) else panic("the top is a folder")
+
+  for child in listing.rest {
+    expect copier.perform(CopyTask { path: child.name, action: :visit }) is :done
+  }
+
+  expect file_details.metadata("to/a", false)?.group == 44
+}
+
 test "a file that is about as large as the buffer is copied whole" {
   contents = List.filled_by(tree.new_buffer().size + each(-1, 0, 1), index => u8(index % 251))
   Fs.files["from/large"] = contents
