@@ -1,5 +1,6 @@
 import io
 import system { FakeDisk }
+import ./generated { Seed, make_tree }
 import ./plan { Plan }
 import ./samples { describe, make_sample, top_at }
 
@@ -35,6 +36,36 @@ test "any task can be done again" {
   }
 
   expect order.failures.is_empty() and describe("to") == describe("from")
+}
+
+type Try = plain | retry | retry_after_first
+
+// Copies "from" to the folder that has this way's name, by trying each task in this way.
+fn Try.copy_tree(self) -> List<Text> {
+  top: Path = "./{@name}"
+  var copier = Copier.open(top_at("from"), top_at(top)), order = Plan.new()
+  while order.take_ready() is some(id) {
+    if self is :retry_after_first { _ = copier.perform(order.task(id, is_retry: false)) }
+    order.record(id, copier.perform(order.task(id, is_retry: self is not :plain)))
+  }
+
+  expect order.failures.is_empty()
+  describe(top)
+}
+
+test "retries don't change the tree, even if no owner can be kept" (seeds: List<Seed>) {
+  make_tree("from", seeds)
+  mode = each(0o700, 0o2700)
+  for way in Try.all {
+    io.make_folders("./{way.name}")
+    file_details.chown("./{way.name}", none, 44)
+    file_details.chmod("./{way.name}", mode)
+  }
+
+  // An entry is tried four times in all, and each try may ask twice.
+  for _ in 0..8 * (seeds.size + 1) { FileControl.chown_in.answer_next(:failed(:denied)) }
+  expected = Try.plain.copy_tree()
+  expect Try.retry.copy_tree() == expected and Try.retry_after_first.copy_tree() == expected
 }
 
 test "an entry whose owner can't be kept gets the top's set group, on a retry too" {
