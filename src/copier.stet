@@ -109,8 +109,7 @@ spec fn leads_to(path: [u8], place: Place) -> Bool {
 // What a dead worker made can be removed, since no other task puts anything in a folder or links to
 // a file until the coordinator has heard that it was made.
 fn undo_earlier_try(to: Place, action: Action) {
-  if action is :finalize or to.is_top() { set_mode(to, 0o700) }
-  if action is :finalize { return }
+  if action is :finalize { return set_mode(to, 0o700) }
   made = to.metadata() catch :missing { return }
   if made.kind is :folder {
     folder = to.open(:manage)
