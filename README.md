@@ -54,8 +54,8 @@ comes back whole and is matched to it, is only tested.
   It isn't proved that a worker ever answers, or that its death is noticed.
 - Taking over a dead worker's batch doubles no task. A task is only given up at its fifth death, and
   alone in its batch.
-- After each batch, a worker's limit is set to one task, or to what fits in 50 ms at that batch's
-  speed, and no batch is over its worker's limit. Measuring that speed is only tested.
+- After each batch, a worker's limit is set to one task, or to no more than fits in 50 ms at that
+  batch's speed, and no batch is over its worker's limit. Measuring that speed is only tested.
 
 **The comparison**
 - A name that only one of two folders lists is reported as missing or extra. Each that both list is
@@ -77,7 +77,8 @@ comes back whole and is matched to it, is only tested.
 **The exit code** of a run that reaches its end is 0 exactly when that verdict is "the same" and no
 entry's task failed or was given up.
 
-It's also proved that the mode chosen for an entry whose owner can't be kept has no set-id bits.
+It's also proved that set-id bits are only set once the system has reported, or accepted, the
+original's owner and group for the copy.
 
 ## What's checked on every run
 - The runtime refuses any write outside the destination, in the workers too.

@@ -56,6 +56,11 @@ fn Copier.attempt(edit self, task: CopyTask) -> CopyOutcome {
       and leads_to(task.path, Place { folder, name })
   }
 
+  // A file with other names is only copied when the plan says so.
+  claim before Copier.copy_entry(_, _, _, metadata) {
+    metadata.links <= 1 or task.action is :copy_first
+  }
+
   // A task is only reported as done once that has worked.
   claim if succeeds and result is :done {
     match task.action {
@@ -258,6 +263,9 @@ fn Copier.copy_if_simple(edit self, from: Place, to: Place, listed_kind: FileKin
 }
 
 fn Copier.copy_entry(edit self, from: Place, to: Place, metadata: Metadata) {
+  // A file's mode is left to `copy_details`.
+  claim before set_mode(_, mode) { metadata.kind is :file or may_set(mode, metadata) }
+
   match metadata.kind {
     :file => {
       original = from.open(:read)
@@ -340,6 +348,8 @@ fn copy_details(original: OpenFile, duplicate: OpenFile, metadata: Metadata, tag
       and any keeps_owner: Bool { mode == safe_mode(metadata.mode, keeps_owner) }
   }
 
+  claim before set_mode(_, mode) { may_set(mode, metadata) }
+
   itself = Place { folder: duplicate.id(), name: [] }
   made = tree.metadata_of(duplicate)
 
@@ -349,6 +359,17 @@ fn copy_details(original: OpenFile, duplicate: OpenFile, metadata: Metadata, tag
   mode = safe_mode(metadata.mode, keeps_owner)
   if mode != made.mode or not tags.is_empty() { set_mode(itself, mode) }
   set_times(itself, metadata)
+}
+
+// Set-id bits only go on a copy that was seen to have the original's owner, or was given it.
+spec fn may_set(mode: Int, original: Metadata) -> Bool {
+  (mode & 0o6000) == 0
+    or any has_same_owner(made, _) returned _ {
+      made.user == original.user and made.group == original.group
+    }
+    or any FileControl.chown_in(_, _, user, group) returned :done {
+      user == original.user and group == original.group
+    }
 }
 
 fn set_mode(to: Place, mode: Int) {

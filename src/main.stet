@@ -192,6 +192,8 @@ fn run(options: Options) -> u8 {
 }
 
 fn main() -> u8 {
+  claim after cli.read(_, _, _, _, _) returned _ { run called }
+
   // Once a run has begun, the exit code is its own, or 2 if it couldn't be carried out.
   claim if run called {
     if run returned _ { run returned result } else { result == 2 }

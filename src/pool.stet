@@ -117,6 +117,10 @@ fn Pool.hand_out(edit self, edit work: any Work) {
 
 fn next_batch(edit returned: Backlog, edit work: any Work, size: BatchSize) -> List<Ticket> {
   claim result.size <= size
+
+  // A task has no deaths to its name when it first goes out.
+  claim every ticket in result { ticket.deaths == 0 or (old returned.tickets).has(ticket) }
+
   claim every id: Id {
     if has_task(old returned.tickets, id) { has_task(returned.tickets, id) or has_task(result, id) }
   }
