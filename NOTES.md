@@ -5,6 +5,15 @@
   folder, so nothing is ever overwritten. So a copy can't be merged into a tree, or resumed.
 - Should devices and sockets be copied? Stet has no call that makes one, so each is reported as not
   copied, and the run exits with 1.
+- Should an entry whose access list can't be kept be made private? It keeps its mode, as with
+  `cp -a`, so its group gets the rights that the list gave to named users: a private file that's
+  shared with one person becomes 0660. The file is listed as having different attributes.
+- Is it acceptable that a pipe loses its access list in that way with nothing listed, and exit code
+  0? Stet only reaches attributes through an open file or folder, so it can't see a pipe's or a
+  symbolic link's. The alternative is to list every pipe and link as "can't be compared".
+- Are huge sparse files, or very deep trees, expected? Stet can't ask where holes are, so they're
+  read in full, at about 1 s for each GB: a 1 TB lastlog would take a quarter of an hour. Time also
+  grows with the square of the depth: 1,000 nested folders take under 1 s, and 4,000 take 15 s.
 
 ## Rules that must always hold
 1. Names that shared one file in the source share one file in the copy, and no others do.
@@ -36,6 +45,8 @@
 - A run keeps to the two folders that it began with. Once either path leads elsewhere, no worker can
   be started, so the run exits with 2 unless its comparison is already under way.
 - The source isn't frozen. What changes in it during a run may show up as a difference.
+- A file keeps its holes if it takes less space than its size. Holes aren't compared.
+- Flags such as `chattr` sets are neither copied nor compared.
 - Access times aren't kept or compared, since reading changes them in both trees.
 - An owner or an extended attribute that can't be set doesn't fail its entry, but is listed as a
   difference. An entry whose owner can't be kept loses its set-id bits.

@@ -2,7 +2,8 @@
 
 Copies a tree of millions of small entries with several worker processes, on Linux, and then lists
 any differences between the source and the copy. It keeps contents, hard links, symbolic links,
-named pipes, holes, modes, owners, modification times, extended attributes and access lists.
+named pipes, holes, modes, owners and modification times, and the extended attributes and access
+lists of files and folders.
 
     stet build                                # writes tmp/main
     tmp/main src tmp/copy                     # copies src to the new folder tmp/copy, and compares
@@ -81,7 +82,8 @@ It's also proved that set-id bits are only set once the system has reported, or 
 original's owner and group for the copy.
 
 ## What's checked on every run
-- The runtime refuses any write outside the destination, in the workers too.
+- The runtime refuses any write outside the destination's path, in the workers too. Each worker
+  checks that the two paths still lead to the folders that the run began with (`src/top`).
 - The run stops if an answer is for a task that isn't under way, or a copy's answer doesn't suit its
   task.
 
