@@ -111,6 +111,7 @@ fn Swap.apply(self, top: Path, other: Path) {
 const last_operation = 250
 
 test "a run keeps to its two folders, whenever a path comes to lead elsewhere" with scenarios {
+  set_time_limit(120s)
   (name, swap, operation) = (each("from", "to"), each(Swap.all), each(1..=last_operation))
   top: Path = "./{name}"
   other: Path = if swap is :link_to_empty { "empty" } else { "other" }
