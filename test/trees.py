@@ -30,6 +30,17 @@ def without_privileges():
     return prefix
 
 
+def with_faults(*faults):
+    """Returns a prefix for `run` that tampers with system calls, as "fchmod:error=EPERM" does.
+
+    Each process counts its own calls for a "when".
+    """
+    prefix = ["strace", "-f", "-o", os.devnull, *(f"--inject={fault}" for fault in faults)]
+    if not shutil.which("strace") or subprocess.call([*prefix, "true"]) != 0:
+        skip("strace can't be used here")
+    return prefix
+
+
 def write(path, contents=b"", mode=0o644):
     with open(path, "wb") as file:
         file.write(contents)
