@@ -4,10 +4,31 @@ import unix
 import ./protocol { Name }
 
 pub fn attribute_names(file: OpenFile) -> List<Name> {
+  claim if succeeds {
+    any FileInfo.read_attributes(asked) returned answer {
+      identical(asked, file) and (answer == :ok(result) or answer == :failed(:unsupported))
+    }
+  }
+
   match FileInfo.read_attributes(file) {
     :ok(names) => names
     :failed(:unsupported) => []
     :failed(reason) => fail reason
+  }
+}
+
+// The original, whose attributes have these names, has no access list, or else its copy was seen to
+// have the same one.
+pub spec fn loses_no_list(original: OpenFile, duplicate: OpenFile, names: [Name]) -> Bool {
+  not names.has("system.posix_acl_access".bytes)
+    or any FileInfo.get_attribute(file, name) returned :ok(list) {
+      identical(file, original) and name == "system.posix_acl_access" and has_list(duplicate, list)
+    }
+}
+
+spec fn has_list(file: OpenFile, list: [u8]) -> Bool {
+  any FileInfo.get_attribute(asked, name) returned :ok(found) {
+    identical(asked, file) and name == "system.posix_acl_access" and found == list
   }
 }
 

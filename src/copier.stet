@@ -70,6 +70,8 @@ fn Copier.attempt(edit self, task: CopyTask) -> CopyOutcome {
     }
   }
 
+  claim before copy_details(original, _, _, tags) { are_tags_of(original, tags) }
+
   claim if succeeds and result is :folder(listing) {
     any Copier.start_folder returned started { started == listing }
   }
@@ -111,6 +113,12 @@ spec fn leads_to(path: [u8], place: Place) -> Bool {
   any Tree.locate(_, asked) returned found { asked == path and found == place }
 }
 
+spec fn are_tags_of(file: OpenFile, tags: [Name]) -> Bool {
+  any attributes.attribute_names(asked) returned names { identical(asked, file) and names == tags }
+}
+
+spec fn is_private(mode: Int) -> Bool { (mode & 0o077) == 0 }
+
 // What a dead worker made can be removed, since no other task puts anything in a folder or links to
 // a file until the coordinator has heard that it was made.
 fn undo_earlier_try(to: Place, action: Action) {
@@ -145,6 +153,7 @@ fn Copier.start_folder(
     }
   }
 
+  claim before Fs.mkdir(_, access) { access is :private }
   claim if succeeds and result.stays_open { Copier.stays_open(metadata: metadata) returned true }
 
   original = from.open(:read)
@@ -291,6 +300,9 @@ fn Copier.copy_entry(edit self, from: Place, to: Place, metadata: Metadata) {
 }
 
 fn Copier.copy_file(edit self, original: OpenFile, metadata: Metadata, to: Place) {
+  // A file that may have an access list starts out private.
+  claim before Place.create(_, mode) { is_private(mode) or are_tags_of(original, []) }
+
   tags = attributes.attribute_names(original)
 
   // Most files can be made with their final mode, but attributes are only set on a writable one.
@@ -349,6 +361,11 @@ fn copy_details(original: OpenFile, duplicate: OpenFile, metadata: Metadata, tag
   }
 
   claim before set_mode(_, mode) { may_set(mode, metadata) }
+
+  // A mode never lets in someone whom a lost access list might have kept out.
+  claim before FileControl.chmod_in(_, _, mode) {
+    is_private(mode) or attributes.loses_no_list(original, duplicate, tags)
+  }
 
   itself = Place { folder: duplicate.id(), name: [] }
   made = tree.metadata_of(duplicate)

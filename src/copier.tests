@@ -1,5 +1,6 @@
 import io
 import system { FakeDisk }
+import ./access_lists { Fate, ListDisk, set_list }
 import ./generated { Seed, make_tree }
 import ./plan { Plan }
 import ./samples { describe, make_sample, top_at }
@@ -41,16 +42,19 @@ test "any task can be done again" {
 type Try = plain | retry | retry_after_first
 
 // Copies "from" to the folder that has this way's name, by trying each task in this way.
-fn Try.copy_tree(self) -> List<Text> {
-  top: Path = "./{@name}"
-  var copier = Copier.open(top_at("from"), top_at(top)), order = Plan.new()
+fn Try.copy_entries(self) {
+  var copier = Copier.open(top_at("from"), top_at("./{@name}")), order = Plan.new()
   while order.take_ready() is some(id) {
     if self is :retry_after_first { _ = copier.perform(order.task(id, is_retry: false)) }
     order.record(id, copier.perform(order.task(id, is_retry: self is not :plain)))
   }
 
   expect order.failures.is_empty()
-  describe(top)
+}
+
+fn Try.copy_tree(self) -> List<Text> {
+  @copy_entries()
+  describe("./{@name}")
 }
 
 test "retries don't change the tree, even if no owner can be kept" (seeds: List<Seed>) {
@@ -69,6 +73,65 @@ test "retries don't change the tree, even if no owner can be kept" (seeds: List<
   for _ in 0..10 * (seeds.size + 1) { FileControl.chown_in.answer_next(:failed(:denied)) }
   expected = Try.plain.copy_tree()
   expect Try.retry.copy_tree() == expected and Try.retry_after_first.copy_tree() == expected
+}
+
+// The lists that a file or folder has, by what will become of them.
+data Lists { access: Fate?, default: Fate? }
+
+// Gives each set of lists to another file or folder in "from", the top first. Returns the paths of
+// those whose access list will be lost.
+fn add_lists(all_lists: [Lists]) -> List<Text> {
+  var losers = List<Text>(), seen = Set<Int>()
+  for path in paths_in("from") {
+    (place, found) = (path_in("from", path), metadata_in("from", path))
+    if found.kind is not :file | :folder or seen.has(found.inode) { continue }
+    lists = all_lists.get(seen.size) else break
+    seen.add(found.inode)
+
+    file_details.chmod(place, 0o700)  // An attribute is only set on what's writable.
+    if lists.access is some(fate) { set_list(place, :access, fate) }
+    if lists.default is some(fate) and found.kind is :folder { set_list(place, :default, fate) }
+    file_details.chmod(place, found.mode)
+    if lists.access is some(fate) and fate is not :kept { losers.push(path) }
+  }
+
+  losers
+}
+
+fn paths_in(top: Path) -> List<Text> {
+  var paths: List<Text> = [""]
+  for entry in io.walk(top, _ => true) { paths.push(entry.name) }
+  paths
+}
+
+fn path_in(top: Path, path: Str) -> Path {
+  if path.is_empty() { top } else { top.inside(path) else panic("it's inside") }
+}
+
+fn metadata_in(top: Path, path: Str) -> Metadata {
+  file_details.metadata(path_in(top, path), false) else panic("{path} is missing")
+}
+
+test "just what loses its access list is private, at every moment" (
+  seeds: List<Seed>,
+  lists: List<Lists>,
+) {
+  way = each(Try.all)
+  top: Path = "./{way.name}"
+  make_tree("from", seeds)
+  losers = add_lists(lists)
+  file_details.make_folder(top, 0o700)
+  disk = ListDisk { private_paths: losers.map(path => path_in(top, path)) }
+  with FileInfo = disk, FileControl = disk { way.copy_entries() }
+
+  private_files = losers.map(path => metadata_in("from", path).inode)
+  for path in paths_in("from") {
+    original = metadata_in("from", path)
+    duplicate = metadata_in(top, path)
+    lost_rights = if private_files.has(original.inode) { original.mode % 0o100 } else { 0 }
+    expect duplicate.mode == original.mode - lost_rights
+    expect has_same_owner(duplicate, original) and duplicate.modified == original.modified
+  }
 }
 
 test "an entry whose owner can't be kept gets the top's set group, on a retry too" {
