@@ -5,9 +5,6 @@
   folder, so nothing is ever overwritten. So a copy can't be merged into a tree, or resumed.
 - Should devices and sockets be copied? Stet has no call that makes one, so each is reported as not
   copied, and the run exits with 1.
-- Should an entry whose access list can't be kept be made private? It keeps its mode, as with
-  `cp -a`, so its group gets the rights that the list gave to named users: a private file that's
-  shared with one person becomes 0660. The file is listed as having different attributes.
 - Is it acceptable that a pipe loses its access list in that way with nothing listed, and exit code
   0? Stet only reaches attributes through an open file or folder, so it can't see a pipe's or a
   symbolic link's. The alternative is to list every pipe and link as "can't be compared".
@@ -23,6 +20,8 @@
 4. When a worker dies, none of its work is lost.
 5. If the copy differs from the source, I'm told where, and the run doesn't exit with 0.
 6. My source is never changed, and nothing that I already had is overwritten.
+7. If a file or folder loses its access list, nobody but its owner has rights to its copy at any
+   moment, even if a worker dies.
 
 ## Other rules
 - An entry that can't be copied is reported and left out, and the rest is still copied. A folder
@@ -50,6 +49,9 @@
 - Access times aren't kept or compared, since reading changes them in both trees.
 - An owner or an extended attribute that can't be set doesn't fail its entry, but is listed as a
   difference. An entry whose owner can't be kept loses its set-id bits.
+- An access list is lost unless the same list can be read back from the copy. That copy gives its
+  group and others no rights, and keeps the rest of its mode, so 2770 becomes 2700. What's inside
+  such a folder keeps its own mode. Losing a default list, or another attribute, changes no mode.
 - An attribute whose name isn't UTF-8 is left out, and its entry is listed as "can't be compared".
 - The extended attributes of symbolic links and pipes are neither copied nor compared.
 - The copy doesn't inherit a default access list from the folder that it's put in.

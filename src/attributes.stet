@@ -3,6 +3,8 @@ import system { FsError, OpenFile }
 import unix
 import ./protocol { Name }
 
+const access_list = "system.posix_acl_access"
+
 pub fn attribute_names(file: OpenFile) -> List<Name> {
   claim if succeeds {
     any FileInfo.read_attributes(asked) returned answer {
@@ -48,14 +50,25 @@ pub fn attributes_of(file: OpenFile) -> Map<Text, List<u8>> {
 }
 
 // An attribute that can't be copied is no reason to lose the whole file, so it's left out. The
-// closing comparison then lists the file.
-pub fn copy_attributes(original: OpenFile, duplicate: OpenFile, names: [Name]) {
-  // An access list sets the mode too, which may take away the right to set the other attributes.
-  for listed in names.sorted_by(name => name == "system.posix_acl_access".bytes) {
-    if listed.utf8() is some(name) and FileInfo.get_attribute(original, name) is :ok(value) {
+// closing comparison then lists the file. Returns false if that happens to the access list.
+pub fn copy_attributes(original: OpenFile, duplicate: OpenFile, names: [Name]) -> Bool {
+  claim if result { loses_no_list(original, duplicate, names) } else { not names.is_empty() }
+
+  for listed in names {
+    if listed.utf8() is some(name)
+        and name != access_list
+        and FileInfo.get_attribute(original, name) is :ok(value) {
       _ = FileControl.set_attribute(duplicate, name, value)
     }
   }
+
+  // An access list sets the mode too, which may take away the right to set the other attributes.
+  if not names.has(access_list.bytes) { return true }
+  :ok(list) = FileInfo.get_attribute(original, access_list) else return false
+  _ = FileControl.set_attribute(duplicate, access_list, list)
+
+  // A disk may accept a list, and then not keep it.
+  FileInfo.get_attribute(duplicate, access_list) == :ok(list)
 }
 
 // A new folder inherits its parent's default access list, and would pass it on to the whole copy.

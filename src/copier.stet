@@ -231,7 +231,14 @@ fn Copier.stays_open(self, original: OpenFile, metadata: Metadata) -> Bool {
     }
   }
 
-  // Only a folder's owner can't be shut out by an access list, which is one of its attributes.
+  // Only a folder's owner can't be shut out by an access list, which is one of its attributes, or
+  // by the loss of one.
+  claim every keeps_owner: Bool {
+    if result {
+      can_enter(private_mode(safe_mode(metadata.mode, keeps_owner)), true, false)
+    }
+  }
+
   claim if result and not is_own {
     any attributes.attribute_names(_) returned names { names.is_empty() }
   }
@@ -356,8 +363,10 @@ fn write_around_holes(file: OpenFile, offset: Int, contents: [u8]) {
 fn copy_details(original: OpenFile, duplicate: OpenFile, metadata: Metadata, tags: [Name]) {
   // The mode that's set is one of those that `stays_open` allowed for.
   claim before set_mode(_, mode) {
-    0 <= metadata.mode <= 0o7777
-      and any keeps_owner: Bool { mode == safe_mode(metadata.mode, keeps_owner) }
+    0 <= metadata.mode <= 0o7777 and any keeps_owner: Bool {
+      mode == safe_mode(metadata.mode, keeps_owner)
+        or (not tags.is_empty() and mode == private_mode(safe_mode(metadata.mode, keeps_owner)))
+    }
   }
 
   claim before set_mode(_, mode) { may_set(mode, metadata) }
@@ -372,8 +381,9 @@ fn copy_details(original: OpenFile, duplicate: OpenFile, metadata: Metadata, tag
 
   // A change of owner clears capabilities and set-id bits, so it comes first.
   keeps_owner = has_same_owner(made, metadata) or set_owner(itself, metadata)
-  attributes.copy_attributes(original, duplicate, tags)
-  mode = safe_mode(metadata.mode, keeps_owner)
+  keeps_list = attributes.copy_attributes(original, duplicate, tags)
+  full_mode = safe_mode(metadata.mode, keeps_owner)
+  mode = if keeps_list { full_mode } else { private_mode(full_mode) }
   if mode != made.mode or not tags.is_empty() { set_mode(itself, mode) }
   set_times(itself, metadata)
 }
@@ -419,4 +429,15 @@ fn safe_mode(mode: Int, keeps_owner: Bool) -> Int {
   claim keeps_owner or (result & 0o6000) == 0
 
   if keeps_owner { mode } else { mode & 0o1777 }
+}
+
+// The mode for a copy that has lost its access list. With a list, the group's bits are only a limit
+// on the rights that it gives, and it may keep out some of the others.
+fn private_mode(mode: Int) -> Int {
+  require 0 <= mode <= 0o7777
+
+  // The owner's rights stay, and so do the set-id and sticky bits.
+  claim is_private(result) and result / 0o100 == mode / 0o100
+
+  mode & 0o7700
 }
