@@ -153,8 +153,11 @@ fn Copier.start_folder(
     }
   }
 
-  claim before Fs.mkdir(_, access) { access is :private }
   claim if succeeds and result.stays_open { Copier.stays_open(metadata: metadata) returned true }
+
+  // The folder is left as the system made it, since what's put in it may inherit its group.
+  claim before Fs.mkdir(_, access) { access is :private }
+  claim never uses FileControl except [Copier.copy_if_simple]
 
   original = from.open(:read)
   entries = tree.entries_in(original)

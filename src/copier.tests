@@ -2,6 +2,7 @@ import io
 import system { FakeDisk }
 import ./access_lists { Fate, ListDisk, set_list }
 import ./generated { Seed, make_tree }
+import ./outsider { Outsider }
 import ./plan { Plan }
 import ./samples { describe, make_sample, top_at }
 
@@ -59,20 +60,17 @@ fn Try.copy_tree(self) -> List<Text> {
 
 test "retries don't change the tree, even if no owner can be kept" (seeds: List<Seed>) {
   mode = each(0o700, 0o2700)
-
-  // Unlike Linux, the fake disk doesn't pass the set-group-id bit on to a new folder. So there, a
-  // file's group would depend on which of its names was copied first.
-  make_tree("from", seeds.filter(seed => mode == 0o700 or seed.kind is not :extra_name(_)))
+  make_tree("from", seeds)
   for way in Try.all {
     io.make_folders("./{way.name}")
     file_details.chown("./{way.name}", none, 44)
     file_details.chmod("./{way.name}", mode)
   }
 
-  // An entry is tried up to five times in all, and each try asks twice.
-  for _ in 0..10 * (seeds.size + 1) { FileControl.chown_in.answer_next(:failed(:denied)) }
-  expected = Try.plain.copy_tree()
-  expect Try.retry.copy_tree() == expected and Try.retry_after_first.copy_tree() == expected
+  with Fs = Outsider {}, FileControl = Outsider {} {
+    expected = Try.plain.copy_tree()
+    expect Try.retry.copy_tree() == expected and Try.retry_after_first.copy_tree() == expected
+  }
 }
 
 // The lists that a file or folder has, by what will become of them.
