@@ -26,3 +26,11 @@ for call in ["mkdirat", "linkat", "utimensat"]:
     result = run("-j", "1", "--ignore-owners", "from", f"team/{call}", prefix=killer + prefix)
     assert "died" in result.stderr
     assert describe(f"team/{call}") == expected, call
+
+# A folder that's made with the right mode keeps its bit, which this user couldn't set again.
+for path in ["team/mine", "team/mine/a", "team/mine/b"]:
+    os.mkdir(path, 0o700)
+run("team/mine", "team/copy", prefix=prefix)
+killer = with_faults("utimensat:signal=KILL:when=2")
+assert "died" in run("-j", "1", "team/mine", "team/retried", prefix=killer + prefix).stderr
+assert describe("team/retried") == describe("team/copy") == describe("team/mine")
