@@ -59,11 +59,12 @@ fn Try.copy_tree(self) -> List<Text> {
 }
 
 test "retries don't change the tree, even if no owner can be kept" (seeds: List<Seed>) {
-  mode = each(0o700, 0o2700)
+  // Some generated entries have group 1 already, and none has 44.
+  (mode, group) = each((0o700, 44), (0o2700, 44), (0o2700, 1))
   make_tree("from", seeds)
   for way in Try.all {
     io.make_folders("./{way.name}")
-    file_details.chown("./{way.name}", none, 44)
+    file_details.chown("./{way.name}", none, group)
     file_details.chmod("./{way.name}", mode)
   }
 

@@ -20,7 +20,7 @@ pub data Seed {
 const contents = ["", "a", "b", "ab"]
 const spellings = ["e", "E", "\u{e9}", "e\u{301}"]  // Some disks see only two names here.
 const file_modes = [0o644, 0o600, 0o444, 0o777, 0o4755, 0o2711]
-const folder_modes = [0o755, 0o555, 0o700, 0o500, 0o1777, 0o2775]
+const folder_modes = [0o755, 0o555, 0o700, 0o500, 0o1777, 0o2775, 0o2700]
 
 // Puts each seed in one of the folders before it, with its index in its name.
 pub fn make_tree(top: Path, seeds: [Seed]) {
@@ -55,7 +55,7 @@ fn set_details(path: Path, seed: Seed) {
   }
 
   file_details.chown(path, Int(seed.owner % 2), Int(seed.owner / 2 % 2))
-  modes = if seed.kind is :folder { folder_modes } else { file_modes }
+  modes: [Int] = if seed.kind is :folder { folder_modes } else { file_modes }
   file_details.chmod(path, modes[Int(seed.mode) % modes.size])
   set_time(path, 1000 + Int(seed.owner / 4 % 2))
 }
