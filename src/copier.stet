@@ -122,7 +122,12 @@ spec fn is_private(mode: Int) -> Bool { (mode & 0o077) == 0 }
 // What a dead worker made can be removed, since no other task puts anything in a folder or links to
 // a file until the coordinator has heard that it was made.
 fn undo_earlier_try(to: Place, action: Action) {
-  if action is :finalize { return set_mode(to, 0o700) }
+  if action is :finalize {
+    // A needless change of mode could cost a set-group-id bit that this user can't set again.
+    if (to.metadata().mode & 0o700) != 0o700 { set_mode(to, 0o700) }
+    return
+  }
+
   made = to.metadata() catch :missing { return }
   if made.kind is :folder {
     folder = to.open(:manage)
