@@ -77,23 +77,25 @@ test "retries don't change the tree, even if no owner can be kept" (seeds: List<
 // The lists that a file or folder has, by what will become of them.
 data Lists { access: Fate?, default: Fate? }
 
-// Gives each set of lists to another file or folder in "from", the top first. Returns the paths of
+// Gives each set of lists to another file or folder in "from", the top first. Returns the inodes of
 // those whose access list will be lost.
-fn add_lists(all_lists: [Lists]) -> List<Text> {
-  var losers = List<Text>(), seen = Set<Int>()
+fn add_lists(all_lists: [Lists]) -> List<Int> {
+  var losers = List<Int>(), seen = Set<Int>(), modes = List<(Path, Int)>()
   for path in paths_in("from") {
     (place, found) = (path_in("from", path), metadata_in("from", path))
     if found.kind is not :file | :folder or seen.has(found.inode) { continue }
     lists = all_lists.get(seen.size) else break
     seen.add(found.inode)
 
-    file_details.chmod(place, 0o700)  // An attribute is only set on what's writable.
+    // An attribute is only set on what's writable, and not in a folder that anyone can write to.
+    modes.push((place, found.mode))
+    file_details.chmod(place, 0o700)
     if lists.access is some(fate) { set_list(place, :access, fate) }
     if lists.default is some(fate) and found.kind is :folder { set_list(place, :default, fate) }
-    file_details.chmod(place, found.mode)
-    if lists.access is some(fate) and fate is not :kept { losers.push(path) }
+    if lists.access is some(fate) and fate is not :kept { losers.push(found.inode) }
   }
 
+  for (place, mode) in reverse modes { file_details.chmod(place, mode) }
   losers
 }
 
@@ -120,14 +122,14 @@ test "just what loses its access list is private, at every moment" (
   make_tree("from", seeds)
   losers = add_lists(lists)
   file_details.make_folder(top, 0o700)
-  disk = ListDisk { private_paths: losers.map(path => path_in(top, path)) }
+  private_paths = paths_in("from").filter(path => losers.has(metadata_in("from", path).inode))
+  disk = ListDisk { private_paths: private_paths.map(path => path_in(top, path)) }
   with FileInfo = disk, FileControl = disk { way.copy_entries() }
 
-  private_files = losers.map(path => metadata_in("from", path).inode)
   for path in paths_in("from") {
     original = metadata_in("from", path)
     duplicate = metadata_in(top, path)
-    lost_rights = if private_files.has(original.inode) { original.mode % 0o100 } else { 0 }
+    lost_rights = if private_paths.has(path) { original.mode % 0o100 } else { 0 }
     expect duplicate.mode == original.mode - lost_rights
     expect has_same_owner(duplicate, original) and duplicate.modified == original.modified
   }
