@@ -50,6 +50,21 @@ test "a run that can't start changes nothing" with scenarios {
   })
 }
 
+test "a plain tree is copied, compared and copied again, but never overwritten" with scenarios {
+  scenarios.run(main, autostart: false, other_programs: _ => main(), () => {
+    write_file("team/a.txt", "one\n")
+    write_file("team/docs/b.txt", "two\n")
+    copied = CommandResult { stdout: "4 copied, 0 failed\n4 compared, 0 differences\n" }
+    expect run_command("team copy") == copied
+    expect run_command("--compare-only team copy")
+      == CommandResult { stdout: "4 compared, 0 differences\n" }
+    expect run_command("team copy") == refusal(`"copy": it already exists`)
+    expect run_command("-j 1 --ignore-owners copy second") == copied
+    expect run_command("team team/docs/inner") == refusal("the destination is inside the source")
+    expect describe("copy") == describe("team") and describe("second") == describe("team")
+  })
+}
+
 test "batches grow while they're quick" with scenarios {
   with_sample(() => {
     for number in 0..30 { write_file("flat/{number}/file", "") }
