@@ -19,6 +19,8 @@ pub fn attribute_names(file: OpenFile) -> List<Name> {
   }
 }
 
+pub fn has_access_list(names: [Name]) -> Bool { names.has(access_list.bytes) }
+
 // The original, whose attributes have these names, has no access list, or else its copy was seen to
 // have the same one.
 pub spec fn loses_no_list(original: OpenFile, duplicate: OpenFile, names: [Name]) -> Bool {
@@ -63,7 +65,7 @@ pub fn copy_attributes(original: OpenFile, duplicate: OpenFile, names: [Name]) -
   }
 
   // An access list sets the mode too, which may take away the right to set the other attributes.
-  if not names.has(access_list.bytes) { return true }
+  if not has_access_list(names) { return true }
   :ok(list) = FileInfo.get_attribute(original, access_list) else return false
   _ = FileControl.set_attribute(duplicate, access_list, list)
 

@@ -392,7 +392,15 @@ fn copy_details(original: OpenFile, duplicate: OpenFile, metadata: Metadata, tag
   keeps_list = attributes.copy_attributes(original, duplicate, tags)
   full_mode = safe_mode(metadata.mode, keeps_owner)
   mode = if keeps_list { full_mode } else { private_mode(full_mode) }
-  if mode != made.mode or not tags.is_empty() { set_mode(itself, mode) }
+
+  // An access list brings most of the mode with it, and looking is quicker than setting it again.
+  has_mode = if attributes.has_access_list(tags) {
+    tree.metadata_of(duplicate).mode == mode
+  } else {
+    made.mode == mode and tags.is_empty()
+  }
+
+  if not has_mode { set_mode(itself, mode) }
   set_times(itself, metadata)
 }
 

@@ -25,6 +25,13 @@ try:
 except OSError as error:
     skip(f"this disk doesn't take extended attributes: {error}")
 
+# A list doesn't bring these bits with it.
+write("from/program")
+os.mkdir("from/sticky")
+for name, mode in [("program", 0o6550), ("sticky", 0o1550)]:
+    os.setxattr(f"from/{name}", "system.posix_acl_access", access_list(11))
+    os.chmod(f"from/{name}", mode)
+
 run("from", "shared/to")
 assert describe("shared/to") == describe("from")
 
