@@ -1,16 +1,12 @@
 # Notes
 
 ## Open questions
-- May the destination exist already? The spec doesn't say. It's refused, even if it's an empty
-  folder, so nothing is ever overwritten. So a copy can't be merged into a tree, or resumed.
-- Should devices and sockets be copied? Stet has no call that makes one, so each is reported as not
-  copied, and the run exits with 1.
-- Is it acceptable that a pipe loses its access list in that way with nothing listed, and exit code
-  0? Stet only reaches attributes through an open file or folder, so it can't see a pipe's or a
-  symbolic link's. The alternative is to list every pipe and link as "can't be compared".
-- Are huge sparse files, or very deep trees, expected? Stet can't ask where holes are, so they're
-  read in full, at about 1 s for each GB: a 1 TB lastlog would take a quarter of an hour. Time also
-  grows with the square of the depth: 1,000 nested folders take under 1 s, and 4,000 take 15 s.
+- Should a copy also be made private when it loses another kind of list, such as NFSv4's
+  `system.nfs4_acl`? Only POSIX lists count now, and the others are ordinary attributes. Every entry
+  on an NFSv4 share has one, so counting them would make the whole copy of such a share private.
+- Should a file be left out if its list is lost on a disk that ignores modes, as exFAT and many SMB
+  mounts do? Rule 7 can't hold there. If the disk accepts the private mode without keeping it, the
+  file is copied with the disk's own mode, and is listed as different.
 
 ## Rules that must always hold
 1. Names that shared one file in the source share one file in the copy, and no others do.
@@ -49,10 +45,7 @@
 - Access times aren't kept or compared, since reading changes them in both trees.
 - An owner or an extended attribute that can't be set doesn't fail its entry, but is listed as a
   difference. An entry whose owner can't be kept loses its set-id bits.
-- An access list is lost unless the same list can be read back from the copy. That copy gives its
-  group and others no rights, and keeps the rest of its mode, so 2770 becomes 2700. What's inside
-  such a folder keeps its own mode. Losing a default list, or another attribute, changes no mode.
+- An access list counts as lost unless the same list can be read back from the copy.
 - An attribute whose name isn't UTF-8 is left out, and its entry is listed as "can't be compared".
-- The extended attributes of symbolic links and pipes are neither copied nor compared.
 - The copy doesn't inherit a default access list from the folder that it's put in.
 - In a printed path, a backslash, a control character or a byte that isn't UTF-8 is written as `\xNN`.

@@ -17,6 +17,23 @@ Differences go to standard output, sorted by path, as in `docs/a.txt: different 
 that couldn't be copied go to standard error. The exit code is 0 for a faithful copy, 1 if an entry
 failed or differs, and 2 if the run couldn't be carried out.
 
+If a file's or folder's access list can't be put on its copy, the copy gives its group and others no
+rights, so 0660 and 0644 become 0600, and 2770 becomes 2700. It counts as copied, and is listed as
+different. What's inside such a folder keeps its own mode. Losing only a folder's default list, or
+another attribute, changes no mode.
+
+## Limits
+- Devices and sockets are reported as not copied.
+- The attributes and access lists of pipes and symbolic links are neither copied nor compared, and
+  don't count as differences. A pipe that has an access list keeps its mode, so its group may gain
+  rights, with nothing listed.
+- Holes are read in full, at about 1 s for each GB, so a sparse file of 1 TB takes a quarter of an
+  hour.
+- Very deep trees are slow, since time grows with the square of the depth. 1,000 nested folders take
+  under 1 s, 4,000 take about 15 s, and 16,000 take over 200 s.
+- A destination that exists is refused for now, even if it's an empty folder. So a copy can't be
+  merged into a tree, or resumed.
+
 ## How it works
 The coordinator starts copies of itself as workers, and talks to them through pipes (`src/pool`).
 A worker that lists a folder also copies the small files in it, and hands the other names back.
@@ -42,12 +59,21 @@ comes back whole and is matched to it, is only tested.
 **Folders**
 - Each name that a folder's worker lists is either copied by it or handed back, and the folder
   waits for each that's handed back. Getting that list from the system is only tested.
+- The worker that makes a folder changes no mode, owner or attribute as it does so, apart from
+  copying the entries inside.
 - A folder is only handed out to be finalized when nothing inside it is unsettled, and an entry is
   only settled by its own task ending or being given up.
 - A folder is only finalized early if its mode lets this user read and search the copy, whether or
   not its owner can be kept. If it's someone else's, it also has no access list. Any other waits
   until only folders are left, and no file turns up after that. This goes by Linux's rules for
   modes as `can_enter` states them, and by the mode that the source had when it was listed.
+
+**Access lists**
+- A file that has an access list is created with no rights for its group or others, and so is every
+  folder below the top.
+- The step that finishes a file or folder only sets a mode with such a right if the system listed no
+  access list for the original, or the same list was read back from the copy. That no other step
+  opens it up, and that a copy which keeps its list gets its whole mode, is only tested.
 
 **Finishing**
 - An unfinished plan always has a task that's ready or under way, and an entry has at most two tasks.
@@ -90,6 +116,9 @@ original's owner and group for the copy.
 ## What's only tested
 - What the workers do to the disk, including when they take over a dead worker's task.
 - That the tree is the same for any number of workers, and when workers are killed. That's tried on
-  a simulated machine, and with real processes by the scripts in `test/`.
+  a simulated machine, and with real processes by the scripts in `test/`. That includes the group
+  that a copy inherits in a set-group-id folder.
+- What happens on a disk that takes no access lists. The tests imitate one, with a fake and with
+  strace. The two scripts that need strace are skipped without it.
 - That a destination which exists, or is inside the source, is refused.
 - Size: `slow/millions.py` copies two million entries, and then a million in one folder.
