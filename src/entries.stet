@@ -4,6 +4,7 @@ import ./protocol { Child, FileKey, Id, TreePath, joined, path_below }
 
 pub type Stage =
   | unvisited
+  | postponed(FileKey)   // A name whose file may yet turn out to have a copy that can be kept.
   | first_name(FileKey)  // The one name by which a file with several is being copied.
   | waiting(FileKey)     // An extra name that waits for the first copy.
   | linking(FileKey)     // An extra name whose first copy is whole.
@@ -13,10 +14,13 @@ pub type Stage =
 // The file that a name is known to share with others.
 pub spec fn Stage.file(self) -> FileKey? {
   match self {
-    :first_name(file) | :waiting(file) | :linking(file) => file
+    :postponed(file) | :first_name(file) | :waiting(file) | :linking(file) => file
     :unvisited | :filling | :filled => none
   }
 }
+
+// A name that has no task until the plan moves it on.
+pub fn Stage.is_parked(self) -> Bool { self is :postponed(_) | :waiting(_) }
 
 pub data Entry {
   parent: Id?,
@@ -31,7 +35,9 @@ pub data Entry {
 pub spec fn Entry.would_shut(self) -> Bool { @stage is :filled and not @stays_open }
 
 // It has a task that nobody has taken.
-spec fn Entry.is_due(self) -> Bool { not @is_taken and @stage is not :waiting(_) | :filling }
+spec fn Entry.is_due(self) -> Bool {
+  not @is_taken and not @stage.is_parked() and @stage is not :filling
+}
 
 type Queues {
   ready: List<Id>,  // A stack, so that the walk goes deep first and few entries are held at once.
@@ -59,7 +65,7 @@ pub type Entries {
   claim every id, entry in @unsettled {
     if entry.parent is some(parent) { parent < id }
   }
-  claim every _, entry in @unsettled { not (entry.stage is :waiting(_) and entry.is_taken) }
+  claim every _, entry in @unsettled { not (entry.stage.is_parked() and entry.is_taken) }
   claim @folder_count == @unsettled.values().count(entry => entry.stage is :filling | :filled)
   // Each task that's due is in the right queue, once, and the queues hold nothing else.
   claim every id: Id {
@@ -100,12 +106,12 @@ pub spec fn Entries.has_ready(self) -> Bool {
   not @queues.ready.is_empty() or (@are_all_folders() and not @queues.held_back.is_empty())
 }
 
-// With nothing ready or taken, what's left is held up by a name that waits for a first copy, and
-// no first copy is being made.
+// With nothing ready or taken, what's left is held up by a name that's postponed or waits for a
+// first copy, and no first copy is being made.
 pub proof fn only_a_name_can_stall(entries: Entries) {
   require not entries.unsettled.is_empty() and not entries.has_ready()
   require every id: Id { not entries.is_taken(id) }
-  claim any _, entry in entries.unsettled { entry.stage is :waiting(_) }
+  claim any _, entry in entries.unsettled { entry.stage.is_parked() }
   claim every _, entry in entries.unsettled { entry.stage is not :first_name(_) }
 
   // Any other entry would be in a queue. So would a held-back folder, if only folders were left.
@@ -179,7 +185,8 @@ pub fn Entries.take_ready(edit self) -> Id? {
 
 // Gives an entry that isn't a folder its next stage, and queues it unless that's to wait.
 pub fn Entries.move_on(edit self, id: Id, stage: Stage) {
-  proved require (@stage(id) == :unvisited and @is_taken(id)) or @stage(id) is some(:waiting(_))
+  proved require (@stage(id) == :unvisited and @is_taken(id))
+    or @stage(id) is some(:postponed(_) | :waiting(_))
   proved require stage is not :filling | :filled
   claim @unsettled.get(id) == Entry { ..(old @unsettled)[id], stage, is_taken: false }
   claim every other: Id {
@@ -188,7 +195,7 @@ pub fn Entries.move_on(edit self, id: Id, stage: Stage) {
 
   edit entry = @unsettled[id]
   (entry.stage, entry.is_taken) = (stage, false)
-  if stage is not :waiting(_) { @queues.ready.push(id) }
+  if not stage.is_parked() { @queues.ready.push(id) }
 }
 
 // Queues the names that were waiting for a file's first copy.

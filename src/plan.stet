@@ -12,6 +12,7 @@ pub type Plan {
   entries: Entries,
   copies: FirstCopies,
   under_way: Map<FileKey, FirstCopy> = Map(),
+  pub readonly is_postponing: Bool,
   pub readonly entry_count: Int = 1,
   pub readonly failures: List<Failure> = [],
 }
@@ -30,6 +31,7 @@ pub type Plan {
     }
   }
   claim every file, _ in @under_way { @copies.path_of(file) is none }
+  claim @is_postponing or every id: Id { @entries.stage(id) is not some(:postponed(_)) }
   // An extra name is only linked to a whole copy.
   claim every id: Id {
     if @entries.stage(id) is some(:linking(file)) { @copies.path_of(file) is not none }
@@ -47,16 +49,49 @@ pub type Plan {
     if (old @entries).are_all_folders() { @entries.are_all_folders() }
   }
 
-pub fn Plan.new() -> Plan {
+// A plan that's postponing copies no file with several names until `resume`, since any of those
+// names may yet be found to have a copy to `adopt`.
+pub fn Plan.new(is_postponing: Bool = false) -> Plan {
+  claim result.is_postponing == is_postponing
   claim every id: Id { not result.entries.is_taken(id) }
   claim every file: FileKey { result.copies.path_of(file) is none }
 
-  Plan { entries: Entries.new(), copies: FirstCopies.new() }
+  Plan { entries: Entries.new(), copies: FirstCopies.new(), is_postponing }
+}
+
+// Takes what the destination already has at that path as the file's first copy, unless it has one.
+pub fn Plan.adopt(edit self, file: FileKey, path: [u8]) {
+  require not @under_way.has(file)
+  claim identical(@entries, old @entries)
+  claim @copies.path_of(file) == ((old @copies).path_of(file) else path)
+  claim every other: FileKey {
+    other == file or @copies.path_of(other) == (old @copies).path_of(other)
+  }
+
+  if not @copies.has(file) { @copies.add(file, path) }
+}
+
+// Gives the postponed names their turn.
+pub fn Plan.resume(edit self) {
+  claim not @is_postponing
+  claim every id: Id { @entries.is_taken(id) == (old @entries).is_taken(id) }
+
+  // In this order, the names in one folder stay together.
+  ids = @entries.unsettled.keys().sorted()
+  for done, id in ids {
+    invariant every other: Id {
+      if @entries.stage(other) is some(:postponed(_)) { ids[done..].has(other) }
+    }
+
+    if @entries.unsettled[id].stage is :postponed(file) { @place_name(id, file) }
+  }
+
+  @is_postponing = false
 }
 
 pub fn Plan.is_finished(self) -> Bool {
-  // An unfinished plan always has a task that's ready or under way.
-  claim result or @ready_count() > 0 or any id: Id { @entries.is_taken(id) }
+  // An unfinished plan always has a task that's ready or under way, unless it's yet to be resumed.
+  claim result or @is_postponing or @ready_count() > 0 or any id: Id { @entries.is_taken(id) }
   claim result == every id: Id { @entries.stage(id) is none }
 
   proof if not @entries.unsettled.is_empty()
@@ -127,7 +162,7 @@ fn Plan.task_for(self, id: Id) -> CopyTask {
     :filled => :finalize
     :first_name(_) => :copy_first
     :linking(file) => :link_to(@copies.get(file) else panic("a name is linked to a whole copy"))
-    :filling | :waiting(_) => panic("an entry that waits is never handed out")
+    :filling | :postponed(_) | :waiting(_) => panic("an entry that waits is never handed out")
   }
 
   CopyTask { path: entry.path, action }
@@ -211,13 +246,28 @@ fn can_end_with(stage: Stage, outcome: CopyOutcome) -> Bool {
   match stage {
     :unvisited => true
     :first_name(_) | :linking(_) | :filled => outcome is :done | :failed(_)
-    :waiting(_) | :filling => false
+    :postponed(_) | :waiting(_) | :filling => false
   }
 }
 
-// Decides whether this name of a file is copied, is linked or has to wait.
 fn Plan.add_name(edit self, id: Id, file: FileKey) {
   proved require @entries.stage(id) == :unvisited and @entries.is_taken(id)
+  claim @entries.stage(id) is some(stage) and stage.file() == file
+  claim identical(@copies, old @copies)
+  claim @entries.unsettled.get(id) is some(entry)
+    and entry == Entry { ..(old @entries).unsettled[id], stage: entry.stage, is_taken: false }
+  claim every other: Id {
+    other == id or @entries.unsettled.get(other) == (old @entries).unsettled.get(other)
+  }
+
+  if @is_postponing { @entries.move_on(id, :postponed(file)) } else { @place_name(id, file) }
+}
+
+// Decides whether this name of a file is copied, is linked or has to wait.
+fn Plan.place_name(edit self, id: Id, file: FileKey) {
+  proved require (@entries.stage(id) == :unvisited and @entries.is_taken(id))
+    or @entries.stage(id) == :postponed(file)
+  claim @entries.stage(id) is not some(:postponed(_))
   claim @entries.stage(id) is some(stage) and stage.file() == file
   claim identical(@copies, old @copies)
   claim @entries.unsettled.get(id) is some(entry)

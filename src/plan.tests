@@ -100,8 +100,14 @@ fn World.finish(edit self, task: CopyTask) -> CopyOutcome {
 }
 
 test "every entry is settled once, in a safe order" (seeds: List<Seed>, choices: List<u8>) {
-  var world = World { nodes: grow_tree(seeds) }, plan = Plan.new(), running = List<Id>(), turn = 0
+  var world = World { nodes: grow_tree(seeds) }, plan = Plan.new(is_postponing: each(false, true))
+  var running = List<Id>(), turn = 0
   while not plan.is_finished() {
+    if plan.is_postponing and running.is_empty() and plan.ready_count() == 0 {
+      expect world.copies.is_empty()
+      plan.resume()
+    }
+
     while plan.take_ready() is some(id) {
       world.check_start(plan.task(id, is_retry: false))
       running.push(id)
@@ -135,4 +141,17 @@ test "a file with many names, which all fail, takes one try for each" {
   }
 
   expect plan.failures.size == name_count and plan.take_ready() == 0
+}
+
+test "a name is linked to a copy that's adopted after the name was found" {
+  file = FileKey { device: 1, inode: 1 }
+  var plan = Plan.new(is_postponing: true)
+  expect plan.take_ready() == 0
+  plan.record(0, :folder(Listing { rest: [Child { name: "new".bytes, file }] }))
+  expect plan.take_ready() is none and not plan.is_finished()
+
+  for path in ["kept", "also kept"] { plan.adopt(file, path) }
+  plan.resume()
+  expect plan.take_ready() == 1
+  expect plan.task(1, is_retry: false).action == :link_to("kept".bytes)
 }
