@@ -419,6 +419,17 @@ fn set_mode(to: Place, mode: Int) {
   if FileControl.chmod_in(to.folder, to.name, mode) is :failed(reason) { fail reason }
 }
 
+// Gives a folder the rights of a new one. Someone else's stays as it is, and may let this user in.
+pub fn make_private(folder: Place, metadata: Metadata) {
+  // Nobody else gains a right, and no file that a snapshot may share is touched.
+  proved require metadata.kind is :folder
+  claim before FileControl.chmod_in(_, _, mode) { is_private(mode) }
+
+  // A needless change of mode could cost a set-group-id bit that this user can't set again.
+  if (metadata.mode & 0o777) == 0o700 { return }
+  set_mode(folder, (metadata.mode & 0o7000) | 0o700) catch :denied {}
+}
+
 fn set_times(to: Place, metadata: Metadata) {
   if FileControl.set_times_in(to.folder, to.name, metadata.modified, metadata.accessed)
       is :failed(reason) {

@@ -2,11 +2,9 @@
 // the tree from the workers' outcomes, and forgets each entry once that is settled.
 import ./entries { Entries, Entry, Stage }
 import ./first_copies { FirstCopies }
-import ./protocol { Action, Child, CopyOutcome, CopyTask, FileKey, Id, Listing, TreePath, Work }
+import ./protocol { Action, Child, CopyOutcome, CopyTask, Failure, FileKey, Id, Listing, Work }
 
 type FirstCopy { first_name: Id, extra_names: List<Id> = [] }
-
-pub data Failure { path: TreePath, reason: Text }
 
 pub type Plan {
   entries: Entries,

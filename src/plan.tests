@@ -1,5 +1,5 @@
 // Runs plans on generated trees, with tasks that end in a generated order.
-import ./protocol { Child }
+import ./protocol { Child, TreePath }
 
 type Inode = Int where 0 <= it <= 2
 type Kind = folder | file | shared(Inode)

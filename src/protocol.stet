@@ -69,6 +69,11 @@ pub type CopyOutcome =
   | shared(FileKey)  // The entry has other names, so nothing was made yet.
   | failed(Text)
 
+pub data Failure { path: TreePath, reason: Text }
+
+// What became of the paths that a task was to remove.
+pub data Removals { count: Size = 0, failures: List<Failure> = [] }
+
 pub type Aspect = kind | contents | target | device | mode | owner | time | attributes
 
 pub type Difference =

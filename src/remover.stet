@@ -1,0 +1,97 @@
+// Removes what only the destination has, inside a worker. It goes by paths, and not by recursion,
+// so a tree may have any depth.
+import file_details
+import unix { Metadata }
+import ./copier { make_private }
+import ./protocol { Failure, Name, Removals, TreePath, path_below }
+import ./scratch { is_scratch }
+import ./top { Top }
+import ./tree { Place, Tree }
+
+pub type Remover { destination: Tree, source_top: Metadata }
+
+// A path to remove. A folder that holds anything comes up a second time, after all that's in it.
+data Step { path: TreePath, is_second_try: Bool = false }
+
+pub fn Remover.open(source: Top, destination: Top) -> Remover {
+  Remover {
+    destination: Tree(destination.open_to_edit().into_handle()),
+    source_top: file_details.metadata_of(source.open_to_read()),
+  }
+}
+
+// Removes the entry with all that's inside, or else just the scratch files among those.
+pub fn Remover.clear(edit self, path: [u8], may_delete: Bool, edit removals: Removals) {
+  // Without leave to delete, it changes nothing but scratch files.
+  claim before FileControl.remove_in(_, name) { may_delete or is_scratch(name) }
+  claim may_delete or FileControl.chmod_in never called
+
+  var steps: List<Step> = [Step { path }]
+  while steps.pop() is some(step) {
+    if may_delete {
+      @remove(step, edit steps, edit removals) catch reason {
+        removals.failures.push(Failure { path: step.path, reason: "{reason}" })
+      }
+    } else {
+      // What can't be searched is listed as not in the source either way.
+      @sweep(step.path, edit steps) catch _ {}
+    }
+  }
+}
+
+// Clears each entry in a folder that has to give way.
+pub fn Remover.clear_inside(edit self, path: [u8], may_delete: Bool, edit removals: Removals) {
+  folder = @destination.locate(path)
+  for name in if may_delete { @names_to_remove(folder) } else { @names_to_sweep(folder) } {
+    @clear(path_below(path, name), may_delete, edit removals)
+  }
+}
+
+fn Remover.remove(edit self, step: Step, edit steps: List<Step>, edit removals: Removals) {
+  place = @destination.locate(step.path)
+
+  // Trying first means that a folder is only emptied if it can then go. A bind mount can't.
+  match FileControl.remove_in(place.folder, place.name) {
+    :done => if not is_scratch(place.name) { removals.count += 1 }
+    :failed(:missing) => {}
+    :failed(:not_empty) if not step.is_second_try => {
+      names = @names_to_remove(place)
+      steps.push(Step { ..step, is_second_try: true })
+      for name in names { steps.push(Step { path: path_below(step.path, name) }) }
+    }
+    :failed(reason) => fail reason
+  }
+}
+
+fn Remover.names_to_remove(self, folder: Place) -> List<Name> {
+  metadata = folder.metadata()
+  if not @may_enter(folder, metadata) { return [] }
+  make_private(folder, metadata)
+  tree.entries_in(folder.open(:read)).map(entry => entry.name)
+}
+
+// A folder that the source has lost since an update was killed may still hold its scratch files.
+fn Remover.sweep(edit self, path: [u8], edit steps: List<Step>) {
+  place = @destination.locate(path)
+  if remove_if_scratch(place) { return }
+  for name in @names_to_sweep(place) { steps.push(Step { path: path_below(path, name) }) }
+}
+
+fn Remover.names_to_sweep(self, folder: Place) -> List<Name> {
+  if not @may_enter(folder, folder.metadata()) { return [] }
+  tree.entries_in(folder.open(:read))
+    .filter(entry => entry.kind is :folder | :unknown or is_scratch(entry.name))
+    .map(entry => entry.name)
+}
+
+// A mount can show what's outside the destination, and even the source.
+fn Remover.may_enter(self, place: Place, metadata: Metadata) -> Bool {
+  metadata.kind is :folder
+    and not metadata.is_same_file(@source_top)
+    and metadata.device == Place { ..place, name: [] }.metadata().device
+}
+
+// Returns whether it was one, and is gone. One that stays is listed by the closing comparison.
+pub fn remove_if_scratch(place: Place) -> Bool {
+  is_scratch(place.name) and FileControl.remove_in(place.folder, place.name) is :done
+}

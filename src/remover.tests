@@ -1,0 +1,59 @@
+import io
+import system { FakeDisk }
+import ./samples { describe, make_sample, top_at }
+
+with Fs, Disk, FileInfo, FileControl = FakeDisk.new()
+
+const leftover = ".manyhands-scratch-0123456789abcdef0123456789abcdef"
+
+// Clears "to/old", and returns the number of paths that were removed, and the failures.
+fn clear_old(may_delete: Bool, source: Path = "from") -> (Int, List<Text>) {
+  io.make_folders(source)
+  var remover = Remover.open(top_at(source), top_at("to")), removals = Removals {}
+  remover.clear("old", may_delete, edit removals)
+  (
+    removals.count,
+    removals.failures.map(failure => "{failure.path.utf8_lossy()}: {failure.reason}"),
+  )
+}
+
+test "a tree is removed whatever its modes, and its links lead to no change" {
+  make_sample("to/old")
+  make_sample("elsewhere")
+  file_details.make_symlink("/here/elsewhere", "to/old/away")
+  file_details.make_hard_link("elsewhere/plain", "to/old/empty/shared")
+  Fs.files["to/old/empty/{leftover}"] = []
+  file_details.chmod("to/old/empty", 0)
+  before = describe("elsewhere")
+  expect clear_old(may_delete: true) == (13, [])
+  expect io.list_names("to").is_empty() and describe("elsewhere") == before
+}
+
+test "without leave to delete, only scratch files go" {
+  make_sample("to/old")
+  Fs.files["to/old/empty/{leftover}"] = []
+  expected = describe("to").filter(line => not line.starts_with("./old/empty"))
+  expect clear_old(may_delete: false) == (0, [])
+  expect io.list_names("to/old/empty").is_empty()
+  expect describe("to").filter(line => not line.starts_with("./old/empty")) == expected
+}
+
+test "what can't be removed is reported with its folder, and the rest still goes" {
+  for name in ["a", "b"] { Fs.files["to/old/{name}"] = [] }
+  FileControl.remove_in.answer_next(:failed(:not_empty))
+  FileControl.remove_in.answer_next(:failed(:denied))
+  (count, failures) = clear_old(may_delete: true)
+  [name] = io.list_names("to/old") else panic("one file stays")
+  expect count == 1
+  expect failures == ["old/{name}: access is denied", "old: the folder isn't empty"]
+}
+
+test "neither the source nor another disk is entered" {
+  Fs.files["to/old/{leftover}"] = []
+  is_source = each(false, true)
+  if not is_source { Fs.mount("to/old") }
+  may_delete = each(false, true)
+  (count, failures) = clear_old(may_delete, if is_source { "to/old" } else { "from" })
+  expect count == 0 and failures.size == Int(may_delete)
+  expect io.list_names("to/old") == [leftover]
+}
