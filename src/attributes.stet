@@ -4,6 +4,7 @@ import unix
 import ./protocol { Name }
 
 const access_list = "system.posix_acl_access"
+const list_prefix = "system.posix_acl_"
 
 pub fn attribute_names(file: OpenFile) -> List<Name> {
   claim if succeeds {
@@ -73,12 +74,17 @@ pub fn copy_attributes(original: OpenFile, duplicate: OpenFile, names: [Name]) -
   FileInfo.get_attribute(duplicate, access_list) == :ok(list)
 }
 
+// Returns whether the folder has an access list, or a default one.
+pub fn has_any_list(folder: OpenFile) -> Bool {
+  attribute_names(folder).any(name => name.starts_with(list_prefix))
+}
+
 // A new folder inherits its parent's default access list, and would pass it on to the whole copy.
 pub fn clear_access_lists(folder: OpenFile) {
   for listed in attribute_names(folder) {
     // Linux removes a list that's set to nothing.
     if listed.utf8() is some(name)
-        and name.starts_with("system.posix_acl_")
+        and name.starts_with(list_prefix)
         and FileControl.set_attribute(folder, name, []) is :failed(reason) {
       fail reason
     }

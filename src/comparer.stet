@@ -198,11 +198,11 @@ spec fn repeats_no_name(entries: [Entry]) -> Bool {
 }
 
 // In `both`, an entry's kind is unknown unless the two folders agree on it.
-data Pairing { both: List<Entry>, missing: List<Name> = [], extra: List<Name> = [] }
+pub data Pairing { both: List<Entry>, missing: List<Name> = [], extra: List<Name> = [] }
 
 // Only the listings can tell which names a folder has. A disk that ignores case, or rewrites
 // accents, also finds an entry by names that aren't its own.
-fn paired(take originals: List<Entry>, duplicates: List<Entry>) -> Pairing {
+pub fn paired(take originals: List<Entry>, duplicates: List<Entry>) -> Pairing {
   claim every name: Name {
     lists(result.both, name) == (lists(originals, name) and lists(duplicates, name))
       and result.missing.has(name) == (lists(originals, name) and not lists(duplicates, name))
@@ -276,6 +276,45 @@ fn Comparer.is_plainly_same(
     and have_same_attributes(left, right)
   if is_same { note_sharing(edit findings, from.name, original, duplicate) }
   is_same
+}
+
+// Returns whether `note_differences` would note nothing, apart from owners if they're ignored. It
+// stops at the first difference, and doesn't look inside a folder.
+pub fn Comparer.is_same(
+  edit self,
+  from: Place,
+  to: Place,
+  original: Metadata,
+  duplicate: Metadata,
+  ignore_owners: Bool,
+) -> Bool {
+  claim if succeeds {
+    result
+      == if ignore_owners {
+        are_same_but_for_owner(original, duplicate)
+      } else {
+        are_same(original, duplicate)
+      }
+  }
+
+  if original.kind != duplicate.kind
+      or original.mode != duplicate.mode
+      or original.modified != duplicate.modified
+      or not (ignore_owners or tree.has_same_owner(original, duplicate)) {
+    return false
+  }
+
+  match original.kind {
+    :file | :folder => {
+      (left, right) = (from.open(:read), to.open(:read))
+      (original.kind is :folder or @have_same_contents(left, right))
+        and have_same_attributes(left, right)
+    }
+    :link => have_same_target(from, to)
+    :char_device | :block_device =>
+      (original.major, original.minor) == (duplicate.major, duplicate.minor)
+    :pipe | :socket | :unknown => true
+  }
 }
 
 fn are_alike(original: Metadata, duplicate: Metadata, kind: FileKind) -> Bool {

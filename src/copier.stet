@@ -20,10 +20,11 @@ pub type Copier {
 
 type Progress = copied | shared(FileKey) | left
 
-table Refusal  | message: Str {
-  special_file | "devices and sockets can't be copied"
-  replaced     | "it was replaced while it was being copied"
-  own_output   | "it is the destination"
+pub table Refusal | message: Str {
+  special_file    | "devices and sockets can't be copied"
+  replaced        | "it was replaced while it was being copied"
+  own_output      | "it is the destination"
+  own_input       | "its copy is a folder of the source"
 }
 
 pub fn Copier.open(source: Top, destination: Top) -> Copier {
@@ -137,7 +138,7 @@ fn undo_earlier_try(to: Place, action: Action) {
   if not to.is_top() { remove(to) }
 }
 
-fn remove(made: Place) {
+pub fn remove(made: Place) {
   if FileControl.remove_in(made.folder, made.name) is :failed(reason) { fail reason }
 }
 
@@ -228,7 +229,7 @@ spec fn can_enter(mode: Int, is_owner: Bool, is_in_group: Bool) -> Bool {
 
 // Returns true only if this user can surely read and search the folder's copy once it's finalized,
 // whether or not its owner can be kept.
-fn Copier.stays_open(self, original: OpenFile, metadata: Metadata) -> Bool {
+pub fn Copier.stays_open(self, original: OpenFile, metadata: Metadata) -> Bool {
   require 0 <= metadata.mode <= 0o7777
 
   // This user made the destination's top, and owns each copy whose owner can't be kept.
@@ -286,7 +287,7 @@ fn Copier.copy_if_simple(edit self, from: Place, to: Place, listed_kind: FileKin
   :copied
 }
 
-fn Copier.copy_entry(edit self, from: Place, to: Place, metadata: Metadata) {
+pub fn Copier.copy_entry(edit self, from: Place, to: Place, metadata: Metadata) {
   // A file's mode is left to `copy_details`.
   claim before set_mode(_, mode) { metadata.kind is :file or may_set(mode, metadata) }
 
@@ -335,7 +336,7 @@ fn Copier.copy_file(edit self, original: OpenFile, metadata: Metadata, to: Place
 }
 
 // Leaves no half-made entry that could be taken for a whole one.
-fn finish_or_remove(made: Place, finish: fn() fails FsError) {
+pub fn finish_or_remove(made: Place, finish: fn() fails FsError) {
   finish() catch reason {
     // If this fails too, the closing comparison shows what's left.
     _ = FileControl.remove_in(made.folder, made.name)

@@ -74,6 +74,29 @@ pub data Failure { path: TreePath, reason: Text }
 // What became of the paths that a task was to remove.
 pub data Removals { count: Size = 0, failures: List<Failure> = [] }
 
+pub data UpdateRules { may_delete: Bool, ignore_owners: Bool }
+
+// The run's number and the entry's id make the name of the task's scratch file.
+pub data UpdateTask { step: CopyTask, rules: UpdateRules, run: Size, id: Id }
+
+// How far the worker that kept or made a folder got with the entries in it.
+pub data Survey {
+  is_kept: Bool,
+  listing: Listing,
+  kept_count: Size = 0,
+  failures: List<Failure> = [],
+}
+
+pub type UpdateOutcome =
+  | copied
+  | kept
+  | finalized
+  | folder(Survey)
+  | shared(FileKey)  // The original has other names, so nothing was made yet.
+  | failed(Text)
+
+pub data UpdateReport { outcome: UpdateOutcome, removals: Removals }
+
 pub type Aspect = kind | contents | target | device | mode | owner | time | attributes
 
 pub type Difference =
@@ -104,6 +127,8 @@ pub Findings is Bytes
 pub CompareTask is Bytes
 pub CopyTask is Bytes
 pub CopyOutcome is Bytes
+pub UpdateTask is Bytes
+pub UpdateReport is Bytes
 
 pub spec fn joined(folder: [u8], name: [u8]) -> [u8] {
   if folder.is_empty() { name } else { folder + ['/'] + name }

@@ -16,8 +16,13 @@ pub fn is_scratch(name: [u8]) -> Bool {
     and digits.all(digit => digit is '0'..='9' | 'a'..='f')
 }
 
-test "each name that's made is known again" (run: Size, task: Size) {
-  expect is_scratch(name_for(run, task))
+pub fn is_of_run(name: [u8], run: Size) -> Bool {
+  is_scratch(name) and name[prefix.size..].starts_with(run.hex(digit_count / 2))
+}
+
+test "each name that's made is known again" (run: Size, other: Size, task: Size) {
+  name = name_for(run, task)
+  expect is_scratch(name) and is_of_run(name, run) and is_of_run(name, other) == (other == run)
 }
 
 test is_scratch {

@@ -71,6 +71,11 @@ pub fn Place.metadata(self) -> Metadata {
   }
 }
 
+// Returns none if nothing has that name.
+pub fn Place.find(self) -> Metadata? {
+  @metadata() catch :missing { none }
+}
+
 pub fn Place.link_target(self) -> List<u8> {
   match FileInfo.read_link_in(@folder, @name) {
     :ok(target) => target

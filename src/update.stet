@@ -1,0 +1,65 @@
+// Leads an update. A plan orders the work as it does a copy's, and this counts what became of each
+// entry.
+import ./plan { Plan }
+import ./protocol {
+  CopyOutcome, Failure, Id, Listing, Survey, UpdateOutcome, UpdateReport, UpdateRules, UpdateTask,
+  Work,
+}
+
+pub type Update {
+  pub readonly plan: Plan,
+  pub readonly rules: UpdateRules,
+  run: Size,
+  kept_folders: Set<Id> = Set(),  // These count once they're finalized, since that may still fail.
+  pub readonly copied_count: Int = 0,
+  pub readonly kept_count: Int = 0,
+  pub readonly removed_count: Int = 0,
+  pub readonly not_copied: List<Failure> = [],  // These are apart from the plan's.
+  pub readonly not_removed: List<Failure> = [],
+}
+
+// `run` is a random number, for the names of scratch files.
+pub fn Update.new(rules: UpdateRules, run: Size) -> Update {
+  Update { plan: Plan.new(), rules, run }
+}
+
+pub Update is Work {
+  spec fn has_ready(self) -> Bool { @plan.has_ready() }
+  spec fn is_under_way(self, id: Id) -> Bool { @plan.is_under_way(id) }
+  fn ready_count(self) -> Size { @plan.ready_count() }
+  fn take_ready(edit self) -> Id? { @plan.take_ready() }
+
+  fn task(self, id: Id, is_retry: Bool) -> UpdateTask {
+    UpdateTask { step: @plan.task(id, is_retry), rules: @rules, run: @run, id }
+  }
+
+  fn record(edit self, id: Id, take outcome: UpdateReport) {
+    @removed_count += outcome.removals.count
+    @not_removed.append(take outcome.removals.failures)
+    @plan.record(id, @count(id, take outcome.outcome))
+  }
+
+  fn give_up(edit self, id: Id, reason: Str) { @plan.give_up(id, reason) }
+}
+
+// Returns what the outcome means to the plan.
+fn Update.count(edit self, id: Id, take outcome: UpdateOutcome) -> CopyOutcome {
+  match take outcome {
+    :copied => @copied_count += 1
+    :kept => @kept_count += 1
+    :finalized => if @kept_folders.swap_remove(id) { @kept_count += 1 } else { @copied_count += 1 }
+    :shared(file) => return :shared(file)
+    :folder(survey) => return :folder(@count_inside(id, survey))
+    :failed(reason) => return :failed(reason)
+  }
+
+  :done
+}
+
+fn Update.count_inside(edit self, id: Id, take survey: Survey) -> Listing {
+  if survey.is_kept { _ = @kept_folders.add(id) }
+  @copied_count += survey.listing.copied_count
+  @kept_count += survey.kept_count
+  @not_copied.append(take survey.failures)
+  take survey.listing
+}

@@ -1,0 +1,274 @@
+// Carries out an update's tasks, inside a worker. A snapshot may share any of the destination's
+// files, so none is ever changed. A new one is made under a scratch name, and then takes its place.
+import file_details
+import system { FsError, OpenFile }
+import unix { Metadata }
+import ./attributes
+import ./comparer { Comparer, Pairing, paired }
+import ./copier { Copier, Refusal, finish_or_remove, make_private, remove }
+import ./pace
+import ./protocol {
+  Child, CopyTask, Failure, FileKey, Listing, Name, Removals, Survey, UpdateOutcome, UpdateReport,
+  UpdateRules, UpdateTask, path_below,
+}
+import ./remover { Remover, remove_if_scratch }
+import ./scratch
+import ./top { Top }
+import ./tree { Place, Tree }
+
+pub type Updater {
+  source: Tree,
+  destination: Tree,
+  first_copies: Tree,  // The destination again, since a link needs two of its folders open.
+  source_top: Metadata,
+  destination_top: Metadata,
+  copier: Copier,
+  comparer: Comparer,
+  remover: Remover,
+}
+
+// What an entry other than a folder needs.
+type Need = nothing | shared(FileKey) | new_copy
+
+pub fn Updater.open(source: Top, destination: Top) -> Updater {
+  (from, to) = (source.open_to_read(), destination.open_to_edit())
+  Updater {
+    source_top: file_details.metadata_of(from),
+    destination_top: file_details.metadata_of(to),
+    source: Tree(from.into_handle()),
+    destination: Tree(to.into_handle()),
+    first_copies: Tree(destination.open_to_edit().into_handle()),
+    copier: Copier.open(source, destination),
+    comparer: Comparer.open(source, destination),
+    remover: Remover.open(source, destination),
+  }
+}
+
+pub fn Updater.perform(edit self, task: UpdateTask) -> UpdateReport {
+  var removals = Removals {}
+  outcome = @attempt(task, edit removals) catch e {
+    match e {
+      FsError(reason) => :failed("{reason}")
+      Refusal(refusal) => :failed(refusal.message)
+    }
+  }
+
+  UpdateReport { outcome, removals }
+}
+
+fn Updater.attempt(edit self, task: UpdateTask, edit removals: Removals) -> UpdateOutcome {
+  from = @source.locate(task.step.path)
+  to = @destination.locate(task.step.path)
+  draft = draft_for(to, task)
+  if task.step.is_retry { _ = remove_if_scratch(draft) }
+  match task.step.action {
+    :visit => {
+      metadata = from.metadata()
+
+      // A bind mount can put the destination inside the source, although their paths are apart.
+      if metadata.is_same_file(@destination_top) { fail Refusal.own_output }
+      if metadata.kind is :folder {
+        return :folder(@update_folder(from, to, metadata, task, edit removals))
+      }
+
+      match @need(from, to, metadata, task.rules) {
+        :nothing => return :kept
+        :shared(file) => return :shared(file)
+        :new_copy => @copier.copy_entry(from, draft, metadata)
+      }
+    }
+    :copy_first => @copier.copy_entry(from, draft, from.metadata())
+    :link_to(path) => {
+      first = @first_copies.locate(path)
+
+      // A dead worker may have got this far, and renaming a file over itself would leave the draft.
+      if to.find() is some(found) and found.is_same_file(first.metadata()) { return :copied }
+      if FileControl.link_in(first.folder, first.name, draft.folder, draft.name)
+          is :failed(reason) {
+        fail reason
+      }
+    }
+    :finalize => return @finalize(from, to, task)
+  }
+
+  finish_or_remove(draft, () => {
+    if to.find()?.kind == :folder { @remove_folder(to, task, edit removals) }
+    rename(draft, to)
+  })
+
+  :copied
+}
+
+fn draft_for(to: Place, task: UpdateTask) -> Place {
+  Place { folder: to.folder, name: scratch.name_for(task.run, task.id) }
+}
+
+fn rename(draft: Place, to: Place) {
+  if Fs.rename(:below(draft.folder, draft.name), :below(to.folder, to.name)) is :failed(reason) {
+    fail reason
+  }
+}
+
+fn Updater.need(edit self, from: Place, to: Place, original: Metadata, rules: UpdateRules) -> Need {
+  if tree.has_other_names(original) { return :shared(tree.key_of(original)) }
+  if to.find() is some(found)
+      and not tree.has_other_names(found)
+      and not found.is_same_file(original)
+      and (@comparer.is_same(from, to, original, found, rules.ignore_owners) catch _ { false }) {
+    return :nothing
+  }
+
+  :new_copy
+}
+
+fn Updater.remove_folder(edit self, folder: Place, task: UpdateTask, edit removals: Removals) {
+  remove(folder) catch :not_empty {
+    @remover.clear_inside(task.step.path, task.rules.may_delete, edit removals)
+    remove(folder)
+  }
+}
+
+// Keeps or makes the folder, clears what the source lacks, and starts on the rest.
+fn Updater.update_folder(
+  edit self,
+  from: Place,
+  to: Place,
+  metadata: Metadata,
+  task: UpdateTask,
+  edit removals: Removals,
+) -> Survey {
+  // This comes first, so that nothing changes if it fails.
+  original = from.open(:read)
+  entries = tree.entries_in(original)
+
+  is_kept = @prepare_folder(original, metadata, to, task)
+  duplicate = to.open(:read)
+  Pairing { both, missing, extra } = paired(entries, tree.entries_in(duplicate))
+  for name in extra {
+    @remover.clear(path_below(task.step.path, name), task.rules.may_delete, edit removals)
+  }
+
+  listing = Listing { stays_open: @copier.stays_open(original, metadata) }
+  var survey = Survey { is_kept, listing }, names = both.map(entry => entry.name)
+  for name in take missing {
+    // A disk that ignores case also finds an entry by names that aren't its own.
+    if is_kept and (Place { folder: duplicate.id(), name }.find() catch _ { none }) is not none {
+      path = path_below(task.step.path, name)
+      survey.failures.push(Failure { path, reason: "{FsError.exists}" })
+    } else {
+      names.push(name)
+    }
+  }
+
+  deadline = Clock.monotonic() + pace.max_folder_time
+  for name in take names {
+    // One of the entries may be what killed the last worker, so on a retry each gets its own task.
+    // That task also tries again after a failure here, and reports it.
+    (source, target) =
+      (Place { folder: original.id(), name }, Place { folder: duplicate.id(), name })
+    is_handled = not task.step.is_retry
+      and Clock.monotonic() < deadline
+      and (@update_if_simple(source, target, task, edit survey) catch _ { false })
+    if not is_handled { survey.listing.rest.push(Child { name }) }
+  }
+
+  survey
+}
+
+// Leaves a folder in which entries come out as they would in a new one. Returns true if it's kept.
+fn Updater.prepare_folder(
+  self,
+  original: OpenFile,
+  metadata: Metadata,
+  to: Place,
+  task: UpdateTask,
+) -> Bool {
+  some(found) = to.find() else {
+    make_folder(to)
+    return false
+  }
+
+  if found.kind is not :folder {
+    draft = draft_for(to, task)
+    make_folder(draft)
+    finish_or_remove(draft, () => {
+      remove(to)
+      rename(draft, to)
+    })
+
+    return false
+  }
+
+  // A bind mount can show the source's folders here, although the paths are apart.
+  if found.is_same_file(metadata) or found.is_same_file(@source_top) { fail Refusal.own_input }
+
+  // Most folders can stay as they are. A sticky one can't, since Stet restricts changes in it.
+  is_ready = found.mode == metadata.mode
+    and (found.mode & 0o1700) == 0o700
+    and tree.has_same_owner(found, metadata)
+    and not attributes.has_any_list(original)
+    and not attributes.has_any_list(to.open(:read))
+  if not is_ready {
+    // The mode comes first, since a group may gain rights when an access list goes.
+    make_private(to, found)
+    attributes.clear_access_lists(to.open(:manage)) catch :denied {}
+  }
+
+  true
+}
+
+fn make_folder(to: Place) {
+  if Fs.mkdir(:below(to.folder, to.name), :private) is :failed(reason) { fail reason }
+}
+
+// Returns true if it has put the entry in the survey. It leaves out folders and large files.
+fn Updater.update_if_simple(
+  edit self,
+  from: Place,
+  to: Place,
+  task: UpdateTask,
+  edit survey: Survey,
+) -> Bool {
+  metadata = from.metadata()
+  if metadata.kind is :folder or metadata.size > pace.max_small_file_bytes { return false }
+  match @need(from, to, metadata, task.rules) {
+    :nothing => survey.kept_count += 1
+    :shared(file) => survey.listing.rest.push(Child { name: from.name, file })
+    :new_copy => {
+      draft = draft_for(to, task)
+      @copier.copy_entry(from, draft, metadata)
+      finish_or_remove(draft, () => rename(draft, to))
+      survey.listing.copied_count += 1
+    }
+  }
+
+  true
+}
+
+fn Updater.finalize(edit self, from: Place, to: Place, task: UpdateTask) -> UpdateOutcome {
+  found = to.metadata()
+  if found.kind is not :folder { fail Refusal.replaced }
+  if task.step.is_retry and (found.mode & 0o700) != 0o700 { make_private(to, found) }
+
+  // A task that was given up may have left its draft.
+  folder = to.open(:manage)
+  for entry in tree.entries_in(folder) {
+    if scratch.is_of_run(entry.name, task.run) {
+      _ = remove_if_scratch(Place { folder: folder.id(), name: entry.name })
+    }
+  }
+
+  if @is_folder_right(from, to, ignore_owners: false) { return :finalized }
+
+  // This user can't set the time of someone else's folder, but it may be right already.
+  if @copier.perform(CopyTask { ..task.step, is_retry: false }) is :failed(reason)
+      and not @is_folder_right(from, to, ignore_owners: true) {
+    return :failed(reason)
+  }
+
+  :finalized
+}
+
+fn Updater.is_folder_right(edit self, from: Place, to: Place, ignore_owners: Bool) -> Bool {
+  @comparer.is_same(from, to, from.metadata(), to.metadata(), ignore_owners) catch _ { false }
+}

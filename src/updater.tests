@@ -1,0 +1,93 @@
+import io
+import system { FakeDisk }
+import ./generated { Seed, make_tree }
+import ./samples { describe, make_sample, set_time, top_at }
+import ./update { Update }
+
+with Fs, Disk, FileInfo, FileControl = FakeDisk.new()
+
+type Try = plain | retry | retry_after_first
+
+// Updates "to" from "from" one task at a time, trying each in that way.
+fn update_tree(may_delete: Bool = false, way: Try = :plain) -> Update {
+  var updater = Updater.open(top_at("from"), top_at("to"))
+  var work = Update.new(UpdateRules { may_delete, ignore_owners: false }, run: 7)
+  while work.take_ready() is some(id) {
+    if way is :retry_after_first { _ = updater.perform(work.task(id, is_retry: false)) }
+    work.record(id, updater.perform(work.task(id, is_retry: way is not :plain)))
+  }
+
+  expect work.plan.is_finished()
+  work
+}
+
+fn failures_of(work: Update) -> List<Text> {
+  (work.plan.failures + work.not_copied + work.not_removed)
+    .map(failure => "{failure.path.utf8_lossy()}: {failure.reason}")
+    .sorted()
+}
+
+test "whatever was there becomes a faithful copy" (wanted: List<Seed>, had: List<Seed>) {
+  make_tree("from", wanted)
+  make_tree("to", had)
+  expected = describe("from")
+  work = update_tree(may_delete: true, way: each(Try.all))
+  expect failures_of(work).is_empty() and work.copied_count + work.kept_count == expected.size
+  expect describe("to") == expected and describe("from") == expected
+}
+
+test "the old version stays if the new one doesn't fit" {
+  Fs.files["from/big"] = List.filled(10_000, u8(1))
+  Fs.files[each("to/big", "to/big/inner")] = "old".bytes
+  for top in ["from", "to"] { set_time("./{top}", 1000) }
+  before = describe("to")
+  Fs.free_bytes = 5000
+  expect failures_of(update_tree(may_delete: true)) == ["big: the disk is full"]
+  expect describe("to") == before
+}
+
+test "a file stays if no folder can be made in its place" {
+  io.make_folders("from/a")
+  Fs.files["to/a"] = "old".bytes
+  Fs.mkdir.answer_next(:failed(:full))
+  expect failures_of(update_tree()) == ["a: the disk is full"]
+  expect io.read_text("to/a") == "old"
+}
+
+test "the copy of a folder that can't be listed is left alone" {
+  make_sample("to/closed")
+  io.make_folders("from/closed")
+  file_details.chmod("from/closed", 0o300)
+  before = describe("to/closed")
+  expect failures_of(update_tree(may_delete: true)) == ["closed: access is denied"]
+  expect describe("to/closed") == before
+}
+
+test "a name in another case is only replaced with leave to delete it" {
+  Fs.ignores_case = true
+  Fs.files["from/plain"] = "new".bytes
+  Fs.files["to/PLAIN"] = "mine".bytes
+  expect failures_of(update_tree(way: each(Try.all))) == ["plain: it already exists"]
+  expect io.list_names("to") == ["PLAIN"] and io.read_text("to/PLAIN") == "mine"
+  expect failures_of(update_tree(may_delete: true)).is_empty()
+  expect describe("to") == describe("from")
+}
+
+test "a name like a scratch file's is copied and kept if the source has it" {
+  Fs.files["from/{scratch.name_for(8, 0).utf8_lossy()}"] = "mine".bytes
+  Fs.files["to/{scratch.name_for(8, 1).utf8_lossy()}"] = "left by a dead run".bytes
+  for copied_count in [1, 0] {
+    work = update_tree()
+    expect work.copied_count == copied_count and work.removed_count == 0
+    expect describe("to") == describe("from")
+  }
+}
+
+test "an update never descends into the source" {
+  Fs.files["to/from/from/a"] = []
+  var updater = Updater.open(top_at("to/from"), top_at("to"))
+  step = CopyTask { path: "from".bytes, action: :visit }
+  rules = UpdateRules { may_delete: true, ignore_owners: false }
+  expect updater.perform(UpdateTask { step, rules, run: 7, id: 1 }).outcome
+    == :failed("its copy is a folder of the source")
+}
