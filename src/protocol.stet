@@ -84,6 +84,7 @@ pub data Survey {
   is_kept: Bool,
   listing: Listing,
   kept_count: Size = 0,
+  same: List<(Name, FilePair)> = [],  // As for the outcome `same`.
   failures: List<Failure> = [],
 }
 
@@ -93,6 +94,7 @@ pub type UpdateOutcome =
   | finalized
   | folder(Survey)
   | shared(FileKey)  // The original has other names, so nothing was made yet.
+  | same(FilePair)   // It's right, but may have to be joined to or split from other names.
   | failed(Text)
 
 pub data UpdateReport { outcome: UpdateOutcome, removals: Removals }

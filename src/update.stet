@@ -1,15 +1,17 @@
-// Leads an update. A plan orders the work as it does a copy's, and this counts what became of each
-// entry.
+// Leads an update. A plan orders the work as it does a copy's, and this decides which shared files
+// are kept, and counts what became of each entry.
 import ./plan { Plan }
 import ./protocol {
-  CopyOutcome, Failure, Id, Listing, Survey, UpdateOutcome, UpdateReport, UpdateRules, UpdateTask,
-  Work,
+  Child, CopyOutcome, Failure, FilePair, Id, Listing, Survey, TreePath, UpdateOutcome, UpdateReport,
+  UpdateRules, UpdateTask, Work, path_below,
 }
+import ./sharing { Matching }
 
 pub type Update {
   pub readonly plan: Plan,
   pub readonly rules: UpdateRules,
   run: Size,
+  kept_files: Matching,
   kept_folders: Set<Id> = Set(),  // These count once they're finalized, since that may still fail.
   pub readonly copied_count: Int = 0,
   pub readonly kept_count: Int = 0,
@@ -20,8 +22,12 @@ pub type Update {
 
 // `run` is a random number, for the names of scratch files.
 pub fn Update.new(rules: UpdateRules, run: Size) -> Update {
-  Update { plan: Plan.new(), rules, run }
+  Update { plan: Plan.new(is_postponing: true), rules, run, kept_files: Matching.new() }
 }
+
+// Call this once no task is left. Every name has been seen by then, so a shared file that has no
+// kept copy won't get one.
+pub fn Update.resume(edit self) { @plan.resume() }
 
 pub Update is Work {
   spec fn has_ready(self) -> Bool { @plan.has_ready() }
@@ -48,6 +54,7 @@ fn Update.count(edit self, id: Id, take outcome: UpdateOutcome) -> CopyOutcome {
     :copied => @copied_count += 1
     :kept => @kept_count += 1
     :finalized => if @kept_folders.swap_remove(id) { @kept_count += 1 } else { @copied_count += 1 }
+    :same(files) => if not @keep(@path_of(id), files) { return :shared(files.original) }
     :shared(file) => return :shared(file)
     :folder(survey) => return :folder(@count_inside(id, survey))
     :failed(reason) => return :failed(reason)
@@ -61,5 +68,23 @@ fn Update.count_inside(edit self, id: Id, take survey: Survey) -> Listing {
   @copied_count += survey.listing.copied_count
   @kept_count += survey.kept_count
   @not_copied.append(take survey.failures)
-  take survey.listing
+  var listing = take survey.listing
+  folder = @path_of(id)
+  for (name, files) in survey.same {
+    if not @keep(path_below(folder, name), files) {
+      listing.rest.push(Child { name, file: files.original })
+    }
+  }
+
+  listing
+}
+
+fn Update.path_of(self, id: Id) -> TreePath { @plan.task(id, is_retry: false).path }
+
+// Keeps a name that's right, unless a name that was kept before shares just one of its two files.
+fn Update.keep(edit self, path: [u8], files: FilePair) -> Bool {
+  if not @kept_files.add(files) { return false }
+  @plan.adopt(files.original, path)
+  @kept_count += 1
+  true
 }

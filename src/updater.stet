@@ -8,8 +8,8 @@ import ./comparer { Comparer, Pairing, paired }
 import ./copier { Copier, Refusal, finish_or_remove, make_private, remove }
 import ./pace
 import ./protocol {
-  Child, CopyTask, Failure, FileKey, Listing, Name, Removals, Survey, UpdateOutcome, UpdateReport,
-  UpdateRules, UpdateTask, path_below,
+  Child, CopyTask, Failure, FileKey, FilePair, Listing, Name, Removals, Survey, UpdateOutcome,
+  UpdateReport, UpdateRules, UpdateTask, path_below,
 }
 import ./remover { Remover, remove_if_scratch }
 import ./scratch
@@ -28,7 +28,11 @@ pub type Updater {
 }
 
 // What an entry other than a folder needs.
-type Need = nothing | shared(FileKey) | new_copy
+type Need =
+  | nothing
+  | verdict(FilePair)  // It's right, but only the coordinator knows of the files' other names.
+  | shared(FileKey)    // The plan has to say whether it's copied or linked.
+  | new_copy
 
 pub fn Updater.open(source: Top, destination: Top) -> Updater {
   (from, to) = (source.open_to_read(), destination.open_to_edit())
@@ -73,6 +77,7 @@ fn Updater.attempt(edit self, task: UpdateTask, edit removals: Removals) -> Upda
 
       match @need(from, to, metadata, task.rules) {
         :nothing => return :kept
+        :verdict(files) => return :same(files)
         :shared(file) => return :shared(file)
         :new_copy => @copier.copy_entry(from, draft, metadata)
       }
@@ -110,15 +115,14 @@ fn rename(draft: Place, to: Place) {
 }
 
 fn Updater.need(edit self, from: Place, to: Place, original: Metadata, rules: UpdateRules) -> Need {
-  if tree.has_other_names(original) { return :shared(tree.key_of(original)) }
   if to.find() is some(found)
-      and not tree.has_other_names(found)
       and not found.is_same_file(original)
       and (@comparer.is_same(from, to, original, found, rules.ignore_owners) catch _ { false }) {
-    return :nothing
+    if not tree.has_other_names(original) and not tree.has_other_names(found) { return :nothing }
+    return :verdict(FilePair { original: tree.key_of(original), duplicate: tree.key_of(found) })
   }
 
-  :new_copy
+  if tree.has_other_names(original) { :shared(tree.key_of(original)) } else { :new_copy }
 }
 
 fn Updater.remove_folder(edit self, folder: Place, task: UpdateTask, edit removals: Removals) {
@@ -233,6 +237,7 @@ fn Updater.update_if_simple(
   if metadata.kind is :folder or metadata.size > pace.max_small_file_bytes { return false }
   match @need(from, to, metadata, task.rules) {
     :nothing => survey.kept_count += 1
+    :verdict(files) => survey.same.push((from.name, files))
     :shared(file) => survey.listing.rest.push(Child { name: from.name, file })
     :new_copy => {
       draft = draft_for(to, task)

@@ -12,9 +12,13 @@ type Try = plain | retry | retry_after_first
 fn update_tree(may_delete: Bool = false, way: Try = :plain) -> Update {
   var updater = Updater.open(top_at("from"), top_at("to"))
   var work = Update.new(UpdateRules { may_delete, ignore_owners: false }, run: 7)
-  while work.take_ready() is some(id) {
-    if way is :retry_after_first { _ = updater.perform(work.task(id, is_retry: false)) }
-    work.record(id, updater.perform(work.task(id, is_retry: way is not :plain)))
+  for _ in 0..2 {
+    while work.take_ready() is some(id) {
+      if way is :retry_after_first { _ = updater.perform(work.task(id, is_retry: false)) }
+      work.record(id, updater.perform(work.task(id, is_retry: way is not :plain)))
+    }
+
+    work.resume()
   }
 
   expect work.plan.is_finished()
@@ -90,4 +94,44 @@ test "an update never descends into the source" {
   rules = UpdateRules { may_delete: true, ignore_owners: false }
   expect updater.perform(UpdateTask { step, rules, run: 7, id: 1 }).outcome
     == :failed("its copy is a folder of the source")
+}
+
+fn inode_of(path: Path) -> Int? { file_details.metadata(path, false)?.inode }
+
+// Makes equal files. Names that have the same number share one, and 0 leaves a name out.
+fn make_names(top: Path, files: [Int]) {
+  io.make_folders(top)
+  for name, file in files {
+    if file == 0 { continue }
+    if files[..name].find(file) is some(first) {
+      file_details.make_hard_link("{top}/{first}", "{top}/{name}")
+    } else {
+      io.save("{top}/{name}", "equal")
+      set_time("{top}/{name}", 1000)
+    }
+  }
+}
+
+test "equal files are joined and split, and none is copied that could be kept" {
+  wanted = [1, each(1, 2), each(1, 2, 3)]
+  had = [each(0, 1), each(0..=2), each(0..=3)]
+  make_names("from", wanted)
+  make_names("to", had)
+  before = List.filled_by(3, name => inode_of("to/{name}"))
+  work = update_tree(way: each(:plain, :retry))
+  expect describe("to") == describe("from")
+
+  after = List.filled_by(3, name => inode_of("to/{name}"))
+  expect work.kept_count == 1 + [0, 1, 2].count(name => after[name] == before[name])
+  for name, inode in before {
+    expect inode is none or after.has(inode) or before.has(after[name])
+  }
+}
+
+test "a file that's a hard link to its own original is replaced" {
+  make_names("from", [1, each(1, 2)])
+  io.make_folders("to")
+  for name in 0..2 { file_details.make_hard_link("from/{name}", "to/{name}") }
+  expect update_tree().copied_count == 2 and describe("to") == describe("from")
+  for name in 0..2 { expect inode_of("to/{name}") != inode_of("from/{name}") }
 }
