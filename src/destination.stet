@@ -1,9 +1,9 @@
-// Makes the folder that a copy goes into.
+// Makes the folder that a copy goes into, or takes over the one that an update does.
 import error
 import file_details
 import io
 import system { OpenFile }
-import unix
+import unix { Metadata }
 import ./attributes
 import ./top { replaced }
 import ./tree
@@ -37,6 +37,45 @@ pub fn create_destination(path: Path, source: OpenFile) -> OpenFile {
   if (mode & 0o700) != 0o700 { file_details.set_metadata(top, mode: mode | 0o700) }
   top
 }
+
+// Makes a folder that exists as private as a new one. If that's refused, it's left as it was.
+pub fn take_over_destination(path: Path, source: OpenFile) -> OpenFile {
+  found = file_details.metadata(path, true) else fail io.error(path, :not_folder)
+  if found.kind is not :folder { fail io.error(path, :not_folder) }
+  (inner, outer) = (io.real_path(path), real_path(source))
+  error.check(
+    not is_within(inner, outer) and not found.is_same_file(file_details.metadata_of(source)),
+    "the destination is the source, or is inside it",
+  )
+  error.check(not is_within(outer, inner), "the source is inside the destination")
+
+  // A folder whose mode shuts its owner out can't be opened as it is.
+  top = io.Folder.open_to_edit(path) catch io.Error { reason: :denied, .. } {
+    file_details.chmod(path, private_mode(found))
+    io.Folder.open_to_edit(path)
+  }
+
+  if not file_details.metadata_of(top).is_same_file(found) { fail replaced(path) }
+  make_private(top, found) catch e { fail error.other("{path} can't be made private: {e.reason}") }
+  top.into_handle()
+}
+
+// Someone else's folder becomes this user's until it's finalized.
+fn make_private(top: io.Folder, found: Metadata) {
+  // A needless change of mode could cost a set-group-id bit that this user can't set again.
+  if found.user == Process.user() and (found.mode & 0o777) == 0o700 { return }
+
+  // A disk may accept a mode and then not keep it, and such a folder isn't to change hands.
+  file_details.set_metadata(top, mode: private_mode(found))
+  if (file_details.metadata_of(top).mode & 0o077) != 0 { fail top.error("", :unsupported) }
+  if found.user == Process.user() { return }
+  file_details.set_metadata(top, user: Process.user()) catch e {
+    file_details.set_metadata(top, mode: found.mode)
+    fail e
+  }
+}
+
+fn private_mode(folder: Metadata) -> Int { (folder.mode & 0o7000) | 0o700 }
 
 fn real_path(folder: OpenFile) -> Text {
   match FileInfo.real_path_of(folder) {

@@ -2,17 +2,23 @@
 import cli
 import exec { any_argument }
 import io
+import system { FsError }
 import unix
 import ./comparer { Comparer }
 import ./comparison { Comparison, Mismatch }
 import ./copier { Copier }
-import ./destination { create_destination }
+import ./destination { create_destination, take_over_destination }
 import ./plan { Plan }
 import ./pool { WorkerCount }
-import ./protocol { CompareTask, CopyOutcome, CopyTask, Findings, fatal_exit_code }
+import ./protocol {
+  CompareTask, CopyOutcome, CopyTask, Failure, Findings, UpdateReport, UpdateRules, UpdateTask,
+  fatal_exit_code,
+}
 import ./report
 import ./sharing { has_broken_link }
 import ./top { Top }
+import ./update { Update }
+import ./updater { Updater }
 import ./worker
 import ./writeback
 
@@ -22,6 +28,8 @@ data Options {
   source: cli.File,
   destination: cli.File,
   workers: WorkerCount?,            // how many workers to run (default: one for each CPU)
+  update: Bool,                     // make a DESTINATION that exists into what a new copy would be
+  delete: Bool,                     // with --update, remove the names that the source lacks
   compare_only: Bool,               // copy nothing, and compare two folders that exist
   ignore_owners: Bool,              // don't count another owner or group as a difference
   verbose: Bool,                    // log the size and time of each batch
@@ -29,6 +37,8 @@ data Options {
   source_identity: Text = "",       // for internal use: the folder that a worker expects at SOURCE
   destination_identity: Text = "",  // for internal use: the same for DESTINATION
 }
+  where update or not delete, "--delete needs --update",
+    not (update and compare_only), "--update can't be used with --compare-only"
 
 Options is cli.Cli {
   source as "SOURCE",
@@ -39,7 +49,7 @@ Options is cli.Cli {
   worker as "--worker"
 }
 
-type Role = copier | comparer
+type Role = copier | updater | comparer
 
 fn worker_command(role: Role, source: Top, destination: Top) -> Command {
   "/proc/self/exe --worker {any_argument(role.name)} --source-identity={any_argument(source.identity)} --destination-identity={any_argument(destination.identity)} -- {any_argument(source.path)} {any_argument(destination.path)}"
@@ -51,6 +61,10 @@ fn act_as_worker(role: Role, source: Top, destination: Top) {
       var hand = Copier.open(source, destination)
       worker.serve<CopyTask, CopyOutcome>(task => hand.perform(task))
     }
+    :updater => {
+      var hand = Updater.open(source, destination)
+      worker.serve<UpdateTask, UpdateReport>(task => hand.perform(task))
+    }
     :comparer => {
       var hand = Comparer.open(source, destination)
       worker.serve<CompareTask, Findings>(task => hand.perform(task))
@@ -59,7 +73,7 @@ fn act_as_worker(role: Role, source: Top, destination: Top) {
 }
 
 // Returns whether every entry was copied.
-fn copy_tree(source: Top, destination: Top, settings: pool.Settings) -> Bool {
+fn copy_tree(source: Top, destination: Top, settings: pool.Settings, is_update: Bool) -> Bool {
   // It says so exactly when the plan has settled every entry, and none of them as failed.
   claim if succeeds {
     any Plan.is_finished(done) returned true { result == done.failures.is_empty() }
@@ -74,14 +88,51 @@ fn copy_tree(source: Top, destination: Top, settings: pool.Settings) -> Bool {
   sync_failure = writeback.while_syncing(top, () => pool.run(edit work, command, settings))
   if not work.is_finished() { panic("an entry was never settled") }
 
-  for failure in work.failures.sorted_by(failure => failure.path[..]) {
-    io.print_error("manyhands: can't copy {report.path_text(failure.path)}: {failure.reason}")
-  }
+  print_failures("copy", work.failures)
+  finish_syncing(top, destination, sync_failure)
+  (copied, failed) = (work.entry_count - work.failures.size, work.failures.size)
+  Console.print(
+    if is_update {
+      report.update_line(copied, kept: 0, removed: 0, failed: failed)
+    } else {
+      "{copied} copied, {failed} failed"
+    }
+  )
 
-  if sync_failure is some(reason) { fail io.error(destination.path, reason) }
-  top.sync_tree()
-  Console.print("{work.entry_count - work.failures.size} copied, {work.failures.size} failed")
   work.failures.is_empty()
+}
+
+// Returns whether every entry was copied or kept, and all that was to be removed is gone.
+fn update_tree(source: Top, destination: Top, settings: pool.Settings, rules: UpdateRules) -> Bool {
+  top = destination.open_to_edit()
+  var work = Update.new(rules, run: Random.below(1 << 56))
+  command = worker_command(:updater, source, destination)
+  sync_failure = writeback.while_syncing(top, () => {
+    pool.run(edit work, command, settings)
+    work.resume()
+    pool.run(edit work, command, settings)
+  })
+
+  if not work.plan.is_finished() { panic("an entry was never settled") }
+
+  not_copied = work.plan.failures + work.not_copied
+  print_failures("copy", not_copied)
+  print_failures("remove", work.not_removed)
+  finish_syncing(top, destination, sync_failure)
+  failed = not_copied.size + work.not_removed.size
+  Console.print(report.update_line(work.copied_count, work.kept_count, work.removed_count, failed))
+  failed == 0
+}
+
+fn print_failures(verb: Str, failures: [Failure]) {
+  for failure in failures.sorted_by(failure => failure.path[..]) {
+    io.print_error("manyhands: can't {verb} {report.path_text(failure.path)}: {failure.reason}")
+  }
+}
+
+fn finish_syncing(top: io.Folder, destination: Top, earlier_failure: FsError?) {
+  if earlier_failure is some(reason) { fail io.error(destination.path, reason) }
+  top.sync_tree()
 }
 
 fn walk(take work: Comparison, command: Command, settings: pool.Settings) -> Comparison {
@@ -149,10 +200,20 @@ fn run(options: Options) -> u8 {
   // The exit code is 0 exactly when the comparison ran and found nothing, and no entry failed.
   claim if succeeds and options.worker is none {
     (result == 0)
-      == (compare_trees returned true and (options.compare_only or copy_tree returned true))
+      == (compare_trees returned true
+        and (options.compare_only or copy_tree returned true or update_tree returned true))
   }
 
   claim if options.compare_only { create_destination never called and copy_tree never called }
+
+  // A folder that exists is only changed, and its names only deleted, if the user asked for that.
+  claim if options.compare_only or not options.update {
+    take_over_destination never called and update_tree never called
+  }
+
+  claim before update_tree(_, _, _, rules) {
+    rules.may_delete == options.delete and rules.ignore_owners == options.ignore_owners
+  }
 
   // Owners are only ignored if the user asked for that.
   claim before compare_trees(_, _, _, ignore_owners) { ignore_owners == options.ignore_owners }
@@ -173,8 +234,11 @@ fn run(options: Options) -> u8 {
 
   // These stay open until the run ends, as a Top needs.
   original = io.Folder.open_to_read(from).into_handle()
+  has_old_copy = options.update and io.exists(to)
   duplicate = if options.compare_only {
     io.Folder.open_to_read(to).into_handle()
+  } else if has_old_copy {
+    take_over_destination(to, original)
   } else {
     create_destination(to, original)
   }
@@ -186,7 +250,13 @@ fn run(options: Options) -> u8 {
     is_verbose: options.verbose,
   }
 
-  is_whole = options.compare_only or copy_tree(source, destination, settings)
+  is_whole = if has_old_copy {
+    rules = UpdateRules { may_delete: options.delete, ignore_owners: options.ignore_owners }
+    update_tree(source, destination, settings, rules)
+  } else {
+    options.compare_only or copy_tree(source, destination, settings, is_update: options.update)
+  }
+
   is_same = compare_trees(source, destination, settings, options.ignore_owners)
   if is_whole and is_same { 0 } else { 1 }
 }

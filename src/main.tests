@@ -320,3 +320,123 @@ test "a difference is listed wherever a comparer is killed" with scenarios {
     expect result.exit_code == 1 and result.stdout == expected
   })
 }
+
+fn success(first_line: Str, compared: Int) -> CommandResult {
+  CommandResult { stdout: "{first_line}\n{compared} compared, 0 differences\n" }
+}
+
+test "a copy is made, kept and brought up to date, and only --delete removes" with scenarios {
+  scenarios.run(main, autostart: false, other_programs: _ => main(), () => {
+    for (path, contents) in [
+      ("v1/a.txt", "one\n"),
+      ("v1/docs/b.txt", "two\n"),
+      ("v1/old/x.txt", "x\n"),
+      ("v1/old/y.txt", "y\n"),
+      ("v2/a.txt", "ONE\n"),
+      ("v2/docs/b.txt", "two, longer\n"),
+      ("v2/docs/c.txt", "three\n"),
+    ] {
+      write_file(path, contents)
+    }
+
+    expect run_command("--update v1 copy") == success("7 copied, 0 kept, 0 removed, 0 failed", 7)
+    expect run_command("--update v1 copy") == success("0 copied, 7 kept, 0 removed, 0 failed", 7)
+    expect describe("copy") == describe("v1")
+    expect run_command("--update v2 copy") == differences([
+      "3 copied, 2 kept, 0 removed, 0 failed",
+      "old: not in the source",
+      "6 compared, 1 difference",
+    ])
+    expect describe("copy/old") == describe("v1/old")
+    expect run_command("-j 1 --update --delete v2 copy")
+      == success("0 copied, 5 kept, 3 removed, 0 failed", 5)
+    expect describe("copy") == describe("v2")
+  })
+}
+
+test "a folder that holds anything only gives way with --delete" with scenarios {
+  scenarios.run(main, autostart: false, other_programs: _ => main(), () => {
+    write_file("from/x", "a file\n")
+    write_file("from/y/z.txt", "z\n")
+    write_file("to/x/keep.txt", "mine\n")
+    write_file("to/y", "was a file\n")
+    expect run_command("--update from to") == CommandResult {
+      exit_code: 1,
+      stdout: "2 copied, 1 kept, 0 removed, 1 failed\nx: different kind\n4 compared, 1 difference\n",
+      stderr: "manyhands: can't copy x: the folder isn't empty\n",
+    }
+
+    expect read_file("to/x/keep.txt") == "mine\n"
+    expect run_command("--update --delete from to")
+      == success("1 copied, 3 kept, 1 removed, 0 failed", 4)
+    expect describe("to") == describe("from")
+  })
+}
+
+test "an update that can't start changes nothing" with scenarios {
+  with_sample(() => {
+    write_file("to/y/z.txt", "z\n")
+    change_files(() => {
+      file_details.make_symlink("to", "link-to")
+      file_details.make_symlink("absent", "link-absent")
+    })
+
+    before = describe(".")
+    in_source = refusal("the destination is the source, or is inside it")
+    expect run_command("--update --delete to/y to")
+      == refusal("the source is inside the destination")
+    expect run_command("--update to/y link-to") == refusal("the source is inside the destination")
+    expect run_command("--update to to/y") == in_source
+    expect run_command("--update to link-to") == in_source
+    expect run_command("--update to to/new") == refusal("the destination is inside the source")
+    expect run_command("--update to from/plain") == refusal(`"from/plain": it isn't a folder`)
+    expect run_command("--update from link-absent") == refusal(`"link-absent": it isn't a folder`)
+    for options in ["--delete from new", "--update --compare-only from to"] {
+      result = run_command(options)
+      expect result.exit_code == 2 and result.stdout == "" and result.stderr.contains("--update")
+    }
+
+    expect describe(".") == before
+  })
+}
+
+test "an update is refused on a disk that ignores modes" with scenarios {
+  with_sample(() => {
+    main_host().edit_disk(disk => { disk.fixed_mode = 0o755 })
+    write_file("to/mine", "mine")
+    before = describe("to")
+    result = run_command("--update --delete from to")
+    expect result.exit_code == 2 and result.stderr.contains("can't be made private")
+    expect describe("to") == before
+  })
+}
+
+test "an empty folder is filled, whatever its mode and owner, and through a link" with scenarios {
+  (mode, user, name) = each((0, 0, "to"), (0o300, 0, "to"), (0o555, 0, "link"), (0o1777, 7, "link"))
+  with_sample(() => {
+    change_files(() => {
+      io.make_folders("to")
+      file_details.make_symlink("to", "link")
+      file_details.chown("to", user, none)
+      file_details.chmod("to", mode)
+    })
+
+    expect run_command("--update from {name}")
+      == success("10 copied, 1 kept, 0 removed, 0 failed", 11)
+    expect describe("to") == describe("from")
+  })
+}
+
+test "a file with another owner is only kept if owners are ignored" with scenarios {
+  with_sample(() => {
+    expect run_command("from to").exit_code == 0
+    change_files(
+      () => for name in ["nothing", "empty"] { file_details.chown("to/{name}", 9, none) }
+    )
+    expect run_command("--update --ignore-owners from to")
+      == success("0 copied, 11 kept, 0 removed, 0 failed", 11)
+    expect run_command("--compare-only from to")
+      == differences(["nothing: different owner", "11 compared, 1 difference"])
+    expect run_command("--update from to") == success("1 copied, 10 kept, 0 removed, 0 failed", 11)
+  })
+}

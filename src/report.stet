@@ -30,6 +30,10 @@ pub fn mismatch_line(mismatch: Mismatch) -> Text {
   "{path_text(mismatch.path)}: {description}"
 }
 
+pub fn update_line(copied: Int, kept: Int, removed: Int, failed: Int) -> Text {
+  "{copied} copied, {kept} kept, {removed} removed, {failed} failed"
+}
+
 test path_text {
   ""                      => "."
   "café/a b"              => "café/a b"
