@@ -440,3 +440,118 @@ test "a file with another owner is only kept if owners are ignored" with scenari
     expect run_command("--update from to") == success("1 copied, 10 kept, 0 removed, 0 failed", 11)
   })
 }
+
+// Gives each entry of `top` that isn't a folder another name in `snapshot`, as `cp -al` does.
+fn make_snapshot(top: Path, snapshot: Path) {
+  io.make_folders(snapshot)
+  for name in io.list_names(top) {
+    if file_details.metadata("{top}/{name}", false)?.kind == :folder {
+      make_snapshot("{top}/{name}", "{snapshot}/{name}")
+    } else {
+      file_details.make_hard_link("{top}/{name}", "{snapshot}/{name}")
+    }
+  }
+}
+
+fn by_path(lines: [Text]) -> Map<Text, Text> {
+  Map.of(lines, line => (copy line.cut(' ').0, copy line.cut(':').1 else ""))
+}
+
+test "an update harms nothing else, and with --delete leaves a faithful copy" (
+  twins: List<Twin>,
+  workers: u8,
+) with scenarios {
+  has_snapshot = each(false, true)
+  scenarios.run(main, autostart: false, other_programs: _ => main(), () => {
+    change_files(() => {
+      make_tree("from", twins.map(twin => twin.seed))
+      make_tree("to", twins.map(twin => twin.second()))
+      if has_snapshot { make_snapshot("to", "snap") } else { io.make_folders("snap") }
+    })
+
+    (source, snapshot, had) = (describe("from"), describe("snap"), by_path(describe("to")))
+    wanted = by_path(source)
+    _ = run_command("-j {workers % 3 + 1} --update from to")
+    has = by_path(describe("to"))
+    expect had.all((path, details) => wanted.has(path) or has.get(path) == details)
+    expect has.all((path, _) => wanted.has(path) or had.has(path))
+
+    removed = had.count((path, _) => not wanted.has(path))
+    result = run_command("-j {workers % 3 + 1} --update --delete from to")
+    expect result.exit_code == 0 and result.stdout.contains(" {removed} removed, 0 failed")
+    expect describe("to") == source and describe("from") == source and describe("snap") == snapshot
+    expect run_command("--update from to")
+      == success("0 copied, {source.size} kept, 0 removed, 0 failed", source.size)
+  })
+}
+
+// Runs a scene in which "to" is an old copy of the sample, that needs each kind of change.
+fn with_old_copy(scene: fn()) {
+  with_sample(() => {
+    expect run_command("from to").exit_code == 0
+    change_files(() => {
+      io.save("to/plain", "old")
+      io.save("to/three", "split")
+      io.remove("to/empty")
+      io.save("to/empty", "a file")
+      io.remove("to/pipe")
+      io.make_folders("to/pipe")
+      make_snapshot("to", "snap")
+    })
+
+    scene()
+  })
+}
+
+test "an update ends the same wherever it or a worker is killed" with scenarios {
+  set_time_limit(120s)
+  may_delete = each(false, true)
+  command = if may_delete { "-j 2 --update --delete from to" } else { "-j 2 --update from to" }
+  with_old_copy(() => {
+    if may_delete {
+      for path in ["to/pipe/inner", "to/old/inner"] { write_file(path, "") }
+    }
+
+    (source, snapshot) = (describe("from"), describe("snap"))
+    var result = simulate(only: [:process_crash], () => run_command(command))
+    if result.exit_code == Int(unix.SignalKind.kill.exit_code()) { result = run_command(command) }
+    expect result.exit_code == 0 and describe("to") == source
+    expect describe("from") == source and describe("snap") == snapshot
+  })
+}
+
+test "an update finishes a copy, wherever that was killed" with scenarios {
+  set_time_limit(120s)
+  with_sample(() => {
+    _ = simulate(only: [:process_crash], () => run_command("-j 2 from to"))
+    expect run_command("--update from to").exit_code == 0 and describe("to") == describe("from")
+  })
+}
+
+const last_update_operation = 500
+
+test "at each moment of an update, a name is whole and what's unfinished is private"
+    with scenarios {
+  set_time_limit(120s)
+  operation = each(1..=last_update_operation)
+  with_old_copy(() => {
+    change_files(() => file_details.chown("to", 7, none))
+    (had, wanted) = (describe("to"), describe("from"))
+    (result, seen) = sim.pause_at_file_operation(
+      operation,
+      1m,
+      () => run_command("-j 2 --update from to"),
+      _ => describe("to"),
+    )
+
+    expect result.exit_code == 0
+    if operation == last_update_operation { expect seen is none }  // So no operation was left out.
+    lines = seen else return
+    for path in ["./plain", "./three"] {
+      expect [by_path(had).get(path), by_path(wanted).get(path)].has(by_path(lines).get(path))
+    }
+
+    is_private = lines[0].starts_with(". = .: folder {0o700} 0:")
+    expect is_private or lines[1..] == had[1..] or lines[1..] == wanted[1..]
+  })
+}
