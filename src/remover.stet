@@ -66,7 +66,9 @@ fn Remover.remove(edit self, step: Step, edit steps: List<Step>, edit removals: 
 fn Remover.names_to_remove(self, folder: Place) -> List<Name> {
   metadata = folder.metadata()
   if not @may_enter(folder, metadata) { return [] }
-  make_private(folder, metadata)
+
+  // Its owner needs every right, and Stet restricts changes in a sticky folder.
+  if (metadata.mode & 0o1700) != 0o700 { make_private(folder, metadata) }
   tree.entries_in(folder.open(:read)).map(entry => entry.name)
 }
 

@@ -40,11 +40,12 @@ test "without leave to delete, only scratch files go" {
 
 test "what can't be removed is reported with its folder, and the rest still goes" {
   for name in ["a", "b"] { Fs.files["to/old/{name}"] = [] }
+  file_details.chmod("to/old", 0o755)
   FileControl.remove_in.answer_next(:failed(:not_empty))
   FileControl.remove_in.answer_next(:failed(:denied))
   (count, failures) = clear_old(may_delete: true)
   [name] = io.list_names("to/old") else panic("one file stays")
-  expect count == 1
+  expect count == 1 and file_details.metadata("to/old", false)?.mode == 0o755
   expect failures == ["old/{name}: access is denied", "old: the folder isn't empty"]
 }
 

@@ -51,3 +51,13 @@ assert result.stderr.splitlines() == [
     "manyhands: can't remove old/theirs: the folder isn't empty",
     "manyhands: can't remove old/theirs/file: access is denied",
 ]
+
+# A new disk's mount point has such a folder, which can't even be read.
+os.makedirs("disk/lost+found", 0o700)
+os.chown("disk/lost+found", 1234, 5678)
+os.mkdir("empty")
+assert run("--update", "empty", "disk", code=1, prefix=prefix).stdout.splitlines() == [
+    "0 copied, 1 kept, 0 removed, 0 failed",
+    "lost+found: not in the source",
+    "2 compared, 1 difference",
+]
