@@ -176,7 +176,7 @@ fn Comparer.examine_inside(
 
 spec fn name_count(findings: Findings) -> Int { findings.same_count + findings.names.size }
 
-spec fn is_listing_of(folder: OpenFile, entries: [Entry]) -> Bool {
+pub spec fn is_listing_of(folder: OpenFile, entries: [Entry]) -> Bool {
   any tree.entries_in(asked) returned found { identical(asked, folder) and found == entries }
 }
 

@@ -110,7 +110,7 @@ fn Copier.attempt(edit self, task: CopyTask) -> CopyOutcome {
   :done
 }
 
-spec fn leads_to(path: [u8], place: Place) -> Bool {
+pub spec fn leads_to(path: [u8], place: Place) -> Bool {
   any Tree.locate(_, asked) returned found { asked == path and found == place }
 }
 

@@ -104,6 +104,19 @@ fn copy_tree(source: Top, destination: Top, settings: pool.Settings, is_update: 
 
 // Returns whether every entry was copied or kept, and all that was to be removed is gone.
 fn update_tree(source: Top, destination: Top, settings: pool.Settings, rules: UpdateRules) -> Bool {
+  // It says so exactly when the plan has settled every entry, and nothing has failed.
+  claim if succeeds {
+    any Update.is_finished(done) returned true {
+      result
+        == (done.plan.failures.is_empty()
+          and done.not_copied.is_empty()
+          and done.not_removed.is_empty())
+    }
+  }
+
+  claim Update.is_finished never returned false
+  claim before Update.new(given, _) { given == rules }
+
   top = destination.open_to_edit()
   var work = Update.new(rules, run: Random.below(1 << 56))
   command = worker_command(:updater, source, destination)
@@ -113,7 +126,7 @@ fn update_tree(source: Top, destination: Top, settings: pool.Settings, rules: Up
     pool.run(edit work, command, settings)
   })
 
-  if not work.plan.is_finished() { panic("an entry was never settled") }
+  if not work.is_finished() { panic("an entry was never settled") }
 
   not_copied = work.plan.failures + work.not_copied
   print_failures("copy", not_copied)

@@ -5,7 +5,7 @@ import ./protocol {
   Child, CopyOutcome, Failure, FilePair, Id, Listing, Survey, TreePath, UpdateOutcome, UpdateReport,
   UpdateRules, UpdateTask, Work, path_below,
 }
-import ./sharing { Matching }
+import ./sharing { Matching, has_broken_link }
 
 pub type Update {
   pub readonly plan: Plan,
@@ -19,15 +19,20 @@ pub type Update {
   pub readonly not_copied: List<Failure> = [],  // These are apart from the plan's.
   pub readonly not_removed: List<Failure> = [],
 }
+  claim every method { @rules == old @rules }
 
 // `run` is a random number, for the names of scratch files.
 pub fn Update.new(rules: UpdateRules, run: Size) -> Update {
+  claim result.rules == rules
+
   Update { plan: Plan.new(is_postponing: true), rules, run, kept_files: Matching.new() }
 }
 
 // Call this once no task is left. Every name has been seen by then, so a shared file that has no
 // kept copy won't get one.
 pub fn Update.resume(edit self) { @plan.resume() }
+
+pub fn Update.is_finished(self) -> Bool { @plan.is_finished() }
 
 pub Update is Work {
   spec fn has_ready(self) -> Bool { @plan.has_ready() }
@@ -36,10 +41,24 @@ pub Update is Work {
   fn take_ready(edit self) -> Id? { @plan.take_ready() }
 
   fn task(self, id: Id, is_retry: Bool) -> UpdateTask {
+    claim result.rules == @rules
+
     UpdateTask { step: @plan.task(id, is_retry), rules: @rules, run: @run, id }
   }
 
   fn record(edit self, id: Id, take outcome: UpdateReport) {
+    // No failure is lost.
+    claim @not_removed == old @not_removed + (old outcome).removals.failures
+    claim if (old outcome).outcome is :folder(survey) {
+      @not_copied == old @not_copied + survey.failures
+    } else {
+      @not_copied == old @not_copied
+    }
+
+    claim if (old outcome).outcome is :failed(reason) {
+      Plan.record(id: id, outcome: :failed(reason)) returned _
+    }
+
     @removed_count += outcome.removals.count
     @not_removed.append(take outcome.removals.failures)
     @plan.record(id, @count(id, take outcome.outcome))
@@ -83,6 +102,13 @@ fn Update.path_of(self, id: Id) -> TreePath { @plan.task(id, is_retry: false).pa
 
 // Keeps a name that's right, unless a name that was kept before shares just one of its two files.
 fn Update.keep(edit self, path: [u8], files: FilePair) -> Bool {
+  claim result == not has_broken_link(old @kept_files.accepted + [files])
+  claim @kept_files.accepted == old @kept_files.accepted + if result { [files] } else { [] }
+
+  // The file's other names are linked to a copy that was kept, and never to one that wasn't.
+  claim result == Plan.adopt called
+  claim before Plan.adopt(_, file, adopted) { file == files.original and adopted == path }
+
   if not @kept_files.add(files) { return false }
   @plan.adopt(files.original, path)
   @kept_count += 1

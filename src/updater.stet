@@ -4,12 +4,12 @@ import file_details
 import system { FsError, OpenFile }
 import unix { Metadata }
 import ./attributes
-import ./comparer { Comparer, Pairing, paired }
-import ./copier { Copier, Refusal, finish_or_remove, make_private, remove }
+import ./comparer { Comparer, Pairing, is_listing_of, paired }
+import ./copier { Copier, Refusal, finish_or_remove, leads_to, make_private, remove }
 import ./pace
 import ./protocol {
   Child, CopyTask, Failure, FileKey, FilePair, Listing, Name, Removals, Survey, UpdateOutcome,
-  UpdateReport, UpdateRules, UpdateTask, path_below,
+  UpdateReport, UpdateRules, UpdateTask, joined, path_below,
 }
 import ./remover { Remover, remove_if_scratch }
 import ./scratch
@@ -61,6 +61,25 @@ pub fn Updater.perform(edit self, task: UpdateTask) -> UpdateReport {
 }
 
 fn Updater.attempt(edit self, task: UpdateTask, edit removals: Removals) -> UpdateOutcome {
+  // Nothing is written, or linked, under an entry's own name.
+  claim before Copier.copy_entry(_, _, made, _) { is_draft(made.name) }
+  claim before FileControl.link_in(first_folder, first_name, _, name) {
+    is_draft(name)
+      and task.step.action is :link_to(first)
+      and leads_to(first, Place { folder: first_folder, name: first_name })
+  }
+
+  // Without leave to delete, only scratch files and the task's own name are ever removed.
+  claim before FileControl.remove_in(folder, name) {
+    task.rules.may_delete
+      or scratch.is_scratch(name)
+      or is_draft(name)
+      or leads_to(task.step.path, Place { folder, name })
+  }
+
+  // A draft only takes a name once it's whole.
+  claim before rename(draft, _) { is_made(draft) }
+
   from = @source.locate(task.step.path)
   to = @destination.locate(task.step.path)
   draft = draft_for(to, task)
@@ -104,6 +123,18 @@ fn Updater.attempt(edit self, task: UpdateTask, edit removals: Removals) -> Upda
   :copied
 }
 
+spec fn is_draft(name: [u8]) -> Bool {
+  any scratch.name_for returned made { made == name }
+}
+
+spec fn is_made(draft: Place) -> Bool {
+  Copier.copy_entry(to: draft) returned _
+    or make_folder(draft) returned _
+    or any FileControl.link_in(_, _, folder, name) returned :done {
+      draft == Place { folder, name }
+    }
+}
+
 fn draft_for(to: Place, task: UpdateTask) -> Place {
   Place { folder: to.folder, name: scratch.name_for(task.run, task.id) }
 }
@@ -115,6 +146,24 @@ fn rename(draft: Place, to: Place) {
 }
 
 fn Updater.need(edit self, from: Place, to: Place, original: Metadata, rules: UpdateRules) -> Need {
+  // An entry may be kept exactly when it's found to be the same, and isn't the original itself.
+  claim if succeeds {
+    (result is :nothing | :verdict(_)) == Comparer.is_same(from: from, to: to) returned true
+  }
+
+  claim before Comparer.is_same(_, _, _, left, right, ignore_owners) {
+    left == original and not right.is_same_file(left) and ignore_owners == rules.ignore_owners
+  }
+
+  claim Comparer.is_same called
+    or not any Place.find returned some(found) { not found.is_same_file(original) }
+
+  // A worker decides alone only where no other name is involved.
+  claim if succeeds and result is :nothing | :new_copy { not tree.has_other_names(original) }
+  claim if succeeds and result is :nothing {
+    every Comparer.is_same(_, _, _, _, found, _) returned _ { not tree.has_other_names(found) }
+  }
+
   if to.find() is some(found)
       and not found.is_same_file(original)
       and (@comparer.is_same(from, to, original, found, rules.ignore_owners) catch _ { false }) {
@@ -141,7 +190,23 @@ fn Updater.update_folder(
   task: UpdateTask,
   edit removals: Removals,
 ) -> Survey {
-  // This comes first, so that nothing changes if it fails.
+  // Nothing changes until the original is listed, and only names that it lacks are cleared.
+  claim before Updater.prepare_folder(_, _, _, _, _) { tree.entries_in returned _ }
+  claim before paired(originals, _) {
+    any Place.open(place, _) returned folder { place == from and is_listing_of(folder, originals) }
+  }
+
+  claim before Remover.clear(_, path, _, _) {
+    any paired returned names {
+      any name in names.extra { path == joined(task.step.path, name) }
+    }
+  }
+
+  // Each name that the original lists is counted, handed back or reported, once.
+  claim if succeeds {
+    any paired returned names { name_count(result) == names.both.size + names.missing.size }
+  }
+
   original = from.open(:read)
   entries = tree.entries_in(original)
 
@@ -154,7 +219,9 @@ fn Updater.update_folder(
 
   listing = Listing { stays_open: @copier.stays_open(original, metadata) }
   var survey = Survey { is_kept, listing }, names = both.map(entry => entry.name)
-  for name in take missing {
+  for index, name in take missing {
+    invariant name_count(survey) + names.size == both.size + index
+
     // A disk that ignores case also finds an entry by names that aren't its own.
     if is_kept and (Place { folder: duplicate.id(), name }.find() catch _ { none }) is not none {
       path = path_below(task.step.path, name)
@@ -165,7 +232,10 @@ fn Updater.update_folder(
   }
 
   deadline = Clock.monotonic() + pace.max_folder_time
-  for name in take names {
+  spec reported = survey.failures.size
+  for index, name in take names {
+    invariant name_count(survey) == reported + index
+
     // One of the entries may be what killed the last worker, so on a retry each gets its own task.
     // That task also tries again after a failure here, and reports it.
     (source, target) =
@@ -177,6 +247,14 @@ fn Updater.update_folder(
   }
 
   survey
+}
+
+spec fn name_count(survey: Survey) -> Int {
+  survey.listing.copied_count
+    + survey.listing.rest.size
+    + survey.kept_count
+    + survey.same.size
+    + survey.failures.size
 }
 
 // Leaves a folder in which entries come out as they would in a new one. Returns true if it's kept.
@@ -233,6 +311,8 @@ fn Updater.update_if_simple(
   task: UpdateTask,
   edit survey: Survey,
 ) -> Bool {
+  claim name_count(survey) == name_count(old survey) + if succeeds and result { 1 } else { 0 }
+
   metadata = from.metadata()
   if metadata.kind is :folder or metadata.size > pace.max_small_file_bytes { return false }
   match @need(from, to, metadata, task.rules) {

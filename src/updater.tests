@@ -21,7 +21,7 @@ fn update_tree(may_delete: Bool = false, way: Try = :plain) -> Update {
     work.resume()
   }
 
-  expect work.plan.is_finished()
+  expect work.is_finished()
   work
 }
 
