@@ -41,7 +41,7 @@ pub Update is Work {
   fn take_ready(edit self) -> Id? { @plan.take_ready() }
 
   fn task(self, id: Id, is_retry: Bool) -> UpdateTask {
-    claim result.rules == @rules
+    claim result.rules == @rules and result.step == @plan.task(id, is_retry)
 
     UpdateTask { step: @plan.task(id, is_retry), rules: @rules, run: @run, id }
   }
@@ -83,6 +83,10 @@ fn Update.count(edit self, id: Id, take outcome: UpdateOutcome) -> CopyOutcome {
 }
 
 fn Update.count_inside(edit self, id: Id, take survey: Survey) -> Listing {
+  // The plan hears what the worker said, and of the names that weren't kept.
+  claim result.stays_open == (old survey).listing.stays_open
+  claim (old survey).listing.rest.is_prefix_of(result.rest)
+
   if survey.is_kept { _ = @kept_folders.add(id) }
   @copied_count += survey.listing.copied_count
   @kept_count += survey.kept_count

@@ -69,6 +69,11 @@ fn Updater.attempt(edit self, task: UpdateTask, edit removals: Removals) -> Upda
       and leads_to(first, Place { folder: first_folder, name: first_name })
   }
 
+  // A file with other names is only copied when the plan says so.
+  claim before Copier.copy_entry(_, _, _, metadata) {
+    metadata.links <= 1 or task.step.action is :copy_first
+  }
+
   // Without leave to delete, only scratch files and the task's own name are ever removed.
   claim before FileControl.remove_in(folder, name) {
     task.rules.may_delete
@@ -200,6 +205,10 @@ fn Updater.update_folder(
     any paired returned names {
       any name in names.extra { path == joined(task.step.path, name) }
     }
+  }
+
+  claim if succeeds and result.listing.stays_open {
+    Copier.stays_open(metadata: metadata) returned true
   }
 
   // Each name that the original lists is counted, handed back or reported, once.
