@@ -1,16 +1,18 @@
 # Notes
 
 ## Open questions
-- Should an update replace a file that's a hard link to some other file of the source, and not to its
-  own original? It's kept now if it's equal to its own, as the ticket's words have it, although a
-  later edit to that other file would then change the copy too.
+- Should an update replace a file that's a hard link to some other file of the source, and not to
+  its own original? It's kept now if it's equal to its own, as the ticket's words have it, although
+  a later edit to that other file would then change the copy too.
 - Should `--delete` empty a disk that's mounted on a folder which the source lacks? It doesn't now,
   since a mount may show files from outside the destination. The folder is reported as not removed.
-- Should an update refuse a bind mount that shows a part of the source in the destination? It refuses
-  the source's top, and a folder that is its own original. It takes any other that's mounted at a
-  name in both trees, or at DESTINATION, for a part of the destination. Rule 8 can't hold there.
+- Should an update refuse a bind mount that shows a part of the source in the destination? It
+  refuses the source's top, and a folder that is its own original. It takes any other that's mounted
+  at a name in both trees, or at DESTINATION, for a part of the destination. Rule 8 can't hold
+  there.
 - Should each replacement be synced before it takes its name? It isn't now, since that takes
-  milliseconds for each file. So a power cut, unlike a kill, may leave neither version on some disks.
+  milliseconds for each file. So a power cut, unlike a kill, may leave neither version on some
+  disks.
 
 ## Rules that must always hold
 1. Names that shared one file in the source share one file in the copy, and no others do.
@@ -24,12 +26,14 @@
    moment, even if a worker dies.
 8. An update changes nothing outside the destination. A snapshot that shares files with it by hard
    links keeps its contents, modes, owners, modification times and attributes.
-9. An update with `--delete` that exits with 0 leaves the same tree as a new copy would, whatever was
-   there, for any number of workers, and whichever die. "The same" is as the comparison judges it.
+9. An update with `--delete` that exits with 0 leaves the same tree as a new copy would, whatever
+   was there, for any number of workers, and whichever die. "The same" is as the comparison judges
+   it.
 10. Without `--delete`, no name that the source lacks is removed, scratch files aside.
 11. Unless a folder is involved, a name that's being replaced always holds its whole old version or
     its whole new one.
-12. If a copy or an update is killed at any point, `--update` finishes it, and leaves no scratch files.
+12. If a copy or an update is killed at any point, `--update` finishes it, and leaves no scratch
+    files.
 
 ## Other rules
 - An entry that can't be copied is reported and left out, and the rest is still copied. A folder
@@ -60,13 +64,15 @@
 - An access list counts as lost unless the same list can be read back from the copy.
 - An attribute whose name isn't UTF-8 is left out, and its entry is listed as "can't be compared".
 - The copy doesn't inherit a default access list from the folder that it's put in.
-- In a printed path, a backslash, a control character or a byte that isn't UTF-8 is written as `\xNN`.
+- In a printed path, a backslash, a control character or a byte that isn't UTF-8 is written as
+  `\xNN`.
 - An update keeps a device or a socket that's the same as its original, although it can't make one.
 - An update leaves the copy of a folder that can't be listed as it was, with all that's in it.
-- An update removes a file, or an empty folder, that's named `.manyhands-scratch-` and 32 hex digits,
-  unless the source has it. That goes for the folders that the source lacks too, up to any other
-  disk. It doesn't count as removed.
-- Each path that can't be removed counts as failed, and so does each folder that stays because of it.
+- An update removes a file, or an empty folder, that's named `.manyhands-scratch-` and 32 hex
+  digits, unless the source has it. That goes for the folders that the source lacks too, up to any
+  other disk. It doesn't count as removed.
+- Each path that can't be removed counts as failed, and so does each folder that stays because of
+  it.
 - On a disk that ignores case, an entry fails if its name leads to one that's spelled otherwise and
   that stays.
 - Nothing stops two updates of one destination from running at once. Each may make the other's

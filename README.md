@@ -9,6 +9,7 @@ lists of files and folders.
     tmp/main src tmp/copy                     # copies src to the new folder tmp/copy, and compares
     tmp/main -j 16 -v src tmp/other           # with 16 workers, logging each batch
     tmp/main --compare-only src tmp/copy      # only compares
+    tmp/main --update --delete src tmp/copy   # brings the copy up to date, and compares
 
 There's one worker for each CPU by default. Only root can keep other people's files theirs, so
 anyone else may want `--ignore-owners`.
@@ -22,6 +23,26 @@ rights, so 0660 and 0644 become 0600, and 2770 becomes 2700. It counts as copied
 different. What's inside such a folder keeps its own mode. Losing only a folder's default list, or
 another attribute, changes no mode.
 
+## Updating a copy
+Without `--update`, a destination that exists is refused. With it, that folder is made into what a
+new copy would be, and a missing one is made. It also finishes a copy or an update that was killed.
+The first line is like `3 copied, 5 kept, 2 removed, 0 failed`.
+
+- An entry other than a folder is kept, unwritten, if the comparison would find no difference in it,
+  so every byte is read. Any other is made under a scratch name, which then takes its place in one
+  step. If it can't be made, the old one stays. A snapshot that shares files with the copy, as after
+  `cp -al`, stays as it was.
+- Hard links are joined and split to match the source. A hard link to its own original is replaced.
+- A folder in both trees is kept, and gets the source's mode, owner, time and attributes. A stale
+  access list goes. Any other attribute that its original lacks stays, and is listed.
+- Names that the source lacks stay, and are listed. `--delete` removes them, and lets a folder that
+  holds anything give way to another kind of entry. What can't be removed counts as failed.
+- No symbolic link inside the destination is followed.
+
+An update exits with 2, and changes nothing, if the destination isn't a folder or a link to one, if
+it can't be made private, or if either folder is the other or is inside it. With little changed in a
+million entries, it takes two to three times as long as `--compare-only`.
+
 ## Limits
 - Devices and sockets are reported as not copied.
 - The attributes and access lists of pipes and symbolic links are neither copied nor compared, and
@@ -31,8 +52,13 @@ another attribute, changes no mode.
   hour.
 - Very deep trees are slow, since time grows with the square of the depth. 1,000 nested folders take
   under 1 s, 4,000 take about 15 s, and 16,000 take over 200 s.
-- A destination that exists is refused for now, even if it's an empty folder. So a copy can't be
-  merged into a tree, or resumed.
+- Only POSIX access lists count. Any other kind, such as NFSv4's, is an ordinary attribute, so
+  losing one changes no mode.
+- A disk that ignores modes, as exFAT and many SMB mounts do, can't keep a new copy private, even
+  where an access list is lost. An update is refused there, unless that disk's modes are private.
+- An update has to own the destination, or be able to take it over as root can. So it's refused on
+  a share that maps this user to another. A destination whose mode doesn't let its owner read it has
+  to be named directly, and not through a link.
 
 ## How it works
 The coordinator starts copies of itself as workers, and talks to them through pipes (`src/pool`).
@@ -40,6 +66,11 @@ A worker that lists a folder also copies the small files in it, and hands the ot
 `src/plan` and `src/entries` track what must wait: the extra names of a file wait for its first
 copy, and a folder gets its mode and time once it's filled, or at the end if its mode might shut
 this user out. The disk is synced as the copy goes on (`src/writeback`), and again when it ends.
+
+An update follows the same plan (`src/update`), with workers that compare before they copy
+(`src/updater`) and clear what the source lacks (`src/remover`). The coordinator decides which
+shared files are kept. It copies none until every name has been seen, since any may have a copy to
+keep.
 
 Each worker's batches are sized to take
 50 ms (`src/pace`), and a dead worker's batch goes to the others (`src/backlog`). The comparison
@@ -51,16 +82,16 @@ comes back whole and is matched to it, is only tested.
 
 **Hard links**
 - A file with several names is copied by one name at a time, and not again once that has worked.
-- Each other name is linked to the very path at which that first copy was finished, and that path
-  never changes. That includes reading it back from the compact list that it's kept in.
+- Each other name is linked to the very path at which that first copy was finished or kept, and that
+  path never changes. That includes reading it back from the compact list that it's kept in.
 - A name belongs to the file that its worker reported. That the worker reports the right one, and
   finds the place on the disk that a path leads to, is only tested.
 
 **Folders**
-- Each name that a folder's worker lists is either copied by it or handed back, and the folder
-  waits for each that's handed back. Getting that list from the system is only tested.
-- The worker that makes a folder changes no mode, owner or attribute as it does so, apart from
-  copying the entries inside.
+- In a new copy, each name that a folder's worker lists is either copied by it or handed back. The
+  folder waits for each that's handed back. Getting that list from the system is only tested.
+- In a new copy, the worker that makes a folder changes no mode, owner or attribute as it does so,
+  apart from copying the entries inside.
 - A folder is only handed out to be finalized when nothing inside it is unsettled, and an entry is
   only settled by its own task ending or being given up.
 - A folder is only finalized early if its mode lets this user read and search the copy, whether or
@@ -70,19 +101,33 @@ comes back whole and is matched to it, is only tested.
 
 **Access lists**
 - A file that has an access list is created with no rights for its group or others, and so is every
-  folder below the top.
+  folder below a new copy's top.
 - The step that finishes a file or folder only sets a mode with such a right if the system listed no
   access list for the original, or the same list was read back from the copy. That no other step
   opens it up, and that a copy which keeps its list gets its whole mode, is only tested.
 
 **Finishing**
-- An unfinished plan always has a task that's ready or under way, and an entry has at most two tasks.
+- An unfinished plan always has a task that's ready or under way, once an update has let it go on to
+  the shared files. An entry has at most two tasks.
 - No task is lost, whichever workers die. So when the workers are done, every entry is settled.
   It isn't proved that a worker ever answers, or that its death is noticed.
 - Taking over a dead worker's batch doubles no task. A task is only given up at its fifth death, and
   alone in its batch.
 - After each batch, a worker's limit is set to one task, or to no more than fits in 50 ms at that
   batch's speed, and no batch is over its worker's limit. Measuring that speed is only tested.
+
+**Updates**
+- A folder that exists is only taken over with `--update`, and tasks only have leave to delete with
+  `--delete`.
+- A worker only offers to keep an entry that it found to be the same, by the comparison's own rule,
+  and that isn't the original itself. If either file has other names, it leaves the decision to the
+  coordinator, which keeps the name exactly when that breaks no link with those it has kept before.
+  That the workers and the coordinator then act on those answers is only tested.
+- Files and links are only made under a scratch name, which only takes an entry's name once making
+  it has succeeded. That this leaves a snapshot as it was is only tested.
+- Without `--delete`, a task removes nothing but scratch files and what has the task's own name.
+- A worker only starts on a folder once it has listed the original, and clears only names which that
+  listing lacks. That removal stays below those names is only tested.
 
 **The comparison**
 - A name that only one of two folders lists is reported as missing or extra. Each that both list is
@@ -102,10 +147,11 @@ comes back whole and is matched to it, is only tested.
   only tested.
 
 **The exit code** of a run that reaches its end is 0 exactly when that verdict is "the same" and no
-entry's task failed or was given up.
+entry's task failed or was given up. In an update, no worker may have reported any other failure
+either, such as a path that it couldn't remove.
 
-It's also proved that set-id bits are only set once the system has reported, or accepted, the
-original's owner and group for the copy.
+It's also proved that an entry is only finished with set-id bits once the system has reported, or
+accepted, the original's owner and group for the copy. A kept folder has its old ones until then.
 
 ## What's checked on every run
 - The runtime refuses any write outside the destination's path, in the workers too. Each worker
@@ -119,6 +165,11 @@ original's owner and group for the copy.
   a simulated machine, and with real processes by the scripts in `test/`. That includes the group
   that a copy inherits in a set-group-id folder.
 - What happens on a disk that takes no access lists. The tests imitate one, with a fake and with
-  strace. The two scripts that need strace are skipped without it.
-- That a destination which exists, or is inside the source, is refused.
-- Size: `slow/millions.py` copies two million entries, and then a million in one folder.
+  strace. The scripts that need strace are skipped without it.
+- That a destination which exists, or is inside the source, is refused, and an update's refusals.
+- That an update leaves a faithful copy whatever was there, harms nothing outside, is private until
+  it ends, leaves no scratch files and counts rightly. That's tried on generated pairs of trees,
+  with kills and pauses on a simulated machine, and on a real disk. Mounts are only tried on a fake
+  one.
+- Size: `slow/millions.py` copies two million entries, and then a million in one folder. It
+  also times an update of each, and deletes them.
