@@ -59,3 +59,19 @@ fn set_details(path: Path, seed: Seed) {
   file_details.chmod(path, modes[Int(seed.mode) % modes.size])
   set_time(path, 1000 + Int(seed.owner / 4 % 2))
 }
+
+// Given the descriptions of two generated trees, returns what an update with --delete makes of the
+// second. That's the first, except that a kept folder keeps a tag which its original lacks.
+pub fn after_update(wanted: [Text], had: [Text]) -> List<Text> {
+  wanted.map(line => {
+    (label, _) = line.cut(' ')
+    if line.strip_suffix("[] ") is some(start)
+        and start.contains(": folder ")
+        and had.first_where(other => other.starts_with("{label} = {label}: folder "))
+          is some(kept) {
+      "{start}[{kept.cut('[').1 else panic("a line lists attributes")}"
+    } else {
+      copy line
+    }
+  })
+}

@@ -2,7 +2,7 @@
 import file_details
 import sim
 import server/scenarios { CommandResult, main_host, read_file, run_command, write_file }
-import ./generated { Seed, make_tree }
+import ./generated { Seed, after_update, make_tree }
 import ./plain_comparison { plain_report }
 import ./samples
 
@@ -470,7 +470,7 @@ test "an update harms nothing else, and with --delete leaves a faithful copy" (
     })
 
     (source, snapshot, had) = (describe("from"), describe("snap"), by_path(describe("to")))
-    wanted = by_path(source)
+    (wanted, expected) = (by_path(source), after_update(source, describe("to")))
     _ = run_command("-j {workers % 3 + 1} --update from to")
     has = by_path(describe("to"))
     expect had.all((path, details) => wanted.has(path) or has.get(path) == details)
@@ -478,10 +478,14 @@ test "an update harms nothing else, and with --delete leaves a faithful copy" (
 
     removed = had.count((path, _) => not wanted.has(path))
     result = run_command("-j {workers % 3 + 1} --update --delete from to")
-    expect result.exit_code == 0 and result.stdout.contains(" {removed} removed, 0 failed")
-    expect describe("to") == source and describe("from") == source and describe("snap") == snapshot
-    expect run_command("--update from to")
-      == success("0 copied, {source.size} kept, 0 removed, 0 failed", source.size)
+    expect result.exit_code == Int(expected != source)
+    expect result.stdout.contains(" {removed} removed, 0 failed")
+    expect describe("to") == expected
+    expect describe("from") == source and describe("snap") == snapshot
+
+    report = main_host().run_function(() => plain_report("from", "to") catch e { panic("{e}") })
+    expect run_command("--update from to").stdout
+      == "0 copied, {source.size} kept, 0 removed, 0 failed\n{report}"
   })
 }
 

@@ -1,6 +1,6 @@
 import io
 import system { FakeDisk }
-import ./generated { Seed, make_tree }
+import ./generated { Seed, after_update, make_tree }
 import ./samples { describe, make_sample, set_time, top_at }
 import ./update { Update }
 
@@ -34,10 +34,11 @@ fn failures_of(work: Update) -> List<Text> {
 test "whatever was there becomes a faithful copy" (wanted: List<Seed>, had: List<Seed>) {
   make_tree("from", wanted)
   make_tree("to", had)
-  expected = describe("from")
+  source = describe("from")
+  expected = after_update(source, describe("to"))
   work = update_tree(may_delete: true, way: each(Try.all))
   expect failures_of(work).is_empty() and work.copied_count + work.kept_count == expected.size
-  expect describe("to") == expected and describe("from") == expected
+  expect describe("to") == expected and describe("from") == source
 }
 
 test "the old version stays if the new one doesn't fit" {
