@@ -1,20 +1,14 @@
 # Notes
 
 ## Open questions
-- Should an update replace a file that's a hard link to some other file of the source, and not to
-  its own original? It's kept now if it's equal to its own, as the ticket's words have it, although
-  a later edit to that other file would then change the copy too.
-- Should `--delete` empty a disk that's mounted on a folder which the source lacks? It doesn't now,
-  since a mount may show files from outside the destination. The folder is reported as not removed.
-- Should an update refuse a bind mount that shows a part of the source in the destination? It
-  refuses the source's top, and a folder that is its own original. It takes any other that's mounted
-  at a name in both trees, or at DESTINATION, for a part of the destination. Rule 8 can't hold
-  there.
-- Should each replacement be synced before it takes its name? It isn't now, since that takes
-  milliseconds for each file. So a power cut, unlike a kill, may leave neither version on some
-  disks.
+- Should an update look for scratch files inside an excluded folder? It doesn't now, since that
+  would walk all of it and change its time. They can only be there if a run that didn't exclude the
+  folder was killed, and an update that doesn't exclude it removes them.
 
 ## Rules that must always hold
+Where these speak of a tree or its names, they leave out what's excluded. What's mounted in the
+destination counts as the destination's, as README.md's limits say.
+
 1. Names that shared one file in the source share one file in the copy, and no others do.
 2. A folder gets its final mode and time only after everything inside it is settled, which means
    copied, or reported as not copied.
@@ -33,7 +27,9 @@
 11. Unless a folder is involved, a name that's being replaced always holds its whole old version or
     its whole new one.
 12. If a copy or an update is killed at any point, `--update` finishes it, and leaves no scratch
-    files.
+    files, even if a pattern such as `.*` matches their names.
+13. No excluded entry of mine is copied, replaced or removed, and nor is anything inside one.
+14. What isn't excluded is copied and compared as faithfully as without `--exclude`.
 
 ## Other rules
 - An entry that can't be copied is reported and left out, and the rest is still copied. A folder
@@ -69,11 +65,18 @@
 - An update keeps a device or a socket that's the same as its original, although it can't make one.
 - An update leaves the copy of a folder that can't be listed as it was, with all that's in it.
 - An update removes a file, or an empty folder, that's named `.manyhands-scratch-` and 32 hex
-  digits, unless the source has it. That goes for the folders that the source lacks too, up to any
-  other disk. It doesn't count as removed.
+  digits, unless the source has it, whatever pattern matches it. That goes for the folders that the
+  source lacks too, up to any other disk or excluded folder. It doesn't count as removed.
 - Each path that can't be removed counts as failed, and so does each folder that stays because of
-  it.
+  it, or because it holds an excluded entry. The excluded entry isn't counted or named. A folder
+  that stays is left private if its mode was in the way.
 - On a disk that ignores case, an entry fails if its name leads to one that's spelled otherwise and
-  that stays.
+  that stays, as an excluded one does.
+- The argument after `--exclude` is always its pattern, even if it begins with a dash. It needn't be
+  UTF-8.
+- Each name of a shared file is excluded or not by itself. A kept file may go on sharing with an
+  excluded name in the destination, as with a snapshot.
+- A destination inside the source is refused even if it's excluded, and so is an update's source
+  inside its destination.
 - Nothing stops two updates of one destination from running at once. Each may make the other's
   entries fail, or end its privacy early.

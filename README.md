@@ -59,6 +59,15 @@ million entries, it takes two to three times as long as `--compare-only`.
 - An update has to own the destination, or be able to take it over as root can. So it's refused on
   a share that maps this user to another. A destination whose mode doesn't let its owner read it has
   to be named directly, and not through a link.
+- An update keeps a hard link to some other file of the source, if it's equal to its own original.
+  A later edit to that other file then changes the copy too.
+- `--delete` doesn't empty a disk that's mounted on a folder which the source lacks. The folder is
+  reported as not removed.
+- What's mounted at DESTINATION, or at a name in both trees, counts as the destination's. **An update
+  changes it, even if it's a part of the source,** as a bind mount can be. Only the source's top,
+  and a folder that is its own original, are refused.
+- An update doesn't sync its replacements one by one. So a power cut, unlike a kill, may leave
+  neither version of a file on some disks. After one, update again.
 
 ## How it works
 The coordinator starts copies of itself as workers, and talks to them through pipes (`src/pool`).
