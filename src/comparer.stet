@@ -2,6 +2,7 @@
 import system { FileKind, FsError, OpenFile }
 import unix { Entry, Metadata }
 import ./attributes { attributes_of }
+import ./exclusions { Exclusions }
 import ./pace
 import ./protocol { Aspect, CompareTask, FileKey, FilePair, Findings, Name }
 import ./top { Top }
@@ -10,14 +11,20 @@ import ./tree { Place, Tree }
 pub type Comparer {
   source: Tree,
   destination: Tree,
+  exclusions: Exclusions,
   source_buffer: List<u8>,
   copy_buffer: List<u8>,
 }
 
-pub fn Comparer.open(source: Top, destination: Top) -> Comparer {
+pub fn Comparer.open(
+  source: Top,
+  destination: Top,
+  exclusions: Exclusions = Exclusions {},
+) -> Comparer {
   Comparer {
     source: Tree(source.open_to_read().into_handle()),
     destination: Tree(destination.open_to_read().into_handle()),
+    exclusions,
     source_buffer: tree.new_buffer(),
     copy_buffer: tree.new_buffer(),
   }
@@ -156,7 +163,10 @@ fn Comparer.examine_inside(
     earlier.shared.is_prefix_of(findings.shared)
   }
 
-  Pairing { both, missing, extra } = paired(tree.entries_in(original), tree.entries_in(duplicate))
+  Pairing { both, missing, extra } = paired(
+    @exclusions.filter(tree.entries_in(original)),
+    @exclusions.filter(tree.entries_in(duplicate)),
+  )
   deadline = Clock.monotonic() + pace.max_folder_time
   spec listed = both
   for index, entry in take both {

@@ -1,6 +1,6 @@
 import file_details
 import system { FakeDisk }
-import ./samples { set_time, top_at }
+import ./samples { excluding, set_time, top_at }
 
 with Fs, Disk, FileInfo, FileControl = FakeDisk.new()
 
@@ -41,5 +41,16 @@ test "a name that's in one folder alone is reported" {
   var comparer = Comparer.open(top_at("from"), top_at("to"))
   inside = comparer.perform(CompareTask { path: [] })
   expect inside.same_count == 1 and inside.names.is_empty()
+  expect inside.missing == ["a".bytes] and inside.extra == ["z".bytes]
+}
+
+test "an excluded name is neither counted nor reported, in either folder" {
+  for path in ["from/a.tmp", "from/both.tmp", "from/a", "to/both.tmp/inner", "to/z.tmp", "to/z"] {
+    Fs.files[path] = []
+  }
+
+  var comparer = Comparer.open(top_at("from"), top_at("to"), excluding(["*.tmp"]))
+  inside = comparer.perform(CompareTask { path: [], is_retry: each(false, true) })
+  expect inside.same_count == 0 and inside.names.is_empty()
   expect inside.missing == ["a".bytes] and inside.extra == ["z".bytes]
 }

@@ -3,6 +3,7 @@ import file_details
 import system { FileKind, FsError, OpenFile }
 import unix { Metadata }
 import ./attributes
+import ./exclusions { Exclusions }
 import ./pace
 import ./protocol { Action, Child, CopyOutcome, CopyTask, FileKey, Listing, Name }
 import ./top { Top }
@@ -15,6 +16,7 @@ pub type Copier {
   destination: Tree,
   first_copies: Tree,  // The destination again, since a link needs two of its folders open.
   destination_top: Metadata,
+  exclusions: Exclusions,
   buffer: List<u8>,
 }
 
@@ -27,13 +29,18 @@ pub table Refusal | message: Str {
   own_input       | "its copy is a folder of the source"
 }
 
-pub fn Copier.open(source: Top, destination: Top) -> Copier {
+pub fn Copier.open(
+  source: Top,
+  destination: Top,
+  exclusions: Exclusions = Exclusions {},
+) -> Copier {
   top = destination.open_to_edit()
   Copier {
     destination_top: file_details.metadata_of(top),
     source: Tree(source.open_to_read().into_handle()),
     destination: Tree(top.into_handle()),
     first_copies: Tree(destination.open_to_edit().into_handle()),
+    exclusions,
     buffer: tree.new_buffer(),
   }
 }
@@ -166,7 +173,7 @@ fn Copier.start_folder(
   claim never uses FileControl except [Copier.copy_if_simple]
 
   original = from.open(:read)
-  entries = tree.entries_in(original)
+  entries = @exclusions.filter(tree.entries_in(original))
   if not to.is_top() and Fs.mkdir(:below(to.folder, to.name), :private) is :failed(reason) {
     fail reason
   }

@@ -4,14 +4,14 @@ import ./access_lists { Fate, ListDisk, set_list }
 import ./generated { Seed, make_tree }
 import ./outsider { Outsider }
 import ./plan { Plan }
-import ./samples { describe, make_sample, top_at }
+import ./samples { describe, excluding, make_sample, top_at }
 
 with Fs, Disk, FileInfo, FileControl = FakeDisk.new()
 
 // Copies "from" to "to" one task at a time, and returns the failures.
-fn copy_tree() -> List<Text> {
+fn copy_tree(patterns: [Str] = []) -> List<Text> {
   io.make_folders("to")
-  var copier = Copier.open(top_at("from"), top_at("to")), order = Plan.new()
+  var copier = Copier.open(top_at("from"), top_at("to"), excluding(patterns)), order = Plan.new()
   while order.take_ready() is some(id) {
     order.record(id, copier.perform(order.task(id, is_retry: false)))
   }
@@ -257,4 +257,12 @@ test "a link that can't be made fails alone, and isn't replaced by a second copy
   names = io.list_names("to")
   expect names.size == 2
   expect names.all(name => file_details.metadata("to/{name}", false)?.links == 2)
+}
+
+test "an excluded folder isn't read, and its files' other names still share one" {
+  make_sample("from")
+  file_details.chmod("from/locked/inner", 0)
+  expect copy_tree(["inner", "p*"]).is_empty()
+  expect io.list_names("to") == ["empty", "link", "locked", "nothing", "three"]
+  expect io.list_names("to/locked") == ["two"] and io.is_same_file("to/locked/two", "to/three")
 }

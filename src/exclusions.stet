@@ -1,4 +1,5 @@
 // The names that the user wants left out, in both trees.
+import unix { Entry }
 
 // In a pattern, `*` stands for any bytes or none, and each other byte for itself.
 pub data Exclusions { patterns: List<List<u8>> = [] }
@@ -7,6 +8,12 @@ pub fn Exclusions.has(self, name: [u8]) -> Bool {
   claim result == @covers(name)
 
   @patterns.any(pattern => matches(pattern, name))
+}
+
+// Returns the entries of a listing that aren't excluded.
+pub fn Exclusions.filter(self, take entries: List<Entry>) -> List<Entry> {
+  if not @patterns.is_empty() { entries.retain(entry => not @has(entry.name)) }
+  entries
 }
 
 pub spec fn Exclusions.covers(self, name: [u8]) -> Bool {

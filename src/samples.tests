@@ -3,9 +3,14 @@ import file_details
 import io
 import system { FileTime }
 import unix { Metadata }
+import ./exclusions { Exclusions }
 import ./top { Top }
 
 pub fn top_at(path: Path) -> Top { Top.of(path, io.Folder.open_to_read(path).handle) }
+
+pub fn excluding(patterns: [Str]) -> Exclusions {
+  Exclusions { patterns: patterns.map(pattern => copy pattern.bytes) }
+}
 
 pub fn set_time(path: Path, seconds: Int) {
   time = FileTime.from_seconds(seconds, 123_456_789)
