@@ -3,24 +3,31 @@
 import file_details
 import unix { Metadata }
 import ./copier { make_private }
+import ./exclusions { Exclusions }
 import ./protocol { Failure, Name, Removals, TreePath, path_below }
 import ./scratch { is_scratch }
 import ./top { Top }
 import ./tree { Place, Tree }
 
-pub type Remover { destination: Tree, source_top: Metadata }
+pub type Remover { destination: Tree, source_top: Metadata, exclusions: Exclusions }
 
 // A path to remove. A folder that holds anything comes up a second time, after all that's in it.
 data Step { path: TreePath, is_second_try: Bool = false }
 
-pub fn Remover.open(source: Top, destination: Top) -> Remover {
+pub fn Remover.open(
+  source: Top,
+  destination: Top,
+  exclusions: Exclusions = Exclusions {},
+) -> Remover {
   Remover {
     destination: Tree(destination.open_to_edit().into_handle()),
     source_top: file_details.metadata_of(source.open_to_read()),
+    exclusions,
   }
 }
 
-// Removes the entry with all that's inside, or else just the scratch files among those.
+// Removes the entry with all that's inside, or else just the scratch files among those. What's
+// excluded stays, and isn't entered.
 pub fn Remover.clear(edit self, path: [u8], may_delete: Bool, edit removals: Removals) {
   // Without leave to delete, it changes nothing but scratch files.
   claim before FileControl.remove_in(_, name) { may_delete or is_scratch(name) }
@@ -50,6 +57,12 @@ pub fn Remover.clear_inside(edit self, path: [u8], may_delete: Bool, edit remova
 fn Remover.remove(edit self, step: Step, edit steps: List<Step>, edit removals: Removals) {
   place = @destination.locate(step.path)
 
+  // A scratch file isn't the user's, so it goes whatever pattern matches it.
+  if @exclusions.has(place.name) {
+    _ = remove_if_scratch(place)
+    return
+  }
+
   // Trying first means that a folder is only emptied if it can then go. A bind mount can't.
   match FileControl.remove_in(place.folder, place.name) {
     :done => if not is_scratch(place.name) { removals.count += 1 }
@@ -75,7 +88,7 @@ fn Remover.names_to_remove(self, folder: Place) -> List<Name> {
 // A folder that the source has lost since an update was killed may still hold its scratch files.
 fn Remover.sweep(edit self, path: [u8], edit steps: List<Step>) {
   place = @destination.locate(path)
-  if remove_if_scratch(place) { return }
+  if remove_if_scratch(place) or @exclusions.has(place.name) { return }
   for name in @names_to_sweep(place) { steps.push(Step { path: path_below(path, name) }) }
 }
 

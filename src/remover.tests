@@ -1,15 +1,16 @@
 import io
 import system { FakeDisk }
-import ./samples { describe, make_sample, top_at }
+import ./samples { describe, excluding, make_sample, top_at }
 
 with Fs, Disk, FileInfo, FileControl = FakeDisk.new()
 
 const leftover = ".manyhands-scratch-0123456789abcdef0123456789abcdef"
 
 // Clears "to/old", and returns the number of paths that were removed, and the failures.
-fn clear_old(may_delete: Bool, source: Path = "from") -> (Int, List<Text>) {
+fn clear_old(may_delete: Bool, source: Path = "from", patterns: [Str] = []) -> (Int, List<Text>) {
   io.make_folders(source)
-  var remover = Remover.open(top_at(source), top_at("to")), removals = Removals {}
+  var remover = Remover.open(top_at(source), top_at("to"), excluding(patterns))
+  var removals = Removals {}
   remover.clear("old", may_delete, edit removals)
   (
     removals.count,
@@ -57,4 +58,17 @@ test "neither the source nor another disk is entered" {
   (count, failures) = clear_old(may_delete, if is_source { "to/old" } else { "from" })
   expect count == 0 and failures.size == Int(may_delete)
   expect io.list_names("to/old") == [leftover]
+}
+
+test "an excluded entry stays at any depth, and only the folders above it are reported" {
+  for path in ["a", "gone/a", "inner/a", "inner/cache/a", "inner/cache/{leftover}"] {
+    Fs.files["to/old/{path}"] = []
+  }
+
+  before = describe("to/old/inner/cache")
+  expect clear_old(may_delete: false, patterns: ["cache"]) == (0, [])
+  expect clear_old(may_delete: true, patterns: ["cache"])
+    == (4, ["old/inner: the folder isn't empty", "old: the folder isn't empty"])
+  expect io.list_names("to/old") == ["inner"] and io.list_names("to/old/inner") == ["cache"]
+  expect describe("to/old/inner/cache") == before
 }

@@ -6,6 +6,7 @@ import unix { Metadata }
 import ./attributes
 import ./comparer { Comparer, Pairing, is_listing_of, paired }
 import ./copier { Copier, Refusal, finish_or_remove, leads_to, make_private, remove }
+import ./exclusions { Exclusions }
 import ./pace
 import ./protocol {
   Child, CopyTask, Failure, FileKey, FilePair, Listing, Name, Removals, Survey, UpdateOutcome,
@@ -22,6 +23,7 @@ pub type Updater {
   first_copies: Tree,  // The destination again, since a link needs two of its folders open.
   source_top: Metadata,
   destination_top: Metadata,
+  exclusions: Exclusions,
   copier: Copier,
   comparer: Comparer,
   remover: Remover,
@@ -34,7 +36,11 @@ type Need =
   | shared(FileKey)    // The plan has to say whether it's copied or linked.
   | new_copy
 
-pub fn Updater.open(source: Top, destination: Top) -> Updater {
+pub fn Updater.open(
+  source: Top,
+  destination: Top,
+  exclusions: Exclusions = Exclusions {},
+) -> Updater {
   (from, to) = (source.open_to_read(), destination.open_to_edit())
   Updater {
     source_top: file_details.metadata_of(from),
@@ -42,9 +48,10 @@ pub fn Updater.open(source: Top, destination: Top) -> Updater {
     source: Tree(from.into_handle()),
     destination: Tree(to.into_handle()),
     first_copies: Tree(destination.open_to_edit().into_handle()),
-    copier: Copier.open(source, destination),
-    comparer: Comparer.open(source, destination),
-    remover: Remover.open(source, destination),
+    exclusions,
+    copier: Copier.open(source, destination, exclusions),
+    comparer: Comparer.open(source, destination, exclusions),
+    remover: Remover.open(source, destination, exclusions),
   }
 }
 
@@ -221,8 +228,12 @@ fn Updater.update_folder(
 
   is_kept = @prepare_folder(original, metadata, to, task)
   duplicate = to.open(:read)
-  Pairing { both, missing, extra } = paired(entries, tree.entries_in(duplicate))
-  for name in extra {
+
+  // Excluded names are paired too, since one that the source has is never a scratch file's.
+  pairing = paired(entries, tree.entries_in(duplicate))
+  both = @exclusions.filter(take pairing.both)
+  missing = pairing.missing.filter(name => not @exclusions.has(name))
+  for name in pairing.extra {
     @remover.clear(path_below(task.step.path, name), task.rules.may_delete, edit removals)
   }
 

@@ -1,7 +1,7 @@
 import io
 import system { FakeDisk }
 import ./generated { Seed, after_update, make_tree }
-import ./samples { describe, make_sample, set_time, top_at }
+import ./samples { describe, excluding, make_sample, set_time, top_at }
 import ./update { Update }
 
 with Fs, Disk, FileInfo, FileControl = FakeDisk.new()
@@ -9,8 +9,8 @@ with Fs, Disk, FileInfo, FileControl = FakeDisk.new()
 type Try = plain | retry | retry_after_first
 
 // Updates "to" from "from" one task at a time, trying each in that way.
-fn update_tree(may_delete: Bool = false, way: Try = :plain) -> Update {
-  var updater = Updater.open(top_at("from"), top_at("to"))
+fn update_tree(may_delete: Bool = false, way: Try = :plain, patterns: [Str] = []) -> Update {
+  var updater = Updater.open(top_at("from"), top_at("to"), excluding(patterns))
   var work = Update.new(UpdateRules { may_delete, ignore_owners: false }, run: 7)
   for _ in 0..2 {
     while work.take_ready() is some(id) {
@@ -135,4 +135,35 @@ test "a file that's a hard link to its own original is replaced" {
   for name in 0..2 { file_details.make_hard_link("from/{name}", "to/{name}") }
   expect update_tree().copied_count == 2 and describe("to") == describe("from")
   for name in 0..2 { expect inode_of("to/{name}") != inode_of("from/{name}") }
+}
+
+test "a folder that holds an excluded entry doesn't give way to a file" {
+  Fs.files["from/x"] = "a file".bytes
+  for name in ["keep.conf", "other"] { Fs.files["to/x/{name}"] = "mine".bytes }
+  work = update_tree(may_delete: true, way: each(Try.all), patterns: ["*.conf"])
+  expect failures_of(work) == ["x: the folder isn't empty"]
+  expect io.list_names("to") == ["x"] and io.list_names("to/x") == ["keep.conf"]
+}
+
+test "an excluded name isn't replaced by one in another case" {
+  Fs.ignores_case = true
+  Fs.files[each("from/CACHE", "from/CACHE/new")] = "new".bytes
+  Fs.files[each("to/cache", "to/cache/mine")] = "mine".bytes
+  before = describe("to/cache")
+  work = update_tree(may_delete: true, way: each(Try.all), patterns: ["cache"])
+  expect failures_of(work) == ["CACHE: it already exists"]
+  expect io.list_names("to") == ["cache"] and describe("to/cache") == before
+}
+
+test "a scratch file goes although it's hidden, unless the source has its name" {
+  (mine, leftover) = (scratch.name_for(8, 0).utf8_lossy(), scratch.name_for(8, 1).utf8_lossy())
+  Fs.files["from/{mine}"] = "theirs".bytes
+  for path in [mine, leftover, "old/{leftover}", "old/.mine", ".full/{leftover}"] {
+    Fs.files["to/{path}"] = "old".bytes
+  }
+
+  work = update_tree(may_delete: each(false, true), way: each(Try.all), patterns: [".*"])
+  expect work.copied_count == 0 and work.kept_count == 1 and work.removed_count == 0
+  expect io.list_names("to") == [".full", mine, "old"] and io.read_text("to/{mine}") == "old"
+  expect io.list_names("to/old") == [".mine"] and io.list_names("to/.full") == [leftover]
 }
