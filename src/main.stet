@@ -8,6 +8,7 @@ import ./comparer { Comparer }
 import ./comparison { Comparison, Mismatch }
 import ./copier { Copier }
 import ./destination { create_destination, take_over_destination }
+import ./exclusions { Exclusions }
 import ./plan { Plan }
 import ./pool { WorkerCount }
 import ./protocol {
@@ -31,6 +32,7 @@ data Options {
   update: Bool,                     // make a DESTINATION that exists into what a new copy would be
   delete: Bool,                     // with --update, remove the names that the source lacks
   compare_only: Bool,               // copy nothing, and compare two folders that exist
+  exclude: List<cli.AnyText>,       // leave out the names that match, where * is any bytes
   ignore_owners: Bool,              // don't count another owner or group as a difference
   verbose: Bool,                    // log the size and time of each batch
   worker: Role?,                    // for internal use: act as a worker
@@ -38,12 +40,15 @@ data Options {
   destination_identity: Text = "",  // for internal use: the same for DESTINATION
 }
   where update or not delete, "--delete needs --update",
-    not (update and compare_only), "--update can't be used with --compare-only"
+    not (update and compare_only), "--update can't be used with --compare-only",
+    exclude.all(pattern => not pattern.text().is_empty() and not pattern.text().has('/')),
+    "--exclude takes a pattern for one name, which can't be empty or have a slash"
 
 Options is cli.Cli {
   source as "SOURCE",
   destination as "DESTINATION",
   workers as "-j --workers N",
+  exclude as "--exclude PATTERN",
   verbose as "-v --verbose"
 
   worker as "--worker"
@@ -51,29 +56,36 @@ Options is cli.Cli {
 
 type Role = copier | updater | comparer
 
-fn worker_command(role: Role, source: Top, destination: Top) -> Command {
-  "/proc/self/exe --worker {any_argument(role.name)} --source-identity={any_argument(source.identity)} --destination-identity={any_argument(destination.identity)} -- {any_argument(source.path)} {any_argument(destination.path)}"
+fn worker_command(role: Role, source: Top, destination: Top, patterns: [Text]) -> Command {
+  "/proc/self/exe --worker {any_argument(role.name)} --source-identity={any_argument(source.identity)} --destination-identity={any_argument(destination.identity)} --exclude={any_argument(patterns)} -- {any_argument(source.path)} {any_argument(destination.path)}"
 }
 
-fn act_as_worker(role: Role, source: Top, destination: Top) {
+fn act_as_worker(role: Role, source: Top, destination: Top, patterns: [Text]) {
+  exclusions = Exclusions { patterns: patterns.map(pattern => system.raw_name_bytes(pattern)) }
   match role {
     :copier => {
-      var hand = Copier.open(source, destination)
+      var hand = Copier.open(source, destination, exclusions)
       worker.serve<CopyTask, CopyOutcome>(task => hand.perform(task))
     }
     :updater => {
-      var hand = Updater.open(source, destination)
+      var hand = Updater.open(source, destination, exclusions)
       worker.serve<UpdateTask, UpdateReport>(task => hand.perform(task))
     }
     :comparer => {
-      var hand = Comparer.open(source, destination)
+      var hand = Comparer.open(source, destination, exclusions)
       worker.serve<CompareTask, Findings>(task => hand.perform(task))
     }
   }
 }
 
 // Returns whether every entry was copied.
-fn copy_tree(source: Top, destination: Top, settings: pool.Settings, is_update: Bool) -> Bool {
+fn copy_tree(
+  source: Top,
+  destination: Top,
+  patterns: [Text],
+  settings: pool.Settings,
+  is_update: Bool,
+) -> Bool {
   // It says so exactly when the plan has settled every entry, and none of them as failed.
   claim if succeeds {
     any Plan.is_finished(done) returned true { result == done.failures.is_empty() }
@@ -84,7 +96,7 @@ fn copy_tree(source: Top, destination: Top, settings: pool.Settings, is_update: 
 
   top = destination.open_to_edit()
   var work = Plan.new()
-  command = worker_command(:copier, source, destination)
+  command = worker_command(:copier, source, destination, patterns)
   sync_failure = writeback.while_syncing(top, () => pool.run(edit work, command, settings))
   if not work.is_finished() { panic("an entry was never settled") }
 
@@ -103,7 +115,13 @@ fn copy_tree(source: Top, destination: Top, settings: pool.Settings, is_update: 
 }
 
 // Returns whether every entry was copied or kept, and all that was to be removed is gone.
-fn update_tree(source: Top, destination: Top, settings: pool.Settings, rules: UpdateRules) -> Bool {
+fn update_tree(
+  source: Top,
+  destination: Top,
+  patterns: [Text],
+  settings: pool.Settings,
+  rules: UpdateRules,
+) -> Bool {
   // It says so exactly when the plan has settled every entry, and nothing has failed.
   claim if succeeds {
     any Update.is_finished(done) returned true {
@@ -119,7 +137,7 @@ fn update_tree(source: Top, destination: Top, settings: pool.Settings, rules: Up
 
   top = destination.open_to_edit()
   var work = Update.new(rules, run: Random.below(1 << 56))
-  command = worker_command(:updater, source, destination)
+  command = worker_command(:updater, source, destination, patterns)
   sync_failure = writeback.while_syncing(top, () => {
     pool.run(edit work, command, settings)
     work.resume()
@@ -167,6 +185,7 @@ fn print_mismatches(mismatches: [Mismatch]) {
 fn compare_trees(
   source: Top,
   destination: Top,
+  patterns: [Text],
   settings: pool.Settings,
   ignore_owners: Bool,
 ) -> Bool {
@@ -199,7 +218,7 @@ fn compare_trees(
   _ = source.open_to_read()
   _ = destination.open_to_read()
 
-  command = worker_command(:comparer, source, destination)
+  command = worker_command(:comparer, source, destination, patterns)
   var work = walk(Comparison.new(), command, settings)
   if work.needs_names() { work = walk(Comparison.with_names(), command, settings) }
   entry_count = work.entry_count
@@ -224,19 +243,21 @@ fn run(options: Options) -> u8 {
     take_over_destination never called and update_tree never called
   }
 
-  claim before update_tree(_, _, _, rules) {
+  claim before update_tree(_, _, _, _, rules) {
     rules.may_delete == options.delete and rules.ignore_owners == options.ignore_owners
   }
 
   // Owners are only ignored if the user asked for that.
-  claim before compare_trees(_, _, _, ignore_owners) { ignore_owners == options.ignore_owners }
+  claim before compare_trees(_, _, _, _, ignore_owners) { ignore_owners == options.ignore_owners }
 
   (from, to) = (options.source.path(), options.destination.path())
+  patterns = options.exclude.map(pattern => pattern.text())
   if options.worker is some(role) {
     act_as_worker(
       role,
       Top { path: from, identity: options.source_identity },
       Top { path: to, identity: options.destination_identity },
+      patterns,
     )
     return 0
   }
@@ -265,12 +286,13 @@ fn run(options: Options) -> u8 {
 
   is_whole = if has_old_copy {
     rules = UpdateRules { may_delete: options.delete, ignore_owners: options.ignore_owners }
-    update_tree(source, destination, settings, rules)
+    update_tree(source, destination, patterns, settings, rules)
   } else {
-    options.compare_only or copy_tree(source, destination, settings, is_update: options.update)
+    options.compare_only
+      or copy_tree(source, destination, patterns, settings, is_update: options.update)
   }
 
-  is_same = compare_trees(source, destination, settings, options.ignore_owners)
+  is_same = compare_trees(source, destination, patterns, settings, options.ignore_owners)
   if is_whole and is_same { 0 } else { 1 }
 }
 

@@ -559,3 +559,105 @@ test "at each moment of an update, a name is whole and what's unfinished is priv
     expect is_private or lines[1..] == had[1..] or lines[1..] == wanted[1..]
   })
 }
+
+fn paths_in(top: Path) -> List<Text> { by_path(describe(top)).keys() }
+
+test "excluded names are neither copied nor compared" with scenarios {
+  scenarios.run(main, autostart: false, other_programs: _ => main(), () => {
+    for (path, contents) in [
+      ("from/a.txt", "a\n"),
+      ("from/a.tmp", "t\n"),
+      ("from/.tmp", "t\n"),
+      ("from/cache/x.txt", "x\n"),
+      ("from/docs/cache", "a file\n"),
+      ("from/docs/caches", "kept\n"),
+      ("from/docs/b.txt", "b\n"),
+      ("from/docs/b.tmp.txt", "kept\n"),
+    ] {
+      write_file(path, contents)
+    }
+
+    expect run_command("--exclude cache --exclude *.tmp from copy")
+      == success("6 copied, 0 failed", 6)
+    expect paths_in("copy")
+      == [".", "./a.txt", "./docs", "./docs/b.tmp.txt", "./docs/b.txt", "./docs/caches"]
+    expect run_command("--compare-only from copy") == differences([
+      ".tmp: missing from the copy",
+      "a.tmp: missing from the copy",
+      "cache: missing from the copy",
+      "docs/cache: missing from the copy",
+      "10 compared, 4 differences",
+    ])
+
+    options = "--exclude c*c*e --exclude .* --exclude A.TMP --exclude ?.tmp"
+    expect run_command("--compare-only {options} from copy")
+      == differences(["a.tmp: missing from the copy", "7 compared, 1 difference"])
+  })
+}
+
+test "an update leaves excluded entries alone, even with --delete" with scenarios {
+  scenarios.run(main, autostart: false, other_programs: _ => main(), () => {
+    for (path, contents) in [
+      ("from/a.txt", "new\n"),
+      ("from/site.conf", "theirs\n"),
+      ("to/a.txt", "the old one\n"),
+      ("to/site.conf", "mine\n"),
+      ("to/lost+found/f", "found\n"),
+      ("to/old.txt", "old\n"),
+    ] {
+      write_file(path, contents)
+    }
+
+    expect run_command("--update --delete --exclude lost+found --exclude *.conf from to")
+      == success("1 copied, 1 kept, 1 removed, 0 failed", 2)
+    expect read_file("to/site.conf") == "mine\n" and read_file("to/lost+found/f") == "found\n"
+    expect run_command("--update from to") == differences([
+      "1 copied, 2 kept, 0 removed, 0 failed",
+      "lost+found: not in the source",
+      "4 compared, 1 difference",
+    ])
+  })
+}
+
+test "a folder that holds an excluded entry stays, and counts as failed" with scenarios {
+  scenarios.run(main, autostart: false, other_programs: _ => main(), () => {
+    write_file("from/a.txt", "a\n")
+    write_file("to/old/keep.conf", "mine\n")
+    write_file("to/old/x.txt", "x\n")
+    expect run_command("-j 1 --update --delete --exclude *.conf from to") == CommandResult {
+      exit_code: 1,
+      stdout: "1 copied, 1 kept, 1 removed, 1 failed\nold: not in the source\n3 compared, 1 difference\n",
+      stderr: "manyhands: can't remove old: the folder isn't empty\n",
+    }
+
+    expect paths_in("to/old") == [".", "./keep.conf"]
+  })
+}
+
+test "a pattern may begin with a dash" with scenarios {
+  scenarios.run(main, autostart: false, other_programs: _ => main(), () => {
+    for name in ["-v", "--old", "a"] { write_file("from/{name}", "") }
+    expect run_command("--exclude -v --exclude --* from to") == success("2 copied, 0 failed", 2)
+  })
+}
+
+test "the top is never excluded, and a pattern has to be for one name" with scenarios {
+  scenarios.run(main, autostart: false, other_programs: _ => main(), () => {
+    write_file("from/a.txt", "a\n")
+    write_file("from/docs/b.txt", "b\n")
+    expect run_command("--exclude * from copy") == success("1 copied, 0 failed", 1)
+    expect paths_in("copy") == ["."]
+    expect run_command("--update --exclude * from copy")
+      == success("0 copied, 1 kept, 0 removed, 0 failed", 1)
+
+    before = describe(".")
+    for options in ["--exclude docs/b.txt", "--exclude a --exclude docs/", "--exclude="] {
+      for operands in ["from other", "--update from copy", "--compare-only from copy"] {
+        result = run_command("{options} {operands}")
+        expect result.exit_code == 2 and result.stdout == "" and result.stderr.contains("--exclude")
+      }
+    }
+
+    expect describe(".") == before
+  })
+}
