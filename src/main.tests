@@ -3,7 +3,7 @@ import file_details
 import sim
 import server/scenarios { CommandResult, main_host, read_file, run_command, write_file }
 import ./generated { Seed, after_update, make_tree }
-import ./plain_comparison { plain_report }
+import ./plain_comparison { is_excluded, plain_report }
 import ./samples
 
 fn change_files(change: fn() fails io.Error) {
@@ -659,5 +659,72 @@ test "the top is never excluded, and a pattern has to be for one name" with scen
     }
 
     expect describe(".") == before
+  })
+}
+
+// These match some of the generated names, and the last matches scratch files.
+const some_patterns: List<Text> = ["*E", "1*", "*e*", "2e", "*\u{e9}", ".*"]
+
+test "just what's excluded is left out, and left alone" (
+  twins: List<Twin>,
+  choices: List<u8>,
+  workers: u8,
+) with scenarios {
+  patterns = choices.first_items(2).map(choice => some_patterns[Int(choice) % some_patterns.size])
+  options = "-j {workers % 3 + 1}{patterns.map(pattern => " --exclude {pattern}").join("")}"
+  scenarios.run(main, autostart: false, other_programs: _ => main(), () => {
+    change_files(() => {
+      make_tree("from", twins.map(twin => twin.seed))
+      make_tree("to", twins.map(twin => twin.second()))
+    })
+
+    (source, had) = (describe("from"), by_path(describe("to")))
+    wanted = paths_in("from").filter(path => not is_excluded(path, patterns))
+    expect run_command("{options} --compare-only from to").stdout == report_on("to", patterns)
+    expect run_command("{options} from new")
+      == success("{wanted.size} copied, 0 failed", wanted.size)
+    expect paths_in("new") == wanted and report_on("new", patterns).ends_with(" 0 differences\n")
+
+    // A folder that's above an excluded entry stays, and fails unless the source has a folder
+    // there.
+    expected = by_path(after_update(source, describe("to")))
+    mine = had.keys().filter(path => is_excluded(path, patterns))
+    stuck = had.keys().filter(
+      path => not mine.has(path)
+        and mine.any(inner => inner.starts_with("{path}/"))
+        and expected.get(path)?.starts_with(" folder ") != true
+    )
+    removed = had.count((path, _) => not (wanted.has(path) or mine.has(path) or stuck.has(path)))
+    result = run_command("{options} --update --delete from to")
+    expect result.stdout.ends_with(
+      " {removed} removed, {stuck.size} failed\n{report_on("to", patterns)}"
+    )
+    expect not result.stdout.contains("shares a file")
+
+    has = by_path(describe("to"))
+    expect Set.of(has.keys()) == Set.of(wanted + mine + stuck) and describe("from") == source
+    expect mine.all(path => has[path] == had[path])
+    expect wanted.all(path => stuck.has(path) or has[path] == expected[path])
+  })
+}
+
+fn report_on(top: Path, patterns: [Text]) -> Text {
+  main_host().run_function(() => plain_report("from", top, patterns) catch e { panic("{e}") })
+}
+
+test "hidden files stay and scratch files go, wherever an update is killed" with scenarios {
+  set_time_limit(120s)
+  command = "-j 2 --update --delete --exclude .* from to"
+  scenarios.run(main, autostart: false, other_programs: _ => main(), () => {
+    for path in ["from/a", "from/docs/b", "from/.both", "from/docs/.theirs"] {
+      write_file(path, "new")
+    }
+
+    for path in ["to/a", "to/old", "to/.both", "to/docs/.mine"] { write_file(path, "mine") }
+    var result = simulate(only: [:process_crash], () => run_command(command))
+    if result.exit_code == Int(unix.SignalKind.kill.exit_code()) { result = run_command(command) }
+    expect result.exit_code == 0
+    expect paths_in("to") == [".", "./.both", "./a", "./docs", "./docs/.mine", "./docs/b"]
+    expect read_file("to/.both") == "mine" and read_file("to/docs/.mine") == "mine"
   })
 }

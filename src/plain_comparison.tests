@@ -5,11 +5,11 @@ import ./samples
 
 data Line { path: Text, text: Text }
 data Pair { path: Text, original: Int, duplicate: Int }
-type Walk { count: Int = 1, lines: List<Line> = [], pairs: List<Pair> = [] }
+type Walk { patterns: List<Text>, count: Int = 1, lines: List<Line> = [], pairs: List<Pair> = [] }
 
 // Returns what --compare-only prints, for trees in which everything can be read.
-pub fn plain_report(source: Path, destination: Path) -> Text {
-  var walk = Walk {}
+pub fn plain_report(source: Path, destination: Path, patterns: [Text] = []) -> Text {
+  var walk = Walk { patterns }
   walk.compare(source, destination, "")
   pairs = walk.pairs.sorted_by(pair => pair.path[..])
   for pair in pairs {
@@ -30,6 +30,21 @@ pub fn plain_report(source: Path, destination: Path) -> Text {
   }
 
   report + "{walk.count} compared, {walk.lines.size.with_noun("difference", "differences")}\n"
+}
+
+// Whether any name in the path is excluded.
+pub fn is_excluded(path: Str, patterns: [Text]) -> Bool {
+  path.split('/').any(name => name != "." and patterns.any(pattern => matches(pattern, name)))
+}
+
+fn matches(pattern: [u8], name: [u8]) -> Bool {
+  (start, some(rest)) = pattern.cut('*') else return pattern == name
+  if not name.starts_with(start) { return false }
+  for end in start.size..=name.size {
+    if matches(rest, name[end..]) { return true }
+  }
+
+  false
 }
 
 fn Walk.note(edit self, path: Str, text: Str) { @lines.push(Line { path, text }) }
@@ -60,6 +75,7 @@ fn Walk.compare(edit self, from: Path, to: Path, path: Str) {
   // A folder has the names that it lists, whatever others the disk would find in it.
   (originals, duplicates) = (io.list_names(from), io.list_names(to))
   for name in Set.of(originals + duplicates) {
+    if is_excluded(name, @patterns) { continue }
     below = if path.is_empty() { name } else { "{path}/{name}" }
     @count += 1
     if not originals.has(name) {
