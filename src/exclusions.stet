@@ -1,8 +1,14 @@
 // The names that the user wants left out, in both trees.
+import system
 import unix { Entry }
 
 // In a pattern, `*` stands for any bytes or none, and each other byte for itself.
 pub data Exclusions { patterns: List<List<u8>> = [] }
+
+// Takes the patterns as arguments have them, with escapes for the bytes that aren't UTF-8.
+pub fn Exclusions.of(patterns: [Text]) -> Exclusions {
+  Exclusions { patterns: patterns.map(pattern => system.raw_name_bytes(pattern)) }
+}
 
 pub fn Exclusions.has(self, name: [u8]) -> Bool {
   claim result == @covers(name)

@@ -61,7 +61,7 @@ fn worker_command(role: Role, source: Top, destination: Top, patterns: [Text]) -
 }
 
 fn act_as_worker(role: Role, source: Top, destination: Top, patterns: [Text]) {
-  exclusions = Exclusions { patterns: patterns.map(pattern => system.raw_name_bytes(pattern)) }
+  exclusions = Exclusions.of(patterns)
   match role {
     :copier => {
       var hand = Copier.open(source, destination, exclusions)
@@ -101,7 +101,7 @@ fn copy_tree(
   if not work.is_finished() { panic("an entry was never settled") }
 
   print_failures("copy", work.failures)
-  finish_syncing(top, destination, sync_failure)
+  finish_syncing(top, destination, patterns, sync_failure)
   (copied, failed) = (work.entry_count - work.failures.size, work.failures.size)
   Console.print(
     if is_update {
@@ -149,7 +149,7 @@ fn update_tree(
   not_copied = work.plan.failures + work.not_copied
   print_failures("copy", not_copied)
   print_failures("remove", work.not_removed)
-  finish_syncing(top, destination, sync_failure)
+  finish_syncing(top, destination, patterns, sync_failure)
   failed = not_copied.size + work.not_removed.size
   Console.print(report.update_line(work.copied_count, work.kept_count, work.removed_count, failed))
   failed == 0
@@ -161,9 +161,9 @@ fn print_failures(verb: Str, failures: [Failure]) {
   }
 }
 
-fn finish_syncing(top: io.Folder, destination: Top, earlier_failure: FsError?) {
+fn finish_syncing(top: io.Folder, destination: Top, patterns: [Text], earlier_failure: FsError?) {
   if earlier_failure is some(reason) { fail io.error(destination.path, reason) }
-  top.sync_tree()
+  writeback.sync_copy(top, Exclusions.of(patterns))
 }
 
 fn walk(take work: Comparison, command: Command, settings: pool.Settings) -> Comparison {

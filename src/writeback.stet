@@ -1,8 +1,10 @@
 // Keeps the disk writing while a copy goes on, so that the closing sync has little left to do.
+import file_details
 import io
 import system { FileId, FsError }
 import tasks
 import unix
+import ./exclusions { Exclusions }
 
 // A copy that's quicker than this has only its closing sync.
 const pause = 500ms
@@ -36,4 +38,28 @@ fn keep_syncing(folder: FileId) -> FsError? {
   }
 
   none
+}
+
+// The closing sync. Where a disk can't be synced as a whole, `sync_tree` opens each entry, and this
+// user may have no right to open an excluded one. The others are then synced without it.
+pub fn sync_copy(top: io.Folder, exclusions: Exclusions) {
+  top.sync_tree() catch e {
+    if e.reason is not :denied or exclusions.patterns.is_empty() { fail e }
+    sync_each(top, exclusions)
+  }
+}
+
+// Like `sync_tree`, it leaves out what its owner may not read.
+fn sync_each(top: io.Folder, exclusions: Exclusions) {
+  var paths: List<Text> = [""]
+  while paths.pop() is some(path) {
+    found = file_details.metadata_in(top, path) else continue
+    if found.kind is not :file | :folder or (found.mode & 0o400) == 0 { continue }
+    top.sync(path)
+    if found.kind is not :folder or (found.mode & 0o100) == 0 { continue }
+    for name in top.list_names(path) {
+      if exclusions.has(system.raw_name_bytes(name)) { continue }
+      paths.push(if path.is_empty() { name } else { "{path}/{name}" })
+    }
+  }
 }

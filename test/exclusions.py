@@ -3,7 +3,7 @@
 import os
 import socket
 
-from trees import describe, make_wide_tree, run, without_privileges, write
+from trees import describe, make_wide_tree, run, with_faults, without_privileges, write
 
 prefix = without_privileges()
 make_wide_tree("from", folders=12, files_each=10)
@@ -42,3 +42,7 @@ assert run(*options, "--compare-only", "from", "disk", prefix=prefix).stdout == 
 
 assert "--exclude" in run("--exclude", "", "from", "other", code=2).stderr
 assert not os.path.exists("other")
+
+# Nor does that folder stop the closing sync, on a disk that can only sync one file at a time.
+no_disk_sync = [*with_faults("syncfs:error=EINVAL"), *prefix]
+run(*options, "--update", "from", "disk", prefix=no_disk_sync)
