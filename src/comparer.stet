@@ -144,12 +144,12 @@ fn Comparer.examine_inside(
   is_retry: Bool,
   edit findings: Findings,
 ) {
-  // The names of these two folders are paired. Each that both list is found to be the same or is
-  // handed back, and is counted once. The others are reported.
+  // The names of these two folders that aren't excluded are paired. Each that both list is found to
+  // be the same or is handed back, and is counted once. The others are reported.
   claim if succeeds {
     any paired(originals, duplicates) returned names {
-      is_listing_of(original, originals)
-        and is_listing_of(duplicate, duplicates)
+      is_filtered_listing_of(original, @exclusions, originals)
+        and is_filtered_listing_of(duplicate, @exclusions, duplicates)
         and findings.missing == names.missing
         and findings.extra == names.extra
         and name_count(findings) == name_count(old findings) + names.both.size
@@ -188,6 +188,12 @@ spec fn name_count(findings: Findings) -> Int { findings.same_count + findings.n
 
 pub spec fn is_listing_of(folder: OpenFile, entries: [Entry]) -> Bool {
   any tree.entries_in(asked) returned found { identical(asked, folder) and found == entries }
+}
+
+spec fn is_filtered_listing_of(folder: OpenFile, exclusions: Exclusions, entries: [Entry]) -> Bool {
+  any tree.entries_in(asked) returned found {
+    identical(asked, folder) and entries == found.filter(entry => not exclusions.covers(entry.name))
+  }
 }
 
 spec fn is_accounted_for(name: [u8], findings: Findings) -> Bool {

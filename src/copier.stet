@@ -158,12 +158,24 @@ fn Copier.start_folder(
   metadata: Metadata,
   is_retry: Bool,
 ) -> Listing {
-  // Each name that the source's folder lists is either copied, or handed back.
+  // Each name that the source's folder lists is either copied or handed back, unless it's excluded.
   claim if succeeds {
     any tree.entries_in(_) returned entries {
-      result.copied_count + result.rest.size == entries.size
-        and every entry in entries { is_accounted_for(entry.name, result) }
+      result.copied_count + result.rest.size
+          == entries.count(entry => not @exclusions.covers(entry.name))
+        and every entry in entries {
+          @exclusions.covers(entry.name) or is_accounted_for(entry.name, result)
+        }
     }
+  }
+
+  // An excluded name is neither.
+  claim before Copier.copy_if_simple(_, original, _, _) {
+    not (old @exclusions).covers(original.name)
+  }
+
+  claim if succeeds {
+    every child in result.rest { not @exclusions.covers(child.name) }
   }
 
   claim if succeeds and result.stays_open { Copier.stays_open(metadata: metadata) returned true }

@@ -18,6 +18,8 @@ pub fn Exclusions.has(self, name: [u8]) -> Bool {
 
 // Returns the entries of a listing that aren't excluded.
 pub fn Exclusions.filter(self, take entries: List<Entry>) -> List<Entry> {
+  claim result == (old entries).filter(entry => not @covers(entry.name))
+
   if not @patterns.is_empty() { entries.retain(entry => not @has(entry.name)) }
   entries
 }

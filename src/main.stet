@@ -247,6 +247,12 @@ fn run(options: Options) -> u8 {
     rules.may_delete == options.delete and rules.ignore_owners == options.ignore_owners
   }
 
+  // The copy or the update leaves out what the user asked it to, and so does the comparison.
+  spec asked = options.exclude.map(pattern => pattern.text())
+  claim before copy_tree(_, _, given, _, _) { given == asked }
+  claim before update_tree(_, _, given, _, _) { given == asked }
+  claim before compare_trees(_, _, given, _, _) { given == asked }
+
   // Owners are only ignored if the user asked for that.
   claim before compare_trees(_, _, _, _, ignore_owners) { ignore_owners == options.ignore_owners }
 

@@ -33,6 +33,14 @@ pub fn Remover.clear(edit self, path: [u8], may_delete: Bool, edit removals: Rem
   claim before FileControl.remove_in(_, name) { may_delete or is_scratch(name) }
   claim may_delete or FileControl.chmod_in never called
 
+  // It removes no excluded name but a scratch file's, and neither lists nor changes such a folder.
+  claim before FileControl.remove_in(_, name) {
+    not (old @exclusions).covers(name) or is_scratch(name)
+  }
+
+  claim before Place.open(folder, _) { not (old @exclusions).covers(folder.name) }
+  claim before FileControl.chmod_in(_, name, _) { not (old @exclusions).covers(name) }
+
   var steps: List<Step> = [Step { path }]
   while steps.pop() is some(step) {
     if may_delete {

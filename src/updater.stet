@@ -218,9 +218,23 @@ fn Updater.update_folder(
     Copier.stays_open(metadata: metadata) returned true
   }
 
-  // Each name that the original lists is counted, handed back or reported, once.
+  // Each name that the original lists is counted, handed back or reported once, unless it's
+  // excluded.
   claim if succeeds {
-    any paired returned names { name_count(result) == names.both.size + names.missing.size }
+    any paired returned names {
+      name_count(result)
+        == names.both.count(entry => not @exclusions.covers(entry.name))
+          + names.missing.count(name => not @exclusions.covers(name))
+    }
+  }
+
+  // An excluded name is neither updated here nor handed back.
+  claim before Updater.update_if_simple(_, source, target, _, _) {
+    source.name == target.name and not (old @exclusions).covers(target.name)
+  }
+
+  claim if succeeds {
+    every child in result.listing.rest { not @exclusions.covers(child.name) }
   }
 
   original = from.open(:read)
@@ -241,6 +255,7 @@ fn Updater.update_folder(
   var survey = Survey { is_kept, listing }, names = both.map(entry => entry.name)
   for index, name in take missing {
     invariant name_count(survey) + names.size == both.size + index
+    invariant every listed in names { not @exclusions.covers(listed) }
 
     // A disk that ignores case also finds an entry by names that aren't its own.
     if is_kept and (Place { folder: duplicate.id(), name }.find() catch _ { none }) is not none {
@@ -255,6 +270,7 @@ fn Updater.update_folder(
   spec reported = survey.failures.size
   for index, name in take names {
     invariant name_count(survey) == reported + index
+    invariant every child in survey.listing.rest { not @exclusions.covers(child.name) }
 
     // One of the entries may be what killed the last worker, so on a retry each gets its own task.
     // That task also tries again after a failure here, and reports it.
@@ -332,6 +348,9 @@ fn Updater.update_if_simple(
   edit survey: Survey,
 ) -> Bool {
   claim name_count(survey) == name_count(old survey) + if succeeds and result { 1 } else { 0 }
+  claim every child in survey.listing.rest {
+    child.name == from.name or (old survey).listing.rest.has(child)
+  }
 
   metadata = from.metadata()
   if metadata.kind is :folder or metadata.size > pace.max_small_file_bytes { return false }
