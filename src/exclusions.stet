@@ -59,9 +59,6 @@ fn matches(pattern: [u8], name: [u8]) -> Bool {
     invariant fits(pattern, 0, name, 0)
       == (fits(pattern, at, name, name_at)
         or (star is some(latest) and fits(pattern, latest, name, star_end + 1)))
-    invariant if star is some(latest) {
-      every between in latest + 1..at { pattern[between] != '*' }
-    }
 
     if at < pattern.size and pattern[at] == '*' {
       proof if star is some(latest) and fits(pattern, latest, name, star_end + 1) {

@@ -245,8 +245,15 @@ fn Updater.update_folder(
 
   // Excluded names are paired too, since one that the source has is never a scratch file's.
   pairing = paired(entries, tree.entries_in(duplicate))
+  spec whole = pairing
   both = @exclusions.filter(take pairing.both)
-  missing = pairing.missing.filter(name => not @exclusions.has(name))
+  var missing = take pairing.missing
+  missing.retain(name => not @exclusions.has(name))
+
+  // These two steps keep the proof of the count quick.
+  prove both.size == whole.both.count(entry => not @exclusions.covers(entry.name))
+  prove missing.size == whole.missing.count(name => not @exclusions.covers(name))
+
   for name in pairing.extra {
     @remover.clear(path_below(task.step.path, name), task.rules.may_delete, edit removals)
   }
