@@ -10,6 +10,7 @@ lists of files and folders.
     tmp/main -j 16 -v src tmp/other           # with 16 workers, logging each batch
     tmp/main --compare-only src tmp/copy      # only compares
     tmp/main --update --delete src tmp/copy   # brings the copy up to date, and compares
+    tmp/main --exclude '*.tests' src tmp/few  # leaves out the names that end in .tests
 
 There's one worker for each CPU by default. Only root can keep other people's files theirs, so
 anyone else may want `--ignore-owners`.
@@ -42,6 +43,20 @@ The first line is like `3 copied, 5 kept, 2 removed, 0 failed`.
 An update exits with 2, and changes nothing, if the destination isn't a folder or a link to one, if
 it can't be made private, or if either folder is the other or is inside it. With little changed in a
 million entries, it takes two to three times as long as `--compare-only`.
+
+## Leaving names out
+`--exclude PATTERN` works with a copy, an update and `--compare-only`, and may be given many times.
+A pattern is matched against an entry's whole name, at any depth, in both trees. The top is never
+excluded. `*` stands for any bytes or none, even a leading dot. All else stands for itself, and case
+counts. So `*.tmp` matches `.tmp`, and `.*` matches hidden files. A pattern that's empty or has a
+`/` exits with 2, and changes nothing.
+
+- An excluded entry, with all that's inside, isn't copied, compared, counted or listed. An excluded
+  folder needn't be readable.
+- An update leaves the destination's excluded entries alone, even with `--delete`, so
+  `--exclude lost+found` suits a new disk. It still removes its own scratch files beside them.
+- If `--delete` would remove a folder that holds an excluded entry at any depth, it removes the
+  rest. That folder stays, and counts as failed.
 
 ## Limits
 - Devices and sockets are reported as not copied.
@@ -79,7 +94,8 @@ this user out. The disk is synced as the copy goes on (`src/writeback`), and aga
 An update follows the same plan (`src/update`), with workers that compare before they copy
 (`src/updater`) and clear what the source lacks (`src/remover`). The coordinator decides which
 shared files are kept. It copies none until every name has been seen, since any may have a copy to
-keep.
+keep. Each worker is started with the patterns, and passes over the names that they match
+(`src/exclusions`).
 
 Each worker's batches are sized to take
 50 ms (`src/pace`), and a dead worker's batch goes to the others (`src/backlog`). The comparison
@@ -87,7 +103,8 @@ then walks both trees with new workers, and reads every byte (`src/comparison`).
 
 ## What's proved
 The coordinator and the workers are proved apart. That a task reaches a worker, and that its answer
-comes back whole and is matched to it, is only tested.
+comes back whole and is matched to it, is only tested. Where this speaks of each name that a folder
+lists, it means those that aren't excluded.
 
 **Hard links**
 - A file with several names is copied by one name at a time, and not again once that has worked.
@@ -138,6 +155,15 @@ comes back whole and is matched to it, is only tested.
 - A worker only starts on a folder once it has listed the original, and clears only names which that
   listing lacks. That removal stays below those names is only tested.
 
+**Excluded names**
+- A name is excluded exactly when a pattern stands for the whole of it, with `*` for any bytes.
+- A worker that lists a folder of the source neither copies, updates nor hands back an excluded
+  name. The comparison drops exactly the excluded names from both listings.
+- Clearing what the source lacks removes no excluded name, unless it's a scratch file's, and neither
+  lists an excluded folder nor changes its mode.
+- That the patterns reach the workers, that what's inside an excluded folder is never reached, and
+  that a name in another case doesn't replace an excluded one, is only tested.
+
 **The comparison**
 - A name that only one of two folders lists is reported as missing or extra. Each that both list is
   found to be the same or is handed back, and is counted once. Each that's handed back gets a task,
@@ -180,5 +206,7 @@ accepted, the original's owner and group for the copy. A kept folder has its old
   it ends, leaves no scratch files and counts rightly. That's tried on generated pairs of trees,
   with kills and pauses on a simulated machine, and on a real disk. Mounts are only tried on a fake
   one.
+- That the closing sync gets past an excluded folder that can't be read. A disk that can't be synced
+  as a whole is imitated, with a fake and with strace.
 - Size: `slow/millions.py` copies two million entries, and then a million in one folder. It
   also times an update of each, and deletes them.
