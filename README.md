@@ -103,13 +103,17 @@ then walks both trees with new workers, and reads every byte (`src/comparison`).
 
 ## What's proved
 The coordinator and the workers are proved apart. That a task reaches a worker, and that its answer
-comes back whole and is matched to it, is only tested. Where this speaks of each name that a folder
-lists, it means those that aren't excluded.
+comes back whole and is matched to it, is only tested. So is telling a scratch file from one of
+yours by its name.
+
+Below, a folder's names are those that aren't excluded. A worker *hands back* a name to have it
+dealt with in a task of its own. An entry is *settled* once it's copied, kept or reported as failed,
+and a folder is *finalized* when it gets its own mode, owner and time.
 
 **Hard links**
 - A file with several names is copied by one name at a time, and not again once that has worked.
 - Each other name is linked to the very path at which that first copy was finished or kept, and that
-  path never changes. That includes reading it back from the compact list that it's kept in.
+  path never changes.
 - A name belongs to the file that its worker reported. That the worker reports the right one, and
   finds the place on the disk that a path leads to, is only tested.
 
@@ -122,8 +126,8 @@ lists, it means those that aren't excluded.
   only settled by its own task ending or being given up.
 - A folder is only finalized early if its mode lets this user read and search the copy, whether or
   not its owner can be kept. If it's someone else's, it also has no access list. Any other waits
-  until only folders are left, and no file turns up after that. This goes by Linux's rules for
-  modes as `can_enter` states them, and by the mode that the source had when it was listed.
+  until only folders are left, and no file turns up after that. This goes by the mode that the
+  original had when it was listed.
 
 **Access lists**
 - A file that has an access list is created with no rights for its group or others, and so is every
@@ -133,8 +137,8 @@ lists, it means those that aren't excluded.
   opens it up, and that a copy which keeps its list gets its whole mode, is only tested.
 
 **Finishing**
-- An unfinished plan always has a task that's ready or under way, once an update has let it go on to
-  the shared files. An entry has at most two tasks.
+- While any entry is unsettled, some task is ready or under way. In an update that's proved for its
+  last part, which deals with hard links. An entry has at most two tasks.
 - No task is lost, whichever workers die. So when the workers are done, every entry is settled.
   It isn't proved that a worker ever answers, or that its death is noticed.
 - Taking over a dead worker's batch doubles no task. A task is only given up at its fifth death, and
@@ -149,8 +153,8 @@ lists, it means those that aren't excluded.
   and that isn't the original itself. If either file has other names, it leaves the decision to the
   coordinator, which keeps the name exactly when that breaks no link with those it has kept before.
   That the workers and the coordinator then act on those answers is only tested.
-- Files and links are only made under a scratch name, which only takes an entry's name once making
-  it has succeeded. That this leaves a snapshot as it was is only tested.
+- A file or link is made under a scratch name, and is only renamed once making it has succeeded.
+  That it then replaces the right entry, and leaves a snapshot as it was, is only tested.
 - Without `--delete`, a task removes nothing but scratch files and what has the task's own name.
 - A worker only starts on a folder once it has listed the original, and clears only names which that
   listing lacks. That removal stays below those names is only tested.
@@ -159,10 +163,13 @@ lists, it means those that aren't excluded.
 - A name is excluded exactly when a pattern stands for the whole of it, with `*` for any bytes.
 - A worker that lists a folder of the source neither copies, updates nor hands back an excluded
   name. The comparison drops exactly the excluded names from both listings.
-- Clearing what the source lacks removes no excluded name, unless it's a scratch file's, and neither
-  lists an excluded folder nor changes its mode.
-- That the patterns reach the workers, that what's inside an excluded folder is never reached, and
-  that a name in another case doesn't replace an excluded one, is only tested.
+- The step that removes an entry which the source lacks removes no excluded name, unless it's a
+  scratch file's. It neither lists an excluded folder nor changes its mode. It may change the mode
+  of the folder around an excluded entry (see REVIEWS.md).
+- That no excluded entry is replaced or removed in any other way is only tested, as when a folder
+  gives way to a file, or a disk ignores case. So is that each step gets your patterns, and that
+  nothing inside an excluded folder is copied, compared or removed. The closing sync may still open
+  what's in one, and can fail on it (see REVIEWS.md).
 
 **The comparison**
 - A name that only one of two folders lists is reported as missing or extra. Each that both list is
@@ -172,11 +179,10 @@ lists, it means those that aren't excluded.
   owner and time, and the same contents, attributes, target or device. The quick check of a folder's
   small files passes nothing that this would refuse. Reading the two entries, and telling whether
   their contents, attributes or targets are equal, is only tested.
-- Both checks report each name whose file has another in either tree, unless its two entries differ
-  in kind or can't be read. Among the names reported, the first walk finds a broken link exactly
-  when there is one. That always leads to a second walk, and to a listed difference. The second walk
-  names a broken link if it hears of one, and otherwise lists the top as not comparable. That it
-  gives the right paths is only tested.
+- Both checks report each name that has another hard link in either tree, unless its two entries
+  differ in kind or can't be read. A broken link among those names is found exactly when there is
+  one, and always leads to a listed difference. The trees are walked again to name it, and if that
+  finds none, the top is listed as not comparable. That the right paths are named is only tested.
 - The verdict is "the same" exactly when no worker reported a difference or a broken link, apart
   from owners under `--ignore-owners`. Each difference of the last walk is printed. Its wording is
   only tested.
@@ -185,8 +191,9 @@ lists, it means those that aren't excluded.
 entry's task failed or was given up. In an update, no worker may have reported any other failure
 either, such as a path that it couldn't remove.
 
-It's also proved that an entry is only finished with set-id bits once the system has reported, or
-accepted, the original's owner and group for the copy. A kept folder has its old ones until then.
+**Set-id bits.** The step that finishes an entry only sets them once the copy has the original's
+owner and group. That a new file gets them in no other way is only tested. What an update keeps
+isn't covered: with `--ignore-owners`, a kept program stays set-id although its owner differs.
 
 ## What's checked on every run
 - The runtime refuses any write outside the destination's path, in the workers too. Each worker
