@@ -728,3 +728,86 @@ test "hidden files stay and scratch files go, wherever an update is killed" with
     expect read_file("to/.both") == "mine" and read_file("to/docs/.mine") == "mine"
   })
 }
+
+// Runs a scene in which "to/a" needs each kind of change, in it and in the folders below it.
+fn with_busy_folder(scene: fn()) {
+  scenarios.run(main, autostart: false, other_programs: _ => main(), () => {
+    for path in ["1", "2", "b/1", "b/2", "was_file/1", "was_folder"] {
+      write_file("from/a/{path}", "new")
+    }
+
+    for path in ["1", "2", "b/1", "b/2", "was_file", "was_folder/1", "old/c/1", "old/c/2"] {
+      write_file("to/a/{path}", "old")
+    }
+
+    for number in 0..2 {
+      write_file("to/a/old/.manyhands-scratch-{number.hex(32)}", "")
+    }
+
+    change_files(() => {
+      for name in 3..5 {
+        file_details.make_hard_link("from/a/b/1", "from/a/b/{name}")
+        file_details.make_hard_link("from/a/b/1", "from/{name}")
+      }
+
+      for top in ["from", "to"] { file_details.chmod("./{top}/a/b", 0o555) }
+      file_details.chmod("to/a/old/c", 0o555)
+    })
+
+    scene()
+  })
+}
+
+// Maps each path to its metadata, apart from the scratch file that a worker may be filling.
+fn entries_below(top: Path) -> Map<Text, unix.Metadata> {
+  var entries = Map<Text, unix.Metadata>()
+  for path in paths_in(top) {
+    if path.contains("/.manyhands-scratch-") and not path.contains("/old/") { continue }
+    place: Path = if path == "." { top } else { top.inside(path[2..]) else panic("it's inside") }
+    found =
+      main_host().run_function(() => file_details.metadata(place, false) catch e { panic("{e}") })
+    entries[path] = found else panic("it was listed")
+  }
+
+  entries
+}
+
+const last_busy_operation = 600
+
+test "a folder that leaves the destination changes in one entry at most, whenever it leaves"
+    with scenarios {
+  set_time_limit(120s)
+  (options, top) = each(("--update", "to"), ("--update --delete", "to"), ("--update", "new"))
+  operation = each(1..=last_busy_operation)
+  with_busy_folder(() => {
+    (result, moved) = sim.pause_at_file_operation(
+      operation,
+      1m,
+      () => run_command("-j 1 {options} from {top}"),
+      _ => {
+        change_files(() => {
+          if io.exists("./{top}/a") {
+            io.rename("./{top}/a", "saved")
+          } else {
+            io.make_folders("saved")
+          }
+        })
+
+        entries_below("saved")
+      },
+    )
+
+    if operation == last_busy_operation { expect moved is none }  // So no operation was left out.
+    had = moved else return
+    has = entries_below("saved")
+    changed = Set.of(had.keys() + has.keys()).filter(
+      path => had.get(path).map(was => (was.inode, was.mode))
+        != has.get(path).map(now => (now.inode, now.mode))
+    )
+    expect changed.size <= 1
+
+    // Nor do its files go on getting new names elsewhere.
+    expect had.all((path, was) => changed.has(path) or has[path].links <= was.links + 1)
+    expect paths_in("saved").size == has.size and result.exit_code is 0 | 1
+  })
+}
