@@ -19,7 +19,9 @@ destination counts as the destination's, as README.md's limits say.
 7. If a file or folder loses its access list, nobody but its owner has rights to its copy at any
    moment, even if a worker dies.
 8. An update changes nothing outside the destination. A snapshot that shares files with it by hard
-   links keeps its contents, modes, owners, modification times and attributes.
+   links keeps its contents, modes, owners, modification times and attributes. Once a folder has
+   been moved out of the destination, nothing more changes in it, apart from the one entry that each
+   worker is just dealing with.
 9. An update with `--delete` that exits with 0 leaves the same tree as a new copy would, whatever
    was there, for any number of workers, and whichever die. "The same" is as the comparison judges
    it.
@@ -51,6 +53,8 @@ destination counts as the destination's, as README.md's limits say.
   entered. DESTINATION's parent has to exist.
 - A run keeps to the two folders that it began with. Once either path leads elsewhere, no worker can
   be started, so the run exits with 2 unless its comparison is already under way.
+- What `--delete` was to remove from a folder that's moved away counts as neither removed nor
+  failed.
 - The source isn't frozen. What changes in it during a run may show up as a difference.
 - A file keeps its holes if it takes less space than its size. Holes aren't compared.
 - Flags such as `chattr` sets are neither copied nor compared.

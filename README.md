@@ -81,6 +81,10 @@ counts. So `*.tmp` matches `.tmp`, and `.*` matches hidden files. A pattern that
 - What's mounted at DESTINATION, or at a name in both trees, counts as the destination's. **An update
   changes it, even if it's a part of the source,** as a bind mount can be. Only the source's top,
   and a folder that is its own original, are refused.
+- If you move a folder out of the destination during a run, the one entry that each worker is just
+  dealing with may still change in it. Nothing else does, so a folder that the run had made private
+  stays so. The run goes on, and reports what it then can't copy. **Moving the destination itself
+  rescues nothing,** since a run keeps to the folder that it began with.
 - An update doesn't sync its replacements one by one. So a power cut, unlike a kill, may leave
   neither version of a file on some disks. After one, update again.
 
@@ -196,8 +200,8 @@ owner and group. That a new file gets them in no other way is only tested. What 
 isn't covered: with `--ignore-owners`, a kept program stays set-id although its owner differs.
 
 ## What's checked on every run
-- The runtime refuses any write outside the destination's path, in the workers too. Each worker
-  checks that the two paths still lead to the folders that the run began with (`src/top`).
+- The runtime lets no process open a path outside the destination to change it. Each worker checks
+  that the two paths still lead to the folders that the run began with (`src/top`).
 - The run stops if an answer is for a task that isn't under way, or a copy's answer doesn't suit its
   task.
 
@@ -213,6 +217,8 @@ isn't covered: with `--ignore-owners`, a kept program stays set-id although its 
   it ends, leaves no scratch files and counts rightly. That's tried on generated pairs of trees,
   with kills and pauses on a simulated machine, and on a real disk. Mounts are only tried on a fake
   one.
+- That a folder which leaves the destination is spared. An open folder follows a move, so a worker
+  looks up each entry that it changes from the top (`src/tree`).
 - That the closing sync gets past an excluded folder that can't be read. A disk that can't be synced
   as a whole is imitated, with a fake and with strace.
 - Size: `slow/millions.py` copies two million entries, and then a million in one folder. It

@@ -5,7 +5,7 @@ import unix { Metadata }
 import ./attributes
 import ./exclusions { Exclusions }
 import ./pace
-import ./protocol { Action, Child, CopyOutcome, CopyTask, FileKey, Listing, Name }
+import ./protocol { Child, CopyOutcome, CopyTask, FileKey, Listing, Name, path_below }
 import ./top { Top }
 import ./tree { Place, Tree, has_same_owner }
 
@@ -85,24 +85,22 @@ fn Copier.attempt(edit self, task: CopyTask) -> CopyOutcome {
   }
 
   from = @source.locate(task.path)
-  to = @destination.locate(task.path)
-  if task.is_retry { undo_earlier_try(to, task.action) }
+  if task.is_retry { @undo_earlier_try(task) }
+  to = @destination.locate_afresh(task.path)
   match task.action {
     :visit => {
       metadata = from.metadata()
 
       // A bind mount can put the destination inside the source, although their paths are apart.
       if metadata.is_same_file(@destination_top) { fail Refusal.own_output }
-      if metadata.kind is :folder {
-        return :folder(@start_folder(from, to, metadata, task.is_retry))
-      }
+      if metadata.kind is :folder { return :folder(@start_folder(from, to, metadata, task)) }
 
       if tree.has_other_names(metadata) { return :shared(tree.key_of(metadata)) }
       @copy_entry(from, to, metadata)
     }
     :copy_first => @copy_entry(from, to, from.metadata())
     :link_to(path) => {
-      first = @first_copies.locate(path)
+      first = @first_copies.locate_afresh(path)
       if FileControl.link_in(first.folder, first.name, to.folder, to.name) is :failed(reason) {
         fail reason
       }
@@ -118,7 +116,7 @@ fn Copier.attempt(edit self, task: CopyTask) -> CopyOutcome {
 }
 
 pub spec fn leads_to(path: [u8], place: Place) -> Bool {
-  any Tree.locate(_, asked) returned found { asked == path and found == place }
+  any Tree.locate_afresh(_, asked) returned found { asked == path and found == place }
 }
 
 spec fn are_tags_of(file: OpenFile, tags: [Name]) -> Bool {
@@ -129,8 +127,9 @@ spec fn is_private(mode: Int) -> Bool { (mode & 0o077) == 0 }
 
 // What a dead worker made can be removed, since no other task puts anything in a folder or links to
 // a file until the coordinator has heard that it was made.
-fn undo_earlier_try(to: Place, action: Action) {
-  if action is :finalize {
+fn Copier.undo_earlier_try(edit self, task: CopyTask) {
+  to = @destination.locate_afresh(task.path)
+  if task.action is :finalize {
     // A needless change of mode could cost a set-group-id bit that this user can't set again.
     if (to.metadata().mode & 0o700) != 0o700 { set_mode(to, 0o700) }
     return
@@ -138,11 +137,12 @@ fn undo_earlier_try(to: Place, action: Action) {
 
   made = to.metadata() catch :missing { return }
   if made.kind is :folder {
-    folder = to.open(:manage)
-    for entry in tree.entries_in(folder) { remove(Place { folder: folder.id(), name: entry.name }) }
+    for entry in tree.entries_in(to.open(:read)) {
+      remove(@destination.locate_afresh(path_below(task.path, entry.name)))
+    }
   }
 
-  if not to.is_top() { remove(to) }
+  if not to.is_top() { remove(@destination.locate_afresh(task.path)) }
 }
 
 pub fn remove(made: Place) {
@@ -156,7 +156,7 @@ fn Copier.start_folder(
   from: Place,
   to: Place,
   metadata: Metadata,
-  is_retry: Bool,
+  task: CopyTask,
 ) -> Listing {
   // Each name that the source's folder lists is either copied or handed back, unless it's excluded.
   claim if succeeds {
@@ -190,13 +190,6 @@ fn Copier.start_folder(
     fail reason
   }
 
-  // One of the entries may be what killed the last worker, so on a retry each gets its own task.
-  duplicate: OpenFile? = if is_retry {
-    none
-  } else {
-    to.open(:read) catch _ { none }
-  }
-
   deadline = Clock.monotonic() + pace.max_folder_time
   var listing = Listing { stays_open: @stays_open(original, metadata) }
   spec listed = entries
@@ -204,16 +197,12 @@ fn Copier.start_folder(
     invariant listing.copied_count + listing.rest.size == index
     invariant every earlier in listed[..index] { is_accounted_for(earlier.name, listing) }
 
+    // One of the entries may be what killed the last worker, so on a retry each gets its own task.
     var progress: Progress = :left
-    if duplicate is some(folder) and Clock.monotonic() < deadline {
+    if not task.is_retry and Clock.monotonic() < deadline {
       // The entry's own task tries again, and reports the failure.
-      progress = @copy_if_simple(
-        Place { folder: original.id(), name: entry.name },
-        Place { folder: folder.id(), name: entry.name },
-        entry.kind,
-      ) catch _ {
-        :left
-      }
+      source = Place { folder: original.id(), name: entry.name }
+      progress = @copy_if_simple(source, task.path, entry.kind) catch _ { :left }
     }
 
     match progress {
@@ -228,9 +217,7 @@ fn Copier.start_folder(
 
 spec fn is_accounted_for(name: [u8], listing: Listing) -> Bool {
   listing.rest.any(child => child.name == name)
-    or any Copier.copy_if_simple(_, from, to, _) returned :copied {
-      from.name == name and to.name == name
-    }
+    or any Copier.copy_if_simple(_, from, _, _) returned :copied { from.name == name }
 }
 
 // Whether Linux lets a user with no privileges read and search a folder that has no access list.
@@ -278,11 +265,19 @@ pub fn Copier.stays_open(self, original: OpenFile, metadata: Metadata) -> Bool {
     and (attributes.attribute_names(original).is_empty() catch _ { false })
 }
 
-// Copies a small file or a symbolic link that has only this name.
-fn Copier.copy_if_simple(edit self, from: Place, to: Place, listed_kind: FileKind) -> Progress {
-  // An entry only counts as copied once that has worked.
+// Copies a small file or a symbolic link that has only this name, into the folder at that path.
+fn Copier.copy_if_simple(
+  edit self,
+  from: Place,
+  folder_path: [u8],
+  listed_kind: FileKind,
+) -> Progress {
+  // An entry only counts as copied once that has worked, under its own name.
   claim if succeeds and result is :copied {
-    Copier.copy_file(to: to) returned _ or Copier.copy_entry(from: from, to: to) returned _
+    any Copier.copy_file(_, _, _, to) returned _ { to.name == from.name }
+      or any Copier.copy_entry(_, source, to, _) returned _ {
+        source == from and to.name == from.name
+      }
   }
 
   // A file with other names is left to the plan.
@@ -297,6 +292,8 @@ fn Copier.copy_if_simple(edit self, from: Place, to: Place, listed_kind: FileKin
   metadata = if original is some(file) { tree.metadata_of(file) } else { from.metadata() }
   if tree.has_other_names(metadata) { return :shared(tree.key_of(metadata)) }
   if metadata.kind != listed_kind or metadata.size > pace.max_small_file_bytes { return :left }
+  folder = @destination.open_folder(folder_path)
+  to = Place { folder: folder.id(), name: from.name }
   if original is some(file) {
     @copy_file(file, metadata, to)
   } else {

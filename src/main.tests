@@ -745,9 +745,10 @@ fn with_busy_folder(scene: fn()) {
     }
 
     change_files(() => {
+      io.make_folders("from/0")
       for name in 3..5 {
         file_details.make_hard_link("from/a/b/1", "from/a/b/{name}")
-        file_details.make_hard_link("from/a/b/1", "from/{name}")
+        file_details.make_hard_link("from/a/2", "from/0/{name}")
       }
 
       for top in ["from", "to"] { file_details.chmod("./{top}/a/b", 0o555) }
@@ -772,13 +773,12 @@ fn entries_below(top: Path) -> Map<Text, unix.Metadata> {
   entries
 }
 
-const last_busy_operation = 600
-
 test "a folder that leaves the destination changes in one entry at most, whenever it leaves"
     with scenarios {
   set_time_limit(120s)
-  (options, top) = each(("--update", "to"), ("--update --delete", "to"), ("--update", "new"))
-  operation = each(1..=last_busy_operation)
+  (options, top, last) =
+    each(("--update", "to", 700), ("--update --delete", "to", 750), ("--update", "new", 550))
+  operation = each(1..=last)
   with_busy_folder(() => {
     (result, moved) = sim.pause_at_file_operation(
       operation,
@@ -797,7 +797,7 @@ test "a folder that leaves the destination changes in one entry at most, wheneve
       },
     )
 
-    if operation == last_busy_operation { expect moved is none }  // So no operation was left out.
+    if operation == last { expect moved is none }  // So no operation was left out.
     had = moved else return
     has = entries_below("saved")
     changed = Set.of(had.keys() + has.keys()).filter(
@@ -806,8 +806,8 @@ test "a folder that leaves the destination changes in one entry at most, wheneve
     )
     expect changed.size <= 1
 
-    // Nor do its files go on getting new names elsewhere.
-    expect had.all((path, was) => changed.has(path) or has[path].links <= was.links + 1)
+    // Nor does a file that has left with its only name go on getting new ones.
+    expect had.all((path, was) => changed.has(path) or was.links > 1 or has[path].links <= 2)
     expect paths_in("saved").size == has.size and result.exit_code is 0 | 1
   })
 }

@@ -2,7 +2,7 @@
 // so a tree may have any depth.
 import file_details
 import unix { Metadata }
-import ./copier { make_private }
+import ./copier { make_private, remove }
 import ./exclusions { Exclusions }
 import ./protocol { Failure, Name, Removals, TreePath, path_below }
 import ./scratch { is_scratch }
@@ -54,16 +54,23 @@ pub fn Remover.clear(edit self, path: [u8], may_delete: Bool, edit removals: Rem
   }
 }
 
-// Clears each entry in a folder that has to give way.
-pub fn Remover.clear_inside(edit self, path: [u8], may_delete: Bool, edit removals: Removals) {
-  folder = @destination.locate(path)
-  for name in if may_delete { @names_to_remove(folder) } else { @names_to_sweep(folder) } {
-    @clear(path_below(path, name), may_delete, edit removals)
+// Removes a folder that has to give way, after clearing each entry in it.
+pub fn Remover.remove_folder(edit self, path: [u8], may_delete: Bool, edit removals: Removals) {
+  folder = @destination.locate_afresh(path)
+  remove(folder) catch :not_empty {
+    for name in if may_delete { @names_to_remove(folder) } else { @names_to_sweep(folder) } {
+      @clear(path_below(path, name), may_delete, edit removals)
+    }
+
+    // If the folder has been moved away, its name is free.
+    emptied = @destination.locate_afresh(path)
+    remove(emptied) catch :missing {}
   }
 }
 
 fn Remover.remove(edit self, step: Step, edit steps: List<Step>, edit removals: Removals) {
-  place = @destination.locate(step.path)
+  // What has been moved away with its folder is as good as removed.
+  place = @destination.locate_afresh(step.path) catch :missing | :not_folder { return }
 
   // A scratch file isn't the user's, so it goes whatever pattern matches it.
   if @exclusions.has(place.name) {
@@ -95,7 +102,8 @@ fn Remover.names_to_remove(self, folder: Place) -> List<Name> {
 
 // A folder that the source has lost since an update was killed may still hold its scratch files.
 fn Remover.sweep(edit self, path: [u8], edit steps: List<Step>) {
-  place = @destination.locate(path)
+  var place = @destination.locate(path)
+  if is_scratch(place.name) { place = @destination.locate_afresh(path) }
   if remove_if_scratch(place) or @exclusions.has(place.name) { return }
   for name in @names_to_sweep(place) { steps.push(Step { path: path_below(path, name) }) }
 }

@@ -14,7 +14,8 @@ pub data Place { folder: FileId, name: Name }
 
 pub fn Tree.new(take top: OpenFile) -> Tree { Tree { top } }
 
-// The result can be used until the next call.
+// The result can be used until the next call. It's for looking, since the folder that was kept open
+// may have been moved out of the tree.
 pub fn Tree.locate(edit self, path: [u8]) -> Place {
   (folder_path, some(name)) = path.cut_last('/') else return Place { folder: @top.id(), name: path }
   if @folder is some(open) and @folder_path == folder_path {
@@ -26,6 +27,15 @@ pub fn Tree.locate(edit self, path: [u8]) -> Place {
   (@folder_path, @folder) = (folder_path, folder)
   place
 }
+
+// Use this for each entry that's to be changed, so that a folder which has left the tree is spared.
+pub fn Tree.locate_afresh(edit self, path: [u8]) -> Place {
+  @folder = none
+  @locate(path)
+}
+
+// Opens the folder that's at this path now, as `locate_afresh` does for an entry in it.
+pub fn Tree.open_folder(self, path: [u8]) -> OpenFile { open_folder_below(@top, path) }
 
 fn open_folder_below(top: OpenFile, path: [u8]) -> OpenFile {
   var end = end_of_stretch(path, 0)

@@ -93,29 +93,35 @@ fn Updater.attempt(edit self, task: UpdateTask, edit removals: Removals) -> Upda
   claim before rename(draft, _) { is_made(draft) }
 
   from = @source.locate(task.step.path)
-  to = @destination.locate(task.step.path)
-  draft = draft_for(to, task)
-  if task.step.is_retry { _ = remove_if_scratch(draft) }
-  match task.step.action {
-    :visit => {
-      metadata = from.metadata()
+  if task.step.is_retry {
+    _ = remove_if_scratch(draft_for(@destination.locate_afresh(task.step.path), task))
+  }
 
-      // A bind mount can put the destination inside the source, although their paths are apart.
-      if metadata.is_same_file(@destination_top) { fail Refusal.own_output }
-      if metadata.kind is :folder {
-        return :folder(@update_folder(from, to, metadata, task, edit removals))
-      }
+  var visited: Metadata? = none
+  if task.step.action is :visit {
+    metadata = from.metadata()
 
-      match @need(from, to, metadata, task.rules) {
-        :nothing => return :kept
-        :verdict(files) => return :same(files)
-        :shared(file) => return :shared(file)
-        :new_copy => @copier.copy_entry(from, draft, metadata)
-      }
+    // A bind mount can put the destination inside the source, although their paths are apart.
+    if metadata.is_same_file(@destination_top) { fail Refusal.own_output }
+    if metadata.kind is :folder {
+      folder = @destination.locate_afresh(task.step.path)
+      return :folder(@update_folder(from, folder, metadata, task, edit removals))
     }
-    :copy_first => @copier.copy_entry(from, draft, from.metadata())
+
+    match @need(from, @destination.locate(task.step.path), metadata, task.rules) {
+      :nothing => return :kept
+      :verdict(files) => return :same(files)
+      :shared(file) => return :shared(file)
+      :new_copy => visited = metadata
+    }
+  }
+
+  to = @destination.locate_afresh(task.step.path)
+  draft = draft_for(to, task)
+  match task.step.action {
+    :visit | :copy_first => @copier.copy_entry(from, draft, visited else from.metadata())
     :link_to(path) => {
-      first = @first_copies.locate(path)
+      first = @first_copies.locate_afresh(path)
 
       // A dead worker may have got this far, and renaming a file over itself would leave the draft.
       if to.find() is some(found) and found.is_same_file(first.metadata()) { return :copied }
@@ -128,7 +134,10 @@ fn Updater.attempt(edit self, task: UpdateTask, edit removals: Removals) -> Upda
   }
 
   finish_or_remove(draft, () => {
-    if to.find()?.kind == :folder { @remove_folder(to, task, edit removals) }
+    if to.find()?.kind == :folder {
+      @remover.remove_folder(task.step.path, task.rules.may_delete, edit removals)
+    }
+
     rename(draft, to)
   })
 
@@ -184,13 +193,6 @@ fn Updater.need(edit self, from: Place, to: Place, original: Metadata, rules: Up
   }
 
   if tree.has_other_names(original) { :shared(tree.key_of(original)) } else { :new_copy }
-}
-
-fn Updater.remove_folder(edit self, folder: Place, task: UpdateTask, edit removals: Removals) {
-  remove(folder) catch :not_empty {
-    @remover.clear_inside(task.step.path, task.rules.may_delete, edit removals)
-    remove(folder)
-  }
 }
 
 // Keeps or makes the folder, clears what the source lacks, and starts on the rest.
@@ -366,9 +368,11 @@ fn Updater.update_if_simple(
     :verdict(files) => survey.same.push((from.name, files))
     :shared(file) => survey.listing.rest.push(Child { name: from.name, file })
     :new_copy => {
-      draft = draft_for(to, task)
+      folder = @destination.open_folder(task.step.path)
+      target = Place { folder: folder.id(), name: to.name }
+      draft = draft_for(target, task)
       @copier.copy_entry(from, draft, metadata)
-      finish_or_remove(draft, () => rename(draft, to))
+      finish_or_remove(draft, () => rename(draft, target))
       survey.listing.copied_count += 1
     }
   }
@@ -382,9 +386,9 @@ fn Updater.finalize(edit self, from: Place, to: Place, task: UpdateTask) -> Upda
   if task.step.is_retry and (found.mode & 0o700) != 0o700 { make_private(to, found) }
 
   // A task that was given up may have left its draft.
-  folder = to.open(:manage)
-  for entry in tree.entries_in(folder) {
+  for entry in tree.entries_in(to.open(:read)) {
     if scratch.is_of_run(entry.name, task.run) {
+      folder = @destination.open_folder(task.step.path)
       _ = remove_if_scratch(Place { folder: folder.id(), name: entry.name })
     }
   }
