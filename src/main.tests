@@ -811,3 +811,49 @@ test "a folder that leaves the destination changes in one entry at most, wheneve
     expect paths_in("saved").size == has.size and result.exit_code is 0 | 1
   })
 }
+
+fn mode_of(path: Path) -> Int? {
+  main_host().run_function(() => file_details.metadata(path, false)?.mode catch e { panic("{e}") })
+}
+
+test "a folder that stays for an excluded entry keeps its mode" with scenarios {
+  scenarios.run(main, autostart: false, other_programs: _ => main(), () => {
+    write_file("from/a.txt", "a\n")
+    write_file("to/run/app.sock", "s\n")
+    write_file("to/etc/site.conf", "mine\n")
+    change_files(() => {
+      file_details.chmod("to/run", 0o1777)
+      file_details.chmod("to/etc", 0o555)
+    })
+
+    expect run_command("--update --delete --exclude *.sock --exclude *.conf from to")
+      == CommandResult {
+        ..differences([
+          "1 copied, 1 kept, 0 removed, 2 failed",
+          "etc: not in the source",
+          "run: not in the source",
+          "4 compared, 2 differences",
+        ]),
+        stderr: "manyhands: can't remove etc: the folder isn't empty\nmanyhands: can't remove run: the folder isn't empty\n",
+      }
+
+    expect read_file("to/run/app.sock") == "s\n" and read_file("to/etc/site.conf") == "mine\n"
+    expect mode_of("to/run") == 0o1777 and mode_of("to/etc") == 0o555
+  })
+}
+
+test "a folder that can't give way to a file keeps its mode" with scenarios {
+  scenarios.run(main, autostart: false, other_programs: _ => main(), () => {
+    write_file("from/etc", "a file\n")
+    write_file("to/etc/x", "x\n")
+    write_file("to/etc/site.conf", "mine\n")
+    change_files(() => file_details.chmod("to/etc", 0o555))
+    expect run_command("--update --delete --exclude *.conf from to") == CommandResult {
+      exit_code: 1,
+      stdout: "0 copied, 1 kept, 1 removed, 1 failed\netc: different kind\n2 compared, 1 difference\n",
+      stderr: "manyhands: can't copy etc: the folder isn't empty\n",
+    }
+
+    expect paths_in("to/etc") == [".", "./site.conf"] and mode_of("to/etc") == 0o555
+  })
+}
