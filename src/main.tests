@@ -705,6 +705,9 @@ test "just what's excluded is left out, and left alone" (
     expect Set.of(has.keys()) == Set.of(wanted + mine + stuck) and describe("from") == source
     expect mine.all(path => has[path] == had[path])
     expect wanted.all(path => stuck.has(path) or has[path] == expected[path])
+
+    // The first three words are its kind, mode and owner.
+    expect stuck.all(path => has[path].words().list()[..3] == had[path].words().list()[..3])
   })
 }
 

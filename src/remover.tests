@@ -72,3 +72,32 @@ test "an excluded entry stays at any depth, and only the folders above it are re
   expect io.list_names("to/old") == ["inner"] and io.list_names("to/old/inner") == ["cache"]
   expect describe("to/old/inner/cache") == before
 }
+
+type Obstacle = excluded | refused
+
+test "each folder that stays has the mode that it had, whatever kept it" (outer: u16, inner: u16) {
+  (obstacle, gives_way) = (each(Obstacle.all), each(false, true))
+  (outer_mode, inner_mode) = (Int(outer) % 0o10000, Int(inner) % 0o10000)
+  for path in ["gone", "inner/gone", "inner/mine", "inner/{leftover}"] {
+    Fs.files["to/old/{path}"] = []
+  }
+
+  io.make_folders("from")
+  file_details.chmod("to/old/inner", inner_mode)
+  file_details.chmod("to/old", outer_mode)
+  patterns: List<Str> = if obstacle is :excluded { ["mine", ".*"] } else { [] }
+  var remover = Remover.open(top_at("from"), top_at("to"), excluding(patterns))
+  var removals = Removals {}
+  if obstacle is :refused { Fs.denied = ["to/old/inner/mine"] }
+  if gives_way {
+    expect remover.remove_folder("old", may_delete: true, edit removals) fails :not_empty
+  } else {
+    remover.clear("old", may_delete: true, edit removals)
+  }
+
+  Fs.denied = []
+  Fs.ignores_modes = true
+  expect removals.count == 2 and io.list_names("to/old/inner") == ["mine"]
+  expect file_details.metadata("to/old", false)?.mode == outer_mode
+  expect file_details.metadata("to/old/inner", false)?.mode == inner_mode
+}
