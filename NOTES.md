@@ -32,6 +32,8 @@ destination counts as the destination's, as README.md's limits say.
     files, even if a pattern such as `.*` matches their names.
 13. No excluded entry of mine is copied, replaced or removed, and nor is anything inside one.
 14. What isn't excluded is copied and compared as faithfully as without `--exclude`.
+15. A folder that can't be removed ends with the mode and access list that it had, within the limits
+    that README.md gives.
 
 ## Other rules
 - An entry that can't be copied is reported and left out, and the rest is still copied. A folder
@@ -72,8 +74,7 @@ destination counts as the destination's, as README.md's limits say.
   digits, unless the source has it, whatever pattern matches it. That goes for the folders that the
   source lacks too, up to any other disk or excluded folder. It doesn't count as removed.
 - Each path that can't be removed counts as failed, and so does each folder that stays because of
-  it, or because it holds an excluded entry. The excluded entry isn't counted or named. A folder
-  that stays is left private if its mode was in the way.
+  it, or because it holds an excluded entry. The excluded entry isn't counted or named.
 - On a disk that ignores case, an entry fails if its name leads to one that's spelled otherwise and
   that stays, as an excluded one does.
 - The argument after `--exclude` is always its pattern, even if it begins with a dash. It needn't be

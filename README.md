@@ -38,6 +38,9 @@ The first line is like `3 copied, 5 kept, 2 removed, 0 failed`.
   access list goes. Any other attribute that its original lacks stays, and is listed.
 - Names that the source lacks stay, and are listed. `--delete` removes them, and lets a folder that
   holds anything give way to another kind of entry. What can't be removed counts as failed.
+- A folder that can't be removed ends with the mode and access list that it had. If its mode is in
+  the way, it's private while it's being emptied, and a kill of the run or of that worker leaves it
+  so.
 - No symbolic link inside the destination is followed.
 
 An update exits with 2, and changes nothing, if the destination isn't a folder or a link to one, if
@@ -78,6 +81,8 @@ counts. So `*.tmp` matches `.tmp`, and `.*` matches hidden files. A pattern that
   A later edit to that other file then changes the copy too.
 - `--delete` doesn't empty a disk that's mounted on a folder which the source lacks. The folder is
   reported as not removed.
+- Linux drops a folder's set-group-id bit when someone outside its group changes its mode. So if
+  such a user has to make a folder private to empty it, and it stays, it doesn't get that bit back.
 - What's mounted at DESTINATION, or at a name in both trees, counts as the destination's. **An update
   changes it, even if it's a part of the source,** as a bind mount can be. Only the source's top,
   and a folder that is its own original, are refused.
@@ -168,8 +173,8 @@ and a folder is *finalized* when it gets its own mode, owner and time.
 - A worker that lists a folder of the source neither copies, updates nor hands back an excluded
   name. The comparison drops exactly the excluded names from both listings.
 - The step that removes an entry which the source lacks removes no excluded name, unless it's a
-  scratch file's. It neither lists an excluded folder nor changes its mode. It may change the mode
-  of the folder around an excluded entry (see REVIEWS.md).
+  scratch file's. It neither lists an excluded folder nor changes its mode. That the folder around
+  it ends with its own mode is only tested.
 - That no excluded entry is replaced or removed in any other way is only tested, as when a folder
   gives way to a file, or a disk ignores case. So is that each step gets your patterns, and that
   nothing inside an excluded folder is copied, compared or removed. The closing sync may still open

@@ -432,7 +432,7 @@ spec fn may_set(mode: Int, original: Metadata) -> Bool {
     }
 }
 
-fn set_mode(to: Place, mode: Int) {
+pub fn set_mode(to: Place, mode: Int) {
   if FileControl.chmod_in(to.folder, to.name, mode) is :failed(reason) { fail reason }
 }
 

@@ -141,3 +141,5 @@ pub fn path_below(folder: [u8], name: [u8]) -> TreePath {
 
   if folder.is_empty() { copy name } else { concat([folder, "/", name]) }
 }
+
+pub fn last_name(path: [u8]) -> Name { copy path.cut_last('/').1 else path }

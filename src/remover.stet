@@ -2,14 +2,23 @@
 // so a tree may have any depth.
 import file_details
 import unix { Metadata }
-import ./copier { make_private, remove }
+import ./copier { make_private, remove, set_mode }
 import ./exclusions { Exclusions }
-import ./protocol { Failure, Name, Removals, TreePath, path_below }
+import ./protocol { Failure, Name, Removals, TreePath, last_name, path_below }
 import ./scratch { is_scratch }
 import ./top { Top }
 import ./tree { Place, Tree }
 
-pub type Remover { destination: Tree, source_top: Metadata, exclusions: Exclusions }
+pub type Remover {
+  destination: Tree,
+  source_top: Metadata,
+  exclusions: Exclusions,
+  levels: List<Level> = [],  // The folders that are being emptied, each inside the one before.
+}
+  claim every level in @levels { not @exclusions.covers(last_name(level.path)) }
+
+// `had` is what the folder was like before it was made private, if it had to be.
+data Level { path: TreePath, had: Metadata? = none }
 
 // A path to remove. A folder that holds anything comes up a second time, after all that's in it.
 data Step { path: TreePath, is_second_try: Bool = false }
@@ -58,9 +67,11 @@ pub fn Remover.clear(edit self, path: [u8], may_delete: Bool, edit removals: Rem
 pub fn Remover.remove_folder(edit self, path: [u8], may_delete: Bool, edit removals: Removals) {
   folder = @destination.locate_afresh(path)
   remove(folder) catch :not_empty {
-    for name in if may_delete { @names_to_remove(folder) } else { @names_to_sweep(folder) } {
+    for name in if may_delete { @enter(path) } else { @names_to_sweep(folder) } {
       @clear(path_below(path, name), may_delete, edit removals)
     }
+
+    if may_delete { @leave(path) }
 
     // If the folder has been moved away, its name is free.
     emptied = @destination.locate_afresh(path)
@@ -69,21 +80,23 @@ pub fn Remover.remove_folder(edit self, path: [u8], may_delete: Bool, edit remov
 }
 
 fn Remover.remove(edit self, step: Step, edit steps: List<Step>, edit removals: Removals) {
+  @leave(step.path)
+
   // What has been moved away with its folder is as good as removed.
   place = @destination.locate_afresh(step.path) catch :missing | :not_folder { return }
 
   // A scratch file isn't the user's, so it goes whatever pattern matches it.
-  if @exclusions.has(place.name) {
-    _ = remove_if_scratch(place)
-    return
-  }
+  is_excluded = @exclusions.has(place.name)
+  if is_excluded and not is_scratch(place.name) { return }
 
   // Trying first means that a folder is only emptied if it can then go. A bind mount can't.
   match FileControl.remove_in(place.folder, place.name) {
     :done => if not is_scratch(place.name) { removals.count += 1 }
     :failed(:missing) => {}
+    :failed(:denied) if @open_up() => steps.push(step)
+    :failed(_) if is_excluded => {}
     :failed(:not_empty) if not step.is_second_try => {
-      names = @names_to_remove(place)
+      names = @enter(step.path)
       steps.push(Step { ..step, is_second_try: true })
       for name in names { steps.push(Step { path: path_below(step.path, name) }) }
     }
@@ -91,13 +104,54 @@ fn Remover.remove(edit self, step: Step, edit steps: List<Step>, edit removals: 
   }
 }
 
-fn Remover.names_to_remove(self, folder: Place) -> List<Name> {
-  metadata = folder.metadata()
-  if not @may_enter(folder, metadata) { return [] }
+// Starts on a folder, and returns the names to remove from it. Unless this fails, `leave` follows.
+fn Remover.enter(edit self, path: [u8]) -> List<Name> {
+  require not @exclusions.has(last_name(path))
 
-  // Its owner needs every right, and Stet restricts changes in a sticky folder.
-  if (metadata.mode & 0o1700) != 0o700 { make_private(folder, metadata) }
+  @levels.push(Level { path })
+  loop {
+    return @names_to_remove(path) catch reason {
+      if reason is :denied and @open_up() { continue }
+      @leave(path)
+      fail reason
+    }
+  }
+}
+
+fn Remover.names_to_remove(edit self, path: [u8]) -> List<Name> {
+  folder = @destination.locate(path)
+  if not @may_enter(folder, folder.metadata()) { return [] }
   tree.entries_in(folder.open(:read)).map(entry => entry.name)
+}
+
+// Makes the folder that's being emptied private, if its mode may be why something was denied.
+// Returns whether it's worth another try. Waiting for a denial spares each folder that needs no
+// change, since a kill would leave it private, and it may lose a set-group-id bit for good.
+fn Remover.open_up(edit self) -> Bool {
+  edit level = @levels.last() else return false
+  if level.had is not none { return false }
+  {
+    folder = @destination.locate_afresh(level.path)
+    metadata = folder.metadata()
+
+    // Its owner needs every right, and Stet restricts changes in a sticky folder.
+    if metadata.kind is not :folder or (metadata.mode & 0o1700) == 0o700 { return false }
+    make_private(folder, metadata)
+    level.had = metadata
+    true
+  } catch _ {
+    false
+  }
+}
+
+// If that's the folder being emptied, it gets its mode back, and with that its access list.
+fn Remover.leave(edit self, path: [u8]) {
+  if @levels.last()?.path != path { return }
+  had = @levels.pop()?.had else return
+  folder = @destination.locate_afresh(path) catch :missing | :not_folder { return }
+  if folder.find() is some(found) and found.is_same_file(had) and found.mode != had.mode {
+    set_mode(folder, had.mode)
+  }
 }
 
 // A folder that the source has lost since an update was killed may still hold its scratch files.

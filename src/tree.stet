@@ -2,7 +2,7 @@
 // a path may have any length.
 import system { FileId, OpenFile, OpenMode }
 import unix { Entry, Metadata }
-import ./protocol { FileKey, Name, TreePath }
+import ./protocol { FileKey, Name, TreePath, last_name }
 
 const max_path_bytes_per_call = 4000
 
@@ -17,6 +17,8 @@ pub fn Tree.new(take top: OpenFile) -> Tree { Tree { top } }
 // The result can be used until the next call. It's for looking, since the folder that was kept open
 // may have been moved out of the tree.
 pub fn Tree.locate(edit self, path: [u8]) -> Place {
+  claim if succeeds { result.name == last_name(path) }
+
   (folder_path, some(name)) = path.cut_last('/') else return Place { folder: @top.id(), name: path }
   if @folder is some(open) and @folder_path == folder_path {
     return Place { folder: open.id(), name }
