@@ -860,3 +860,26 @@ test "a folder that can't give way to a file keeps its mode" with scenarios {
     expect paths_in("to/etc") == [".", "./site.conf"] and mode_of("to/etc") == 0o555
   })
 }
+
+test "an excluded cache is left alone, and isn't counted" with scenarios {
+  scenarios.run(main, autostart: false, other_programs: _ => main(), () => {
+    write_file("from/a", "a\n")
+    write_file("to/cache/f", "cached\n")
+    write_file("to/cache/cur/g", "g\n")
+    expect run_command("--update --exclude cache from to")
+      == success("1 copied, 1 kept, 0 removed, 0 failed", 2)
+    expect run_command("-j 4 --update --delete --exclude cache from to")
+      == success("0 copied, 2 kept, 0 removed, 0 failed", 2)
+    expect read_file("to/cache/f") == "cached\n"
+  })
+}
+
+test "nested folders that the source lacks are removed, and each entry is counted" with scenarios {
+  scenarios.run(main, autostart: false, other_programs: _ => main(), () => {
+    write_file("from/a.txt", "a\n")
+    for path in ["to/old/a/x", "to/old/a/y", "to/old/b/c/z"] { write_file(path, "old\n") }
+    expect run_command("-j 4 --update --delete from to")
+      == success("1 copied, 1 kept, 7 removed, 0 failed", 2)
+    expect paths_in("to") == [".", "./a.txt"]
+  })
+}
