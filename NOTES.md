@@ -30,7 +30,7 @@ destination counts as the destination's, as README.md's limits say.
     its whole new one.
 12. If a copy or an update is killed at any point, `--update` finishes it, and leaves no scratch
     files, even if a pattern such as `.*` matches their names.
-13. No excluded entry of mine is copied, replaced or removed, and nor is anything inside one.
+13. No excluded entry of mine is opened, copied, replaced or removed, and nor is anything inside one.
 14. What isn't excluded is copied and compared as faithfully as without `--exclude`.
 15. A folder that can't be removed ends with the mode and access list that it had, within the limits
     that README.md gives.

@@ -54,8 +54,8 @@ excluded. `*` stands for any bytes or none, even a leading dot. All else stands 
 counts. So `*.tmp` matches `.tmp`, and `.*` matches hidden files. A pattern that's empty or has a
 `/` exits with 2, and changes nothing.
 
-- An excluded entry, with all that's inside, isn't copied, compared, counted or listed. An excluded
-  folder needn't be readable.
+- An excluded entry, with all that's inside, isn't opened, copied, compared, counted or listed. So
+  it needn't be readable, and other programs may go on using it.
 - An update leaves the destination's excluded entries alone, even with `--delete`, so
   `--exclude lost+found` suits a new disk. It still removes its own scratch files beside them.
 - If `--delete` would remove a folder that holds an excluded entry at any depth, it removes the
@@ -177,8 +177,7 @@ and a folder is *finalized* when it gets its own mode, owner and time.
   it ends with its own mode is only tested.
 - That no excluded entry is replaced or removed in any other way is only tested, as when a folder
   gives way to a file, or a disk ignores case. So is that each step gets your patterns, and that
-  nothing inside an excluded folder is copied, compared or removed. The closing sync may still open
-  what's in one, and can fail on it (see REVIEWS.md).
+  nothing inside an excluded folder is copied, compared or removed.
 
 **The comparison**
 - A name that only one of two folders lists is reported as missing or extra. Each that both list is
@@ -224,7 +223,7 @@ isn't covered: with `--ignore-owners`, a kept program stays set-id although its 
   one.
 - That a folder which leaves the destination is spared. An open folder follows a move, so a worker
   looks up each entry that it changes from the top (`src/tree`).
-- That the closing sync gets past an excluded folder that can't be read. A disk that can't be synced
-  as a whole is imitated, with a fake and with strace.
+- That no excluded entry is opened, and that the closing sync covers the rest. A disk that can't be
+  synced as a whole is imitated, with a fake and with strace.
 - Size: `slow/millions.py` copies two million entries, and then a million in one folder. It
   also times an update of each, and deletes them.

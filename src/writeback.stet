@@ -3,11 +3,15 @@ import file_details
 import io
 import system { FileId, FsError }
 import tasks
-import unix
+import unix { Metadata }
 import ./exclusions { Exclusions }
 
 // A copy that's quicker than this has only its closing sync.
 const pause = 500ms
+
+// Up to this many files and folders are synced one by one, which doesn't wait for what other
+// programs have written to the disk.
+const max_single_syncs = 32
 
 // Runs `work`, and syncs the disk that `top` is on every so often. Returns the first sync's failure
 // that may have lost data. The system reports that only once, so a later sync can't be trusted to.
@@ -40,26 +44,51 @@ fn keep_syncing(folder: FileId) -> FsError? {
   none
 }
 
-// The closing sync. Where a disk can't be synced as a whole, `sync_tree` opens each entry, and this
-// user may have no right to open an excluded one. The others are then synced without it.
+// The closing sync. It does the job of `sync_tree`, which would open what's excluded too.
 pub fn sync_copy(top: io.Folder, exclusions: Exclusions) {
-  top.sync_tree() catch e {
-    if e.reason is not :denied or exclusions.patterns.is_empty() { fail e }
-    sync_each(top, exclusions)
+  if sync_if_few(top, exclusions) { return }
+  match FileControl.sync_filesystem(top.handle) {
+    :done => {}
+    :failed(:invalid | :busy) => walk(top, exclusions, (path, found) => {
+      if (found.mode & 0o400) != 0 { top.sync(path) }
+    })
+    :failed(reason) => fail top.error("", reason)
+    :timed_out | :canceled | :malformed => fail top.error("", :other)
   }
 }
 
-// Like `sync_tree`, it leaves out what its owner may not read.
-fn sync_each(top: io.Folder, exclusions: Exclusions) {
+// Returns false if there are too many files and folders, or if this user can't open them all.
+fn sync_if_few(top: io.Folder, exclusions: Exclusions) -> Bool {
+  var paths = List<Text>()
+  {
+    walk(top, exclusions, (path, found) => {
+      if paths.size == max_single_syncs { fail top.error(path, :too_large) }
+      if found.kind is :folder and not can_enter(found) { fail top.error(path, :denied) }
+      paths.push(path)
+    })
+
+    for path in paths { top.sync(path) }
+    true
+  } catch io.Error { reason: :too_large | :denied, .. } {
+    false
+  }
+}
+
+// Visits each file and folder that isn't excluded. It passes over what has gone since it was
+// listed, and what's inside a folder that shuts its owner out.
+fn walk(top: io.Folder, exclusions: Exclusions, visit: fn(Str, Metadata) fails io.Error) {
   var paths: List<Text> = [""]
   while paths.pop() is some(path) {
     found = file_details.metadata_in(top, path) else continue
-    if found.kind is not :file | :folder or (found.mode & 0o400) == 0 { continue }
-    top.sync(path)
-    if found.kind is not :folder or (found.mode & 0o100) == 0 { continue }
-    for name in top.list_names(path) {
+    if found.kind is not :file | :folder { continue }
+    visit(path, found)
+    if found.kind is not :folder or not can_enter(found) { continue }
+    names = top.list_names(path) catch io.Error { reason: :missing | :not_folder, .. } { continue }
+    for name in names {
       if exclusions.has(system.raw_name_bytes(name)) { continue }
       paths.push(if path.is_empty() { name } else { "{path}/{name}" })
     }
   }
 }
+
+fn can_enter(folder: Metadata) -> Bool { (folder.mode & 0o500) == 0o500 }

@@ -45,3 +45,46 @@ test "where each entry is synced, only an excluded one may be closed to this use
   Disk.restart(each(0..9))
   expect io.read_text("to/a/file") == "kept" and io.read_text("to/z/file") == "kept"
 }
+
+test "what isn't excluded survives a power cut, however many entries and whatever the disk" {
+  file_count = each(1, max_single_syncs - 3, max_single_syncs)
+  io.make_folders("to")
+  top = io.Folder.open_to_edit("to")
+  for folder in ["cache", "a/b"] {
+    top.make_folders(folder, durable: false)
+    for name in 0..file_count { top.save("{folder}/{name}", "kept", durable: false) }
+  }
+
+  if each(false, true) {
+    FileControl.sync_filesystem.answer_next(:failed(each(:invalid, :busy)))
+  }
+
+  sync_copy(top, excluding(["cache"]))
+  expect FileControl.sync_filesystem.calls.size == Int(file_count == max_single_syncs)
+  Disk.restart(0)
+  for name in 0..file_count { expect io.read_text("to/a/b/{name}") == "kept" }
+}
+
+test "a file that can't be opened is synced with the whole disk" {
+  io.make_folders("to")
+  top = io.Folder.open_to_edit("to")
+  top.make_folders("a", durable: false)
+  top.save("a/file", "kept", durable: false)
+  file_details.chmod(each("to/a", "to/a/file"), 0)
+  sync_copy(top, excluding([]))
+  Disk.restart(0)
+  Fs.ignores_modes = true
+  expect io.read_text("to/a/file") == "kept"
+}
+
+test "a closing sync that fails is reported" {
+  Fs.files["to/0"] = []
+  if each(false, true) {
+    for name in 0..max_single_syncs { Fs.files["to/{name}"] = [] }
+    FileControl.sync_filesystem.answer_next(:failed(:full))
+  } else {
+    Disk.sync_yielding.answer_next(:failed(:full))
+  }
+
+  expect sync_copy(io.Folder.open_to_edit("to"), excluding([])) fails io.Error { reason: :full, .. }
+}
