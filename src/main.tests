@@ -883,3 +883,15 @@ test "nested folders that the source lacks are removed, and each entry is counte
     expect paths_in("to") == [".", "./a.txt"]
   })
 }
+
+test "equal files that the source has apart are copied apart" with scenarios {
+  scenarios.run(main, autostart: false, other_programs: _ => main(), () => {
+    for path in ["from/1/f", "from/2/f", "to/extra"] { write_file(path, "same\n") }
+    write_file("to/1/f", "an older one\n")
+    expect run_command("-j 4 --update from to") == differences([
+      "3 copied, 2 kept, 0 removed, 0 failed",
+      "extra: not in the source",
+      "6 compared, 1 difference",
+    ])
+  })
+}
