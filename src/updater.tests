@@ -1,6 +1,7 @@
 import io
 import system { FakeDisk }
 import ./generated { Seed, after_update, make_tree }
+import ./protocol { Id }
 import ./samples { describe, excluding, make_sample, set_time, top_at }
 import ./update { Update }
 
@@ -127,6 +128,62 @@ test "equal files are joined and split, and none is copied that could be kept" {
   for name, inode in before {
     expect inode is none or after.has(inode) or before.has(after[name])
   }
+}
+
+// Updates `top` as many workers would. Each choice picks the next task to end.
+fn update_in_order(top: Path, choices: [u8], is_retry: Bool) {
+  var updater = Updater.open(top_at("from"), top_at(top), excluding(["*.mine"]))
+  var work = Update.new(UpdateRules { may_delete: false, ignore_owners: false }, run: 7)
+  var running = List<Id>(), turn = 0
+  for _ in 0..2 {
+    loop {
+      while work.take_ready() is some(id) { running.push(id) }
+      if running.is_empty() { break }
+      id = running.remove(Int(choices.get(turn) else 0) % running.size)
+      work.record(id, updater.perform(work.task(id, is_retry)))
+      turn += 1
+    }
+
+    work.resume()
+  }
+
+  expect work.is_finished() and failures_of(work).is_empty()
+}
+
+// One name of equal files, with the file that it has in each tree.
+data Sharer { folder: u8, original: u8, duplicate: u8 }
+
+// Each of the copy's files also has a name that the source lacks, and one that's excluded.
+fn make_sharers(top: Path, sharers: [Sharer], is_copy: Bool) {
+  for folder in 0..3 { io.make_folders("{top}/{folder}") }
+  var first_names = Map<u8, Path>()
+  for name, sharer in sharers {
+    path: Path = "{top}/{sharer.folder % 3}/{name}"
+    file = (if is_copy { sharer.duplicate } else { sharer.original }) % 4
+    if first_names.get(file) is some(first) {
+      file_details.make_hard_link(first, path)
+      continue
+    }
+
+    io.save(path, "equal")
+    set_time(path, 1000)
+    first_names[file] = path
+    if not is_copy { continue }
+    for other in ["extra {file}", "{file}.mine"] {
+      file_details.make_hard_link(path, "{top}/{other}")
+    }
+  }
+}
+
+test "the whole tree is the same, in whatever order the tasks end" (
+  sharers: List<Sharer>,
+  choices: List<u8>,
+) {
+  make_sharers("from", sharers, is_copy: false)
+  for top in ["one", "many"] { make_sharers("./{top}", sharers, is_copy: true) }
+  update_in_order("one", [], is_retry: false)
+  update_in_order("many", choices, is_retry: each(false, true))
+  expect describe("many") == describe("one")
 }
 
 test "a file that's a hard link to its own original is replaced" {
