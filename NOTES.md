@@ -12,7 +12,8 @@ destination counts as the destination's, as README.md's limits say.
 1. Names that shared one file in the source share one file in the copy, and no others do.
 2. A folder gets its final mode and time only after everything inside it is settled, which means
    copied, or reported as not copied.
-3. I get the same tree for any number of workers.
+3. I get the same tree for any number of workers. Here that takes in the names which the source
+   lacks, and excluded ones.
 4. When a worker dies, none of its work is lost.
 5. If the copy differs from the source, I'm told where, and the run doesn't exit with 0.
 6. My source is never changed. Without `--update`, nothing that I already had is overwritten.

@@ -34,6 +34,9 @@ The first line is like `3 copied, 5 kept, 2 removed, 0 failed`.
   step. If it can't be made, the old one stays. A snapshot that shares files with the copy, as after
   `cp -al`, stays as it was.
 - Hard links are joined and split to match the source. A hard link to its own original is replaced.
+  Where equal names can't all be kept, they're taken in the order of their paths, byte by byte, and
+  each is kept unless that would wrongly join it to, or split it from, one that's kept already. So
+  `1/f` is kept before `10/f` and `2/f`, and stays joined to any other names that its file has.
 - A folder in both trees is kept, and gets the source's mode, owner, time and attributes. A stale
   access list goes. Any other attribute that its original lacks stays, and is listed.
 - Names that the source lacks stay, and are listed. `--delete` removes them, and lets a folder that
@@ -102,8 +105,8 @@ this user out. The disk is synced as the copy goes on (`src/writeback`), and aga
 
 An update follows the same plan (`src/update`), with workers that compare before they copy
 (`src/updater`) and clear what the source lacks (`src/remover`). The coordinator decides which
-shared files are kept. It copies none until every name has been seen, since any may have a copy to
-keep. Each worker is started with the patterns, and passes over the names that they match
+shared files are kept once every name has been seen (`src/candidates`), and copies none until then.
+Each worker is started with the patterns, and passes over the names that they match
 (`src/exclusions`).
 
 Each worker's batches are sized to take
@@ -160,8 +163,9 @@ and a folder is *finalized* when it gets its own mode, owner and time.
   `--delete`.
 - A worker only offers to keep an entry that it found to be the same, by the comparison's own rule,
   and that isn't the original itself. If either file has other names, it leaves the decision to the
-  coordinator, which keeps the name exactly when that breaks no link with those it has kept before.
-  That the workers and the coordinator then act on those answers is only tested.
+  coordinator. That keeps a name exactly when it breaks no link with a kept name whose path comes
+  first, in whatever order it hears of them. That it hears of each, and that it and the workers then
+  act on those answers, is only tested.
 - A file or link is made under a scratch name, and is only renamed once making it has succeeded.
   That it then replaces the right entry, and leaves a snapshot as it was, is only tested.
 - Without `--delete`, a task removes nothing but scratch files and what has the task's own name.

@@ -5,6 +5,7 @@ import ./protocol { Child, FileKey, Id, TreePath, joined, path_below }
 pub type Stage =
   | unvisited
   | postponed(FileKey)   // A name whose file may yet turn out to have a copy that can be kept.
+  | placeholder          // It keeps its folder waiting, since names may yet be added to that.
   | first_name(FileKey)  // The one name by which a file with several is being copied.
   | waiting(FileKey)     // An extra name that waits for the first copy.
   | linking(FileKey)     // An extra name whose first copy is whole.
@@ -15,12 +16,12 @@ pub type Stage =
 pub spec fn Stage.file(self) -> FileKey? {
   match self {
     :postponed(file) | :first_name(file) | :waiting(file) | :linking(file) => file
-    :unvisited | :filling | :filled => none
+    :unvisited | :placeholder | :filling | :filled => none
   }
 }
 
 // A name that has no task until the plan moves it on.
-pub fn Stage.is_parked(self) -> Bool { self is :postponed(_) | :waiting(_) }
+pub fn Stage.is_parked(self) -> Bool { self is :postponed(_) | :placeholder | :waiting(_) }
 
 pub data Entry {
   parent: Id?,
@@ -145,7 +146,7 @@ pub fn Entries.new() -> Entries {
 
 // A folder's final mode may shut this user out, and a name that's found later may have to be linked
 // to a file inside it. So such a folder is finalized only when nothing but folders is left.
-fn Entries.only_folders_are_left(self) -> Bool {
+pub fn Entries.only_folders_are_left(self) -> Bool {
   claim result == @are_all_folders()
 
   @folder_count == @unsettled.size
@@ -242,7 +243,7 @@ pub fn Entries.open_folder(edit self, id: Id, stays_open: Bool) {
 
 // The new entry counts as taken until it's moved on.
 pub fn Entries.add_child(edit self, parent: Id, name: [u8]) -> Id {
-  proved require @stage(parent) == :filling and @is_taken(parent)
+  proved require @stage(parent) == :filling
   spec folder = (old @unsettled)[parent]
   claim not (old @unsettled).has(result)
   claim @unsettled.get(result) == Entry { parent, path: joined(folder.path, name), is_taken: true }
@@ -274,7 +275,7 @@ pub fn Entries.end_listing(edit self, id: Id) {
 
 // Forgets an entry, and returns it.
 pub fn Entries.settle(edit self, id: Id) -> Entry {
-  proved require @stage(id) != :filling and @is_taken(id)
+  proved require (@stage(id) != :filling and @is_taken(id)) or @stage(id) == :placeholder
   claim result == (old @unsettled)[id] and not @unsettled.has(id)
   claim every other: Id {
     other == id

@@ -29,7 +29,8 @@ pub type Plan {
     }
   }
   claim every file, _ in @under_way { @copies.path_of(file) is none }
-  claim @is_postponing or every id: Id { @entries.stage(id) is not some(:postponed(_)) }
+  claim @is_postponing
+    or every id: Id { @entries.stage(id) is not some(:postponed(_) | :placeholder) }
   // An extra name is only linked to a whole copy.
   claim every id: Id {
     if @entries.stage(id) is some(:linking(file)) { @copies.path_of(file) is not none }
@@ -69,7 +70,38 @@ pub fn Plan.adopt(edit self, file: FileKey, path: [u8]) {
   if not @copies.has(file) { @copies.add(file, path) }
 }
 
-// Gives the postponed names their turn.
+// As a folder's child, it keeps the folder waiting until `resume`, and needs no task.
+pub fn placeholder() -> Child { Child { name: [] } }
+
+pub fn Plan.folder_of(self, id: Id) -> Id {
+  @entries.unsettled[id].parent else panic("the top is in no folder")
+}
+
+// Adds to a folder that has been listed, and is still waiting for something.
+pub fn Plan.add_late(edit self, folder: Id, child: Child) {
+  require @is_postponing and not @entries.only_folders_are_left()
+  require @entries.unsettled.get(folder)?.stage == :filling
+  claim @entries.waits_for(folder, child)
+  claim every id: Id { @entries.is_taken(id) == (old @entries).is_taken(id) }
+
+  _ = @add_child(folder, child)
+}
+
+// The files that a name waits for, which are the only ones whose copies need adopting.
+pub fn Plan.postponed_files(self) -> Set<FileKey> {
+  claim every _, entry in @entries.unsettled {
+    if entry.stage is :postponed(file) { result.has(file) }
+  }
+
+  var files = Set<FileKey>()
+  for _, entry in @entries.unsettled {
+    if entry.stage is :postponed(file) { _ = files.add(file) }
+  }
+
+  files
+}
+
+// Gives the postponed names their turn, and ends the wait for more.
 pub fn Plan.resume(edit self) {
   claim not @is_postponing
   claim every id: Id { @entries.is_taken(id) == (old @entries).is_taken(id) }
@@ -78,10 +110,12 @@ pub fn Plan.resume(edit self) {
   ids = @entries.unsettled.keys().sorted()
   for done, id in ids {
     invariant every other: Id {
-      if @entries.stage(other) is some(:postponed(_)) { ids[done..].has(other) }
+      if @entries.stage(other) is some(:postponed(_) | :placeholder) { ids[done..].has(other) }
     }
 
-    if @entries.unsettled[id].stage is :postponed(file) { @place_name(id, file) }
+    stage = @entries.unsettled[id].stage
+    if stage is :postponed(file) { @place_name(id, file) }
+    if stage is :placeholder { _ = @entries.settle(id) }
   }
 
   @is_postponing = false
@@ -160,7 +194,8 @@ fn Plan.task_for(self, id: Id) -> CopyTask {
     :filled => :finalize
     :first_name(_) => :copy_first
     :linking(file) => :link_to(@copies.get(file) else panic("a name is linked to a whole copy"))
-    :filling | :postponed(_) | :waiting(_) => panic("an entry that waits is never handed out")
+    :filling | :postponed(_) | :placeholder | :waiting(_) =>
+      panic("an entry that waits is never handed out")
   }
 
   CopyTask { path: entry.path, action }
@@ -244,7 +279,7 @@ fn can_end_with(stage: Stage, outcome: CopyOutcome) -> Bool {
   match stage {
     :unvisited => true
     :first_name(_) | :linking(_) | :filled => outcome is :done | :failed(_)
-    :postponed(_) | :waiting(_) | :filling => false
+    :postponed(_) | :placeholder | :waiting(_) | :filling => false
   }
 }
 
@@ -329,7 +364,7 @@ fn Plan.open_folder(edit self, id: Id, listing: Listing) {
 }
 
 fn Plan.add_child(edit self, parent: Id, child: Child) -> Id {
-  proved require @entries.stage(parent) == :filling and @entries.is_taken(parent)
+  proved require @entries.stage(parent) == :filling
   spec folder = (old @entries).unsettled[parent]
   claim identical(@copies, old @copies)
   claim not (old @entries).unsettled.has(result)
@@ -345,7 +380,15 @@ fn Plan.add_child(edit self, parent: Id, child: Child) -> Id {
   }
 
   id = @entries.add_child(parent, child.name)
-  if child.file is some(file) { @add_name(id, file) } else { @entries.move_on(id, :unvisited) }
+  if child.file is some(file) {
+    @add_name(id, file)
+  } else {
+    @entries.move_on(
+      id,
+      if @is_postponing and child == placeholder() { :placeholder } else { :unvisited },
+    )
+  }
+
   id
 }
 

@@ -1,17 +1,18 @@
 // Leads an update. A plan orders the work as it does a copy's, and this decides which shared files
 // are kept, and counts what became of each entry.
-import ./plan { Plan }
+import ./candidates { Candidate, Candidates }
+import ./plan { Plan, placeholder }
 import ./protocol {
-  Child, CopyOutcome, Failure, FilePair, Id, Listing, Survey, TreePath, UpdateOutcome, UpdateReport,
-  UpdateRules, UpdateTask, Work, path_below,
+  Child, CopyOutcome, Failure, FileKey, Id, Listing, Survey, TreePath, UpdateOutcome, UpdateReport,
+  UpdateRules, UpdateTask, Work, last_name, path_below,
 }
-import ./sharing { Matching, has_broken_link }
 
 pub type Update {
   pub readonly plan: Plan,
   pub readonly rules: UpdateRules,
   run: Size,
-  kept_files: Matching,
+  candidates: Candidates,
+  held_folders: Set<Id> = Set(),  // Each holds a candidate, which may yet have to be replaced.
   kept_folders: Set<Id> = Set(),  // These count once they're finalized, since that may still fail.
   pub readonly copied_count: Int = 0,
   pub readonly kept_count: Int = 0,
@@ -25,12 +26,53 @@ pub type Update {
 pub fn Update.new(rules: UpdateRules, run: Size) -> Update {
   claim result.rules == rules
 
-  Update { plan: Plan.new(is_postponing: true), rules, run, kept_files: Matching.new() }
+  Update { plan: Plan.new(is_postponing: true), rules, run, candidates: Candidates.new() }
 }
 
-// Call this once no task is left. Every name has been seen by then, so a shared file that has no
-// kept copy won't get one.
-pub fn Update.resume(edit self) { @plan.resume() }
+// Call this once no task is left. Every name has been seen by then, so it can decide which to keep,
+// and a shared file that has no kept copy won't get one.
+pub fn Update.resume(edit self) {
+  claim any Candidates.losers(names) returned lost {
+    identical(names, old @candidates) and adopt_kept(names: names, losers: lost) called
+  }
+
+  names = replace(edit @candidates, Candidates.new())
+  losers = names.losers()
+  @kept_count += names.list.size - losers.size
+  for index in losers {
+    Candidate { folder, files } = names.list[index]
+    @plan.add_late(folder, Child {
+      name: last_name(names.path_list.get(index)),
+      file: files.original,
+    })
+  }
+
+  adopt_kept(edit @plan, names, losers, wanted: @plan.postponed_files())
+  @plan.resume()
+}
+
+fn adopt_kept(edit plan: Plan, names: Candidates, losers: Set<Int>, wanted: Set<FileKey>) {
+  // A file's other names are linked to a copy that was kept, and never to one that wasn't.
+  claim before Plan.adopt(_, file, path) {
+    any index in 0..names.list.size {
+      not losers.has(index)
+        and file == names.list[index].files.original
+        and path == names.path_list.paths[index]
+    }
+  }
+
+  claim every index, name in names.list {
+    if wanted.has(name.files.original) and not losers.has(index) {
+      Plan.adopt(file: name.files.original) called
+    }
+  }
+
+  for index, name in names.list {
+    if wanted.has(name.files.original) and not losers.has(index) {
+      plan.adopt(name.files.original, names.path_list.get(index))
+    }
+  }
+}
 
 pub fn Update.is_finished(self) -> Bool { @plan.is_finished() }
 
@@ -73,7 +115,11 @@ fn Update.count(edit self, id: Id, take outcome: UpdateOutcome) -> CopyOutcome {
     :copied => @copied_count += 1
     :kept => @kept_count += 1
     :finalized => if @kept_folders.swap_remove(id) { @kept_count += 1 } else { @copied_count += 1 }
-    :same(files) => if not @keep(@path_of(id), files) { return :shared(files.original) }
+    :same(files) => {
+      folder = @plan.folder_of(id)
+      @candidates.add(@path_of(id), Candidate { folder, files })
+      if @held_folders.add(folder) { @plan.add_late(folder, placeholder()) }
+    }
     :shared(file) => return :shared(file)
     :folder(survey) => return :folder(@count_inside(id, survey))
     :failed(reason) => return :failed(reason)
@@ -83,7 +129,7 @@ fn Update.count(edit self, id: Id, take outcome: UpdateOutcome) -> CopyOutcome {
 }
 
 fn Update.count_inside(edit self, id: Id, take survey: Survey) -> Listing {
-  // The plan hears what the worker said, and of the names that weren't kept.
+  // The plan hears what the worker said.
   claim result.stays_open == (old survey).listing.stays_open
   claim (old survey).listing.rest.is_prefix_of(result.rest)
 
@@ -94,27 +140,11 @@ fn Update.count_inside(edit self, id: Id, take survey: Survey) -> Listing {
   var listing = take survey.listing
   folder = @path_of(id)
   for (name, files) in survey.same {
-    if not @keep(path_below(folder, name), files) {
-      listing.rest.push(Child { name, file: files.original })
-    }
+    @candidates.add(path_below(folder, name), Candidate { folder: id, files })
   }
 
+  if not survey.same.is_empty() and @held_folders.add(id) { listing.rest.push(placeholder()) }
   listing
 }
 
 fn Update.path_of(self, id: Id) -> TreePath { @plan.task(id, is_retry: false).path }
-
-// Keeps a name that's right, unless a name that was kept before shares just one of its two files.
-fn Update.keep(edit self, path: [u8], files: FilePair) -> Bool {
-  claim result == not has_broken_link(old @kept_files.accepted + [files])
-  claim @kept_files.accepted == old @kept_files.accepted + if result { [files] } else { [] }
-
-  // The file's other names are linked to a copy that was kept, and never to one that wasn't.
-  claim result == Plan.adopt called
-  claim before Plan.adopt(_, file, adopted) { file == files.original and adopted == path }
-
-  if not @kept_files.add(files) { return false }
-  @plan.adopt(files.original, path)
-  @kept_count += 1
-  true
-}

@@ -50,6 +50,7 @@ for prepare in [split_in_the_source, joined_in_the_source]:
     if prepare is joined_in_the_source:
         join("from/1/f", [f"from/{folder}/f" for folder in FOLDERS[1:]])
     expected = links_after(prepare, workers=1)
+    assert expected in [{"extra": "1/f"}, {"extra1": "1/f"}], expected
     for _ in range(40):
         found = links_after(prepare, workers=4)
         assert found == expected, (found, expected)
