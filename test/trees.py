@@ -17,6 +17,14 @@ def run(*arguments, code=0, prefix=(), **options):
     return result
 
 
+def bytes_read():
+    """Counts what this process has read, with each child and worker that has been waited for."""
+    if not os.path.exists("/proc/self/io"):
+        skip("reads aren't counted here")
+    with open("/proc/self/io") as counts:
+        return int(counts.readline().removeprefix("rchar:"))
+
+
 def skip(reason):
     write(os.environ["SKIP_FILE"], reason.encode())
     sys.exit(0)
