@@ -59,6 +59,9 @@ destination counts as the destination's, as README.md's limits say.
 - What `--delete` was to remove from a folder that's moved away counts as neither removed nor
   failed.
 - The source isn't frozen. What changes in it during a run may show up as a difference.
+- What one reading of two shared files shows holds for all their names in that walk, even if a file
+  changes in between. Files of up to 1 MiB are read once by each worker, and those under 16 KiB
+  under each name.
 - A file keeps its holes if it takes less space than its size. Holes aren't compared.
 - Flags such as `chattr` sets are neither copied nor compared.
 - Access times aren't kept or compared, since reading changes them in both trees.

@@ -113,6 +113,10 @@ Each worker's batches are sized to take
 50 ms (`src/pace`), and a dead worker's batch goes to the others (`src/backlog`). The comparison
 then walks both trees with new workers, and reads every byte (`src/comparison`).
 
+Files with many names aren't read again for each, in a comparison or an update. A worker remembers
+how they compared (`src/readings`), and asks before it reads large ones. The first task to ask reads
+them, and the others wait for its answer (`src/turns`). A difference is listed under every name.
+
 ## What's proved
 The coordinator and the workers are proved apart. That a task reaches a worker, and that its answer
 comes back whole and is matched to it, is only tested. So is telling a scratch file from one of
@@ -152,7 +156,8 @@ and a folder is *finalized* when it gets its own mode, owner and time.
 - While any entry is unsettled, some task is ready or under way. In an update that's proved for its
   last part, which deals with hard links. An entry has at most two tasks.
 - No task is lost, whichever workers die. So when the workers are done, every entry is settled.
-  It isn't proved that a worker ever answers, or that its death is noticed.
+  It isn't proved that a worker ever answers, that its death is noticed, or that a task which has
+  asked for its turn doesn't ask again.
 - Taking over a dead worker's batch doubles no task. A task is only given up at its fifth death, and
   alone in its batch.
 - After each batch, a worker's limit is set to one task, or to no more than fits in 50 ms at that
@@ -190,7 +195,8 @@ and a folder is *finalized* when it gets its own mode, owner and time.
 - The full check of an entry notes no difference exactly when the two have the same kind, mode,
   owner and time, and the same contents, attributes, target or device. The quick check of a folder's
   small files passes nothing that this would refuse. Reading the two entries, and telling whether
-  their contents, attributes or targets are equal, is only tested.
+  their contents, attributes or targets are equal, is only tested. So is carrying that answer over
+  to a file's other names.
 - Both checks report each name that has another hard link in either tree, unless its two entries
   differ in kind or can't be read. A broken link among those names is found exactly when there is
   one, and always leads to a listed difference. The trees are walked again to name it, and if that

@@ -4,7 +4,8 @@ import unix { Entry, Metadata }
 import ./attributes { attributes_of }
 import ./exclusions { Exclusions }
 import ./pace
-import ./protocol { Aspect, CompareTask, FileKey, FilePair, Findings, Name }
+import ./protocol { Answer, Aspect, CompareTask, FileKey, Findings, Name, Request }
+import ./readings { Readings, Unread }
 import ./top { Top }
 import ./tree { Place, Tree }
 
@@ -12,6 +13,7 @@ pub type Comparer {
   source: Tree,
   destination: Tree,
   exclusions: Exclusions,
+  pub readings: Readings,
   source_buffer: List<u8>,
   copy_buffer: List<u8>,
 }
@@ -25,20 +27,31 @@ pub fn Comparer.open(
     source: Tree(source.open_to_read().into_handle()),
     destination: Tree(destination.open_to_read().into_handle()),
     exclusions,
+    readings: Readings.new(),
     source_buffer: tree.new_buffer(),
     copy_buffer: tree.new_buffer(),
   }
 }
 
+pub fn Comparer.answer(edit self, request: Request<CompareTask>) -> Answer<Findings> {
+  @readings.begin(request.turn)
+  findings = @perform(request.task) catch unread { return :asks(unread.files) }
+  :done(findings, @readings.share(request.turn))
+}
+
 pub fn Comparer.perform(edit self, task: CompareTask) -> Findings uses files.read, Clock {
   // A task has no difference only if both entries were read and compared, and showed none.
-  claim result.differences.has(:missing)
+  claim fails
+    or result.differences.has(:missing)
     or result.differences.has(:extra)
     or result.differences.any(difference => difference is :unreadable(_))
     or any Comparer.note_differences(findings: noted) returned _ { noted == result }
 
   var findings = Findings {}
-  @examine(task, edit findings) catch reason { findings.differences.push(:unreadable("{reason}")) }
+  @examine(task, edit findings) catch FsError(reason) {
+    findings.differences.push(:unreadable("{reason}"))
+  }
+
   findings
 }
 
@@ -49,6 +62,7 @@ fn Comparer.examine(edit self, task: CompareTask, edit findings: Findings) {
   to = @destination.locate(task.path)
   original = from.metadata() catch :missing { return findings.differences.push(:extra) }
   duplicate = to.metadata() catch :missing { return findings.differences.push(:missing) }
+  @readings.await_turn(original, duplicate)
   @note_differences(from, to, original, duplicate, task.is_retry, edit findings)
 }
 
@@ -119,7 +133,7 @@ fn Comparer.note_differences(
       if original.kind is :folder {
         @examine_inside(left, right, is_retry, edit findings)
       } else {
-        note(edit findings, :contents, @have_same_contents(left, right))
+        note(edit findings, :contents, @have_same_contents(left, right, original, duplicate))
       }
 
       note(edit findings, :attributes, have_same_attributes(left, right))
@@ -288,7 +302,7 @@ fn Comparer.is_plainly_same(
   (original, duplicate) = (tree.metadata_of(left), tree.metadata_of(right))
   is_same = are_alike(original, duplicate, :file)
     and original.size <= pace.max_small_file_bytes
-    and @have_same_contents(left, right)
+    and @have_same_contents(left, right, original, duplicate)
     and have_same_attributes(left, right)
   if is_same { note_sharing(edit findings, from.name, original, duplicate) }
   is_same
@@ -323,7 +337,7 @@ pub fn Comparer.is_same(
   match original.kind {
     :file | :folder => {
       (left, right) = (from.open(:read), to.open(:read))
-      (original.kind is :folder or @have_same_contents(left, right))
+      (original.kind is :folder or @have_same_contents(left, right, original, duplicate))
         and have_same_attributes(left, right)
     }
     :link => have_same_target(from, to)
@@ -341,7 +355,25 @@ fn are_alike(original: Metadata, duplicate: Metadata, kind: FileKind) -> Bool {
     and original.modified == duplicate.modified
 }
 
-fn Comparer.have_same_contents(edit self, original: OpenFile, duplicate: OpenFile) -> Bool {
+fn Comparer.have_same_contents(
+  edit self,
+  left: OpenFile,
+  right: OpenFile,
+  original: Metadata,
+  duplicate: Metadata,
+) -> Bool {
+  if not readings.may_come_again(original, duplicate) { return @read_both(left, right) }
+
+  // These come from the open files, so they belong to these bytes even if a name was reused.
+  files = tree.pair_of(tree.metadata_of(left), tree.metadata_of(right))
+  if @readings.get(files) is some(are_same) { return are_same }
+  are_same = @read_both(left, right)
+  @readings.add(files, are_same)
+  are_same
+}
+
+// Returns whether they have the same contents.
+fn Comparer.read_both(edit self, original: OpenFile, duplicate: OpenFile) -> Bool {
   var offset = 0
   loop {
     count = tree.read_at(original, offset, edit @source_buffer)
@@ -380,7 +412,6 @@ fn note(edit findings: Findings, aspect: Aspect, is_same: Bool) {
 
 fn note_sharing(edit findings: Findings, name: [u8], original: Metadata, duplicate: Metadata) {
   if tree.has_other_names(original) or tree.has_other_names(duplicate) {
-    files = FilePair { original: tree.key_of(original), duplicate: tree.key_of(duplicate) }
-    findings.shared.push((name, files))
+    findings.shared.push((name, tree.pair_of(original, duplicate)))
   }
 }

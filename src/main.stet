@@ -12,8 +12,8 @@ import ./exclusions { Exclusions }
 import ./plan { Plan }
 import ./pool { WorkerCount }
 import ./protocol {
-  CompareTask, CopyOutcome, CopyTask, Failure, Findings, UpdateReport, UpdateRules, UpdateTask,
-  fatal_exit_code,
+  Answer, CompareTask, CopyOutcome, CopyTask, Failure, Findings, Request, UpdateReport, UpdateRules,
+  UpdateTask, fatal_exit_code,
 }
 import ./report
 import ./sharing { has_broken_link }
@@ -65,15 +65,17 @@ fn act_as_worker(role: Role, source: Top, destination: Top, patterns: [Text]) {
   match role {
     :copier => {
       var hand = Copier.open(source, destination, exclusions)
-      worker.serve<CopyTask, CopyOutcome>(task => hand.perform(task))
+      worker.serve<Request<CopyTask>, Answer<CopyOutcome>>(
+        request => :done(hand.perform(request.task), none)
+      )
     }
     :updater => {
       var hand = Updater.open(source, destination, exclusions)
-      worker.serve<UpdateTask, UpdateReport>(task => hand.perform(task))
+      worker.serve<Request<UpdateTask>, Answer<UpdateReport>>(request => hand.answer(request))
     }
     :comparer => {
       var hand = Comparer.open(source, destination, exclusions)
-      worker.serve<CompareTask, Findings>(task => hand.perform(task))
+      worker.serve<Request<CompareTask>, Answer<Findings>>(request => hand.answer(request))
     }
   }
 }

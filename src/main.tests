@@ -3,6 +3,7 @@ import file_details
 import sim
 import server/scenarios { CommandResult, main_host, read_file, run_command, write_file }
 import ./generated { Seed, after_update, make_tree }
+import ./pace
 import ./plain_comparison { is_excluded, plain_report }
 import ./samples
 
@@ -892,6 +893,53 @@ test "equal files that the source has apart are copied apart" with scenarios {
       "3 copied, 2 kept, 0 removed, 0 failed",
       "extra: not in the source",
       "6 compared, 1 difference",
+    ])
+  })
+}
+
+// Runs a scene in which each tree has one large file with four names. The copy's ends as given.
+fn with_large_shared_file(ending: Str, scene: fn()) {
+  scenarios.run(main, autostart: false, other_programs: _ => main(), () => {
+    for (top, last) in [("from", "a"), ("to", ending)] {
+      write_file("{top}/0", concat([List.filled(pace.max_small_file_bytes, u8(1)), last]))
+      change_files(() => {
+        for name in 1..4 { file_details.make_hard_link("./{top}/0", "./{top}/{name}") }
+        samples.set_time("./{top}/0", 1000)
+        samples.set_time("./{top}", 1000)
+      })
+    }
+
+    scene()
+  })
+}
+
+test "each name of a large file is listed and updated, wherever its reader is killed"
+    with scenarios {
+  set_time_limit(120s)
+  (ending, option) = (each("a", "b"), each("--compare-only", "--update"))
+  with_large_shared_file(ending, () => {
+    listed = report_on("to", [])
+    result = simulate(only: [:process_crash], () => run_command("-j 2 {option} from to"))
+
+    // The simulation may kill the coordinator too, and nothing takes over from that.
+    if result.exit_code == Int(unix.SignalKind.kill.exit_code()) { return }
+    if option == "--compare-only" {
+      expect result.stdout == listed
+    } else {
+      expect result.exit_code == 0 and report_on("to", []) == "5 compared, 0 differences\n"
+    }
+  })
+}
+
+test "each name of a large file that can't be read is listed" with scenarios {
+  with_large_shared_file("a", () => {
+    change_files(() => for top in ["from", "to"] { file_details.chmod("./{top}/0", 0) })
+    expect run_command("-j {each(1, 3)} --compare-only from to") == differences([
+      "0: can't be compared: access is denied",
+      "1: can't be compared: access is denied",
+      "2: can't be compared: access is denied",
+      "3: can't be compared: access is denied",
+      "5 compared, 4 differences",
     ])
   })
 }

@@ -5,7 +5,8 @@ import exec
 import ./backlog { Backlog, Ticket, max_deaths }
 import ./messages
 import ./pace { BatchSize }
-import ./protocol { Id, Work, fatal_exit_code }
+import ./protocol { Answer, Id, Request, Work, fatal_exit_code }
+import ./turns { Turns }
 
 pub type WorkerCount = Int where it >= 1, "must be at least 1"
 
@@ -25,6 +26,8 @@ type Pool {
   is_verbose: Bool,
   processes: Children<Int>,
   backlog: Backlog,
+  turns: Turns,
+  waiting: List<Ticket> = [],  // Each asked for files that another task was reading.
   workers: Map<Int, Worker> = Map(),
   idle: List<Int> = [],
   started_count: Int = 0,
@@ -42,7 +45,9 @@ spec fn has_task(tickets: [Ticket], id: Id) -> Bool {
 
 // The task is with a worker, or is waiting to go out again.
 spec fn Pool.holds(self, id: Id) -> Bool {
-  has_task(@backlog.tickets, id) or any _, worker in @workers { has_task(worker.batch, id) }
+  has_task(@backlog.tickets, id)
+    or has_task(@waiting, id)
+    or any _, worker in @workers { has_task(worker.batch, id) }
 }
 
 spec fn Pool.holds_all(self, work: any Work) -> Bool {
@@ -66,6 +71,7 @@ pub fn run(edit work: any Work, take command: Command, settings: Settings) {
     is_verbose: settings.is_verbose,
     processes: Children<Int>.new(max_queued_bytes: 0),
     backlog: Backlog.new(),
+    turns: Turns.new(),
   }
 
   loop {
@@ -73,7 +79,14 @@ pub fn run(edit work: any Work, take command: Command, settings: Settings) {
 
     pool.hand_out(edit work)
     proof pigeonhole(pool.idle, number => number, pool.workers.keys())
-    if pool.idle.size == pool.workers.size { break }
+    if pool.idle.size == pool.workers.size {
+      if pool.waiting.is_empty() { break }
+
+      // The tasks that these waited for have all ended, in one way or another.
+      pool.backlog.put_back(replace(edit pool.waiting, []))
+      continue
+    }
+
     pool.processes.wait()
     while pool.processes.next() is some(event) {
       invariant pool.holds_all(work)
@@ -107,10 +120,13 @@ fn Pool.hand_out(edit self, edit work: any Work) {
       edit work,
       pace.fair_size(worker.batch_size, ready_count, @max_workers),
     )
-    tasks = worker.batch.map(ticket => work.task(ticket.id, is_retry: ticket.deaths > 0))
+    requests = worker.batch.map(ticket => Request {
+      task: work.task(ticket.id, is_retry: ticket.deaths > 0),
+      turn: @turns.turn_of(ticket.id),
+    })
 
     // This is only refused if the worker has died, and then its exit brings the batch back.
-    _ = @processes.send(number, messages.pack(tasks))
+    _ = @processes.send(number, messages.pack(requests))
     worker.sent_at = Clock.monotonic()
   }
 }
@@ -185,14 +201,25 @@ fn Pool.handle<W: Work>(edit self, event: children.Event<Int>, edit work: W) {
     :output(number, chunk) => {
       edit worker = @workers[number]
       worker.received.extend(chunk)
-      outcomes = messages.unpack<List<W.Outcome>>(edit worker.received) else return
-      finished = @end_batch(number, outcomes.size)
-      for index, outcome in take outcomes {
+      answers = messages.unpack<List<Answer<W.Outcome>>>(edit worker.received) else return
+      finished = @end_batch(number, answers.size)
+      for index, answer in take answers {
         invariant every id: Id {
           if work.is_under_way(id) { @holds(id) or has_task(finished[index..], id) }
         }
 
-        work.record(finished[index].id, outcome)
+        ticket = finished[index]
+        match take answer {
+          :done(outcome, are_same) => {
+            @turns.end(ticket.id, are_same)
+            work.record(ticket.id, outcome)
+          }
+          :asks(files) => if @turns.ask(ticket.id, files) {
+            @backlog.put_back([ticket])
+          } else {
+            @waiting.push(ticket)
+          }
+        }
       }
     }
     :exited(number, ending) => @remove_worker(number, ending.status, edit work)

@@ -125,6 +125,18 @@ pub data Findings {
   shared: List<(Name, FilePair)> = [],  // The entry itself has the empty name here.
 }
 
+// Leave to read two large files, or else what reading them showed under another name.
+pub data Turn { files: FilePair, are_same: Bool? }
+
+// A task as it's sent to a worker. It has a turn once it has asked for one.
+pub data Request<Task> { task: Task, turn: Turn? }
+
+pub type Answer<Outcome> =
+  | done(Outcome, Bool?)  // After a turn, it also says whether those files have the same contents.
+  | asks(FilePair)        // Nothing was done, since another worker may be reading these files.
+
+pub Request<Task: Bytes<For>> is Bytes
+pub Answer<Outcome: Bytes<For>> is Bytes
 pub Findings is Bytes
 pub CompareTask is Bytes
 pub CopyTask is Bytes

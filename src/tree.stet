@@ -2,7 +2,7 @@
 // a path may have any length.
 import system { FileId, OpenFile, OpenMode }
 import unix { Entry, Metadata }
-import ./protocol { FileKey, Name, TreePath, last_name }
+import ./protocol { FileKey, FilePair, Name, TreePath, last_name }
 
 const max_path_bytes_per_call = 4000
 
@@ -131,4 +131,8 @@ pub fn has_same_owner(a: Metadata, b: Metadata) -> Bool { a.user == b.user and a
 
 pub fn key_of(metadata: Metadata) -> FileKey {
   FileKey { device: metadata.device, inode: metadata.inode }
+}
+
+pub fn pair_of(original: Metadata, duplicate: Metadata) -> FilePair {
+  FilePair { original: key_of(original), duplicate: key_of(duplicate) }
 }

@@ -9,9 +9,10 @@ import ./copier { Copier, Refusal, finish_or_remove, leads_to, make_private, rem
 import ./exclusions { Exclusions }
 import ./pace
 import ./protocol {
-  Child, CopyTask, Failure, FileKey, FilePair, Listing, Name, Removals, Survey, UpdateOutcome,
-  UpdateReport, UpdateRules, UpdateTask, joined, path_below,
+  Answer, Child, CopyTask, Failure, FileKey, FilePair, Listing, Name, Removals, Request, Survey,
+  UpdateOutcome, UpdateReport, UpdateRules, UpdateTask, joined, path_below,
 }
+import ./readings { Unread }
 import ./remover { Remover, remove_if_scratch }
 import ./scratch
 import ./top { Top }
@@ -55,12 +56,19 @@ pub fn Updater.open(
   }
 }
 
+pub fn Updater.answer(edit self, request: Request<UpdateTask>) -> Answer<UpdateReport> {
+  @comparer.readings.begin(request.turn)
+  report = @perform(request.task) catch unread { return :asks(unread.files) }
+  :done(report, @comparer.readings.share(request.turn))
+}
+
 pub fn Updater.perform(edit self, task: UpdateTask) -> UpdateReport {
   var removals = Removals {}
   outcome = @attempt(task, edit removals) catch e {
     match e {
       FsError(reason) => :failed("{reason}")
       Refusal(refusal) => :failed(refusal.message)
+      Unread(unread) => fail unread
     }
   }
 
@@ -176,7 +184,8 @@ fn Updater.need(edit self, from: Place, to: Place, original: Metadata, rules: Up
     left == original and not right.is_same_file(left) and ignore_owners == rules.ignore_owners
   }
 
-  claim Comparer.is_same called
+  claim fails Unread
+    or Comparer.is_same called
     or not any Place.find returned some(found) { not found.is_same_file(original) }
 
   // A worker decides alone only where no other name is involved.
@@ -185,11 +194,12 @@ fn Updater.need(edit self, from: Place, to: Place, original: Metadata, rules: Up
     every Comparer.is_same(_, _, _, _, found, _) returned _ { not tree.has_other_names(found) }
   }
 
-  if to.find() is some(found)
-      and not found.is_same_file(original)
-      and (@comparer.is_same(from, to, original, found, rules.ignore_owners) catch _ { false }) {
-    if not tree.has_other_names(original) and not tree.has_other_names(found) { return :nothing }
-    return :verdict(FilePair { original: tree.key_of(original), duplicate: tree.key_of(found) })
+  if to.find() is some(found) and not found.is_same_file(original) {
+    @comparer.readings.await_turn(original, found)
+    if (@comparer.is_same(from, to, original, found, rules.ignore_owners) catch _ { false }) {
+      if not tree.has_other_names(original) and not tree.has_other_names(found) { return :nothing }
+      return :verdict(tree.pair_of(original, found))
+    }
   }
 
   if tree.has_other_names(original) { :shared(tree.key_of(original)) } else { :new_copy }
