@@ -1,9 +1,7 @@
 # Notes
 
 ## Open questions
-- Should an update look for scratch files inside an excluded folder? It doesn't now, since that
-  would walk all of it and change its time. They can only be there if a run that didn't exclude the
-  folder was killed, and an update that doesn't exclude it removes them.
+None.
 
 ## Rules that must always hold
 Where these speak of a tree or its names, they leave out what's excluded. What's mounted in the
@@ -30,8 +28,10 @@ destination counts as the destination's, as README.md's limits say.
 11. Unless a folder is involved, a name that's being replaced always holds its whole old version or
     its whole new one.
 12. If a copy or an update is killed at any point, `--update` finishes it, and leaves no scratch
-    files, even if a pattern such as `.*` matches their names.
-13. No excluded entry of mine is opened, copied, replaced or removed, and nor is anything inside one.
+    files, even if a pattern such as `.*` matches their names. That leaves out a folder that's now
+    excluded, or is append-only.
+13. No excluded entry of mine is opened, copied, replaced or removed, and nor is anything inside
+    one.
 14. What isn't excluded is copied and compared as faithfully as without `--exclude`.
 15. A folder that can't be removed ends with the mode and access list that it had, within the limits
     that README.md gives.
@@ -66,14 +66,15 @@ destination counts as the destination's, as README.md's limits say.
 - Flags such as `chattr` sets are neither copied nor compared.
 - Access times aren't kept or compared, since reading changes them in both trees.
 - An owner or an extended attribute that can't be set doesn't fail its entry, but is listed as a
-  difference. An entry whose owner can't be kept loses its set-id bits.
+  difference. An entry that's copied, and whose owner can't be kept, loses its set-id bits.
 - An access list counts as lost unless the same list can be read back from the copy.
 - An attribute whose name isn't UTF-8 is left out, and its entry is listed as "can't be compared".
 - The copy doesn't inherit a default access list from the folder that it's put in.
 - In a printed path, a backslash, a control character or a byte that isn't UTF-8 is written as
   `\xNN`.
 - An update keeps a device or a socket that's the same as its original, although it can't make one.
-- An update leaves the copy of a folder that can't be listed as it was, with all that's in it.
+- An update leaves the copy of a folder that can't be listed as it was, with all that's in it, but
+  the top may be left private.
 - An update removes a file, or an empty folder, that's named `.manyhands-scratch-` and 32 hex
   digits, unless the source has it, whatever pattern matches it. That goes for the folders that the
   source lacks too, up to any other disk or excluded folder. It doesn't count as removed.

@@ -17,7 +17,8 @@ anyone else may want `--ignore-owners`.
 
 Differences go to standard output, sorted by path, as in `docs/a.txt: different contents`. Entries
 that couldn't be copied go to standard error. The exit code is 0 for a faithful copy, 1 if an entry
-failed or differs, and 2 if the run couldn't be carried out.
+failed or differs, and 2 if the run couldn't be carried out. It's 101 if the output can't be
+written, as on a full disk. The count of differences has commas, as in `20,000`, and no other does.
 
 If a file's or folder's access list can't be put on its copy, the copy gives its group and others no
 rights, so 0660 and 0644 become 0600, and 2770 becomes 2700. It counts as copied, and is listed as
@@ -63,6 +64,9 @@ counts. So `*.tmp` matches `.tmp`, and `.*` matches hidden files. A pattern that
   `--exclude lost+found` suits a new disk. It still removes its own scratch files beside them.
 - If `--delete` would remove a folder that holds an excluded entry at any depth, it removes the
   rest. That folder stays, and counts as failed.
+- **An update can expose an excluded file,** since the folders around it get the source's modes.
+- If a run is killed inside a folder, an update that excludes that folder doesn't tidy it. It may
+  keep scratch files and stay private, until an update that doesn't exclude it.
 
 ## Limits
 - Devices and sockets are reported as not copied.
@@ -93,6 +97,16 @@ counts. So `*.tmp` matches `.tmp`, and `.*` matches hidden files. A pattern that
   dealing with may still change in it. Nothing else does, so a folder that the run had made private
   stays so. The run goes on, and reports what it then can't copy. **Moving the destination itself
   rescues nothing,** since a run keeps to the folder that it began with.
+- **With `--ignore-owners`, an update keeps a set-id program whose owner differs** from its
+  original's, so it goes on running as the old owner.
+- Once a worker has died, an update's counts may be wrong. What it had removed isn't counted, and
+  what it had replaced counts as kept.
+- If the source's top can be opened but not listed, as with mode 0311, an update exits with 1 and
+  leaves the destination's top private.
+- An update can't add a file to an append-only folder (`chattr +a`). Each try leaves scratch files
+  there, which are listed.
+- On a disk that can't be synced as a whole, such as FUSE or SMB, someone else's closed entry in the
+  destination makes an update exit with 2 before its counts and comparison. Exclude it.
 - An update doesn't sync its replacements one by one. So a power cut, unlike a kill, may leave
   neither version of a file on some disks. After one, update again.
 
@@ -228,12 +242,13 @@ isn't covered: with `--ignore-owners`, a kept program stays set-id although its 
   strace. The scripts that need strace are skipped without it.
 - That a destination which exists, or is inside the source, is refused, and an update's refusals.
 - That an update leaves a faithful copy whatever was there, harms nothing outside, is private until
-  it ends, leaves no scratch files and counts rightly. That's tried on generated pairs of trees,
-  with kills and pauses on a simulated machine, and on a real disk. Mounts are only tried on a fake
-  one.
+  it ends, leaves no scratch files, and counts rightly if no worker dies. That's tried on generated
+  pairs of trees, with kills and pauses on a simulated machine, and on a real disk. Mounts are only
+  tried on a fake one.
 - That a folder which leaves the destination is spared. An open folder follows a move, so a worker
   looks up each entry that it changes from the top (`src/tree`).
 - That no excluded entry is opened, and that the closing sync covers the rest. A disk that can't be
   synced as a whole is imitated, with a fake and with strace.
+- That a shared file isn't read again for each name.
 - Size: `slow/millions.py` copies two million entries, and then a million in one folder. It
   also times an update of each, and deletes them.

@@ -1,4 +1,5 @@
 # Reviews
+Each bug and question below has since been mended, or settled as a limit that README.md gives.
 
 ## 2027-01-07, of 3fa455e
 The code is the same as in the review below, whose bugs and questions aren't repeated here.
