@@ -231,7 +231,7 @@ isn't covered: with `--ignore-owners`, a kept program stays set-id although its 
 - The runtime lets no process open a path outside the destination to change it. Each worker checks
   that the two paths still lead to the folders that the run began with (`src/top`).
 - The run stops if an answer is for a task that isn't under way, or a copy's answer doesn't suit its
-  task.
+  task. It also stops if a shared name that has to be replaced is in a folder that hasn't waited.
 
 ## What's only tested
 - What the workers do to the disk, including when they take over a dead worker's task.
