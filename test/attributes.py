@@ -1,15 +1,12 @@
 #!/usr/bin/env python3
 """Copies extended attributes and access lists, into a folder that has a default list."""
 import os
-import struct
 
-from trees import describe, run, skip, write
+from trees import describe, run, set_list, skip, write
 
 
-def access_list(user):
-    """Returns Linux's encoding of a list that also lets that user read."""
-    entries = [(0x01, 5, -1), (0x02, 4, user), (0x04, 5, -1), (0x10, 5, -1), (0x20, 0, -1)]
-    return struct.pack("<I", 2) + b"".join(struct.pack("<HHi", *entry) for entry in entries)
+def let_read(path, kind, user):
+    set_list(path, kind, owner=5, users={user: 4}, group=5, mask=5, others=0)
 
 
 os.makedirs("from/folder")
@@ -19,17 +16,17 @@ write("from/tagged")
 try:
     os.setxattr("from/tagged", "user.colour", b"\0red")
     os.setxattr("from/folder", "user.empty", b"")
-    os.setxattr("from/tagged", "system.posix_acl_access", access_list(11))
-    os.setxattr("from/folder", "system.posix_acl_default", access_list(12))
-    os.setxattr("shared", "system.posix_acl_default", access_list(13))
 except OSError as error:
     skip(f"this disk doesn't take extended attributes: {error}")
+let_read("from/tagged", "access", 11)
+let_read("from/folder", "default", 12)
+let_read("shared", "default", 13)
 
 # A list doesn't bring these bits with it.
 write("from/program")
 os.mkdir("from/sticky")
 for name, mode in [("program", 0o6550), ("sticky", 0o1550)]:
-    os.setxattr(f"from/{name}", "system.posix_acl_access", access_list(11))
+    let_read(f"from/{name}", "access", 11)
     os.chmod(f"from/{name}", mode)
 
 run("from", "shared/to")

@@ -2,20 +2,14 @@
 """Copies entries that have access lists to what seems to be a disk that doesn't take them."""
 import os
 import stat
-import struct
 
-from trees import describe, run, skip, with_faults, write
+from trees import describe, run, set_list, with_faults, write
 
 
-def set_list(path, mode, user_rights, kind="access"):
+def give_rights(path, mode, user_rights, kind="access"):
     """Gives user 1234 those rights, and the group none. The mode's middle digit is the mask."""
     owner, mask, others = (mode >> 6 & 7, mode >> 3 & 7, mode & 7)
-    entries = [(1, owner, -1), (2, user_rights, 1234), (4, 0, -1), (16, mask, -1), (32, others, -1)]
-    value = struct.pack("<I", 2) + b"".join(struct.pack("<HHi", *entry) for entry in entries)
-    try:
-        os.setxattr(path, f"system.posix_acl_{kind}", value)
-    except OSError as error:
-        skip(f"this disk doesn't take access lists: {error}")
+    set_list(path, kind, owner=owner, users={1234: user_rights}, group=0, mask=mask, others=others)
 
 
 def make_folder(path, mode=0o755):
@@ -49,7 +43,7 @@ def both_differ(*paths):
 
 make_folder("file")
 write("file/salaries", b"secret")
-set_list("file/salaries", 0o660, user_rights=6)
+give_rights("file/salaries", 0o660, user_rights=6)
 check("file", {"./salaries": 0o600}, both_differ("salaries"))
 
 make_folder("two names")
@@ -59,26 +53,26 @@ check("two names", {"./a": 0o600, "./b": 0o600}, both_differ("a", "b"))
 
 make_folder("shut out")
 write("shut out/news")
-set_list("shut out/news", 0o644, user_rights=0)
+give_rights("shut out/news", 0o644, user_rights=0)
 check("shut out", {"./news": 0o600}, both_differ("news"))
 
 make_folder("private")
 write("private/diary")
-set_list("private/diary", 0o400, user_rights=4)
+give_rights("private/diary", 0o400, user_rights=4)
 check("private", {"./diary": 0o400}, ["diary: different attributes"])
 
 make_folder("folder")
 make_folder("folder/d", 0o2770)
 write("folder/d/plain", mode=0o644)
-set_list("folder/d", 0o770, user_rights=7)
+give_rights("folder/d", 0o770, user_rights=7)
 check("folder", {"./d": 0o2700, "./d/plain": 0o644}, both_differ("d"))
 
 make_folder("top", 0o2770)
 write("top/plain", mode=0o644)
-set_list("top", 0o770, user_rights=7)
+give_rights("top", 0o770, user_rights=7)
 check("top", {".": 0o2700, "./plain": 0o644}, both_differ("."))
 
 make_folder("default")
 make_folder("default/d")
-set_list("default/d", 0o770, user_rights=7, kind="default")
+give_rights("default/d", 0o770, user_rights=7, kind="default")
 check("default", {"./d": 0o755}, ["d: different attributes"])

@@ -1,14 +1,12 @@
 #!/usr/bin/env python3
 """Copies hard links between folders whose final modes shut the user out of the copy."""
 import os
-import shutil
-import subprocess
 
-from trees import describe, run, skip, write
+from trees import describe, run, skip, without_privileges, write
 
-prefix = ["setpriv", "--bounding-set=-all", "--inh-caps=-all"]
-if os.geteuid() != 0 or not shutil.which("setpriv") or subprocess.call([*prefix, "true"]) != 0:
-    skip("it takes root to make someone else's folders, and then to give up its capabilities")
+if os.geteuid() != 0:
+    skip("it takes root to make someone else's folders")
+prefix = without_privileges()
 
 # The user may enter each source folder as "other", but will own its copy, and so be shut out of it
 # unless the owner may both read and search. Whichever name is copied first, the rest come later.

@@ -2,9 +2,8 @@
 """Checks the mode and access list of a folder that --delete can't remove, with and without root."""
 import itertools
 import os
-import struct
 
-from trees import run, skip, without_privileges, write
+from trees import run, set_list, without_privileges, write
 
 start = os.getcwd()
 cases = itertools.product([[], without_privileges()], [0o555, 0o1777, 0o2570], [False, True])
@@ -14,12 +13,7 @@ for number, (prefix, mode, gives_way) in enumerate(cases):
     os.makedirs("to/etc")
     for path in ["to/etc/x", "to/etc/site.conf", *(["from/etc"] if gives_way else [])]:
         write(path)
-    entries = [(1, 7, -1), (2, 7, 11), (4, 0, -1), (16, 7, -1), (32, 0, -1)]
-    value = struct.pack("<I", 2) + b"".join(struct.pack("<HHi", *entry) for entry in entries)
-    try:
-        os.setxattr("to/etc", "system.posix_acl_access", value)
-    except OSError as error:
-        skip(f"this disk doesn't take access lists: {error}")
+    set_list("to/etc", "access", owner=7, users={11: 7}, group=0, mask=7, others=0)
     os.chmod("to/etc", mode)
     had = os.getxattr("to/etc", "system.posix_acl_access")
 

@@ -3,6 +3,7 @@ import hashlib
 import os
 import shutil
 import stat
+import struct
 import subprocess
 import sys
 
@@ -53,6 +54,25 @@ def write(path, contents=b"", mode=0o644):
     with open(path, "wb") as file:
         file.write(contents)
     os.chmod(path, mode)
+
+
+def set_list(path, kind, owner, group, others, users=None, mask=None):
+    """Sets the "access" or "default" list. Rights are a mode's digit, and `users` maps ids to them.
+
+    A list that names users needs a mask.
+    """
+    entries = [
+        (0x01, owner, -1),
+        *((0x02, rights, user) for user, rights in sorted((users or {}).items())),
+        (0x04, group, -1),
+        *([] if mask is None else [(0x10, mask, -1)]),
+        (0x20, others, -1),
+    ]
+    value = struct.pack("<I", 2) + b"".join(struct.pack("<HHi", *entry) for entry in entries)
+    try:
+        os.setxattr(path, f"system.posix_acl_{kind}", value)
+    except OSError as error:
+        skip(f"this disk doesn't take access lists: {error}")
 
 
 def make_wide_tree(top, folders, files_each):

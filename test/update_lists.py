@@ -1,18 +1,12 @@
 #!/usr/bin/env python3
 """Updates folders whose access lists and attributes have changed."""
 import os
-import struct
 
-from trees import describe, run, skip, with_faults, write
+from trees import describe, run, set_list, with_faults, write
 
 
-def set_list(path, kind, user):
-    entries = [(1, 7, -1), (2, 7, user), (4, 0, -1), (16, 7, -1), (32, 0, -1)]
-    value = struct.pack("<I", 2) + b"".join(struct.pack("<HHi", *entry) for entry in entries)
-    try:
-        os.setxattr(path, f"system.posix_acl_{kind}", value)
-    except OSError as error:
-        skip(f"this disk doesn't take access lists: {error}")
+def let_in(path, kind, user):
+    set_list(path, kind, owner=7, users={user: 7}, group=0, mask=7, others=0)
 
 
 # Each folder's name says whom its lists name in the two trees. Nothing may inherit a default one.
@@ -25,11 +19,11 @@ for old, new in users:
         os.mkdir(f"{folder}/{top}")
         os.chmod(folder, 0o770)
         if user:
-            set_list(folder, "access", user)
-            set_list(folder, "default", user)
+            let_in(folder, "access", user)
+            let_in(folder, "default", user)
         os.setxattr(folder, "user.tree", top.encode())
-set_list("to", "access", 13)
-set_list("to", "default", 13)
+let_in("to", "access", 13)
+let_in("to", "default", 13)
 run("--update", "--delete", "from", "to")
 assert describe("to") == describe("from")
 
@@ -43,6 +37,6 @@ assert run("--update", "from", "to", code=1).stdout.splitlines() == [
 ]
 
 # A kept folder becomes private if it can't get its original's list.
-set_list("from/None None", "access", 11)
+let_in("from/None None", "access", 11)
 run("--update", "from", "to", code=1, prefix=with_faults("fsetxattr:error=EOPNOTSUPP"))
 assert os.stat("to/None None").st_mode & 0o777 == 0o700
