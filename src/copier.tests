@@ -4,7 +4,7 @@ import ./access_lists { Fate, ListDisk, set_list }
 import ./generated { Seed, make_tree }
 import ./outsider { Outsider }
 import ./plan { Plan }
-import ./samples { describe, excluding, make_sample, top_at }
+import ./samples { Described, describe, excluding, make_sample, top_at }
 
 with Fs, Disk, FileInfo, FileControl = FakeDisk.new()
 
@@ -53,7 +53,7 @@ fn Try.copy_entries(self) {
   expect order.failures.is_empty()
 }
 
-fn Try.copy_tree(self) -> List<Text> {
+fn Try.copy_tree(self) -> List<Described> {
   @copy_entries()
   describe("./{@name}")
 }
@@ -169,7 +169,7 @@ test "each name of an unreadable file fails, and its folders are still finalized
   file_details.chmod("from/three", 0)
   expect copy_tree()
     == ["locked/inner/one", "locked/two", "three"].map(name => "{name}: access is denied")
-  expect describe("to") == before.filter(line => not line.contains("/one"))
+  expect describe("to") == before.filter(entry => entry.first_name != "./locked/inner/one")
 }
 
 test "a file that doesn't fit is removed" {

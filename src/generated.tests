@@ -2,7 +2,7 @@
 import file_details
 import io
 import unix
-import ./samples { set_time }
+import ./samples { Described, by_path, set_time }
 
 pub type Kind = folder | file | link | pipe | extra_name(u8) | absent
 
@@ -62,16 +62,16 @@ fn set_details(path: Path, seed: Seed) {
 
 // Given the descriptions of two generated trees, returns what an update with --delete makes of the
 // second. That's the first, except that a kept folder keeps a tag which its original lacks.
-pub fn after_update(wanted: [Text], had: [Text]) -> List<Text> {
-  wanted.map(line => {
-    (label, _) = line.cut(' ')
-    if line.strip_suffix("[] ") is some(start)
-        and start.contains(": folder ")
-        and had.first_where(other => other.starts_with("{label} = {label}: folder "))
-          is some(kept) {
-      "{start}[{kept.cut('[').1 else panic("a line lists attributes")}"
-    } else {
-      copy line
+pub fn after_update(take wanted: List<Described>, had: [Described]) -> List<Described> {
+  old_details = by_path(had)
+  for edit entry in wanted {
+    if entry.details.kind is :folder
+        and entry.details.attributes.is_empty()
+        and old_details.get(entry.path) is some(kept)
+        and kept.kind is :folder {
+      entry.details.attributes = kept.attributes
     }
-  })
+  }
+
+  wanted
 }

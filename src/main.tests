@@ -5,7 +5,7 @@ import server/scenarios { CommandResult, main_host, read_file, run_command, writ
 import ./generated { Seed, after_update, make_tree }
 import ./pace
 import ./plain_comparison { is_excluded, plain_report }
-import ./samples
+import ./samples { Described, by_path }
 
 fn change_files(change: fn() fails io.Error) {
   main_host().run_function(() => change() catch e { panic("{e}") })
@@ -19,7 +19,7 @@ fn with_sample(scene: fn()) {
   })
 }
 
-fn describe(top: Path) -> List<Text> {
+fn describe(top: Path) -> List<Described> {
   main_host().run_function(() => samples.describe(top) catch e { panic("{e}") })
 }
 
@@ -454,10 +454,6 @@ fn make_snapshot(top: Path, snapshot: Path) {
   }
 }
 
-fn by_path(lines: [Text]) -> Map<Text, Text> {
-  Map.of(lines, line => (copy line.cut(' ').0, copy line.cut(':').1 else ""))
-}
-
 test "an update harms nothing else, and with --delete leaves a faithful copy" (
   twins: List<Twin>,
   workers: u8,
@@ -551,13 +547,14 @@ test "at each moment of an update, a name is whole and what's unfinished is priv
 
     expect result.exit_code == 0
     if operation == last_update_operation { expect seen is none }  // So no operation was left out.
-    lines = seen else return
+    has = seen else return
     for path in ["./plain", "./three"] {
-      expect [by_path(had).get(path), by_path(wanted).get(path)].has(by_path(lines).get(path))
+      expect [by_path(had).get(path), by_path(wanted).get(path)].has(by_path(has).get(path))
     }
 
-    is_private = lines[0].starts_with(". = .: folder {0o700} 0:")
-    expect is_private or lines[1..] == had[1..] or lines[1..] == wanted[1..]
+    top = has[0].details
+    is_private = top.kind is :folder and top.mode == 0o700 and top.user == 0
+    expect is_private or has[1..] == had[1..] or has[1..] == wanted[1..]
   })
 }
 
@@ -693,7 +690,7 @@ test "just what's excluded is left out, and left alone" (
     stuck = had.keys().filter(
       path => not mine.has(path)
         and mine.any(inner => inner.starts_with("{path}/"))
-        and expected.get(path)?.starts_with(" folder ") != true
+        and expected.get(path)?.kind != :folder
     )
     removed = had.count((path, _) => not (wanted.has(path) or mine.has(path) or stuck.has(path)))
     result = run_command("{options} --update --delete from to")
@@ -706,9 +703,10 @@ test "just what's excluded is left out, and left alone" (
     expect Set.of(has.keys()) == Set.of(wanted + mine + stuck) and describe("from") == source
     expect mine.all(path => has[path] == had[path])
     expect wanted.all(path => stuck.has(path) or has[path] == expected[path])
-
-    // The first three words are its kind, mode and owner.
-    expect stuck.all(path => has[path].words().list()[..3] == had[path].words().list()[..3])
+    for path in stuck {
+      (now, was) = (has[path], had[path])
+      expect (now.kind, now.mode, now.user, now.group) == (was.kind, was.mode, was.user, was.group)
+    }
   })
 }
 

@@ -33,10 +33,10 @@ test "a tree is removed whatever its modes, and its links lead to no change" {
 test "without leave to delete, only scratch files go" {
   make_sample("to/old")
   Fs.files["to/old/empty/{leftover}"] = []
-  expected = describe("to").filter(line => not line.starts_with("./old/empty"))
+  expected = describe("to").filter(entry => not entry.path.starts_with("./old/empty"))
   expect clear_old(may_delete: false) == (0, [])
   expect io.list_names("to/old/empty").is_empty()
-  expect describe("to").filter(line => not line.starts_with("./old/empty")) == expected
+  expect describe("to").filter(entry => not entry.path.starts_with("./old/empty")) == expected
 }
 
 test "what can't be removed is reported with its folder, and the rest still goes" {

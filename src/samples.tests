@@ -1,7 +1,7 @@
 // A sample tree for the tests, and a description of a tree that uses none of the program's code.
 import file_details
 import io
-import system { FileTime }
+import system { FileKind, FileTime }
 import unix { Metadata }
 import ./exclusions { Exclusions }
 import ./top { Top }
@@ -46,31 +46,62 @@ pub fn attributes(path: Path, found: Metadata) -> List<Text> {
   })
 }
 
-// Returns a line for each entry, with all that a copy has to keep.
-pub fn describe(top: Path) -> List<Text> {
-  var lines = List<Text>(), first_names = Map<Int, Text>()
-  describe_below(top, ".", edit lines, edit first_names)
-  lines
+// All that a copy has to keep of one entry, apart from its links.
+pub data Details {
+  kind: FileKind,
+  mode: Int,
+  user: Int,
+  group: Int,
+  modified: FileTime,
+  attributes: List<Text>,
+  contents: Text,
+}
+
+// The top's path is ".". Names that share a file have the same `first_name`.
+pub data Described { path: Text, first_name: Text, details: Details }
+
+// Describes each entry, the top first.
+pub fn describe(top: Path) -> List<Described> {
+  var entries = List<Described>(), first_names = Map<Int, Text>()
+  describe_below(top, ".", edit entries, edit first_names)
+  entries
 }
 
 fn describe_below(
-  path: Path,
-  label: Str,
-  edit lines: List<Text>,
+  place: Path,
+  path: Str,
+  edit entries: List<Described>,
   edit first_names: Map<Int, Text>,
 ) {
-  found = file_details.metadata(path, false) else panic("a listed entry is missing")
+  found = file_details.metadata(place, false) else panic("a listed entry is missing")
   contents: List<u8> = match found.kind {
-    :file => io.read(path)
-    :link => file_details.link_target(path)
+    :file => io.read(place)
+    :link => file_details.link_target(place)
     else => []
   }
 
-  first_name = first_names.get_or_insert(found.inode, label)
-  details = "{found.kind} {found.mode} {found.user}:{found.group} {found.modified}"
-  lines.push("{label} = {first_name}: {details} {attributes(path, found)} {contents.utf8_lossy()}")
-  if found.kind is not :folder { return }
-  for name in io.list_names(path) {
-    describe_below("{path}/{name}", "{label}/{name}", edit lines, edit first_names)
+  details = Details {
+    kind: found.kind,
+    mode: found.mode,
+    user: found.user,
+    group: found.group,
+    modified: found.modified,
+    attributes: attributes(place, found),
+    contents: contents.utf8_lossy(),
   }
+
+  entries.push(Described {
+    path,
+    first_name: first_names.get_or_insert(found.inode, path),
+    details,
+  })
+
+  if found.kind is not :folder { return }
+  for name in io.list_names(place) {
+    describe_below("{place}/{name}", "{path}/{name}", edit entries, edit first_names)
+  }
+}
+
+pub fn by_path(entries: [Described]) -> Map<Text, Details> {
+  Map.of(entries, entry => (entry.path, entry.details))
 }
