@@ -2,26 +2,14 @@
 import file_details
 import sim
 import server/scenarios { CommandResult, main_host, read_file, run_command, write_file }
+import ./end_to_end/machine {
+  describe, differences, on_disk, paths_in, refusal, report_on, success, was_killed, with_machine,
+  with_sample, with_workers,
+}
 import ./generated { Seed, after_update, make_tree }
 import ./pace
-import ./plain_comparison { is_excluded, plain_report }
-import ./samples { Described, by_path }
-
-fn change_files(change: fn() fails io.Error) {
-  main_host().run_function(() => change() catch e { panic("{e}") })
-}
-
-// Runs a scene on a machine that has the sample tree in "from".
-fn with_sample(scene: fn()) {
-  scenarios.run(main, autostart: false, other_programs: _ => main(), () => {
-    change_files(() => samples.make_sample("from"))
-    scene()
-  })
-}
-
-fn describe(top: Path) -> List<Described> {
-  main_host().run_function(() => samples.describe(top) catch e { panic("{e}") })
-}
+import ./plain_comparison { is_excluded }
+import ./samples { by_path }
 
 test "the copy is the same for any number of workers" with scenarios {
   workers = each(1, 2, 3, 50)
@@ -31,10 +19,6 @@ test "the copy is the same for any number of workers" with scenarios {
       == CommandResult { stdout: "11 copied, 0 failed\n11 compared, 0 differences\n" }
     expect describe("to") == before and describe("from") == before
   })
-}
-
-fn refusal(message: Str) -> CommandResult {
-  CommandResult { exit_code: 2, stderr: "manyhands: {message}\n" }
 }
 
 test "a run that can't start changes nothing" with scenarios {
@@ -52,7 +36,7 @@ test "a run that can't start changes nothing" with scenarios {
 }
 
 test "a plain tree is copied, compared and copied again, but never overwritten" with scenarios {
-  scenarios.run(main, autostart: false, other_programs: _ => main(), () => {
+  with_machine(() => {
     write_file("team/a.txt", "one\n")
     write_file("team/docs/b.txt", "two\n")
     copied = CommandResult { stdout: "4 copied, 0 failed\n4 compared, 0 differences\n" }
@@ -77,25 +61,31 @@ test "batches grow while they're quick" with scenarios {
 test "the copy is the same wherever a worker is killed" with scenarios {
   with_sample(() => {
     result = simulate(only: [:process_crash], () => run_command("-j 2 from to"))
-
-    // The simulation may kill the coordinator too, and nothing takes over from that.
-    if result.exit_code == Int(unix.SignalKind.kill.exit_code()) { return }
+    if was_killed(result) { return }
     expect result.exit_code == 0 and describe("to") == describe("from")
   })
 }
 
 test "a run ends if its workers always die" with scenarios {
-  scenarios.run(main, autostart: false, files: [("from/a", "")], other_programs: _ => 101, () => {
-    result = run_command("from to")
-    expect result.exit_code == 1 and result.stderr.contains("can't copy .: 5 workers died on it")
-  })
+  with_workers(
+    () => 101,
+    () => {
+      write_file("from/a", "")
+      result = run_command("from to")
+      expect result.exit_code == 1 and result.stderr.contains("can't copy .: 5 workers died on it")
+    },
+  )
 }
 
 test "a run ends if no worker can start" with scenarios {
-  scenarios.run(main, autostart: false, files: [("from/a", "")], other_programs: _ => 2, () => {
-    result = run_command("from to")
-    expect result.exit_code == 2 and result.stderr.contains("can't start a worker")
-  })
+  with_workers(
+    () => 2,
+    () => {
+      write_file("from/a", "")
+      result = run_command("from to")
+      expect result.exit_code == 2 and result.stderr.contains("can't start a worker")
+    },
+  )
 }
 
 // The first worker dies, and by the time that the next one starts, "to" is another folder.
@@ -107,13 +97,16 @@ fn dies_at_first() -> u8 {
 }
 
 test "a folder that takes the destination's place is left alone" with scenarios {
-  scenarios.run(main, autostart: false, other_programs: _ => dies_at_first(), () => {
-    write_file("from/a", "new")
-    write_file("other/mine", "mine")
-    result = run_command("from to")
-    expect read_file("to/mine") == "mine" and read_file("to/a") is none
-    expect result.exit_code == 2
-  })
+  with_workers(
+    () => dies_at_first(),
+    () => {
+      write_file("from/a", "new")
+      write_file("other/mine", "mine")
+      result = run_command("from to")
+      expect read_file("to/mine") == "mine" and read_file("to/a") is none
+      expect result.exit_code == 2
+    },
+  )
 }
 
 type Swap = rename | link | link_to_empty
@@ -131,18 +124,18 @@ test "a run keeps to its two folders, whenever a path comes to lead elsewhere" w
   (name, swap, operation) = (each("from", "to"), each(Swap.all), each(1..=last_operation))
   top: Path = "./{name}"
   other: Path = if swap is :link_to_empty { "empty" } else { "other" }
-  scenarios.run(main, autostart: false, other_programs: _ => main(), () => {
+  with_machine(() => {
     for path in ["from/a/file", "from/b/file", "other/a/mine", "other/b/mine"] {
       write_file(path, "contents")
     }
 
-    change_files(() => io.make_folders("empty"))
+    on_disk(() => io.make_folders("empty"))
     (source_tree, other_tree) = (describe("from"), describe(other))
     (result, change) = sim.pause_at_file_operation(
       operation,
       1m,
       () => run_command("-j 2 from to"),
-      _ => change_files(() => swap.apply(top, other)),
+      _ => on_disk(() => swap.apply(top, other)),
     )
 
     if operation == last_operation { expect change is none }  // So no operation was left out.
@@ -162,15 +155,11 @@ test "a run keeps to its two folders, whenever a path comes to lead elsewhere" w
   })
 }
 
-fn differences(lines: [Str]) -> CommandResult {
-  CommandResult { exit_code: 1, stdout: "{lines.join("\n")}\n" }
-}
-
 test "the comparison lists each kind of difference" with scenarios {
   workers = each(1, 4)
   with_sample(() => {
     expect run_command("from to").exit_code == 0
-    change_files(() => {
+    on_disk(() => {
       io.open_to_write("to/plain").write_at(4, "t")
       samples.set_time("to/plain", 1000)
       file_details.chmod("to/plain", 0o751)
@@ -203,7 +192,7 @@ test "a name in another case is listed, although the disk finds it" with scenari
   with_sample(() => {
     main_host().edit_disk(disk => { disk.ignores_case = true })
     expect run_command("from to").exit_code == 0
-    change_files(() => {
+    on_disk(() => {
       io.rename("to/plain", "to/aside")
       io.rename("to/aside", "to/PLAIN")
       samples.set_time("to", 3000)
@@ -220,7 +209,7 @@ test "a name in another case is listed, although the disk finds it" with scenari
 test "owners can be left out of the comparison" with scenarios {
   with_sample(() => {
     expect run_command("from to").exit_code == 0
-    change_files(() => file_details.chown("to/nothing", 9, none))
+    on_disk(() => file_details.chown("to/nothing", 9, none))
     expect run_command("--compare-only from to").exit_code == 1
     expect run_command("--compare-only --ignore-owners from to").exit_code == 0
   })
@@ -239,7 +228,7 @@ test "on a disk that fills up, success still means a faithful copy" with scenari
 test "the comparison notices names that share the wrong file" with scenarios {
   workers = each(1, 4)
   with_sample(() => {
-    change_files(
+    on_disk(
       () => for (top, shared) in [("left", "a"), ("right", "b")] {
         io.make_folders("./{top}")
         for name in ["a", "b"] {
@@ -261,8 +250,8 @@ test "the comparison notices names that share the wrong file" with scenarios {
 }
 
 test "a generated tree is copied faithfully" (seeds: List<Seed>, workers: u8) with scenarios {
-  scenarios.run(main, autostart: false, other_programs: _ => main(), () => {
-    change_files(() => make_tree("from", seeds))
+  with_machine(() => {
+    on_disk(() => make_tree("from", seeds))
     expected = describe("from")
     expect run_command("-j {workers % 3 + 1} from to").stdout
       == "{expected.size} copied, 0 failed\n{expected.size} compared, 0 differences\n"
@@ -287,16 +276,15 @@ fn Twin.second(self) -> Seed {
 
 test "the comparison agrees with the plain one" (twins: List<Twin>, workers: u8) with scenarios {
   ignores_case = each(false, true)
-  scenarios.run(main, autostart: false, other_programs: _ => main(), () => {
+  with_machine(() => {
     main_host().edit_disk(disk => { disk.ignores_case = ignores_case })
-    change_files(() => {
-      make_tree("left", twins.map(twin => twin.seed))
-      make_tree("right", twins.map(twin => twin.second()))
+    on_disk(() => {
+      make_tree("from", twins.map(twin => twin.seed))
+      make_tree("to", twins.map(twin => twin.second()))
     })
 
-    expected =
-      main_host().run_function(() => plain_report("left", "right") catch e { panic("{e}") })
-    result = run_command("--compare-only -j {workers % 3 + 1} left right")
+    expected = report_on("to")
+    result = run_command("--compare-only -j {workers % 3 + 1} from to")
     expect result.stdout == expected
     expect result.exit_code == if expected.ends_with(" 0 differences\n") { 0 } else { 1 }
   })
@@ -307,27 +295,21 @@ test "a difference is listed wherever a comparer is killed" with scenarios {
     expect run_command("from to").exit_code == 0
 
     // This breaks a link, so that there are two walks.
-    change_files(() => {
+    on_disk(() => {
       io.save("to/three", "shared")
       file_details.chmod("to/nothing", 0o751)
     })
 
-    expected = main_host().run_function(() => plain_report("from", "to") catch e { panic("{e}") })
+    expected = report_on("to")
     expect expected.contains("three: shares a file with locked/inner/one only in the source")
     result = simulate(only: [:process_crash], () => run_command("--compare-only -j 2 from to"))
-
-    // The simulation may kill the coordinator too, and nothing takes over from that.
-    if result.exit_code == Int(unix.SignalKind.kill.exit_code()) { return }
+    if was_killed(result) { return }
     expect result.exit_code == 1 and result.stdout == expected
   })
 }
 
-fn success(first_line: Str, compared: Int) -> CommandResult {
-  CommandResult { stdout: "{first_line}\n{compared} compared, 0 differences\n" }
-}
-
 test "a copy is made, kept and brought up to date, and only --delete removes" with scenarios {
-  scenarios.run(main, autostart: false, other_programs: _ => main(), () => {
+  with_machine(() => {
     for (path, contents) in [
       ("v1/a.txt", "one\n"),
       ("v1/docs/b.txt", "two\n"),
@@ -356,7 +338,7 @@ test "a copy is made, kept and brought up to date, and only --delete removes" wi
 }
 
 test "a folder that holds anything only gives way with --delete" with scenarios {
-  scenarios.run(main, autostart: false, other_programs: _ => main(), () => {
+  with_machine(() => {
     write_file("from/x", "a file\n")
     write_file("from/y/z.txt", "z\n")
     write_file("to/x/keep.txt", "mine\n")
@@ -377,7 +359,7 @@ test "a folder that holds anything only gives way with --delete" with scenarios 
 test "an update that can't start changes nothing" with scenarios {
   with_sample(() => {
     write_file("to/y/z.txt", "z\n")
-    change_files(() => {
+    on_disk(() => {
       file_details.make_symlink("to", "link-to")
       file_details.make_symlink("absent", "link-absent")
     })
@@ -415,7 +397,7 @@ test "an update is refused on a disk that ignores modes" with scenarios {
 test "an empty folder is filled, whatever its mode and owner, and through a link" with scenarios {
   (mode, user, name) = each((0, 0, "to"), (0o300, 0, "to"), (0o555, 0, "link"), (0o1777, 7, "link"))
   with_sample(() => {
-    change_files(() => {
+    on_disk(() => {
       io.make_folders("to")
       file_details.make_symlink("to", "link")
       file_details.chown("to", user, none)
@@ -431,9 +413,7 @@ test "an empty folder is filled, whatever its mode and owner, and through a link
 test "a file with another owner is only kept if owners are ignored" with scenarios {
   with_sample(() => {
     expect run_command("from to").exit_code == 0
-    change_files(
-      () => for name in ["nothing", "empty"] { file_details.chown("to/{name}", 9, none) }
-    )
+    on_disk(() => for name in ["nothing", "empty"] { file_details.chown("to/{name}", 9, none) })
     expect run_command("--update --ignore-owners from to")
       == success("0 copied, 11 kept, 0 removed, 0 failed", 11)
     expect run_command("--compare-only from to")
@@ -459,8 +439,8 @@ test "an update harms nothing else, and with --delete leaves a faithful copy" (
   workers: u8,
 ) with scenarios {
   has_snapshot = each(false, true)
-  scenarios.run(main, autostart: false, other_programs: _ => main(), () => {
-    change_files(() => {
+  with_machine(() => {
+    on_disk(() => {
       make_tree("from", twins.map(twin => twin.seed))
       make_tree("to", twins.map(twin => twin.second()))
       if has_snapshot { make_snapshot("to", "snap") } else { io.make_folders("snap") }
@@ -480,7 +460,7 @@ test "an update harms nothing else, and with --delete leaves a faithful copy" (
     expect describe("to") == expected
     expect describe("from") == source and describe("snap") == snapshot
 
-    report = main_host().run_function(() => plain_report("from", "to") catch e { panic("{e}") })
+    report = report_on("to")
     expect run_command("--update from to").stdout
       == "0 copied, {source.size} kept, 0 removed, 0 failed\n{report}"
   })
@@ -490,7 +470,7 @@ test "an update harms nothing else, and with --delete leaves a faithful copy" (
 fn with_old_copy(scene: fn()) {
   with_sample(() => {
     expect run_command("from to").exit_code == 0
-    change_files(() => {
+    on_disk(() => {
       io.save("to/plain", "old")
       io.save("to/three", "split")
       io.remove("to/empty")
@@ -515,7 +495,7 @@ test "an update ends the same wherever it or a worker is killed" with scenarios 
 
     (source, snapshot) = (describe("from"), describe("snap"))
     var result = simulate(only: [:process_crash], () => run_command(command))
-    if result.exit_code == Int(unix.SignalKind.kill.exit_code()) { result = run_command(command) }
+    if was_killed(result) { result = run_command(command) }
     expect result.exit_code == 0 and describe("to") == source
     expect describe("from") == source and describe("snap") == snapshot
   })
@@ -536,7 +516,7 @@ test "at each moment of an update, a name is whole and what's unfinished is priv
   set_time_limit(120s)
   operation = each(1..=last_update_operation)
   with_old_copy(() => {
-    change_files(() => file_details.chown("to", 7, none))
+    on_disk(() => file_details.chown("to", 7, none))
     (had, wanted) = (describe("to"), describe("from"))
     (result, seen) = sim.pause_at_file_operation(
       operation,
@@ -558,10 +538,8 @@ test "at each moment of an update, a name is whole and what's unfinished is priv
   })
 }
 
-fn paths_in(top: Path) -> List<Text> { by_path(describe(top)).keys() }
-
 test "excluded names are neither copied nor compared" with scenarios {
-  scenarios.run(main, autostart: false, other_programs: _ => main(), () => {
+  with_machine(() => {
     for (path, contents) in [
       ("from/a.txt", "a\n"),
       ("from/a.tmp", "t\n"),
@@ -594,7 +572,7 @@ test "excluded names are neither copied nor compared" with scenarios {
 }
 
 test "an update leaves excluded entries alone, even with --delete" with scenarios {
-  scenarios.run(main, autostart: false, other_programs: _ => main(), () => {
+  with_machine(() => {
     for (path, contents) in [
       ("from/a.txt", "new\n"),
       ("from/site.conf", "theirs\n"),
@@ -618,7 +596,7 @@ test "an update leaves excluded entries alone, even with --delete" with scenario
 }
 
 test "a folder that holds an excluded entry stays, and counts as failed" with scenarios {
-  scenarios.run(main, autostart: false, other_programs: _ => main(), () => {
+  with_machine(() => {
     write_file("from/a.txt", "a\n")
     write_file("to/old/keep.conf", "mine\n")
     write_file("to/old/x.txt", "x\n")
@@ -633,14 +611,14 @@ test "a folder that holds an excluded entry stays, and counts as failed" with sc
 }
 
 test "a pattern may begin with a dash" with scenarios {
-  scenarios.run(main, autostart: false, other_programs: _ => main(), () => {
+  with_machine(() => {
     for name in ["-v", "--old", "a"] { write_file("from/{name}", "") }
     expect run_command("--exclude -v --exclude --* from to") == success("2 copied, 0 failed", 2)
   })
 }
 
 test "the top is never excluded, and a pattern has to be for one name" with scenarios {
-  scenarios.run(main, autostart: false, other_programs: _ => main(), () => {
+  with_machine(() => {
     write_file("from/a.txt", "a\n")
     write_file("from/docs/b.txt", "b\n")
     expect run_command("--exclude * from copy") == success("1 copied, 0 failed", 1)
@@ -670,8 +648,8 @@ test "just what's excluded is left out, and left alone" (
 ) with scenarios {
   patterns = choices.first_items(2).map(choice => some_patterns[Int(choice) % some_patterns.size])
   options = "-j {workers % 3 + 1}{patterns.map(pattern => " --exclude {pattern}").join("")}"
-  scenarios.run(main, autostart: false, other_programs: _ => main(), () => {
-    change_files(() => {
+  with_machine(() => {
+    on_disk(() => {
       make_tree("from", twins.map(twin => twin.seed))
       make_tree("to", twins.map(twin => twin.second()))
     })
@@ -710,21 +688,17 @@ test "just what's excluded is left out, and left alone" (
   })
 }
 
-fn report_on(top: Path, patterns: [Text]) -> Text {
-  main_host().run_function(() => plain_report("from", top, patterns) catch e { panic("{e}") })
-}
-
 test "hidden files stay and scratch files go, wherever an update is killed" with scenarios {
   set_time_limit(120s)
   command = "-j 2 --update --delete --exclude .* from to"
-  scenarios.run(main, autostart: false, other_programs: _ => main(), () => {
+  with_machine(() => {
     for path in ["from/a", "from/docs/b", "from/.both", "from/docs/.theirs"] {
       write_file(path, "new")
     }
 
     for path in ["to/a", "to/old", "to/.both", "to/docs/.mine"] { write_file(path, "mine") }
     var result = simulate(only: [:process_crash], () => run_command(command))
-    if result.exit_code == Int(unix.SignalKind.kill.exit_code()) { result = run_command(command) }
+    if was_killed(result) { result = run_command(command) }
     expect result.exit_code == 0
     expect paths_in("to") == [".", "./.both", "./a", "./docs", "./docs/.mine", "./docs/b"]
     expect read_file("to/.both") == "mine" and read_file("to/docs/.mine") == "mine"
@@ -733,7 +707,7 @@ test "hidden files stay and scratch files go, wherever an update is killed" with
 
 // Runs a scene in which "to/a" needs each kind of change, in it and in the folders below it.
 fn with_busy_folder(scene: fn()) {
-  scenarios.run(main, autostart: false, other_programs: _ => main(), () => {
+  with_machine(() => {
     for path in ["1", "2", "b/1", "b/2", "was_file/1", "was_folder"] {
       write_file("from/a/{path}", "new")
     }
@@ -746,7 +720,7 @@ fn with_busy_folder(scene: fn()) {
       write_file("to/a/old/.manyhands-scratch-{number.hex(32)}", "")
     }
 
-    change_files(() => {
+    on_disk(() => {
       io.make_folders("from/0")
       for name in 3..5 {
         file_details.make_hard_link("from/a/b/1", "from/a/b/{name}")
@@ -767,8 +741,7 @@ fn entries_below(top: Path) -> Map<Text, unix.Metadata> {
   for path in paths_in(top) {
     if path.contains("/.manyhands-scratch-") and not path.contains("/old/") { continue }
     place: Path = if path == "." { top } else { top.inside(path[2..]) else panic("it's inside") }
-    found =
-      main_host().run_function(() => file_details.metadata(place, false) catch e { panic("{e}") })
+    found = on_disk(() => file_details.metadata(place, false))
     entries[path] = found else panic("it was listed")
   }
 
@@ -787,7 +760,7 @@ test "a folder that leaves the destination changes in one entry at most, wheneve
       1m,
       () => run_command("-j 1 {options} from {top}"),
       _ => {
-        change_files(() => {
+        on_disk(() => {
           if io.exists("./{top}/a") {
             io.rename("./{top}/a", "saved")
           } else {
@@ -814,16 +787,14 @@ test "a folder that leaves the destination changes in one entry at most, wheneve
   })
 }
 
-fn mode_of(path: Path) -> Int? {
-  main_host().run_function(() => file_details.metadata(path, false)?.mode catch e { panic("{e}") })
-}
+fn mode_of(path: Path) -> Int? { on_disk(() => file_details.metadata(path, false)?.mode) }
 
 test "a folder that stays for an excluded entry keeps its mode" with scenarios {
-  scenarios.run(main, autostart: false, other_programs: _ => main(), () => {
+  with_machine(() => {
     write_file("from/a.txt", "a\n")
     write_file("to/run/app.sock", "s\n")
     write_file("to/etc/site.conf", "mine\n")
-    change_files(() => {
+    on_disk(() => {
       file_details.chmod("to/run", 0o1777)
       file_details.chmod("to/etc", 0o555)
     })
@@ -845,11 +816,11 @@ test "a folder that stays for an excluded entry keeps its mode" with scenarios {
 }
 
 test "a folder that can't give way to a file keeps its mode" with scenarios {
-  scenarios.run(main, autostart: false, other_programs: _ => main(), () => {
+  with_machine(() => {
     write_file("from/etc", "a file\n")
     write_file("to/etc/x", "x\n")
     write_file("to/etc/site.conf", "mine\n")
-    change_files(() => file_details.chmod("to/etc", 0o555))
+    on_disk(() => file_details.chmod("to/etc", 0o555))
     expect run_command("--update --delete --exclude *.conf from to") == CommandResult {
       exit_code: 1,
       stdout: "0 copied, 1 kept, 1 removed, 1 failed\netc: different kind\n2 compared, 1 difference\n",
@@ -861,7 +832,7 @@ test "a folder that can't give way to a file keeps its mode" with scenarios {
 }
 
 test "an excluded cache is left alone, and isn't counted" with scenarios {
-  scenarios.run(main, autostart: false, other_programs: _ => main(), () => {
+  with_machine(() => {
     write_file("from/a", "a\n")
     write_file("to/cache/f", "cached\n")
     write_file("to/cache/cur/g", "g\n")
@@ -874,7 +845,7 @@ test "an excluded cache is left alone, and isn't counted" with scenarios {
 }
 
 test "nested folders that the source lacks are removed, and each entry is counted" with scenarios {
-  scenarios.run(main, autostart: false, other_programs: _ => main(), () => {
+  with_machine(() => {
     write_file("from/a.txt", "a\n")
     for path in ["to/old/a/x", "to/old/a/y", "to/old/b/c/z"] { write_file(path, "old\n") }
     expect run_command("-j 4 --update --delete from to")
@@ -884,7 +855,7 @@ test "nested folders that the source lacks are removed, and each entry is counte
 }
 
 test "equal files that the source has apart are copied apart" with scenarios {
-  scenarios.run(main, autostart: false, other_programs: _ => main(), () => {
+  with_machine(() => {
     for path in ["from/1/f", "from/2/f", "to/extra"] { write_file(path, "same\n") }
     write_file("to/1/f", "an older one\n")
     expect run_command("-j 4 --update from to") == differences([
@@ -897,10 +868,10 @@ test "equal files that the source has apart are copied apart" with scenarios {
 
 // Runs a scene in which each tree has one large file with four names. The copy's ends as given.
 fn with_large_shared_file(ending: Str, scene: fn()) {
-  scenarios.run(main, autostart: false, other_programs: _ => main(), () => {
+  with_machine(() => {
     for (top, last) in [("from", "a"), ("to", ending)] {
       write_file("{top}/0", concat([List.filled(pace.max_small_file_bytes, u8(1)), last]))
-      change_files(() => {
+      on_disk(() => {
         for name in 1..4 { file_details.make_hard_link("./{top}/0", "./{top}/{name}") }
         samples.set_time("./{top}/0", 1000)
         samples.set_time("./{top}", 1000)
@@ -916,22 +887,20 @@ test "each name of a large file is listed and updated, wherever its reader is ki
   set_time_limit(120s)
   (ending, option) = (each("a", "b"), each("--compare-only", "--update"))
   with_large_shared_file(ending, () => {
-    listed = report_on("to", [])
+    listed = report_on("to")
     result = simulate(only: [:process_crash], () => run_command("-j 2 {option} from to"))
-
-    // The simulation may kill the coordinator too, and nothing takes over from that.
-    if result.exit_code == Int(unix.SignalKind.kill.exit_code()) { return }
+    if was_killed(result) { return }
     if option == "--compare-only" {
       expect result.stdout == listed
     } else {
-      expect result.exit_code == 0 and report_on("to", []) == "5 compared, 0 differences\n"
+      expect result.exit_code == 0 and report_on("to") == "5 compared, 0 differences\n"
     }
   })
 }
 
 test "each name of a large file that can't be read is listed" with scenarios {
   with_large_shared_file("a", () => {
-    change_files(() => for top in ["from", "to"] { file_details.chmod("./{top}/0", 0) })
+    on_disk(() => for top in ["from", "to"] { file_details.chmod("./{top}/0", 0) })
     expect run_command("-j {each(1, 3)} --compare-only from to") == differences([
       "0: can't be compared: access is denied",
       "1: can't be compared: access is denied",
