@@ -75,3 +75,18 @@ pub fn after_update(take wanted: List<Described>, had: [Described]) -> List<Desc
 
   wanted
 }
+
+// An entry of the first tree, and what may be different about it in the second.
+pub data Twin { seed: Seed, other: Seed, change: u8 }
+
+pub fn Twin.second(self) -> Seed {
+  match @change % 8 {
+    1 => Seed { ..@seed, kind: @other.kind }
+    2 => Seed { ..@seed, contents: @other.contents }
+    3 => Seed { ..@seed, mode: @other.mode }
+    4 => Seed { ..@seed, owner: @other.owner }
+    5 => Seed { ..@seed, is_tagged: @other.is_tagged }
+    6 => Seed { ..@seed, spelling: @other.spelling }
+    else => @seed
+  }
+}
