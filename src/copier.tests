@@ -1,21 +1,19 @@
 import io
 import system { FakeDisk }
 import ./access_lists { Fate, ListDisk, set_list }
+import ./driver { Schedule, Try, drive }
 import ./generated { Seed, make_tree }
 import ./outsider { Outsider }
 import ./plan { Plan }
-import ./samples { Described, describe, excluding, make_sample, top_at }
+import ./samples { describe, excluding, make_sample, top_at }
 
 with Fs, Disk, FileInfo, FileControl = FakeDisk.new()
 
-// Copies "from" to "to" one task at a time, and returns the failures.
-fn copy_tree(patterns: [Str] = []) -> List<Text> {
-  io.make_folders("to")
-  var copier = Copier.open(top_at("from"), top_at("to"), excluding(patterns)), order = Plan.new()
-  while order.take_ready() is some(id) {
-    order.record(id, copier.perform(order.task(id, is_retry: false)))
-  }
-
+// Copies "from" to `top` one task at a time, trying each in that way, and returns the failures.
+fn copy_tree(top: Path = "to", way: Try = :plain, patterns: [Str] = []) -> List<Text> {
+  io.make_folders(top)
+  var copier = Copier.open(top_at("from"), top_at(top), excluding(patterns)), order = Plan.new()
+  drive(edit order, way, Schedule {}, task => copier.perform(task))
   expect order.is_finished()
   order.failures.map(failure => "{failure.path.utf8_lossy()}: {failure.reason}").sorted()
 }
@@ -29,33 +27,8 @@ test "a copy keeps contents, links, modes, owners and times" {
 
 test "any task can be done again" {
   make_sample("from")
-  io.make_folders("to")
-  var copier = Copier.open(top_at("from"), top_at("to")), order = Plan.new()
-  was_started = each(false, true)
-  while order.take_ready() is some(id) {
-    if was_started { _ = copier.perform(order.task(id, is_retry: false)) }
-    order.record(id, copier.perform(order.task(id, is_retry: true)))
-  }
-
-  expect order.failures.is_empty() and describe("to") == describe("from")
-}
-
-type Try = plain | retry | retry_after_first
-
-// Copies "from" to the folder that has this way's name, by trying each task in this way.
-fn Try.copy_entries(self) {
-  var copier = Copier.open(top_at("from"), top_at("./{@name}")), order = Plan.new()
-  while order.take_ready() is some(id) {
-    if self is :retry_after_first { _ = copier.perform(order.task(id, is_retry: false)) }
-    order.record(id, copier.perform(order.task(id, is_retry: self is not :plain)))
-  }
-
-  expect order.failures.is_empty()
-}
-
-fn Try.copy_tree(self) -> List<Described> {
-  @copy_entries()
-  describe("./{@name}")
+  expect copy_tree(way: each(:retry, :retry_after_first)).is_empty()
+  expect describe("to") == describe("from")
 }
 
 test "retries don't change the tree, even if no owner can be kept" (seeds: List<Seed>) {
@@ -69,8 +42,9 @@ test "retries don't change the tree, even if no owner can be kept" (seeds: List<
   }
 
   with Fs = Outsider {}, FileControl = Outsider {} {
-    expected = Try.plain.copy_tree()
-    expect Try.retry.copy_tree() == expected and Try.retry_after_first.copy_tree() == expected
+    for way in Try.all { expect copy_tree("./{way.name}", way).is_empty() }
+    expected = describe("plain")
+    expect describe("retry") == expected and describe("retry_after_first") == expected
   }
 }
 
@@ -124,7 +98,7 @@ test "just what loses its access list is private, at every moment" (
   file_details.make_folder(top, 0o700)
   private_paths = paths_in("from").filter(path => losers.has(metadata_in("from", path).inode))
   disk = ListDisk { private_paths: private_paths.map(path => path_in(top, path)) }
-  with FileInfo = disk, FileControl = disk { way.copy_entries() }
+  with FileInfo = disk, FileControl = disk { expect copy_tree(top, way).is_empty() }
 
   for path in paths_in("from") {
     original = metadata_in("from", path)
@@ -262,7 +236,7 @@ test "a link that can't be made fails alone, and isn't replaced by a second copy
 test "an excluded folder isn't read, and its files' other names still share one" {
   make_sample("from")
   file_details.chmod("from/locked/inner", 0)
-  expect copy_tree(["inner", "p*"]).is_empty()
+  expect copy_tree(patterns: ["inner", "p*"]).is_empty()
   expect io.list_names("to") == ["empty", "link", "locked", "nothing", "three"]
   expect io.list_names("to/locked") == ["two"] and io.is_same_file("to/locked/two", "to/three")
 }

@@ -1,24 +1,24 @@
 import io
 import system { FakeDisk }
+import ./driver { Schedule, Try, drive }
 import ./generated { Seed, after_update, make_tree }
-import ./protocol { Id }
 import ./samples { describe, excluding, make_sample, set_time, top_at }
 import ./update { Update }
 
 with Fs, Disk, FileInfo, FileControl = FakeDisk.new()
 
-type Try = plain | retry | retry_after_first
-
-// Updates "to" from "from" one task at a time, trying each in that way.
-fn update_tree(may_delete: Bool = false, way: Try = :plain, patterns: [Str] = []) -> Update {
-  var updater = Updater.open(top_at("from"), top_at("to"), excluding(patterns))
+// Updates `top` from "from", trying each task in that way.
+fn update_tree(
+  may_delete: Bool = false,
+  way: Try = :plain,
+  patterns: [Str] = [],
+  top: Path = "to",
+  schedule: Schedule = Schedule {},
+) -> Update {
+  var updater = Updater.open(top_at("from"), top_at(top), excluding(patterns))
   var work = Update.new(UpdateRules { may_delete, ignore_owners: false }, run: 7)
   for _ in 0..2 {
-    while work.take_ready() is some(id) {
-      if way is :retry_after_first { _ = updater.perform(work.task(id, is_retry: false)) }
-      work.record(id, updater.perform(work.task(id, is_retry: way is not :plain)))
-    }
-
+    drive(edit work, way, schedule, task => updater.perform(task))
     work.resume()
   }
 
@@ -131,23 +131,10 @@ test "equal files are joined and split, and none is copied that could be kept" {
 }
 
 // Updates `top` as many workers would. Each choice picks the next task to end.
-fn update_in_order(top: Path, choices: [u8], is_retry: Bool) {
-  var updater = Updater.open(top_at("from"), top_at(top), excluding(["*.mine"]))
-  var work = Update.new(UpdateRules { may_delete: false, ignore_owners: false }, run: 7)
-  var running = List<Id>(), turn = 0
-  for _ in 0..2 {
-    loop {
-      while work.take_ready() is some(id) { running.push(id) }
-      if running.is_empty() { break }
-      id = running.remove(Int(choices.get(turn) else 0) % running.size)
-      work.record(id, updater.perform(work.task(id, is_retry)))
-      turn += 1
-    }
-
-    work.resume()
-  }
-
-  expect work.is_finished() and failures_of(work).is_empty()
+fn update_in_order(top: Path, choices: [u8], way: Try) {
+  schedule = Schedule { max_running: Int.max_value(), choices }
+  expect failures_of(update_tree(way: way, patterns: ["*.mine"], top: top, schedule: schedule))
+    .is_empty()
 }
 
 // One name of equal files, with the file that it has in each tree.
@@ -181,8 +168,8 @@ test "the whole tree is the same, in whatever order the tasks end" (
 ) {
   make_sharers("from", sharers, is_copy: false)
   for top in ["one", "many"] { make_sharers("./{top}", sharers, is_copy: true) }
-  update_in_order("one", [], is_retry: false)
-  update_in_order("many", choices, is_retry: each(false, true))
+  update_in_order("one", [], :plain)
+  update_in_order("many", choices, each(:plain, :retry))
   expect describe("many") == describe("one")
 }
 
