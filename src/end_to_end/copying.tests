@@ -72,7 +72,11 @@ test "a run that can't start changes nothing" with scenarios {
     expect run_command("from from/empty/to") == refusal("the destination is inside the source")
     expect run_command("absent to") == refusal(`"absent": no such file or folder`)
     expect run_command("from/plain to") == refusal(`"from/plain": it isn't a folder`)
-    expect run_command("-j 0 from to").exit_code == 2
+    for (command, reason) in [("-j 0 from to", "at least 1"), ("from absent/to", "no such file")] {
+      result = run_command(command)
+      expect result.exit_code == 2 and result.stdout == "" and result.stderr.contains(reason)
+    }
+
     expect describe(".") == before
   })
 }

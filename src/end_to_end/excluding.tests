@@ -71,6 +71,7 @@ test "a pattern may begin with a dash" with scenarios {
   with_machine(() => {
     for name in ["-v", "--old", "a"] { write_file("from/{name}", "") }
     expect run_command("--exclude -v --exclude --* from to") == success("2 copied, 0 failed", 2)
+    expect paths_in("to") == [".", "./a"]
   })
 }
 
@@ -212,6 +213,19 @@ test "just what's excluded is left out, and left alone" (
       (now, was) = (has[path], had[path])
       expect (now.kind, now.mode, now.user, now.group) == (was.kind, was.mode, was.user, was.group)
     }
+  })
+}
+
+test "an old scratch file goes although it's hidden, and a hidden file stays" with scenarios {
+  with_machine(() => {
+    write_file("from/a.txt", "a\n")
+    write_file("to/.mine", "mine\n")
+    write_file("to/.manyhands-scratch-0123456789abcdef0123456789abcdef", "half")
+    expect run_command("--update --exclude .* from to")
+      == success("1 copied, 1 kept, 0 removed, 0 failed", 2)
+    expect paths_in("to") == [".", "./.mine", "./a.txt"]
+    expect run_command("--compare-only from to")
+      == differences([".mine: not in the source", "3 compared, 1 difference"])
   })
 }
 

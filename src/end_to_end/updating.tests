@@ -115,6 +115,21 @@ test "a copy is made, kept and brought up to date, and only --delete removes" wi
   })
 }
 
+test "the names that the source lacks are listed in order, and escaped" with scenarios {
+  with_machine(() => {
+    write_file("from/a.txt", "a\n")
+    for name in ["tab\there", "caf\u{e9}", `back\slash`, "Z"] { write_file("to/{name}", "") }
+    expect run_command("--update from to") == differences([
+      "1 copied, 1 kept, 0 removed, 0 failed",
+      "Z: not in the source",
+      `back\x5cslash: not in the source`,
+      "caf\u{e9}: not in the source",
+      `tab\x09here: not in the source`,
+      "6 compared, 4 differences",
+    ])
+  })
+}
+
 test "nested folders that the source lacks are removed, and each entry is counted" with scenarios {
   with_machine(() => {
     write_file("from/a.txt", "a\n")
@@ -232,11 +247,17 @@ test "an update that can't start changes nothing" with scenarios {
     expect run_command("--update to to/y") == in_source
     expect run_command("--update to link-to") == in_source
     expect run_command("--update to to/new") == refusal("the destination is inside the source")
-    expect run_command("--update to from/plain") == refusal(`"from/plain": it isn't a folder`)
+    for options in ["--update", "--update --delete"] {
+      expect run_command("{options} to from/plain") == refusal(`"from/plain": it isn't a folder`)
+    }
+
     expect run_command("--update from link-absent") == refusal(`"link-absent": it isn't a folder`)
-    for options in ["--delete from new", "--update --compare-only from to"] {
-      result = run_command(options)
-      expect result.exit_code == 2 and result.stdout == "" and result.stderr.contains("--update")
+    for (command, reason) in [
+      ("--delete from new", "--delete needs --update"),
+      ("--update --compare-only from to", "--update can't be used with --compare-only"),
+    ] {
+      result = run_command(command)
+      expect result.exit_code == 2 and result.stdout == "" and result.stderr.contains(reason)
     }
 
     expect describe(".") == before
