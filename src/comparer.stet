@@ -18,11 +18,7 @@ pub type Comparer {
   copy_buffer: List<u8>,
 }
 
-pub fn Comparer.open(
-  source: Top,
-  destination: Top,
-  exclusions: Exclusions = Exclusions {},
-) -> Comparer {
+pub fn Comparer.open(source: Top, destination: Top, exclusions: Exclusions) -> Comparer {
   Comparer {
     source: Tree(source.open_to_read().into_handle()),
     destination: Tree(destination.open_to_read().into_handle()),

@@ -9,7 +9,7 @@ test "a difference is found at the very end of a file" {
   (source_end, copy_end) = (each("", "a"), each("", "a", "b"))
   Fs.files["from/file"] = concat([start, source_end])
   Fs.files["to/file"] = concat([start, copy_end])
-  var comparer = Comparer.open(top_at("from"), top_at("to"))
+  var comparer = Comparer.open(top_at("from"), top_at("to"), excluding([]))
   for top in ["from", "to"] { set_time("./{top}/file", 1000) }
   is_same = source_end == copy_end
   alone = comparer.perform(CompareTask { path: "file".bytes })
@@ -25,7 +25,7 @@ test "a small file that can't be read is handed back, and then reported" {
     file_details.chmod("./{top}/file", 0)
   }
 
-  var comparer = Comparer.open(top_at("from"), top_at("to"))
+  var comparer = Comparer.open(top_at("from"), top_at("to"), excluding([]))
   inside = comparer.perform(CompareTask { path: [] })
   expect inside.same_count == 0 and inside.names == ["file".bytes]
   expect comparer.perform(CompareTask { path: "file".bytes }).differences
@@ -38,7 +38,7 @@ test "a name that's in one folder alone is reported" {
     set_time("./{top}/{name}", 1000)
   }
 
-  var comparer = Comparer.open(top_at("from"), top_at("to"))
+  var comparer = Comparer.open(top_at("from"), top_at("to"), excluding([]))
   inside = comparer.perform(CompareTask { path: [] })
   expect inside.same_count == 1 and inside.names.is_empty()
   expect inside.missing == ["a".bytes] and inside.extra == ["z".bytes]

@@ -29,11 +29,7 @@ pub table Refusal | message: Str {
   own_input       | "its copy is a folder of the source"
 }
 
-pub fn Copier.open(
-  source: Top,
-  destination: Top,
-  exclusions: Exclusions = Exclusions {},
-) -> Copier {
+pub fn Copier.open(source: Top, destination: Top, exclusions: Exclusions) -> Copier {
   top = destination.open_to_edit()
   Copier {
     destination_top: file_details.metadata_of(top),

@@ -115,7 +115,7 @@ test "an entry whose owner can't be kept gets the top's set group, on a retry to
   io.make_folders("to")
   file_details.chown("to", none, 44)
   file_details.chmod("to", 0o2700)
-  var copier = Copier.open(top_at("from"), top_at("to"))
+  var copier = Copier.open(top_at("from"), top_at("to"), excluding([]))
   for _ in 0..2 { FileControl.chown_in.answer_next(:failed(:denied)) }
   :folder(listing) = copier.perform(CopyTask {
     path: [],
@@ -180,7 +180,7 @@ test "the worker that makes a folder copies its small files, unless that was tri
   Fs.files["from/small"] = []
   Fs.files["from/large"] = List.filled(pace.max_small_file_bytes + 1, u8(1))
   io.make_folders("to")
-  var copier = Copier.open(top_at("from"), top_at("to"))
+  var copier = Copier.open(top_at("from"), top_at("to"), excluding([]))
   for is_retry in [false, true] {
     copied: List<Text> = if is_retry { [] } else { ["small"] }
     left: List<Text> = if is_retry { ["large", "small"] } else { ["large"] }
@@ -209,7 +209,7 @@ test "a folder that might shut this user out isn't said to stay open" {
     }
 
     file_details.set_metadata(handle, mode: mode, user: user)
-    var copier = Copier.open(top_at("from"), top_at("to"))
+    var copier = Copier.open(top_at("from"), top_at("to"), excluding([]))
     expect copier.perform(CopyTask { path: name.bytes, action: :visit })
       == :folder(Listing { stays_open })
   }
@@ -217,7 +217,7 @@ test "a folder that might shut this user out isn't said to stay open" {
 
 test "a copy never descends into its own destination" {
   io.make_folders("from/to")
-  var copier = Copier.open(top_at("from"), top_at("from/to"))
+  var copier = Copier.open(top_at("from"), top_at("from/to"), excluding([]))
   expect copier.perform(CopyTask { path: "to".bytes, action: :visit })
     == :failed("it is the destination")
 }

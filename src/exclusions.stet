@@ -3,11 +3,16 @@ import system
 import unix { Entry }
 
 // In a pattern, `*` stands for any bytes or none, and each other byte for itself.
-pub data Exclusions { patterns: List<List<u8>> = [] }
+pub data Exclusions { patterns: List<List<u8>> }
 
 // Takes the patterns as arguments have them, with escapes for the bytes that aren't UTF-8.
 pub fn Exclusions.of(patterns: [Text]) -> Exclusions {
   Exclusions { patterns: patterns.map(pattern => system.raw_name_bytes(pattern)) }
+}
+
+// Returns the patterns as `of` takes them, to pass on to a worker.
+pub fn Exclusions.arguments(self) -> List<Text> {
+  @patterns.map(pattern => system.decode_file_name(pattern))
 }
 
 pub fn Exclusions.has(self, name: [u8]) -> Bool {
@@ -129,6 +134,10 @@ test matches {
   `?[a]\*`, `?[a]\b`     => true
   [0xc3, '*'], "\u{e9}"  => true
   ['*', 0xff], [0, 0xff] => true
+}
+
+test "a worker gets the same patterns, whatever their bytes" (exclusions: Exclusions) {
+  expect Exclusions.of(exclusions.arguments()) == exclusions
 }
 
 test "many stars take little time" { expect not matches("{"*a".repeat(100)}b", "a".repeat(255)) }

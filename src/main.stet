@@ -56,12 +56,11 @@ Options is cli.Cli {
 
 type Role = copier | updater | comparer
 
-fn worker_command(role: Role, source: Top, destination: Top, patterns: [Text]) -> Command {
-  "/proc/self/exe --worker {any_argument(role.name)} --source-identity={any_argument(source.identity)} --destination-identity={any_argument(destination.identity)} --exclude={any_argument(patterns)} -- {any_argument(source.path)} {any_argument(destination.path)}"
+fn worker_command(role: Role, source: Top, destination: Top, exclusions: Exclusions) -> Command {
+  "/proc/self/exe --worker {any_argument(role.name)} --source-identity={any_argument(source.identity)} --destination-identity={any_argument(destination.identity)} --exclude={any_argument(exclusions.arguments())} -- {any_argument(source.path)} {any_argument(destination.path)}"
 }
 
-fn act_as_worker(role: Role, source: Top, destination: Top, patterns: [Text]) {
-  exclusions = Exclusions.of(patterns)
+fn act_as_worker(role: Role, source: Top, destination: Top, exclusions: Exclusions) {
   match role {
     :copier => {
       var hand = Copier.open(source, destination, exclusions)
@@ -84,7 +83,7 @@ fn act_as_worker(role: Role, source: Top, destination: Top, patterns: [Text]) {
 fn copy_tree(
   source: Top,
   destination: Top,
-  patterns: [Text],
+  exclusions: Exclusions,
   settings: pool.Settings,
   is_update: Bool,
 ) -> Bool {
@@ -98,12 +97,12 @@ fn copy_tree(
 
   top = destination.open_to_edit()
   var work = Plan.new()
-  command = worker_command(:copier, source, destination, patterns)
+  command = worker_command(:copier, source, destination, exclusions)
   sync_failure = writeback.while_syncing(top, () => pool.run(edit work, command, settings))
   if not work.is_finished() { panic("an entry was never settled") }
 
   print_failures("copy", work.failures)
-  finish_syncing(top, destination, patterns, sync_failure)
+  finish_syncing(top, destination, exclusions, sync_failure)
   (copied, failed) = (work.entry_count - work.failures.size, work.failures.size)
   Console.print(
     if is_update {
@@ -120,7 +119,7 @@ fn copy_tree(
 fn update_tree(
   source: Top,
   destination: Top,
-  patterns: [Text],
+  exclusions: Exclusions,
   settings: pool.Settings,
   rules: UpdateRules,
 ) -> Bool {
@@ -139,7 +138,7 @@ fn update_tree(
 
   top = destination.open_to_edit()
   var work = Update.new(rules, run: Random.below(1 << 56))
-  command = worker_command(:updater, source, destination, patterns)
+  command = worker_command(:updater, source, destination, exclusions)
   sync_failure = writeback.while_syncing(top, () => {
     pool.run(edit work, command, settings)
     work.resume()
@@ -151,7 +150,7 @@ fn update_tree(
   not_copied = work.plan.failures + work.not_copied
   print_failures("copy", not_copied)
   print_failures("remove", work.not_removed)
-  finish_syncing(top, destination, patterns, sync_failure)
+  finish_syncing(top, destination, exclusions, sync_failure)
   failed = not_copied.size + work.not_removed.size
   Console.print(report.update_line(work.copied_count, work.kept_count, work.removed_count, failed))
   failed == 0
@@ -163,9 +162,14 @@ fn print_failures(verb: Str, failures: [Failure]) {
   }
 }
 
-fn finish_syncing(top: io.Folder, destination: Top, patterns: [Text], earlier_failure: FsError?) {
+fn finish_syncing(
+  top: io.Folder,
+  destination: Top,
+  exclusions: Exclusions,
+  earlier_failure: FsError?,
+) {
   if earlier_failure is some(reason) { fail io.error(destination.path, reason) }
-  writeback.sync_copy(top, Exclusions.of(patterns))
+  writeback.sync_copy(top, exclusions)
 }
 
 fn walk(take work: Comparison, command: Command, settings: pool.Settings) -> Comparison {
@@ -187,7 +191,7 @@ fn print_mismatches(mismatches: [Mismatch]) {
 fn compare_trees(
   source: Top,
   destination: Top,
-  patterns: [Text],
+  exclusions: Exclusions,
   settings: pool.Settings,
   ignore_owners: Bool,
 ) -> Bool {
@@ -220,7 +224,7 @@ fn compare_trees(
   _ = source.open_to_read()
   _ = destination.open_to_read()
 
-  command = worker_command(:comparer, source, destination, patterns)
+  command = worker_command(:comparer, source, destination, exclusions)
   var work = walk(Comparison.new(), command, settings)
   if work.needs_names() { work = walk(Comparison.with_names(), command, settings) }
   entry_count = work.entry_count
@@ -250,7 +254,7 @@ fn run(options: Options) -> u8 {
   }
 
   // The copy or the update leaves out what the user asked it to, and so does the comparison.
-  spec asked = options.exclude.map(pattern => pattern.text())
+  spec asked = Exclusions.of(options.exclude.map(pattern => pattern.text()))
   claim before copy_tree(_, _, given, _, _) { given == asked }
   claim before update_tree(_, _, given, _, _) { given == asked }
   claim before compare_trees(_, _, given, _, _) { given == asked }
@@ -259,13 +263,13 @@ fn run(options: Options) -> u8 {
   claim before compare_trees(_, _, _, _, ignore_owners) { ignore_owners == options.ignore_owners }
 
   (from, to) = (options.source.path(), options.destination.path())
-  patterns = options.exclude.map(pattern => pattern.text())
+  exclusions = Exclusions.of(options.exclude.map(pattern => pattern.text()))
   if options.worker is some(role) {
     act_as_worker(
       role,
       Top { path: from, identity: options.source_identity },
       Top { path: to, identity: options.destination_identity },
-      patterns,
+      exclusions,
     )
     return 0
   }
@@ -294,13 +298,13 @@ fn run(options: Options) -> u8 {
 
   is_whole = if has_old_copy {
     rules = UpdateRules { may_delete: options.delete, ignore_owners: options.ignore_owners }
-    update_tree(source, destination, patterns, settings, rules)
+    update_tree(source, destination, exclusions, settings, rules)
   } else {
     options.compare_only
-      or copy_tree(source, destination, patterns, settings, is_update: options.update)
+      or copy_tree(source, destination, exclusions, settings, is_update: options.update)
   }
 
-  is_same = compare_trees(source, destination, patterns, settings, options.ignore_owners)
+  is_same = compare_trees(source, destination, exclusions, settings, options.ignore_owners)
   if is_whole and is_same { 0 } else { 1 }
 }
 

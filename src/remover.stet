@@ -23,11 +23,7 @@ data Level { path: TreePath, had: Metadata? = none }
 // A path to remove. A folder that holds anything comes up a second time, after all that's in it.
 data Step { path: TreePath, is_second_try: Bool = false }
 
-pub fn Remover.open(
-  source: Top,
-  destination: Top,
-  exclusions: Exclusions = Exclusions {},
-) -> Remover {
+pub fn Remover.open(source: Top, destination: Top, exclusions: Exclusions) -> Remover {
   Remover {
     destination: Tree(destination.open_to_edit().into_handle()),
     source_top: file_details.metadata_of(source.open_to_read()),

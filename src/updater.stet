@@ -37,11 +37,7 @@ type Need =
   | shared(FileKey)    // The plan has to say whether it's copied or linked.
   | new_copy
 
-pub fn Updater.open(
-  source: Top,
-  destination: Top,
-  exclusions: Exclusions = Exclusions {},
-) -> Updater {
+pub fn Updater.open(source: Top, destination: Top, exclusions: Exclusions) -> Updater {
   (from, to) = (source.open_to_read(), destination.open_to_edit())
   Updater {
     source_top: file_details.metadata_of(from),

@@ -91,7 +91,7 @@ test "a name like a scratch file's is copied and kept if the source has it" {
 
 test "an update never descends into the source" {
   Fs.files["to/from/from/a"] = []
-  var updater = Updater.open(top_at("to/from"), top_at("to"))
+  var updater = Updater.open(top_at("to/from"), top_at("to"), excluding([]))
   step = CopyTask { path: "from".bytes, action: :visit }
   rules = UpdateRules { may_delete: true, ignore_owners: false }
   expect updater.perform(UpdateTask { step, rules, run: 7, id: 1 }).outcome
