@@ -15,7 +15,7 @@ import ./protocol {
   Answer, CompareTask, CopyOutcome, CopyTask, Failure, Findings, Request, UpdateReport, UpdateRules,
   UpdateTask, fatal_exit_code,
 }
-import ./report
+import ./report { Counts }
 import ./sharing { has_broken_link }
 import ./top { Top }
 import ./update { Update }
@@ -79,17 +79,15 @@ fn act_as_worker(role: Role, source: Top, destination: Top, exclusions: Exclusio
   }
 }
 
-// Returns whether every entry was copied.
 fn copy_tree(
   source: Top,
   destination: Top,
   exclusions: Exclusions,
   settings: pool.Settings,
-  is_update: Bool,
-) -> Bool {
-  // It says so exactly when the plan has settled every entry, and none of them as failed.
+) -> Counts {
+  // The plan has settled every entry, and each that failed is counted.
   claim if succeeds {
-    any Plan.is_finished(done) returned true { result == done.failures.is_empty() }
+    any Plan.is_finished(done) returned true { result.failed == done.failures.size }
   }
 
   // When the pool is done, every entry is settled.
@@ -103,33 +101,21 @@ fn copy_tree(
 
   print_failures("copy", work.failures)
   finish_syncing(top, destination, exclusions, sync_failure)
-  (copied, failed) = (work.entry_count - work.failures.size, work.failures.size)
-  Console.print(
-    if is_update {
-      report.update_line(copied, kept: 0, removed: 0, failed: failed)
-    } else {
-      "{copied} copied, {failed} failed"
-    }
-  )
-
-  work.failures.is_empty()
+  failed = work.failures.size
+  Counts { copied: work.entry_count - failed, kept: 0, removed: 0, failed }
 }
 
-// Returns whether every entry was copied or kept, and all that was to be removed is gone.
 fn update_tree(
   source: Top,
   destination: Top,
   exclusions: Exclusions,
   settings: pool.Settings,
   rules: UpdateRules,
-) -> Bool {
-  // It says so exactly when the plan has settled every entry, and nothing has failed.
+) -> Counts {
+  // The plan has settled every entry, and each failure to copy or to remove is counted.
   claim if succeeds {
     any Update.is_finished(done) returned true {
-      result
-        == (done.plan.failures.is_empty()
-          and done.not_copied.is_empty()
-          and done.not_removed.is_empty())
+      result.failed == done.plan.failures.size + done.not_copied.size + done.not_removed.size
     }
   }
 
@@ -151,9 +137,12 @@ fn update_tree(
   print_failures("copy", not_copied)
   print_failures("remove", work.not_removed)
   finish_syncing(top, destination, exclusions, sync_failure)
-  failed = not_copied.size + work.not_removed.size
-  Console.print(report.update_line(work.copied_count, work.kept_count, work.removed_count, failed))
-  failed == 0
+  Counts {
+    copied: work.copied_count,
+    kept: work.kept_count,
+    removed: work.removed_count,
+    failed: not_copied.size + work.not_removed.size,
+  }
 }
 
 fn print_failures(verb: Str, failures: [Failure]) {
@@ -239,7 +228,9 @@ fn run(options: Options) -> u8 {
   claim if succeeds and options.worker is none {
     (result == 0)
       == (compare_trees returned true
-        and (options.compare_only or copy_tree returned true or update_tree returned true))
+        and (options.compare_only
+          or any copy_tree returned counts { counts.failed == 0 }
+          or any update_tree returned counts { counts.failed == 0 }))
   }
 
   claim if options.compare_only { create_destination never called and copy_tree never called }
@@ -255,7 +246,7 @@ fn run(options: Options) -> u8 {
 
   // The copy or the update leaves out what the user asked it to, and so does the comparison.
   spec asked = Exclusions.of(options.exclude.map(pattern => pattern.text()))
-  claim before copy_tree(_, _, given, _, _) { given == asked }
+  claim before copy_tree(_, _, given, _) { given == asked }
   claim before update_tree(_, _, given, _, _) { given == asked }
   claim before compare_trees(_, _, given, _, _) { given == asked }
 
@@ -296,12 +287,19 @@ fn run(options: Options) -> u8 {
     is_verbose: options.verbose,
   }
 
-  is_whole = if has_old_copy {
-    rules = UpdateRules { may_delete: options.delete, ignore_owners: options.ignore_owners }
-    update_tree(source, destination, exclusions, settings, rules)
-  } else {
-    options.compare_only
-      or copy_tree(source, destination, exclusions, settings, is_update: options.update)
+  var is_whole = true
+  if not options.compare_only {
+    counts = if has_old_copy {
+      rules = UpdateRules { may_delete: options.delete, ignore_owners: options.ignore_owners }
+      update_tree(source, destination, exclusions, settings, rules)
+    } else {
+      copy_tree(source, destination, exclusions, settings)
+    }
+
+    Console.print(
+      if options.update { report.update_line(counts) } else { report.copy_line(counts) }
+    )
+    is_whole = counts.failed == 0
   }
 
   is_same = compare_trees(source, destination, exclusions, settings, options.ignore_owners)

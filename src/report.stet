@@ -30,8 +30,13 @@ pub fn mismatch_line(mismatch: Mismatch) -> Text {
   "{path_text(mismatch.path)}: {description}"
 }
 
-pub fn update_line(copied: Int, kept: Int, removed: Int, failed: Int) -> Text {
-  "{copied} copied, {kept} kept, {removed} removed, {failed} failed"
+// What became of the entries of a copy or an update.
+pub data Counts { copied: Int, kept: Int, removed: Int, failed: Int }
+
+pub fn copy_line(counts: Counts) -> Text { "{counts.copied} copied, {counts.failed} failed" }
+
+pub fn update_line(counts: Counts) -> Text {
+  "{counts.copied} copied, {counts.kept} kept, {counts.removed} removed, {counts.failed} failed"
 }
 
 test path_text {
