@@ -3,11 +3,12 @@ import file_details
 import system { FileKind, FsError, OpenFile }
 import unix { Metadata }
 import ./attributes
+import ./changes { finish_or_remove, is_private, make_folder, remove, set_mode }
 import ./exclusions { Exclusions }
 import ./pace
 import ./protocol { Child, CopyOutcome, CopyTask, FileKey, Listing, Name, path_below }
 import ./top { Top }
-import ./tree { Place, Tree, has_same_owner }
+import ./tree { Place, Tree, has_same_owner, leads_to }
 
 const empty_block: [u8; 4096] = [0; 4096]
 
@@ -111,15 +112,9 @@ fn Copier.attempt(edit self, task: CopyTask) -> CopyOutcome {
   :done
 }
 
-pub spec fn leads_to(path: [u8], place: Place) -> Bool {
-  any Tree.locate_afresh(_, asked) returned found { asked == path and found == place }
-}
-
 spec fn are_tags_of(file: OpenFile, tags: [Name]) -> Bool {
   any attributes.attribute_names(asked) returned names { identical(asked, file) and names == tags }
 }
-
-spec fn is_private(mode: Int) -> Bool { (mode & 0o077) == 0 }
 
 // What a dead worker made can be removed, since no other task puts anything in a folder or links to
 // a file until the coordinator has heard that it was made.
@@ -139,10 +134,6 @@ fn Copier.undo_earlier_try(edit self, task: CopyTask) {
   }
 
   if not to.is_top() { remove(@destination.locate_afresh(task.path)) }
-}
-
-pub fn remove(made: Place) {
-  if FileControl.remove_in(made.folder, made.name) is :failed(reason) { fail reason }
 }
 
 // Until it's finalized, the new folder is writable, and private to this user. The coordinator has
@@ -182,9 +173,7 @@ fn Copier.start_folder(
 
   original = from.open(:read)
   entries = @exclusions.filter(tree.entries_in(original))
-  if not to.is_top() and Fs.mkdir(:below(to.folder, to.name), :private) is :failed(reason) {
-    fail reason
-  }
+  if not to.is_top() { make_folder(to) }
 
   deadline = Clock.monotonic() + pace.max_folder_time
   var listing = Listing { stays_open: @stays_open(original, metadata) }
@@ -246,7 +235,7 @@ pub fn Copier.stays_open(self, original: OpenFile, metadata: Metadata) -> Bool {
   // by the loss of one.
   claim every keeps_owner: Bool {
     if result {
-      can_enter(private_mode(safe_mode(metadata.mode, keeps_owner)), true, false)
+      can_enter(mode_without_list(safe_mode(metadata.mode, keeps_owner)), true, false)
     }
   }
 
@@ -347,15 +336,6 @@ fn Copier.copy_file(edit self, original: OpenFile, metadata: Metadata, to: Place
   })
 }
 
-// Leaves no half-made entry that could be taken for a whole one.
-pub fn finish_or_remove(made: Place, finish: fn() fails FsError) {
-  finish() catch reason {
-    // If this fails too, the closing comparison shows what's left.
-    _ = FileControl.remove_in(made.folder, made.name)
-    fail reason
-  }
-}
-
 fn copy_contents(original: OpenFile, duplicate: OpenFile, edit buffer: [u8], is_sparse: Bool) {
   var offset = 0
   loop {
@@ -386,7 +366,8 @@ fn copy_details(original: OpenFile, duplicate: OpenFile, metadata: Metadata, tag
   claim before set_mode(_, mode) {
     0 <= metadata.mode <= 0o7777 and any keeps_owner: Bool {
       mode == safe_mode(metadata.mode, keeps_owner)
-        or (not tags.is_empty() and mode == private_mode(safe_mode(metadata.mode, keeps_owner)))
+        or (not tags.is_empty()
+          and mode == mode_without_list(safe_mode(metadata.mode, keeps_owner)))
     }
   }
 
@@ -404,7 +385,7 @@ fn copy_details(original: OpenFile, duplicate: OpenFile, metadata: Metadata, tag
   keeps_owner = has_same_owner(made, metadata) or set_owner(itself, metadata)
   keeps_list = attributes.copy_attributes(original, duplicate, tags)
   full_mode = safe_mode(metadata.mode, keeps_owner)
-  mode = if keeps_list { full_mode } else { private_mode(full_mode) }
+  mode = if keeps_list { full_mode } else { mode_without_list(full_mode) }
 
   // An access list brings most of the mode with it, and looking is quicker than setting it again.
   has_mode = if attributes.has_access_list(tags) {
@@ -426,21 +407,6 @@ spec fn may_set(mode: Int, original: Metadata) -> Bool {
     or any FileControl.chown_in(_, _, user, group) returned :done {
       user == original.user and group == original.group
     }
-}
-
-pub fn set_mode(to: Place, mode: Int) {
-  if FileControl.chmod_in(to.folder, to.name, mode) is :failed(reason) { fail reason }
-}
-
-// Gives a folder the rights of a new one. Someone else's stays as it is, and may let this user in.
-pub fn make_private(folder: Place, metadata: Metadata) {
-  // Nobody else gains a right, and no file that a snapshot may share is touched.
-  proved require metadata.kind is :folder
-  claim before FileControl.chmod_in(_, _, mode) { is_private(mode) }
-
-  // A needless change of mode could cost a set-group-id bit that this user can't set again.
-  if (metadata.mode & 0o777) == 0o700 { return }
-  set_mode(folder, (metadata.mode & 0o7000) | 0o700) catch :denied {}
 }
 
 fn set_times(to: Place, metadata: Metadata) {
@@ -473,7 +439,7 @@ fn safe_mode(mode: Int, keeps_owner: Bool) -> Int {
 
 // The mode for a copy that has lost its access list. With a list, the group's bits are only a limit
 // on the rights that it gives, and it may keep out some of the others.
-fn private_mode(mode: Int) -> Int {
+fn mode_without_list(mode: Int) -> Int {
   require 0 <= mode <= 0o7777
 
   // The owner's rights stay, and so do the set-id and sticky bits.

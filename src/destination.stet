@@ -5,6 +5,7 @@ import io
 import system { OpenFile }
 import unix { Metadata }
 import ./attributes
+import ./changes { private_mode }
 import ./top { replaced }
 import ./tree
 
@@ -56,12 +57,12 @@ pub fn take_over_destination(path: Path, source: OpenFile) -> OpenFile {
   }
 
   if not file_details.metadata_of(top).is_same_file(found) { fail replaced(path) }
-  make_private(top, found) catch e { fail error.other("{path} can't be made private: {e.reason}") }
+  take_over(top, found) catch e { fail error.other("{path} can't be made private: {e.reason}") }
   top.into_handle()
 }
 
-// Someone else's folder becomes this user's until it's finalized.
-fn make_private(top: io.Folder, found: Metadata) {
+// Makes the top private, and this user's if it's someone else's, until it's finalized.
+fn take_over(top: io.Folder, found: Metadata) {
   // A needless change of mode could cost a set-group-id bit that this user can't set again.
   if found.user == Process.user() and (found.mode & 0o777) == 0o700 { return }
 
@@ -74,8 +75,6 @@ fn make_private(top: io.Folder, found: Metadata) {
     fail e
   }
 }
-
-fn private_mode(folder: Metadata) -> Int { (folder.mode & 0o7000) | 0o700 }
 
 fn real_path(folder: OpenFile) -> Text {
   match FileInfo.real_path_of(folder) {

@@ -2,7 +2,7 @@
 // so a tree may have any depth.
 import file_details
 import unix { Metadata }
-import ./copier { make_private, remove, set_mode }
+import ./changes { make_private, remove, set_mode }
 import ./exclusions { Exclusions }
 import ./protocol { Failure, Name, Removals, TreePath, last_name, path_below }
 import ./scratch { is_scratch }

@@ -36,6 +36,10 @@ pub fn Tree.locate_afresh(edit self, path: [u8]) -> Place {
   @locate(path)
 }
 
+pub spec fn leads_to(path: [u8], place: Place) -> Bool {
+  any Tree.locate_afresh(_, asked) returned found { asked == path and found == place }
+}
+
 // Opens the folder that's at this path now, as `locate_afresh` does for an entry in it.
 pub fn Tree.open_folder(self, path: [u8]) -> OpenFile { open_folder_below(@top, path) }
 

@@ -4,8 +4,9 @@ import file_details
 import system { FsError, OpenFile }
 import unix { Metadata }
 import ./attributes
+import ./changes { finish_or_remove, make_folder, make_private, remove, rename }
 import ./comparer { Comparer, Pairing, is_listing_of, paired }
-import ./copier { Copier, Refusal, finish_or_remove, leads_to, make_private, remove }
+import ./copier { Copier, Refusal }
 import ./exclusions { Exclusions }
 import ./pace
 import ./protocol {
@@ -16,7 +17,7 @@ import ./readings { Unread }
 import ./remover { Remover, remove_if_scratch }
 import ./scratch
 import ./top { Top }
-import ./tree { Place, Tree }
+import ./tree { Place, Tree, leads_to }
 
 pub type Updater {
   source: Tree,
@@ -162,12 +163,6 @@ spec fn is_made(draft: Place) -> Bool {
 
 fn draft_for(to: Place, task: UpdateTask) -> Place {
   Place { folder: to.folder, name: scratch.name_for(task.run, task.id) }
-}
-
-fn rename(draft: Place, to: Place) {
-  if Fs.rename(:below(draft.folder, draft.name), :below(to.folder, to.name)) is :failed(reason) {
-    fail reason
-  }
 }
 
 fn Updater.need(edit self, from: Place, to: Place, original: Metadata, rules: UpdateRules) -> Need {
@@ -348,10 +343,6 @@ fn Updater.prepare_folder(
   }
 
   true
-}
-
-fn make_folder(to: Place) {
-  if Fs.mkdir(:below(to.folder, to.name), :private) is :failed(reason) { fail reason }
 }
 
 // Returns true if it has put the entry in the survey. It leaves out folders and large files.

@@ -63,7 +63,7 @@ fn sync_if_few(top: io.Folder, exclusions: Exclusions) -> Bool {
   {
     walk(top, exclusions, (path, found) => {
       if paths.size == max_single_syncs { fail top.error(path, :too_large) }
-      if found.kind is :folder and not can_enter(found) { fail top.error(path, :denied) }
+      if found.kind is :folder and not owner_can_enter(found) { fail top.error(path, :denied) }
       paths.push(path)
     })
 
@@ -82,7 +82,7 @@ fn walk(top: io.Folder, exclusions: Exclusions, visit: fn(Str, Metadata) fails i
     found = file_details.metadata_in(top, path) else continue
     if found.kind is not :file | :folder { continue }
     visit(path, found)
-    if found.kind is not :folder or not can_enter(found) { continue }
+    if found.kind is not :folder or not owner_can_enter(found) { continue }
     names = top.list_names(path) catch io.Error { reason: :missing | :not_folder, .. } { continue }
     for name in names {
       if exclusions.has(system.raw_name_bytes(name)) { continue }
@@ -91,4 +91,4 @@ fn walk(top: io.Folder, exclusions: Exclusions, visit: fn(Str, Metadata) fails i
   }
 }
 
-fn can_enter(folder: Metadata) -> Bool { (folder.mode & 0o500) == 0o500 }
+fn owner_can_enter(folder: Metadata) -> Bool { (folder.mode & 0o500) == 0o500 }
