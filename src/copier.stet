@@ -6,7 +6,7 @@ import ./attributes
 import ./changes { finish_or_remove, is_private, make_folder, remove, set_mode }
 import ./exclusions { Exclusions }
 import ./pace
-import ./protocol { Child, CopyOutcome, CopyTask, FileKey, Listing, Name, path_below }
+import ./protocol { Child, CopyOutcome, CopyTask, FileKey, Listing, Name, joined, path_below }
 import ./top { Top }
 import ./tree { Place, Tree, has_same_owner, leads_to }
 
@@ -257,11 +257,12 @@ fn Copier.copy_if_simple(
   folder_path: [u8],
   listed_kind: FileKind,
 ) -> Progress {
-  // An entry only counts as copied once that has worked, under its own name.
+  // An entry only counts as copied once that has worked, at its own path.
+  spec path = joined(folder_path, from.name)
   claim if succeeds and result is :copied {
-    any Copier.copy_file(_, _, _, to) returned _ { to.name == from.name }
+    any Copier.copy_file(_, _, _, to) returned _ { leads_to(path, to) }
       or any Copier.copy_entry(_, source, to, _) returned _ {
-        source == from and to.name == from.name
+        source == from and leads_to(path, to)
       }
   }
 
@@ -277,8 +278,7 @@ fn Copier.copy_if_simple(
   metadata = if original is some(file) { tree.metadata_of(file) } else { from.metadata() }
   if tree.has_other_names(metadata) { return :shared(tree.key_of(metadata)) }
   if metadata.kind != listed_kind or metadata.size > pace.max_small_file_bytes { return :left }
-  folder = @destination.open_folder(folder_path)
-  to = Place { folder: folder.id(), name: from.name }
+  to = @destination.locate_afresh(path_below(folder_path, from.name))
   if original is some(file) {
     @copy_file(file, metadata, to)
   } else {

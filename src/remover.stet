@@ -75,6 +75,11 @@ pub fn Remover.remove_folder(edit self, path: [u8], may_delete: Bool, edit remov
   }
 }
 
+// Removes the scratch file at that path, if it can.
+pub fn Remover.remove_draft(edit self, path: [u8]) {
+  _ = remove_if_scratch(@destination.locate_afresh(path))
+}
+
 fn Remover.remove(edit self, step: Step, edit steps: List<Step>, edit removals: Removals) {
   @leave(step.path)
 

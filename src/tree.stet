@@ -1,5 +1,8 @@
 // Reaches the entries of a tree from an open handle on its top. No symbolic link is followed, and
 // a path may have any length.
+//
+// An open folder follows a move, even out of the tree. So an entry that's about to change is always
+// reached by `locate_afresh`. To look at one, `locate` or a Place in any open folder will do.
 import system { FileId, OpenFile, OpenMode }
 import unix { Entry, Metadata }
 import ./protocol { FileKey, FilePair, Name, TreePath, last_name }
@@ -14,8 +17,7 @@ pub data Place { folder: FileId, name: Name }
 
 pub fn Tree.new(take top: OpenFile) -> Tree { Tree { top } }
 
-// The result can be used until the next call. It's for looking, since the folder that was kept open
-// may have been moved out of the tree.
+// For looking. The result can be used until this tree's next `locate` or `locate_afresh`.
 pub fn Tree.locate(edit self, path: [u8]) -> Place {
   claim if succeeds { result.name == last_name(path) }
 
@@ -30,7 +32,7 @@ pub fn Tree.locate(edit self, path: [u8]) -> Place {
   place
 }
 
-// Use this for each entry that's to be changed, so that a folder which has left the tree is spared.
+// For changing. It starts from the top, so a folder that has left the tree is spared.
 pub fn Tree.locate_afresh(edit self, path: [u8]) -> Place {
   @folder = none
   @locate(path)
@@ -39,9 +41,6 @@ pub fn Tree.locate_afresh(edit self, path: [u8]) -> Place {
 pub spec fn leads_to(path: [u8], place: Place) -> Bool {
   any Tree.locate_afresh(_, asked) returned found { asked == path and found == place }
 }
-
-// Opens the folder that's at this path now, as `locate_afresh` does for an entry in it.
-pub fn Tree.open_folder(self, path: [u8]) -> OpenFile { open_folder_below(@top, path) }
 
 fn open_folder_below(top: OpenFile, path: [u8]) -> OpenFile {
   var end = end_of_stretch(path, 0)

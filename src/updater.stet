@@ -365,8 +365,7 @@ fn Updater.update_if_simple(
     :verdict(files) => survey.same.push((from.name, files))
     :shared(file) => survey.listing.rest.push(Child { name: from.name, file })
     :new_copy => {
-      folder = @destination.open_folder(task.step.path)
-      target = Place { folder: folder.id(), name: to.name }
+      target = @destination.locate_afresh(path_below(task.step.path, to.name))
       draft = draft_for(target, task)
       @copier.copy_entry(from, draft, metadata)
       finish_or_remove(draft, () => rename(draft, target))
@@ -385,8 +384,7 @@ fn Updater.finalize(edit self, from: Place, to: Place, task: UpdateTask) -> Upda
   // A task that was given up may have left its draft.
   for entry in tree.entries_in(to.open(:read)) {
     if scratch.is_of_run(entry.name, task.run) {
-      folder = @destination.open_folder(task.step.path)
-      _ = remove_if_scratch(Place { folder: folder.id(), name: entry.name })
+      @remover.remove_draft(path_below(task.step.path, entry.name))
     }
   }
 
