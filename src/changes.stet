@@ -8,6 +8,13 @@ pub fn make_folder(to: Place) {
   if Fs.mkdir(:below(to.folder, to.name), :private) is :failed(reason) { fail reason }
 }
 
+// Gives the file at `first` another name.
+pub fn link(first: Place, to: Place) {
+  if FileControl.link_in(first.folder, first.name, to.folder, to.name) is :failed(reason) {
+    fail reason
+  }
+}
+
 pub fn rename(draft: Place, to: Place) {
   if Fs.rename(:below(draft.folder, draft.name), :below(to.folder, to.name)) is :failed(reason) {
     fail reason

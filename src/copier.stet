@@ -3,7 +3,7 @@ import file_details
 import system { FileKind, FsError, OpenFile }
 import unix { Metadata }
 import ./attributes
-import ./changes { finish_or_remove, is_private, make_folder, remove, set_mode }
+import ./changes { finish_or_remove, is_private, link, make_folder, remove, set_mode }
 import ./exclusions { Exclusions }
 import ./pace
 import ./protocol { Child, CopyOutcome, CopyTask, FileKey, Listing, Name, joined, path_below }
@@ -96,12 +96,7 @@ fn Copier.attempt(edit self, task: CopyTask) -> CopyOutcome {
       @copy_entry(from, to, metadata)
     }
     :copy_first => @copy_entry(from, to, from.metadata())
-    :link_to(path) => {
-      first = @first_copies.locate_afresh(path)
-      if FileControl.link_in(first.folder, first.name, to.folder, to.name) is :failed(reason) {
-        fail reason
-      }
-    }
+    :link_to(path) => link(@first_copies.locate_afresh(path), to)
     :finalize => {
       original = from.open(:read)
       tags = attributes.attribute_names(original)

@@ -4,7 +4,7 @@ import file_details
 import system { FsError, OpenFile }
 import unix { Metadata }
 import ./attributes
-import ./changes { finish_or_remove, make_folder, make_private, remove, rename }
+import ./changes { finish_or_remove, link, make_folder, make_private, remove, rename }
 import ./comparer { Comparer, Pairing, is_listing_of, paired }
 import ./copier { Copier, Refusal }
 import ./exclusions { Exclusions }
@@ -72,6 +72,7 @@ pub fn Updater.perform(edit self, task: UpdateTask) -> UpdateReport {
   UpdateReport { outcome, removals }
 }
 
+// Its claims are about the whole of any task, whichever steps that takes.
 fn Updater.attempt(edit self, task: UpdateTask, edit removals: Removals) -> UpdateOutcome {
   // Nothing is written, or linked, under an entry's own name.
   claim before Copier.copy_entry(_, _, made, _) { is_draft(made.name) }
@@ -102,51 +103,15 @@ fn Updater.attempt(edit self, task: UpdateTask, edit removals: Removals) -> Upda
     _ = remove_if_scratch(draft_for(@destination.locate_afresh(task.step.path), task))
   }
 
-  var visited: Metadata? = none
-  if task.step.action is :visit {
-    metadata = from.metadata()
-
-    // A bind mount can put the destination inside the source, although their paths are apart.
-    if metadata.is_same_file(@destination_top) { fail Refusal.own_output }
-    if metadata.kind is :folder {
-      folder = @destination.locate_afresh(task.step.path)
-      return :folder(@update_folder(from, folder, metadata, task, edit removals))
-    }
-
-    match @need(from, @destination.locate(task.step.path), metadata, task.rules) {
-      :nothing => return :kept
-      :verdict(files) => return :same(files)
-      :shared(file) => return :shared(file)
-      :new_copy => visited = metadata
-    }
-  }
-
-  to = @destination.locate_afresh(task.step.path)
-  draft = draft_for(to, task)
   match task.step.action {
-    :visit | :copy_first => @copier.copy_entry(from, draft, visited else from.metadata())
-    :link_to(path) => {
-      first = @first_copies.locate_afresh(path)
-
-      // A dead worker may have got this far, and renaming a file over itself would leave the draft.
-      if to.find() is some(found) and found.is_same_file(first.metadata()) { return :copied }
-      if FileControl.link_in(first.folder, first.name, draft.folder, draft.name)
-          is :failed(reason) {
-        fail reason
-      }
+    :visit => @visit(from, task, edit removals)
+    :copy_first => {
+      to = @destination.locate_afresh(task.step.path)
+      @replace_with_copy(from, to, from.metadata(), task, edit removals)
     }
-    :finalize => return @finalize(from, to, task)
+    :link_to(first_path) => @replace_with_link(first_path, task, edit removals)
+    :finalize => @finalize(from, task)
   }
-
-  finish_or_remove(draft, () => {
-    if to.find()?.kind == :folder {
-      @remover.remove_folder(task.step.path, task.rules.may_delete, edit removals)
-    }
-
-    rename(draft, to)
-  })
-
-  :copied
 }
 
 spec fn is_draft(name: [u8]) -> Bool {
@@ -163,6 +128,81 @@ spec fn is_made(draft: Place) -> Bool {
 
 fn draft_for(to: Place, task: UpdateTask) -> Place {
   Place { folder: to.folder, name: scratch.name_for(task.run, task.id) }
+}
+
+// An entry's first task, which finds out what it needs.
+fn Updater.visit(
+  edit self,
+  from: Place,
+  task: UpdateTask,
+  edit removals: Removals,
+) -> UpdateOutcome {
+  metadata = from.metadata()
+
+  // A bind mount can put the destination inside the source, although their paths are apart.
+  if metadata.is_same_file(@destination_top) { fail Refusal.own_output }
+  if metadata.kind is :folder {
+    folder = @destination.locate_afresh(task.step.path)
+    return :folder(@update_folder(from, folder, metadata, task, edit removals))
+  }
+
+  match @need(from, @destination.locate(task.step.path), metadata, task.rules) {
+    :nothing => :kept
+    :verdict(files) => :same(files)
+    :shared(file) => :shared(file)
+    :new_copy => {
+      to = @destination.locate_afresh(task.step.path)
+      @replace_with_copy(from, to, metadata, task, edit removals)
+    }
+  }
+}
+
+fn Updater.replace_with_copy(
+  edit self,
+  from: Place,
+  to: Place,
+  metadata: Metadata,
+  task: UpdateTask,
+  edit removals: Removals,
+) -> UpdateOutcome {
+  draft = draft_for(to, task)
+  @copier.copy_entry(from, draft, metadata)
+  @put_in_place(draft, to, task, edit removals)
+  :copied
+}
+
+fn Updater.replace_with_link(
+  edit self,
+  first_path: [u8],
+  task: UpdateTask,
+  edit removals: Removals,
+) -> UpdateOutcome {
+  to = @destination.locate_afresh(task.step.path)
+  first = @first_copies.locate_afresh(first_path)
+
+  // A dead worker may have got this far, and renaming a file over itself would leave the draft.
+  if to.find() is some(found) and found.is_same_file(first.metadata()) { return :copied }
+  draft = draft_for(to, task)
+  link(first, draft)
+  @put_in_place(draft, to, task, edit removals)
+  :copied
+}
+
+// Gives a whole draft the task's own name, for which a folder has to go first.
+fn Updater.put_in_place(
+  edit self,
+  draft: Place,
+  to: Place,
+  task: UpdateTask,
+  edit removals: Removals,
+) {
+  finish_or_remove(draft, () => {
+    if to.find()?.kind == :folder {
+      @remover.remove_folder(task.step.path, task.rules.may_delete, edit removals)
+    }
+
+    rename(draft, to)
+  })
 }
 
 fn Updater.need(edit self, from: Place, to: Place, original: Metadata, rules: UpdateRules) -> Need {
@@ -376,7 +416,8 @@ fn Updater.update_if_simple(
   true
 }
 
-fn Updater.finalize(edit self, from: Place, to: Place, task: UpdateTask) -> UpdateOutcome {
+fn Updater.finalize(edit self, from: Place, task: UpdateTask) -> UpdateOutcome {
+  to = @destination.locate_afresh(task.step.path)
   found = to.metadata()
   if found.kind is not :folder { fail Refusal.replaced }
   if task.step.is_retry and (found.mode & 0o700) != 0o700 { make_private(to, found) }
