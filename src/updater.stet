@@ -261,66 +261,101 @@ fn Updater.update_folder(
     Copier.stays_open(metadata: metadata) returned true
   }
 
-  // Each name that the original lists is counted, handed back or reported once, unless it's
-  // excluded.
+  // The steps below add up: each name that isn't excluded is dealt with once, and no other is.
   claim if succeeds {
-    any paired returned names {
-      name_count(result)
-        == names.both.count(entry => not @exclusions.covers(entry.name))
-          + names.missing.count(name => not @exclusions.covers(name))
-    }
+    any paired returned names { name_count(result) == included_count(names, @exclusions) }
+      and hands_back_none_of(@exclusions, result)
   }
 
-  // An excluded name is neither updated here nor handed back.
-  claim before Updater.update_if_simple(_, source, target, _, _) {
-    source.name == target.name and not (old @exclusions).covers(target.name)
-  }
-
-  claim if succeeds {
-    every child in result.listing.rest { not @exclusions.covers(child.name) }
-  }
+  claim never uses Updater.update_if_simple except [Updater.update_entries]
 
   original = from.open(:read)
   entries = tree.entries_in(original)
-
   is_kept = @prepare_folder(original, metadata, to, task)
   duplicate = to.open(:read)
 
   // Excluded names are paired too, since one that the source has is never a scratch file's.
   pairing = paired(entries, tree.entries_in(duplicate))
-  spec whole = pairing
-  both = @exclusions.filter(take pairing.both)
-  var missing = take pairing.missing
-  missing.retain(name => not @exclusions.has(name))
-
-  // These two steps keep the proof of the count quick.
-  prove both.size == whole.both.count(entry => not @exclusions.covers(entry.name))
-  prove missing.size == whole.missing.count(name => not @exclusions.covers(name))
-
   for name in pairing.extra {
     @remover.clear(path_below(task.step.path, name), task.rules.may_delete, edit removals)
   }
 
   listing = Listing { stays_open: @copier.stays_open(original, metadata) }
-  var survey = Survey { is_kept, listing }, names = both.map(entry => entry.name)
+  var survey = Survey { is_kept, listing }
+  names = @names_to_update(pairing, duplicate, task.step.path, edit survey)
+  @update_entries(names, original, duplicate, task, edit survey)
+  survey
+}
+
+// Returns the original's names, apart from those that are excluded, and those that it reports as
+// taken by a name in another case.
+fn Updater.names_to_update(
+  self,
+  take pairing: Pairing,
+  duplicate: OpenFile,
+  folder_path: [u8],
+  edit survey: Survey,
+) -> List<Name> {
+  // Each name that the original lists is returned or reported once, unless it's excluded.
+  claim name_count(survey) + result.size
+    == name_count(old survey) + included_count(old pairing, @exclusions)
+  claim every name in result { not @exclusions.covers(name) }
+  claim survey.listing == old survey.listing
+
+  both = @exclusions.filter(take pairing.both)
+  var missing = take pairing.missing
+  missing.retain(name => not @exclusions.has(name))
+
+  // These two steps keep the proof of the count quick.
+  prove both.size == (old pairing).both.count(entry => not @exclusions.covers(entry.name))
+  prove missing.size == (old pairing).missing.count(name => not @exclusions.covers(name))
+
+  var names = both.map(entry => entry.name)
   for index, name in take missing {
-    invariant name_count(survey) + names.size == both.size + index
+    invariant name_count(survey) + names.size == name_count(old survey) + both.size + index
     invariant every listed in names { not @exclusions.covers(listed) }
 
-    // A disk that ignores case also finds an entry by names that aren't its own.
-    if is_kept and (Place { folder: duplicate.id(), name }.find() catch _ { none }) is not none {
-      path = path_below(task.step.path, name)
+    if survey.is_kept and is_taken_by_other_spelling(duplicate, name) {
+      path = path_below(folder_path, name)
       survey.failures.push(Failure { path, reason: "{FsError.exists}" })
     } else {
       names.push(name)
     }
   }
 
+  names
+}
+
+// A disk that ignores case may find an entry by a name that its folder doesn't list.
+fn is_taken_by_other_spelling(folder: OpenFile, name: [u8]) -> Bool {
+  (Place { folder: folder.id(), name }.find() catch _ { none }) is not none
+}
+
+// Updates the small entries among these while there's time, and hands back the rest.
+fn Updater.update_entries(
+  edit self,
+  take names: List<Name>,
+  original: OpenFile,
+  duplicate: OpenFile,
+  task: UpdateTask,
+  edit survey: Survey,
+) {
+  proved require every name in names { not @exclusions.covers(name) }
+  proved require survey.listing.rest.is_empty()
+
+  // Each name is counted or handed back once.
+  claim name_count(survey) == name_count(old survey) + (old names).size
+
+  // An excluded name is neither updated here nor handed back.
+  claim hands_back_none_of(@exclusions, survey)
+  claim before Updater.update_if_simple(_, source, target, _, _) {
+    source.name == target.name and not (old @exclusions).covers(target.name)
+  }
+
   deadline = Clock.monotonic() + pace.max_folder_time
-  spec reported = survey.failures.size
   for index, name in take names {
-    invariant name_count(survey) == reported + index
-    invariant every child in survey.listing.rest { not @exclusions.covers(child.name) }
+    invariant name_count(survey) == name_count(old survey) + index
+    invariant hands_back_none_of(@exclusions, survey)
 
     // One of the entries may be what killed the last worker, so on a retry each gets its own task.
     // That task also tries again after a failure here, and reports it.
@@ -331,8 +366,16 @@ fn Updater.update_folder(
       and (@update_if_simple(source, target, task, edit survey) catch _ { false })
     if not is_handled { survey.listing.rest.push(Child { name }) }
   }
+}
 
-  survey
+// How many of the original's names aren't excluded.
+spec fn included_count(names: Pairing, exclusions: Exclusions) -> Int {
+  names.both.count(entry => not exclusions.covers(entry.name))
+    + names.missing.count(name => not exclusions.covers(name))
+}
+
+spec fn hands_back_none_of(exclusions: Exclusions, survey: Survey) -> Bool {
+  every child in survey.listing.rest { not exclusions.covers(child.name) }
 }
 
 spec fn name_count(survey: Survey) -> Int {
