@@ -5,7 +5,6 @@ import ./protocol { Child, FileKey, Id, TreePath, joined, path_below }
 pub type Stage =
   | unvisited
   | postponed(FileKey)   // A name whose file may yet turn out to have a copy that can be kept.
-  | placeholder          // It keeps its folder waiting, since names may yet be added to that.
   | first_name(FileKey)  // The one name by which a file with several is being copied.
   | waiting(FileKey)     // An extra name that waits for the first copy.
   | linking(FileKey)     // An extra name whose first copy is whole.
@@ -16,12 +15,12 @@ pub type Stage =
 pub spec fn Stage.file(self) -> FileKey? {
   match self {
     :postponed(file) | :first_name(file) | :waiting(file) | :linking(file) => file
-    :unvisited | :placeholder | :filling | :filled => none
+    :unvisited | :filling | :filled => none
   }
 }
 
 // A name that has no task until the plan moves it on.
-pub fn Stage.is_parked(self) -> Bool { self is :postponed(_) | :placeholder | :waiting(_) }
+pub fn Stage.is_parked(self) -> Bool { self is :postponed(_) | :waiting(_) }
 
 pub data Entry {
   parent: Id?,
@@ -29,11 +28,17 @@ pub data Entry {
   stage: Stage = :unvisited,
   children_left: Int = 0,
   stays_open: Bool = false,
+  expects_late_names: Bool = false,  // A folder that waits, since names may yet be added to it.
   is_taken: Bool = false,  // Its task is under way, or the plan has yet to say what comes next.
 }
 
 // A folder that only lacks a final mode which may shut this user out.
 pub spec fn Entry.would_shut(self) -> Bool { @stage is :filled and not @stays_open }
+
+// One that expects late names doesn't count, since it stands for the files that may yet come.
+spec fn Entry.counts_as_folder(self) -> Bool {
+  @stage is :filling | :filled and not @expects_late_names
+}
 
 // It has a task that nobody has taken.
 spec fn Entry.is_due(self) -> Bool {
@@ -61,13 +66,16 @@ pub type Entries {
   }
   // A folder only waits for something, and never for itself.
   claim every _, entry in @unsettled {
-    if entry.stage is :filling and not entry.is_taken { entry.children_left > 0 }
+    if entry.stage is :filling and not entry.is_taken {
+      entry.children_left > 0 or entry.expects_late_names
+    }
   }
+  claim every _, entry in @unsettled { not (entry.stage is :filled and entry.expects_late_names) }
   claim every id, entry in @unsettled {
     if entry.parent is some(parent) { parent < id }
   }
   claim every _, entry in @unsettled { not (entry.stage.is_parked() and entry.is_taken) }
-  claim @folder_count == @unsettled.values().count(entry => entry.stage is :filling | :filled)
+  claim @folder_count == @unsettled.values().count(entry => entry.counts_as_folder())
   // Each task that's due is in the right queue, once, and the queues hold nothing else.
   claim every id: Id {
     @queues.ready.count_of(id)
@@ -89,6 +97,10 @@ pub type Entries {
 pub spec fn Entries.stage(self, id: Id) -> Stage? { @unsettled.get(id)?.stage }
 pub spec fn Entries.is_taken(self, id: Id) -> Bool { @unsettled.get(id)?.is_taken == true }
 
+pub spec fn Entries.expects_late_names(self, id: Id) -> Bool {
+  @unsettled.get(id)?.expects_late_names == true
+}
+
 // The folder has an unsettled entry with that child's name and file.
 pub spec fn Entries.waits_for(self, folder: Id, child: Child) -> Bool {
   @unsettled.get(folder) is some(outer)
@@ -100,19 +112,19 @@ pub spec fn Entry.stands_for(self, child: Child, folder: Id, folder_path: [u8]) 
 }
 
 pub spec fn Entries.are_all_folders(self) -> Bool {
-  every _, entry in @unsettled { entry.stage is :filling | :filled }
+  every _, entry in @unsettled { entry.counts_as_folder() }
 }
 
 pub spec fn Entries.has_ready(self) -> Bool {
   not @queues.ready.is_empty() or (@are_all_folders() and not @queues.held_back.is_empty())
 }
 
-// With nothing ready or taken, what's left is held up by a name that's postponed or waits for a
-// first copy, and no first copy is being made.
+// With nothing ready or taken, what's left is held up by a name that's postponed, is expected or
+// waits for a first copy, and no first copy is being made.
 pub proof fn only_a_name_can_stall(entries: Entries) {
   require not entries.unsettled.is_empty() and not entries.has_ready()
   require every id: Id { not entries.is_taken(id) }
-  claim any _, entry in entries.unsettled { entry.stage.is_parked() }
+  claim any _, entry in entries.unsettled { entry.stage.is_parked() or entry.expects_late_names }
   claim every _, entry in entries.unsettled { entry.stage is not :first_name(_) }
 
   // Any other entry would be in a queue. So would a held-back folder, if only folders were left.
@@ -125,7 +137,9 @@ pub proof fn only_a_name_can_stall(entries: Entries) {
 proof fn not_all_are_filling(entries: Entries, id: Id) {
   require entries.unsettled.has(id)
   decreases entries.next_id - id
-  claim any _, entry in entries.unsettled { entry.stage is not :filling or entry.is_taken }
+  claim any _, entry in entries.unsettled {
+    entry.stage is not :filling or entry.is_taken or entry.expects_late_names
+  }
 
   if entries.unsettled.entry_list().first_where(child => child.value.parent == id) is some(child) {
     not_all_are_filling(entries, child.key)
@@ -134,7 +148,10 @@ proof fn not_all_are_filling(entries: Entries, id: Id) {
 
 // Starts with the top of the tree.
 pub fn Entries.new() -> Entries {
-  claim every id: Id { not result.is_taken(id) }
+  claim every id: Id {
+    not result.is_taken(id) and not result.expects_late_names(id)
+  }
+
   claim every id: Id {
     result.stage(id) == if id == 0 { some(Stage.unvisited) } else { none }
   }
@@ -238,7 +255,36 @@ pub fn Entries.open_folder(edit self, id: Id, stays_open: Bool) {
 
   @unsettled[id].stage = :filling
   @unsettled[id].stays_open = stays_open
+  if not @unsettled[id].expects_late_names { @folder_count += 1 }
+}
+
+// Keeps a folder waiting until `stop_expecting`, even if nothing inside it is unsettled.
+pub fn Entries.expect_late_names(edit self, id: Id) {
+  proved require @stage(id) is some(:unvisited | :filling)
+  claim @unsettled.get(id) == Entry { ..(old @unsettled)[id], expects_late_names: true }
+  claim every other: Id {
+    other == id or @unsettled.get(other) == (old @unsettled).get(other)
+  }
+
+  edit folder = @unsettled[id]
+  if folder.stage is :filling and not folder.expects_late_names { @folder_count -= 1 }
+  folder.expects_late_names = true
+}
+
+pub fn Entries.stop_expecting(edit self, id: Id) {
+  proved require @expects_late_names(id)
+  spec was = (old @unsettled)[id]
+  claim @unsettled.get(id) is some(entry)
+    and entry == Entry { ..was, stage: entry.stage, expects_late_names: false }
+    and (entry.stage == was.stage or (was.stage is :filling and entry.stage is :filled))
+  claim every other: Id {
+    other == id or @unsettled.get(other) == (old @unsettled).get(other)
+  }
+
+  @unsettled[id].expects_late_names = false
+  if @unsettled[id].stage is not :filling { return }
   @folder_count += 1
+  @queues.release_if_filled(id, edit @unsettled[id])
 }
 
 // The new entry counts as taken until it's moved on.
@@ -275,7 +321,7 @@ pub fn Entries.end_listing(edit self, id: Id) {
 
 // Forgets an entry, and returns it.
 pub fn Entries.settle(edit self, id: Id) -> Entry {
-  proved require (@stage(id) != :filling and @is_taken(id)) or @stage(id) == :placeholder
+  proved require @stage(id) != :filling and @is_taken(id)
   claim result == (old @unsettled)[id] and not @unsettled.has(id)
   claim every other: Id {
     other == id
@@ -306,7 +352,7 @@ pub fn Entries.settle(edit self, id: Id) -> Entry {
 }
 
 fn Queues.release_if_filled(edit self, id: Id, edit folder: Entry) {
-  if folder.children_left > 0 or folder.is_taken { return }
+  if folder.children_left > 0 or folder.is_taken or folder.expects_late_names { return }
   folder.stage = :filled
   if folder.stays_open { @ready.push(id) } else { @held_back.push(id) }
 }

@@ -29,8 +29,7 @@ pub type Plan {
     }
   }
   claim every file, _ in @under_way { @copies.path_of(file) is none }
-  claim @is_postponing
-    or every id: Id { @entries.stage(id) is not some(:postponed(_) | :placeholder) }
+  claim @is_postponing or every id: Id { not waits_for_resume(@entries, id) }
   // An extra name is only linked to a whole copy.
   claim every id: Id {
     if @entries.stage(id) is some(:linking(file)) { @copies.path_of(file) is not none }
@@ -47,6 +46,10 @@ pub type Plan {
   claim every method except [add_child] {
     if (old @entries).are_all_folders() { @entries.are_all_folders() }
   }
+
+spec fn waits_for_resume(entries: Entries, id: Id) -> Bool {
+  entries.stage(id) is some(:postponed(_)) or entries.expects_late_names(id)
+}
 
 // A plan that's postponing copies no file with several names until `resume`, since any of those
 // names may yet be found to have a copy to `adopt`.
@@ -70,11 +73,19 @@ pub fn Plan.adopt(edit self, file: FileKey, path: [u8]) {
   if not @copies.has(file) { @copies.add(file, path) }
 }
 
-// As a folder's child, it keeps the folder waiting until `resume`, and needs no task.
-pub fn placeholder() -> Child { Child { name: [] } }
-
 pub fn Plan.folder_of(self, id: Id) -> Id {
   @entries.unsettled[id].parent else panic("the top is in no folder")
+}
+
+// Keeps a folder waiting until `resume`, so that `add_late` can add to it. Call this before
+// recording the outcome of the folder's own visit, or of a task inside it.
+pub fn Plan.expect_late_names(edit self, folder: Id) {
+  require @is_postponing and not @entries.only_folders_are_left()
+  require @entries.unsettled.get(folder)?.stage is some(:unvisited | :filling)
+  claim @entries.expects_late_names(folder)
+  claim every id: Id { @entries.is_taken(id) == (old @entries).is_taken(id) }
+
+  @entries.expect_late_names(folder)
 }
 
 // Adds to a folder that has been listed, and is still waiting for something.
@@ -110,12 +121,11 @@ pub fn Plan.resume(edit self) {
   ids = @entries.unsettled.keys().sorted()
   for done, id in ids {
     invariant every other: Id {
-      if @entries.stage(other) is some(:postponed(_) | :placeholder) { ids[done..].has(other) }
+      if waits_for_resume(@entries, other) { ids[done..].has(other) }
     }
 
-    stage = @entries.unsettled[id].stage
-    if stage is :postponed(file) { @place_name(id, file) }
-    if stage is :placeholder { _ = @entries.settle(id) }
+    if @entries.unsettled[id].stage is :postponed(file) { @place_name(id, file) }
+    if @entries.unsettled[id].expects_late_names { @entries.stop_expecting(id) }
   }
 
   @is_postponing = false
@@ -194,8 +204,7 @@ fn Plan.task_for(self, id: Id) -> CopyTask {
     :filled => :finalize
     :first_name(_) => :copy_first
     :linking(file) => :link_to(@copies.get(file) else panic("a name is linked to a whole copy"))
-    :filling | :postponed(_) | :placeholder | :waiting(_) =>
-      panic("an entry that waits is never handed out")
+    :filling | :postponed(_) | :waiting(_) => panic("an entry that waits is never handed out")
   }
 
   CopyTask { path: entry.path, action }
@@ -279,7 +288,7 @@ fn can_end_with(stage: Stage, outcome: CopyOutcome) -> Bool {
   match stage {
     :unvisited => true
     :first_name(_) | :linking(_) | :filled => outcome is :done | :failed(_)
-    :postponed(_) | :placeholder | :waiting(_) | :filling => false
+    :postponed(_) | :waiting(_) | :filling => false
   }
 }
 
@@ -380,15 +389,7 @@ fn Plan.add_child(edit self, parent: Id, child: Child) -> Id {
   }
 
   id = @entries.add_child(parent, child.name)
-  if child.file is some(file) {
-    @add_name(id, file)
-  } else {
-    @entries.move_on(
-      id,
-      if @is_postponing and child == placeholder() { :placeholder } else { :unvisited },
-    )
-  }
-
+  if child.file is some(file) { @add_name(id, file) } else { @entries.move_on(id, :unvisited) }
   id
 }
 

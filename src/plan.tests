@@ -1,4 +1,5 @@
 // Runs plans on generated trees, with tasks that end in a generated order.
+import ./driver { Schedule, drive }
 import ./protocol { Child, TreePath }
 
 type Inode = Int where 0 <= it <= 2
@@ -154,4 +155,38 @@ test "a name is linked to a copy that's adopted after the name was found" {
   plan.resume()
   expect plan.take_ready() == 1
   expect plan.task(1, is_retry: false).action == :link_to("kept".bytes)
+}
+
+test "a folder that expects late names waits for them, and so does one that would shut" {
+  is_known_early = each(false, true)
+  var plan = Plan.new(is_postponing: true)
+  expect plan.take_ready() == 0
+  plan.record(0, :folder(Listing {
+    rest: ["shut", "open"].map(name => Child { name: name.bytes }),
+  }))
+
+  expect plan.take_ready() == 2
+  if is_known_early {
+    plan.expect_late_names(2)
+    plan.record(2, :folder(Listing { stays_open: true }))
+  } else {
+    plan.record(2, :folder(Listing { rest: [Child { name: "kept".bytes }], stays_open: true }))
+    expect plan.take_ready() == 3
+    plan.expect_late_names(2)
+    plan.record(3, :done)
+  }
+
+  expect plan.take_ready() == 1
+  plan.record(1, :folder(Listing {}))
+  expect plan.take_ready() is none and not plan.is_finished()
+
+  plan.add_late(2, Child { name: "late".bytes, file: FileKey { device: 1, inode: 1 } })
+  plan.resume()
+  var paths = List<Text>()
+  drive(edit plan, :plain, Schedule {}, task => {
+    paths.push(task.path.utf8_lossy())
+    :done
+  })
+
+  expect paths == ["open/late", "open", "shut", ""] and plan.is_finished()
 }

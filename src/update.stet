@@ -1,7 +1,7 @@
 // Leads an update. A plan orders the work as it does a copy's, and this decides which shared files
 // are kept, and counts what became of each entry.
 import ./candidates { Candidate, Candidates }
-import ./plan { Plan, placeholder }
+import ./plan { Plan }
 import ./protocol {
   Child, CopyOutcome, Failure, FileKey, Id, Listing, Survey, TreePath, UpdateOutcome, UpdateReport,
   UpdateRules, UpdateTask, Work, last_name, path_below,
@@ -12,7 +12,6 @@ pub type Update {
   pub readonly rules: UpdateRules,
   run: Size,
   candidates: Candidates,
-  held_folders: Set<Id> = Set(),  // Each holds a candidate, which may yet have to be replaced.
   kept_folders: Set<Id> = Set(),  // These count once they're finalized, since that may still fail.
   pub readonly copied_count: Int = 0,
   pub readonly kept_count: Int = 0,
@@ -118,7 +117,7 @@ fn Update.count(edit self, id: Id, take outcome: UpdateOutcome) -> CopyOutcome {
     :same(files) => {
       folder = @plan.folder_of(id)
       @candidates.add(@path_of(id), Candidate { folder, files })
-      if @held_folders.add(folder) { @plan.add_late(folder, placeholder()) }
+      @plan.expect_late_names(folder)
     }
     :shared(file) => return :shared(file)
     :folder(survey) => return :folder(@count_inside(id, survey))
@@ -130,20 +129,19 @@ fn Update.count(edit self, id: Id, take outcome: UpdateOutcome) -> CopyOutcome {
 
 fn Update.count_inside(edit self, id: Id, take survey: Survey) -> Listing {
   // The plan hears what the worker said.
-  claim result.stays_open == (old survey).listing.stays_open
-  claim (old survey).listing.rest.is_prefix_of(result.rest)
+  claim result == (old survey).listing
 
   if survey.is_kept { _ = @kept_folders.add(id) }
   @copied_count += survey.listing.copied_count
   @kept_count += survey.kept_count
   @not_copied.append(take survey.failures)
-  var listing = take survey.listing
+  listing = take survey.listing
   folder = @path_of(id)
   for (name, files) in survey.same {
     @candidates.add(path_below(folder, name), Candidate { folder: id, files })
   }
 
-  if not survey.same.is_empty() and @held_folders.add(id) { listing.rest.push(placeholder()) }
+  if not survey.same.is_empty() { @plan.expect_late_names(id) }
   listing
 }
 
