@@ -3,8 +3,8 @@
 import ./candidates { Candidate, Candidates }
 import ./plan { Plan }
 import ./protocol {
-  Child, CopyOutcome, Failure, FileKey, Id, Listing, Survey, TreePath, UpdateOutcome, UpdateReport,
-  UpdateRules, UpdateTask, Work, last_name, path_below,
+  Child, CopyOutcome, Failure, FileKey, Id, TreePath, UpdateOutcome, UpdateReport, UpdateRules,
+  UpdateTask, Work, last_name, path_below,
 }
 
 pub type Update {
@@ -102,47 +102,57 @@ pub Update is Work {
 
     @removed_count += outcome.removals.count
     @not_removed.append(take outcome.removals.failures)
-    @plan.record(id, @count(id, take outcome.outcome))
+    @gather_candidates(id, outcome.outcome)
+    @count(id, outcome.outcome)
+    @plan.record(id, for_plan(take outcome.outcome))
   }
 
   fn give_up(edit self, id: Id, reason: Str) { @plan.give_up(id, reason) }
 }
 
-// Returns what the outcome means to the plan.
-fn Update.count(edit self, id: Id, take outcome: UpdateOutcome) -> CopyOutcome {
-  match take outcome {
+// Notes each name that's right but shares a file. Its folder waits, since it may yet be replaced.
+fn Update.gather_candidates(edit self, id: Id, outcome: UpdateOutcome) {
+  if outcome is :same(files) {
+    folder = @plan.folder_of(id)
+    @candidates.add(@path_of(id), Candidate { folder, files })
+    @plan.expect_late_names(folder)
+  } else if outcome is :folder(survey) and not survey.same.is_empty() {
+    folder_path = @path_of(id)
+    for (name, files) in survey.same {
+      @candidates.add(path_below(folder_path, name), Candidate { folder: id, files })
+    }
+
+    @plan.expect_late_names(id)
+  }
+}
+
+fn Update.count(edit self, id: Id, outcome: UpdateOutcome) {
+  match outcome {
     :copied => @copied_count += 1
     :kept => @kept_count += 1
     :finalized => if @kept_folders.swap_remove(id) { @kept_count += 1 } else { @copied_count += 1 }
-    :same(files) => {
-      folder = @plan.folder_of(id)
-      @candidates.add(@path_of(id), Candidate { folder, files })
-      @plan.expect_late_names(folder)
+    :folder(survey) => {
+      if survey.is_kept { _ = @kept_folders.add(id) }
+      @copied_count += survey.listing.copied_count
+      @kept_count += survey.kept_count
+      @not_copied.extend(survey.failures)
     }
-    :shared(file) => return :shared(file)
-    :folder(survey) => return :folder(@count_inside(id, survey))
-    :failed(reason) => return :failed(reason)
+    :same(_) | :shared(_) => {}  // These count later, once they're kept, copied or linked.
+    :failed(_) => {}             // The plan keeps these.
   }
-
-  :done
 }
 
-fn Update.count_inside(edit self, id: Id, take survey: Survey) -> Listing {
+// Returns what the outcome means to the plan.
+fn for_plan(take outcome: UpdateOutcome) -> CopyOutcome {
   // The plan hears what the worker said.
-  claim result == (old survey).listing
+  claim if old outcome is :folder(survey) { result == :folder(survey.listing) }
 
-  if survey.is_kept { _ = @kept_folders.add(id) }
-  @copied_count += survey.listing.copied_count
-  @kept_count += survey.kept_count
-  @not_copied.append(take survey.failures)
-  listing = take survey.listing
-  folder = @path_of(id)
-  for (name, files) in survey.same {
-    @candidates.add(path_below(folder, name), Candidate { folder: id, files })
+  match take outcome {
+    :copied | :kept | :finalized | :same(_) => :done
+    :folder(survey) => :folder(take survey.listing)
+    :shared(file) => :shared(file)
+    :failed(reason) => :failed(reason)
   }
-
-  if not survey.same.is_empty() { @plan.expect_late_names(id) }
-  listing
 }
 
 fn Update.path_of(self, id: Id) -> TreePath { @plan.task(id, is_retry: false).path }
