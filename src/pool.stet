@@ -27,7 +27,7 @@ type Pool {
   processes: Children<Int>,
   backlog: Backlog,
   turns: Turns,
-  waiting: List<Ticket> = [],  // Each asked for files that another task was reading.
+  waiting: List<Ticket> = [],  // Each asked for files that another task was reading (src/turns).
   workers: Map<Int, Worker> = Map(),
   idle: List<Int> = [],
   started_count: Int = 0,
@@ -210,8 +210,8 @@ fn Pool.handle<W: Work>(edit self, event: children.Event<Int>, edit work: W) {
 
         ticket = finished[index]
         match take answer {
-          :done(outcome, are_same) => {
-            @turns.end(ticket.id, are_same)
+          :done(outcome, reading) => {
+            @turns.end(ticket.id, reading)
             work.record(ticket.id, outcome)
           }
           :asks(files) => if @turns.ask(ticket.id, files) {

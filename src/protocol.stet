@@ -125,15 +125,20 @@ pub data Findings {
   shared: List<(Name, FilePair)> = [],  // The entry itself has the empty name here.
 }
 
-// Leave to read two large files, or else what reading them showed under another name.
-pub data Turn { files: FilePair, are_same: Bool? }
+// What reading two files showed.
+pub data Reading { files: FilePair, are_same: Bool }
+
+// The coordinator's reply to a task that has asked to read two large files. See src/turns.
+pub type Turn =
+  | read(FilePair)  // No task has read them to the end, so this one may.
+  | reuse(Reading)  // Another task has read them.
 
 // A task as it's sent to a worker. It has a turn once it has asked for one.
 pub data Request<Task> { task: Task, turn: Turn? }
 
 pub type Answer<Outcome> =
-  | done(Outcome, Bool?)  // After a turn, it also says whether those files have the same contents.
-  | asks(FilePair)        // Nothing was done, since another worker may be reading these files.
+  | done(outcome: Outcome, reading: Reading?)  // It has a reading if the task used a turn to read.
+  | asks(FilePair)  // Nothing was done, since another worker may be reading these files.
 
 pub Request<Task: Bytes<For>> is Bytes
 pub Answer<Outcome: Bytes<For>> is Bytes

@@ -2,7 +2,7 @@
 // needn't read them under each name.
 import unix { Metadata }
 import ./pace
-import ./protocol { FilePair, Turn }
+import ./protocol { FilePair, Reading, Turn }
 import ./tree
 
 // Reading a smaller file again costs about as little as looking at its name.
@@ -18,11 +18,14 @@ pub fn Readings.new() -> Readings { Readings {} }
 // Starts a task, which has a turn if it has asked for one.
 pub fn Readings.begin(edit self, turn: Turn?) {
   @must_ask = turn is none
-  if turn is some(given) and given.are_same is some(are_same) { @are_same[given.files] = are_same }
+  if turn is some(:reuse(reading)) { @add(reading.files, reading.are_same) }
 }
 
 // What the other workers may want to know, once a task has had its turn.
-pub fn Readings.share(self, turn: Turn?) -> Bool? { @get((try turn).files) }
+pub fn Readings.share(self, turn: Turn?) -> Reading? {
+  some(:read(files)) = turn else return none
+  Reading { files, are_same: try @get(files) }
+}
 
 // Fails if the files are so large that just one worker should read them, and it's yet to ask.
 pub fn Readings.await_turn(self, original: Metadata, duplicate: Metadata) {
