@@ -4,8 +4,8 @@ import unix { Entry, Metadata }
 import ./attributes { attributes_of }
 import ./exclusions { Exclusions }
 import ./pace
-import ./protocol { Answer, Aspect, CompareTask, FileKey, Findings, Name, Request }
-import ./readings { Readings, Unread }
+import ./protocol { Aspect, CompareTask, FileKey, FilePair, Findings, Name, Reading, Turn }
+import ./readings { Reader, Readings }
 import ./top { Top }
 import ./tree { Place, Tree }
 
@@ -13,7 +13,7 @@ pub type Comparer {
   source: Tree,
   destination: Tree,
   exclusions: Exclusions,
-  pub readings: Readings,
+  readings: Readings,
   source_buffer: List<u8>,
   copy_buffer: List<u8>,
 }
@@ -29,26 +29,25 @@ pub fn Comparer.open(source: Top, destination: Top, exclusions: Exclusions) -> C
   }
 }
 
-pub fn Comparer.answer(edit self, request: Request<CompareTask>) -> Answer<Findings> {
-  @readings.begin(request.turn)
-  findings = @perform(request.task) catch unread { return :asks(unread.files) }
-  :done(findings, @readings.share(request.turn))
-}
+pub Comparer is Reader {
+  fn begin_task(edit self, turn: Turn?) { @readings.begin_task(turn) }
+  fn reading_of(self, files: FilePair) -> Reading? { @readings.get(files) }
 
-pub fn Comparer.perform(edit self, task: CompareTask) -> Findings uses files.read, Clock {
-  // A task has no difference only if both entries were read and compared, and showed none.
-  claim fails
-    or result.differences.has(:missing)
-    or result.differences.has(:extra)
-    or result.differences.any(difference => difference is :unreadable(_))
-    or any Comparer.note_differences(findings: noted) returned _ { noted == result }
+  fn perform(edit self, task: CompareTask) -> Findings uses files.read, Clock {
+    // A task has no difference only if both entries were read and compared, and showed none.
+    claim fails
+      or result.differences.has(:missing)
+      or result.differences.has(:extra)
+      or result.differences.any(difference => difference is :unreadable(_))
+      or any Comparer.note_differences(findings: noted) returned _ { noted == result }
 
-  var findings = Findings {}
-  @examine(task, edit findings) catch FsError(reason) {
-    findings.differences.push(:unreadable("{reason}"))
+    var findings = Findings {}
+    @examine(task, edit findings) catch FsError(reason) {
+      findings.differences.push(:unreadable("{reason}"))
+    }
+
+    findings
   }
-
-  findings
 }
 
 fn Comparer.examine(edit self, task: CompareTask, edit findings: Findings) {
@@ -58,7 +57,7 @@ fn Comparer.examine(edit self, task: CompareTask, edit findings: Findings) {
   to = @destination.locate(task.path)
   original = from.metadata() catch :missing { return findings.differences.push(:extra) }
   duplicate = to.metadata() catch :missing { return findings.differences.push(:missing) }
-  @readings.await_turn(original, duplicate)
+  @readings.fail_if_turn_needed(original, duplicate)
   @note_differences(from, to, original, duplicate, task.is_retry, edit findings)
 }
 
@@ -305,7 +304,7 @@ fn Comparer.is_plainly_same(
 }
 
 // Returns whether `note_differences` would note nothing, apart from owners if they're ignored. It
-// stops at the first difference, and doesn't look inside a folder.
+// stops at the first difference, and doesn't look inside a folder. It may fail with NeedsTurn.
 pub fn Comparer.is_same(
   edit self,
   from: Place,
@@ -323,6 +322,7 @@ pub fn Comparer.is_same(
       }
   }
 
+  @readings.fail_if_turn_needed(original, duplicate)
   if original.kind != duplicate.kind
       or original.mode != duplicate.mode
       or original.modified != duplicate.modified
@@ -362,9 +362,9 @@ fn Comparer.have_same_contents(
 
   // These come from the open files, so they belong to these bytes even if a name was reused.
   files = tree.pair_of(tree.metadata_of(left), tree.metadata_of(right))
-  if @readings.get(files) is some(are_same) { return are_same }
+  if @readings.get(files) is some(reading) { return reading.are_same }
   are_same = @read_both(left, right)
-  @readings.add(files, are_same)
+  @readings.add(Reading { files, are_same })
   are_same
 }
 

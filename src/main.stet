@@ -15,6 +15,7 @@ import ./protocol {
   Answer, CompareTask, CopyOutcome, CopyTask, Failure, Findings, Request, UpdateReport, UpdateRules,
   UpdateTask, fatal_exit_code,
 }
+import ./readings
 import ./report { Counts }
 import ./sharing { has_broken_link }
 import ./top { Top }
@@ -70,11 +71,15 @@ fn act_as_worker(role: Role, source: Top, destination: Top, exclusions: Exclusio
     }
     :updater => {
       var hand = Updater.open(source, destination, exclusions)
-      worker.serve<Request<UpdateTask>, Answer<UpdateReport>>(request => hand.answer(request))
+      worker.serve<Request<UpdateTask>, Answer<UpdateReport>>(
+        request => readings.answer(edit hand, request)
+      )
     }
     :comparer => {
       var hand = Comparer.open(source, destination, exclusions)
-      worker.serve<Request<CompareTask>, Answer<Findings>>(request => hand.answer(request))
+      worker.serve<Request<CompareTask>, Answer<Findings>>(
+        request => readings.answer(edit hand, request)
+      )
     }
   }
 }

@@ -10,10 +10,10 @@ import ./copier { Copier, Refusal }
 import ./exclusions { Exclusions }
 import ./pace
 import ./protocol {
-  Answer, Child, CopyTask, Failure, FileKey, FilePair, Listing, Name, Removals, Request, Survey,
+  Child, CopyTask, Failure, FileKey, FilePair, Listing, Name, Reading, Removals, Survey, Turn,
   UpdateOutcome, UpdateReport, UpdateRules, UpdateTask, joined, path_below,
 }
-import ./readings { Unread }
+import ./readings { NeedsTurn, Reader }
 import ./remover { Remover, remove_if_scratch }
 import ./scratch
 import ./top { Top }
@@ -53,23 +53,22 @@ pub fn Updater.open(source: Top, destination: Top, exclusions: Exclusions) -> Up
   }
 }
 
-pub fn Updater.answer(edit self, request: Request<UpdateTask>) -> Answer<UpdateReport> {
-  @comparer.readings.begin(request.turn)
-  report = @perform(request.task) catch unread { return :asks(unread.files) }
-  :done(report, @comparer.readings.share(request.turn))
-}
+pub Updater is Reader {
+  fn begin_task(edit self, turn: Turn?) { @comparer.begin_task(turn) }
+  fn reading_of(self, files: FilePair) -> Reading? { @comparer.reading_of(files) }
 
-pub fn Updater.perform(edit self, task: UpdateTask) -> UpdateReport {
-  var removals = Removals {}
-  outcome = @attempt(task, edit removals) catch e {
-    match e {
-      FsError(reason) => :failed("{reason}")
-      Refusal(refusal) => :failed(refusal.message)
-      Unread(unread) => fail unread
+  fn perform(edit self, task: UpdateTask) -> UpdateReport {
+    var removals = Removals {}
+    outcome = @attempt(task, edit removals) catch e {
+      match e {
+        FsError(reason) => :failed("{reason}")
+        Refusal(refusal) => :failed(refusal.message)
+        NeedsTurn(needed) => fail needed
+      }
     }
-  }
 
-  UpdateReport { outcome, removals }
+    UpdateReport { outcome, removals }
+  }
 }
 
 // Its claims are about the whole of any task, whichever steps that takes.
@@ -215,8 +214,7 @@ fn Updater.need(edit self, from: Place, to: Place, original: Metadata, rules: Up
     left == original and not right.is_same_file(left) and ignore_owners == rules.ignore_owners
   }
 
-  claim fails Unread
-    or Comparer.is_same called
+  claim Comparer.is_same called
     or not any Place.find returned some(found) { not found.is_same_file(original) }
 
   // A worker decides alone only where no other name is involved.
@@ -225,12 +223,13 @@ fn Updater.need(edit self, from: Place, to: Place, original: Metadata, rules: Up
     every Comparer.is_same(_, _, _, _, found, _) returned _ { not tree.has_other_names(found) }
   }
 
-  if to.find() is some(found) and not found.is_same_file(original) {
-    @comparer.readings.await_turn(original, found)
-    if (@comparer.is_same(from, to, original, found, rules.ignore_owners) catch _ { false }) {
-      if not tree.has_other_names(original) and not tree.has_other_names(found) { return :nothing }
-      return :verdict(tree.pair_of(original, found))
-    }
+  if to.find() is some(found)
+      and not found.is_same_file(original)
+      and (@comparer.is_same(from, to, original, found, rules.ignore_owners) catch FsError(_) {
+        false
+      }) {
+    if not tree.has_other_names(original) and not tree.has_other_names(found) { return :nothing }
+    return :verdict(tree.pair_of(original, found))
   }
 
   if tree.has_other_names(original) { :shared(tree.key_of(original)) } else { :new_copy }
@@ -484,5 +483,7 @@ fn Updater.finalize(edit self, from: Place, task: UpdateTask) -> UpdateOutcome {
 }
 
 fn Updater.is_folder_right(edit self, from: Place, to: Place, ignore_owners: Bool) -> Bool {
-  @comparer.is_same(from, to, from.metadata(), to.metadata(), ignore_owners) catch _ { false }
+  @comparer.is_same(from, to, from.metadata(), to.metadata(), ignore_owners) catch FsError(_) {
+    false
+  }
 }
