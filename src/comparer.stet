@@ -1,4 +1,6 @@
-// Compares an entry of the source with the copy's, inside a worker.
+// Compares an entry of the source with the copy's, inside a worker. Here `from` and `to` are the
+// two entries' places, `original` and `duplicate` their metadata, and `left` and `right` the open
+// files.
 import system { FileKind, FsError, OpenFile }
 import unix { Entry, Metadata }
 import ./attributes { attributes_of }
@@ -148,8 +150,8 @@ fn Comparer.note_differences(
 // killed the last worker.
 fn Comparer.examine_inside(
   edit self,
-  original: OpenFile,
-  duplicate: OpenFile,
+  left: OpenFile,
+  right: OpenFile,
   is_retry: Bool,
   edit findings: Findings,
 ) {
@@ -157,8 +159,8 @@ fn Comparer.examine_inside(
   // be the same or is handed back, and is counted once. The others are reported.
   claim if succeeds {
     any paired(originals, duplicates) returned names {
-      is_filtered_listing_of(original, @exclusions, originals)
-        and is_filtered_listing_of(duplicate, @exclusions, duplicates)
+      is_filtered_listing_of(left, @exclusions, originals)
+        and is_filtered_listing_of(right, @exclusions, duplicates)
         and findings.missing == names.missing
         and findings.extra == names.extra
         and name_count(findings) == name_count(old findings) + names.both.size
@@ -172,18 +174,16 @@ fn Comparer.examine_inside(
     earlier.shared.is_prefix_of(findings.shared)
   }
 
-  Pairing { both, missing, extra } = paired(
-    @exclusions.filter(tree.entries_in(original)),
-    @exclusions.filter(tree.entries_in(duplicate)),
-  )
+  Pairing { both, missing, extra } =
+    paired(@exclusions.filter(tree.entries_in(left)), @exclusions.filter(tree.entries_in(right)))
   deadline = Clock.monotonic() + pace.max_folder_time
   spec listed = both
   for index, entry in take both {
     invariant name_count(findings) == name_count(old findings) + index
     invariant every earlier in listed[..index] { is_accounted_for(earlier.name, findings) }
 
-    from = Place { folder: original.id(), name: entry.name }
-    to = Place { folder: duplicate.id(), name: take entry.name }
+    from = Place { folder: left.id(), name: entry.name }
+    to = Place { folder: right.id(), name: take entry.name }
     is_same = not is_retry
       and Clock.monotonic() < deadline
       and (@is_plainly_same(from, to, entry.kind, edit findings) catch _ { false })
@@ -369,19 +369,19 @@ fn Comparer.have_same_contents(
 }
 
 // Returns whether they have the same contents.
-fn Comparer.read_both(edit self, original: OpenFile, duplicate: OpenFile) -> Bool {
+fn Comparer.read_both(edit self, left: OpenFile, right: OpenFile) -> Bool {
   var offset = 0
   loop {
-    count = tree.read_at(original, offset, edit @source_buffer)
-    copy_count = tree.read_at(duplicate, offset, edit @copy_buffer)
+    count = tree.read_at(left, offset, edit @source_buffer)
+    copy_count = tree.read_at(right, offset, edit @copy_buffer)
     if @source_buffer[..count] != @copy_buffer[..copy_count] { return false }
     if count < @source_buffer.size { return true }
     offset += count
   }
 }
 
-fn have_same_attributes(original: OpenFile, duplicate: OpenFile) -> Bool {
-  attributes_of(original) == attributes_of(duplicate)
+fn have_same_attributes(left: OpenFile, right: OpenFile) -> Bool {
+  attributes_of(left) == attributes_of(right)
 }
 
 fn have_same_target(from: Place, to: Place) -> Bool { from.link_target() == to.link_target() }

@@ -210,8 +210,8 @@ fn Updater.need(edit self, from: Place, to: Place, original: Metadata, rules: Up
     (result is :nothing | :verdict(_)) == Comparer.is_same(from: from, to: to) returned true
   }
 
-  claim before Comparer.is_same(_, _, _, left, right, ignore_owners) {
-    left == original and not right.is_same_file(left) and ignore_owners == rules.ignore_owners
+  claim before Comparer.is_same(_, _, _, given, found, ignore_owners) {
+    given == original and not found.is_same_file(given) and ignore_owners == rules.ignore_owners
   }
 
   claim Comparer.is_same called
