@@ -335,6 +335,8 @@ pub fn Entries.settle(edit self, id: Id) -> Entry {
   }
 
   entry = @unsettled.swap_remove(id) else panic("an entry is settled once")
+
+  // No entry loses its folder.
   prove every _, child in @unsettled { child.parent != id }
   if entry.stage is :filled { @folder_count -= 1 }
   if entry.parent is some(parent) {

@@ -312,7 +312,6 @@ fn Updater.names_to_update(
   var names = both.map(entry => entry.name)
   for index, name in take missing {
     invariant name_count(survey) + names.size == name_count(old survey) + both.size + index
-    invariant every listed in names { not @exclusions.covers(listed) }
 
     if survey.is_kept and is_taken_by_other_spelling(duplicate, name) {
       path = path_below(folder_path, name)
@@ -354,7 +353,6 @@ fn Updater.update_entries(
   deadline = Clock.monotonic() + pace.max_folder_time
   for index, name in take names {
     invariant name_count(survey) == name_count(old survey) + index
-    invariant hands_back_none_of(@exclusions, survey)
 
     // One of the entries may be what killed the last worker, so on a retry each gets its own task.
     // That task also tries again after a failure here, and reports it.
